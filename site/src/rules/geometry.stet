@@ -1,0 +1,71 @@
+// Exact geometry in the ring. Lengths are whole centimeters, and y points down the page.
+
+pub const ring_width = 3600
+pub const ring_height = 2200
+
+pub type Across = Int where 0 <= it <= ring_width
+pub type Down = Int where 0 <= it <= ring_height
+pub type Difference = Int where -ring_width <= it <= ring_width
+
+// A place in the ring. There's no way to write one that's outside it.
+pub data Point { x: Across, y: Down }
+
+// The way from one point to another.
+pub data Offset { x: Difference, y: Difference }
+
+pub data Segment { from: Point, to: Point }
+
+pub fn Point.toward(self, other: Point) -> Offset { Offset { x: other.x - @x, y: other.y - @y } }
+
+// Stops at the edge of the ring.
+pub fn Point.moved(self, offset: Offset) -> Point {
+  Point { x: (@x + offset.x).clamp(0, ring_width), y: (@y + offset.y).clamp(0, ring_height) }
+}
+
+pub fn Point.squared_distance(self, other: Point) -> Int {
+  claim 0 <= result <= 2 * ring_width * ring_width
+
+  offset = @toward(other)
+  offset.dot(offset)
+}
+
+// The distance to the nearest centimeter.
+pub fn Point.distance(self, other: Point) -> Int {
+  ((4 * @squared_distance(other)).isqrt() + 1) / 2
+}
+
+// This is positive if `other` points ahead of this offset, and negative if it points behind.
+pub fn Offset.dot(self, other: Offset) -> Int { @x * other.x + @y * other.y }
+
+// This is positive if `other` points to the right of this offset, and negative if to the left.
+pub fn Offset.cross(self, other: Offset) -> Int { @x * other.y - @y * other.x }
+
+pub fn Segment.direction(self) -> Offset { @from.toward(@to) }
+
+// Gives 1 for a point to the right of the segment's line, -1 for one to its left, and 0 on it.
+pub fn Segment.side_of(self, point: Point) -> Int { @direction().cross(@from.toward(point)).sign() }
+
+// Whether two segments have any point in common, even if they only touch.
+pub fn Segment.meets(self, other: Segment) -> Bool {
+  overlap(@from.x, @to.x, other.from.x, other.to.x)
+    and overlap(@from.y, @to.y, other.from.y, other.to.y)
+    and @side_of(other.from) * @side_of(other.to) <= 0
+    and other.side_of(@from) * other.side_of(@to) <= 0
+}
+
+fn overlap(a: Int, b: Int, c: Int, d: Int) -> Bool {
+  min(a, b) <= max(c, d) and min(c, d) <= max(a, b)
+}
+
+// The point that's `part` out of `whole` along the segment. It never goes past either end.
+pub fn Segment.part_way(self, part: Int, whole: Int) -> Point {
+  if part >= whole { return @to }
+  if part <= 0 { return @from }
+  direction = @direction()
+  @from.moved(Offset { x: direction.x * part / whole, y: direction.y * part / whole })
+}
+
+// The segments that join each point to the next.
+pub fn joined(points: [Point]) -> List<Segment> {
+  List.filled_by(max(points.size - 1, 0), i => Segment { from: points[i], to: points[i + 1] })
+}

@@ -1,0 +1,33 @@
+const middle: Site = Point { x: 1000, y: 1000 }
+
+test "a straight tunnel is five meters long" {
+  tunnel = Obstacle { id: 0, kind: :tunnel, center: middle, heading: 90 }
+  expect tunnel.spine() == [Point { x: 1000, y: 750 }, Point { x: 1000, y: 1250 }]
+}
+
+test "a tunnel that's bent right round is half a circle" {
+  // Five meters of arc make a radius of 159 cm.
+  spine = Obstacle { id: 0, kind: :tunnel, center: middle, heading: 0, bend: 180 }.spine()
+  expect spine.first() == Point { x: 841, y: 1159 }
+  expect spine.last() == Point { x: 1159, y: 1159 }
+}
+
+test "the number stands on the side that the dog has to come from" (
+  kind: Kind,
+  heading: Heading,
+  bend: Bend,
+  at: Point,
+) {
+  obstacle = Obstacle { id: 0, kind, center: site_near(at), heading, bend }
+  expect obstacle.shape().entry.side_of(obstacle.marker()) == 1
+}
+
+test "flipping swaps the ends and moves nothing" (kind: Kind, heading: Heading, bend: Bend) {
+  var obstacle = Obstacle { id: 0, kind, center: middle, heading, bend }
+  before = obstacle.spine()
+  obstacle.flip()
+  for i, point in obstacle.spine().reversed() { expect point.distance(before[i]) <= 1 }
+}
+
+expect heading_near(-92.0) == 270
+expect heading_near(359.0) == 0
