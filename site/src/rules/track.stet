@@ -1,0 +1,82 @@
+// The first rule: the dog takes every obstacle once, in numbered order and from its marked side.
+// Any code may propose a line for the dog, but only one that keeps the rule can become a Track.
+import ./geometry { Segment }
+import ./obstacle { Shape }
+
+// The steps of a track on which the dog goes into an obstacle, and comes out of it.
+pub data Passage { enter: Size, leave: Size }
+
+// There's no clean way through the obstacle that has this number.
+pub data Blocked { number: Int }
+
+// `shapes` and `passages` have an item for each obstacle, in numbered order.
+pub type Track {
+  pub readonly shapes: List<Shape>,
+  pub readonly steps: List<Segment>,
+  pub readonly passages: List<Passage>,
+}
+  // The line is unbroken, so the dog can't skip over anything.
+  claim every i in 1..@steps.size { @steps[i - 1].to == @steps[i].from }
+  // It goes in at the marked side of every obstacle, and then out at the other, just once.
+  claim @passages.size == @shapes.size
+  claim every i, passage in @passages {
+    passage.enter <= passage.leave
+      and passes_once(@steps, @shapes[i].entry, passage.enter)
+      and passes_once(@steps, @shapes[i].exit, passage.leave)
+  }
+  // It's out of each obstacle before it goes into the next.
+  claim every i in 1..@passages.size { @passages[i - 1].leave < @passages[i].enter }
+  // The dog is never sent into a wing, or the side of a tunnel.
+  claim every shape in @shapes {
+    every wall in shape.walls {
+      every step in @steps { not step.meets(wall) }
+    }
+  }
+
+// Step `at` goes from the gate's marked side to its other side, and no other step touches it.
+spec fn passes_once(steps: [Segment], gate: Segment, at: Int) -> Bool {
+  0 <= at < steps.size
+    and gate.side_of(steps[at].from) == 1
+    and gate.side_of(steps[at].to) == -1
+    and every i, step in steps { step.meets(gate) == (i == at) }
+}
+
+pub fn Track.new(
+  take shapes: List<Shape>,
+  take steps: List<Segment>,
+  take passages: List<Passage>,
+) -> Track {
+  require passages.size == shapes.size
+  require every i in 1..steps.size { steps[i - 1].to == steps[i].from }
+  claim if succeeds { result.shapes == old shapes }
+
+  for i, passage in passages {
+    invariant every j in 1..i { passages[j - 1].leave < passages[j].enter }
+    invariant every j in 0..i { is_clean(steps, shapes[j], passages[j]) }
+
+    is_in_turn = i == 0 or passages[i - 1].leave < passage.enter
+    if not (is_in_turn and is_clean(steps, shapes[i], passage)) { fail Blocked { number: i + 1 } }
+  }
+
+  Track { shapes, steps, passages }
+}
+
+fn is_clean(steps: [Segment], shape: Shape, passage: Passage) -> Bool {
+  passage.enter <= passage.leave
+    and is_only_pass(steps, shape.entry, passage.enter)
+    and is_only_pass(steps, shape.exit, passage.leave)
+    and shape.walls.all(wall => steps.all(step => not step.meets(wall)))
+}
+
+fn is_only_pass(steps: [Segment], gate: Segment, at: Size) -> Bool {
+  claim result == passes_once(steps, gate, at)
+
+  pass = steps.get(at) else return false
+  for i, step in steps {
+    invariant every j in 0..i { steps[j].meets(gate) == (j == at) }
+
+    if step.meets(gate) != (i == at) { return false }
+  }
+
+  gate.side_of(pass.from) == 1 and gate.side_of(pass.to) == -1
+}
