@@ -1,0 +1,95 @@
+// Finding a way across the ring that keeps clear of every obstacle.
+import ./geometry { Point, Segment, joined }
+import ./obstacle { Obstacle, tunnel_radius, wing_reach }
+import ./vector { bearing, turn_between }
+
+// A curve is made by cutting its corners this many times, until none is sharper than a gentle turn.
+const smoothing_rounds = 5
+const gentle_turn = 6.0
+
+// A line may not touch the `fences`, and can get round them by way of the `waypoints`.
+pub type Clearance { fences: List<Segment>, waypoints: List<Point> }
+
+pub fn Clearance.new(obstacles: [Obstacle]) -> Clearance {
+  var fences = List<Segment>(), waypoints = List<Point>()
+  for obstacle in obstacles {
+    posts = outline(obstacle, 10.0, 30.0)
+    fences += joined(posts + [posts[0]])
+    waypoints += outline(obstacle, 70.0, 90.0)
+  }
+
+  Clearance { fences, waypoints }
+}
+
+// The corners of a shape that leaves some room beyond the obstacle's ends, and beside it.
+fn outline(obstacle: Obstacle, beyond: F64, beside: F64) -> List<Point> {
+  half_width = beside + (if obstacle.kind == :tunnel { tunnel_radius } else { wing_reach })
+  pieces = if obstacle.kind == :tunnel and obstacle.bend != 0 { 6 } else { 1 }
+  marks =
+    List.filled_by(pieces + 1, i => (obstacle.reach() + beyond) * (F64(2 * i) / F64(pieces) - 1.0))
+  marks.map(along => obstacle.point_at(along, -half_width))
+    + marks.reversed().map(along => obstacle.point_at(along, half_width))
+}
+
+pub fn Clearance.allows(self, from: Point, to: Point) -> Bool {
+  step = Segment { from, to }
+  not @fences.any(fence => step.meets(fence))
+}
+
+// The corners of the shortest clear way between two points, by an A* search over the waypoints.
+pub fn Clearance.shortest_way(self, from: Point, to: Point) -> List<Point>? {
+  if @allows(from, to) { return [from, to] }
+
+  var open = @waypoints.map(point => Reach { point })
+  var nearest = Reach { point: from, length: 0 }
+  loop {
+    way = nearest.way + [nearest.point]
+    if @allows(nearest.point, to) { return way + [to] }
+
+    for edit next in open {
+      length = nearest.length + nearest.point.distance(next.point)
+      if length < next.length and @allows(nearest.point, next.point) {
+        next = Reach { point: next.point, length, way }
+      }
+    }
+
+    open.sort_by(reach => -reach.length - reach.point.distance(to))
+    nearest = try open.pop()
+    if nearest.length == unreached { return none }
+  }
+}
+
+const unreached = 1_000_000_000
+
+// The best way to a waypoint that the search has found so far.
+type Reach { point: Point, length: Int = unreached, way: List<Point> = [] }
+
+// Rounds a line into a curve with the same two ends, as far as there's room to.
+pub fn Clearance.smoothed(self, corners: [Point]) -> List<Point> {
+  var points: List<Point> = corners
+  for _ in 0..smoothing_rounds {
+    var rounder: List<Point> = [points[0]]
+    for i in 1..points.size - 1 {
+      rounder += @cut_corner(points[i - 1], points[i], points[i + 1])
+    }
+
+    rounder.push(points[points.size - 1])
+    points = rounder
+  }
+
+  points
+}
+
+fn Clearance.cut_corner(self, before: Point, corner: Point, after: Point) -> List<Point> {
+  is_gentle = turn_between(bearing(before, corner), bearing(corner, after)).abs() < gentle_turn
+  is_tiny = min(corner.distance(before), corner.distance(after)) < 12
+  if is_gentle or is_tiny { return [corner] }
+
+  for parts in [4, 8, 16] {
+    start = Segment { from: corner, to: before }.part_way(1, parts)
+    end = Segment { from: corner, to: after }.part_way(1, parts)
+    if @allows(start, end) { return [start, end] }
+  }
+
+  [corner]
+}
