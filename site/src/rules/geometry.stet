@@ -1,4 +1,5 @@
 // Exact geometry in the ring. Lengths are whole centimeters, and y points down the page.
+import json { Json }
 
 pub const ring_width = 3600
 pub const ring_height = 2200
@@ -8,7 +9,7 @@ pub type Down = Int where 0 <= it <= ring_height
 pub type Difference = Int where -ring_width <= it <= ring_width
 
 // A place in the ring. There's no way to write one that's outside it.
-pub data Point { x: Across, y: Down }
+pub data Point is Json { x: Across, y: Down }
 
 // The way from one point to another.
 pub data Offset { x: Difference, y: Difference }

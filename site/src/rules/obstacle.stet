@@ -1,4 +1,5 @@
 // Jumps and tunnels, and the ground that each one covers.
+import json { Json }
 import ./geometry { Point, Segment, joined, ring_height, ring_width }
 import ./vector { Vector }
 
@@ -31,7 +32,13 @@ pub type Site = Point
     and fence_margin <= it.y <= ring_height - fence_margin
 
 // `heading` is the way that the dog goes through the middle. A jump ignores `bend`.
-pub data Obstacle { key id: Int, kind: Kind, center: Site, heading: Heading, bend: Bend = 0 }
+pub data Obstacle is Json {
+  key id: Int,
+  kind: Kind,
+  center: Site,
+  heading: Heading,
+  bend: Bend = 0,
+}
 
 // The dog goes in by `entry` and out by `exit`, and nobody can go through a wall. Each gate runs
 // from the dog's left to its right, so the side to take it from is on the gate's own right.

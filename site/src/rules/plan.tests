@@ -1,0 +1,64 @@
+// Three jumps, and keyframes whose x tells them apart by the progress that they began with.
+fn three_jumps() -> Plan {
+  var plan = Plan("Three jumps")
+  for x in [500, 1000, 1500] {
+    plan.add_obstacle(Obstacle { id: 0, kind: :jump, center: Point { x, y: 500 }, heading: 0 })
+  }
+
+  for progress in [350, 100, 150, 200, 280] {
+    plan.put_keyframe(Keyframe { progress, point: Point { x: progress, y: 0 } })
+  }
+
+  plan
+}
+
+// What each keyframe's progress was at first, and what it is now.
+fn moves(plan: Plan) -> List<(Int, Int)> {
+  plan.route.keyframes[1..].map(keyframe => (Int(keyframe.point.x), keyframe.progress))
+}
+
+test "removing an obstacle takes its keyframes, and the rest stay with theirs" {
+  var plan = three_jumps()
+  plan.remove_obstacle(1)
+  expect moves(plan) == [(100, 100), (280, 180), (350, 250)]
+}
+
+test "keyframes follow an obstacle to its new number" {
+  var plan = three_jumps()
+  plan.renumber(2, 0)
+  expect plan.obstacles.map(obstacle => obstacle.id) == [2, 0, 1]
+  expect moves(plan) == [(280, 80), (100, 200), (150, 250), (200, 300), (350, 350)]
+}
+
+test "renumbering and then numbering back loses nothing" {
+  (from, to) = (each(0..3), each(0..3))
+  var plan = three_jumps()
+  plan.renumber(from, to)
+  plan.renumber(to, from)
+  expect plan == three_jumps()
+}
+
+test "a keyframe can't pass its neighbors or the finish, and the first stays at the start" {
+  var plan = three_jumps()
+  plan.change_keyframe(0, keyframe => keyframe.progress = 50)
+  plan.change_keyframe(2, keyframe => keyframe.progress = 999)
+  plan.change_keyframe(4, keyframe => keyframe.progress = 0)
+  plan.change_keyframe(5, keyframe => keyframe.progress = 999)
+  plan.remove_keyframe(0)
+  expect plan.route.keyframes.map(keyframe => keyframe.progress) == [0, 100, 199, 200, 201, 400]
+}
+
+test "a saved plan reads back, unless it has been edited to break a rule" {
+  saved = json.encode(three_jumps())
+  expect json.try_decode<Plan>(saved) == three_jumps()
+  for (good, bad) in [
+    (`"id":1`, `"id":0`),
+    (`"progress":350`, `"progress":401`),
+    (`"progress":150`, `"progress":100`),
+    (`"progress":0`, `"progress":1`),
+    (`"dog_speed":550`, `"dog_speed":0`),
+    (`"x":1500`, `"x":3599`),
+  ] {
+    expect json.try_decode<Plan>(saved.replace(good, bad)) is none
+  }
+}
