@@ -1,0 +1,29 @@
+import ./fixtures { straight_plan }
+
+fn straight_dog(speed: Speed = 500) -> Dog { Dog(straight_plan([]).obstacles, speed) }
+
+test "progress turns into time" {
+  dog = straight_dog()
+  expect [0, 50, 100, 200, 250, 300, 400].map(progress => dog.time_of(progress))
+    == [0, 400, 800, 1800, 2800, 3800, 4600]
+  expect dog.length() == 2300 and dog.duration() == 4600
+}
+
+test "time turns back into the same progress, at any speed" (speed: Speed, pick: u16) {
+  (dog, progress) = (straight_dog(speed), Int(pick) % 401)
+  expect dog.progress_at(dog.time_of(progress)) == progress
+}
+
+test "the dog is in the tunnel from one mouth to the other" {
+  dog = straight_dog()
+  expect [800, 1798, 1800, 2800, 2802].map(time => dog.pose_at(time).is_in_tunnel)
+    == [false, false, true, true, false]
+  expect dog.pose_at(1800).point == Point { x: 1000, y: 1000 }
+  expect dog.pose_at(2800).point == Point { x: 1500, y: 1000 }
+}
+
+test "the dog faces down the course at the start, and stays at the finish" {
+  dog = straight_dog()
+  expect dog.pose_at(0).heading.x > 0 and dog.pose_at(9000).heading.x > 0
+  expect dog.pose_at(9000).point == Point { x: 2400, y: 1000 }
+}
