@@ -1,0 +1,117 @@
+// Whether the handler can keep to her keyframes. She runs straight from each to the next, and never
+// above her top speed, so a leg that asks too much leaves her late until she can catch up.
+import ./geometry { Point, Segment }
+import ./plan { Speed }
+
+// A place, and the time in milliseconds at which she's due there.
+pub data Mark { point: Point, due: Int }
+
+// `is_too_fast` is about the leg that ends here.
+pub data Stop { point: Point, due: Int, arrives: Int, is_too_fast: Bool = false }
+
+pub fn Stop.late_by(self) -> Int { @arrives - @due }
+
+// Distance is at most speed times time. Both sides are squared, so that nothing is rounded.
+pub spec fn can_run(from: Point, to: Point, time: Int, speed: Speed) -> Bool {
+  (x, y) = (to.x - from.x, to.y - from.y)
+  time >= 0 and (x * x + y * y) * 1_000_000 <= (speed * time) * (speed * time)
+}
+
+// The fewest milliseconds in which she can run from one point to another.
+pub fn least_time(from: Point, to: Point, speed: Speed) -> Int {
+  claim every time: Int { can_run(from, to, time, speed) == (time >= result) }
+
+  distance = fine_distance(from, to)
+  prove every time: Int {
+    can_run(from, to, time, speed) == (time >= 0 and distance <= speed * time)
+  } by {
+    squares_keep_order(distance, speed * time)
+  }
+
+  distance.ceil_div(speed)
+}
+
+// The lowest speed that covers a leg in time, or none if it has a way to go and no time at all.
+pub fn speed_needed(from: Stop, to: Stop) -> Int? {
+  if from.point == to.point { return 0 }
+  if to.due <= from.due { return none }
+  fine_distance(from.point, to.point).ceil_div(to.due - from.due)
+}
+
+// The distance in thousandths of a centimeter, rounded up.
+fn fine_distance(from: Point, to: Point) -> Int {
+  square = from.squared_distance(to) * 1_000_000
+  root = square.isqrt()
+  if root * root == square { root } else { root + 1 }
+}
+
+proof fn squares_keep_order(a: Int, b: Int) {
+  claim if 0 <= a <= b { a * a <= b * b }
+  claim if 0 <= b < a { b * b <= (a - 1) * (a - 1) }
+}
+
+pub fn schedule(marks: [Mark], top_speed: Speed) -> List<Stop> {
+  claim result.size == marks.size
+  claim every i, stop in result { stop.point == marks[i].point and stop.due == marks[i].due }
+  claim if result.size > 0 {
+    result[0].arrives == result[0].due and not result[0].is_too_fast
+  }
+
+  claim every i in 1..result.size { is_paced(result[i - 1], result[i], top_speed) }
+
+  var stops = List<Stop>()
+  for mark in marks {
+    stops.push(
+      if stops.last() is some(last) {
+        run_to(mark, last, top_speed)
+      } else {
+        Stop { point: mark.point, due: mark.due, arrives: mark.due }
+      }
+    )
+  }
+
+  stops
+}
+
+pub spec fn is_paced(from: Stop, to: Stop, top_speed: Speed) -> Bool {
+  // A leg is flagged if it's beyond her top speed, and only then.
+  is_flagged_fairly =
+    to.is_too_fast == not can_run(from.point, to.point, to.due - from.due, top_speed)
+
+  // She's never told that she'll be somewhere sooner than she could get there.
+  is_possible = can_run(from.point, to.point, to.arrives - from.arrives, top_speed)
+
+  // If she's late, she couldn't have come a millisecond sooner.
+  is_her_best = to.arrives == to.due
+    or (to.arrives > to.due
+      and not can_run(from.point, to.point, to.arrives - from.arrives - 1, top_speed))
+  is_flagged_fairly and is_possible and is_her_best
+}
+
+fn run_to(mark: Mark, from: Stop, top_speed: Speed) -> Stop {
+  claim is_paced(from, result, top_speed)
+
+  time = least_time(from.point, mark.point, top_speed)
+  Stop {
+    point: mark.point,
+    due: mark.due,
+    arrives: max(mark.due, from.arrives + time),
+    is_too_fast: from.due + time > mark.due,
+  }
+}
+
+// Where she really is.
+pub fn place_at(stops: [Stop], time: Int) -> Point { follow(stops, time, stop => stop.arrives) }
+
+// Where her keyframes say that she should be.
+pub fn planned_place_at(stops: [Stop], time: Int) -> Point { follow(stops, time, stop => stop.due) }
+
+fn follow(stops: [Stop], time: Int, time_of: fn(Stop) -> Int) -> Point {
+  last = stops.find_last_where(stop => time_of(stop) <= time) else 0
+  from = stops[last]
+  to = stops.get(last + 1) else return from.point
+  Segment { from: from.point, to: to.point }.part_way(
+    time - time_of(from),
+    time_of(to) - time_of(from),
+  )
+}
