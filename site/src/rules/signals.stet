@@ -1,0 +1,47 @@
+// A hand signal counts only if she's there in time to give it, and the dog is outside a tunnel and
+// has her in view.
+import ./dog { Dog, Pose }
+import ./geometry { Point }
+import ./pace { Stop }
+
+// A dog sees this many degrees to either side of its nose. `has_in_view` has the same angle.
+pub const half_view = 120.0
+
+pub type Verdict = counts | late(milliseconds: Int) | in_tunnel | out_of_view
+
+pub fn has_in_view(dog: Pose, handler: Point) -> Bool {
+  spec way = dog.point.toward(handler)
+
+  // It always sees someone who's level or ahead, and never someone who's straight behind.
+  claim if dog.heading.dot(way) >= 0 { result }
+  claim if dog.heading.dot(way) < 0 and dog.heading.cross(way) == 0 { not result }
+
+  offset = dog.point.toward(handler)
+  is_within_view(dog.heading.dot(offset), dog.heading.cross(offset))
+}
+
+// Behind the dog, the edge of its view is √3 times as far aside as back. Squared, that is exact.
+fn is_within_view(ahead: Int, aside: Int) -> Bool {
+  claim if ahead < 0 and aside == 0 { not result }
+
+  ahead >= 0 or 3 * (ahead * ahead) <= aside * aside
+}
+
+pub fn judge(stop: Stop, dog: Dog) -> Verdict {
+  spec then = dog.pose_at(stop.due)
+  claim (result == :counts)
+    == (stop.arrives <= stop.due and not then.is_in_tunnel and has_in_view(then, stop.point))
+  claim if stop.arrives > stop.due { result == :late(stop.arrives - stop.due) }
+
+  // She's never left to rely on a signal while the dog is between the two mouths of a tunnel.
+  claim every stretch in dog.stretches {
+    if stretch.kind == :tunnel and stretch.from <= dog.distance_at(stop.due) <= stretch.to {
+      result != :counts
+    }
+  }
+
+  if stop.late_by() > 0 { return :late(stop.late_by()) }
+  pose = dog.pose_at(stop.due)
+  if pose.is_in_tunnel { return :in_tunnel }
+  if has_in_view(pose, stop.point) { :counts } else { :out_of_view }
+}
