@@ -1,0 +1,93 @@
+// Which side of the handler the dog is on, as they both face the way that it's running.
+import ./frame { Frame }
+import ./route { Side }
+
+pub table CrossingKind | label: Str {
+  in_front             | "Cross in front"
+  behind               | "Cross behind"
+}
+
+// From this frame on, the dog is on `side`.
+pub data Crossing { frame: Size, kind: CrossingKind, side: Side }
+
+// There's no telling while the dog is in a tunnel, or she's within about 11° of its nose or tail.
+// That margin keeps a wobble in its line from counting as two crossings.
+fn clear_side(frame: Frame) -> Side? {
+  claim if result == :left { frame.aside() > 0 }
+  claim if result == :right { frame.aside() < 0 }
+
+  if frame.dog.is_in_tunnel or 5 * frame.aside().abs() <= frame.ahead().abs() { return none }
+  if frame.aside() > 0 { :left } else { :right }
+}
+
+// The side in each frame, which is the last one that was clear.
+pub fn sides_of(frames: [Frame]) -> List<Side?> {
+  claim result.size == frames.size
+  claim every i in 0..frames.size { is_held(frames, result, i) }
+
+  var sides = List<Side?>()
+  for i, frame in frames {
+    invariant sides.size == i and every j in 0..i { is_held(frames, sides, j) }
+
+    side = clear_side(frame)
+    sides.push(if side is none and i > 0 { sides[i - 1] } else { side })
+  }
+
+  sides
+}
+
+spec fn is_held(frames: [Frame], sides: [Side?], i: Int) -> Bool {
+  sides[i]
+    == (if clear_side(frames[i]) is none and i > 0 { sides[i - 1] } else { clear_side(frames[i]) })
+}
+
+spec fn changes_at(sides: [Side?], i: Int) -> Bool {
+  0 < i < sides.size
+    and sides[i - 1] is some(before)
+    and sides[i] is some(after)
+    and before != after
+}
+
+pub fn crossings_of(frames: [Frame], sides: [Side?]) -> List<Crossing> {
+  require sides.size == frames.size
+
+  // Each change of side is listed, once, and nothing else is.
+  claim every i in 0..sides.size {
+    if changes_at(sides, i) {
+      any crossing in result { crossing.frame == i }
+    }
+  }
+
+  claim every i in 1..result.size { result[i - 1].frame < result[i].frame }
+  claim every crossing in result { is_named_rightly(crossing, frames, sides) }
+
+  var crossings = List<Crossing>()
+  for i, frame in frames {
+    invariant every j in 0..i {
+      if changes_at(sides, j) {
+        any crossing in crossings { crossing.frame == j }
+      }
+    }
+
+    invariant every j in 1..crossings.size { crossings[j - 1].frame < crossings[j].frame }
+    invariant every crossing in crossings {
+      crossing.frame < i and is_named_rightly(crossing, frames, sides)
+    }
+
+    if i > 0 and sides[i - 1] is some(before) and sides[i] is some(side) and side != before {
+      crossings.push(Crossing {
+        frame: i,
+        kind: if frame.ahead() > 0 { :in_front } else { :behind },
+        side,
+      })
+    }
+  }
+
+  crossings
+}
+
+spec fn is_named_rightly(crossing: Crossing, frames: [Frame], sides: [Side?]) -> Bool {
+  changes_at(sides, crossing.frame)
+    and sides[crossing.frame] == crossing.side
+    and (crossing.kind == :in_front) == (frames[crossing.frame].ahead() > 0)
+}
