@@ -1,0 +1,47 @@
+// When the handler gets in the dog's way.
+import ./frame { Frame }
+
+// The two collide if their middles are closer than this many centimeters.
+pub const safe_gap = 70
+
+// In a tunnel the dog is out of her reach, and it's the tunnel that she'd run into.
+pub fn is_touching(frame: Frame) -> Bool {
+  not frame.dog.is_in_tunnel
+    and frame.dog.point.squared_distance(frame.handler) < safe_gap * safe_gap
+}
+
+// The frame in which each collision begins.
+pub fn collisions_of(frames: [Frame]) -> List<Size> {
+  claim every i in result { i < frames.size and is_touching(frames[i]) }
+  claim every i in 0..frames.size {
+    if begins_at(frames, i) { result.has(i) }
+  }
+
+  // A run in which they ever touch is never passed as safe.
+  claim if result.is_empty() {
+    every frame in frames { not is_touching(frame) }
+  }
+
+  var starts = List<Size>(), was_touching = false
+  for i, frame in frames {
+    invariant was_touching == (i > 0 and is_touching(frames[i - 1]))
+    invariant every j in starts { j < i and is_touching(frames[j]) }
+    invariant every j in 0..i {
+      if begins_at(frames, j) { starts.has(j) }
+    }
+
+    invariant if starts.is_empty() {
+      every j in 0..i { not is_touching(frames[j]) }
+    }
+
+    touches = is_touching(frame)
+    if touches and not was_touching { starts.push(i) }
+    was_touching = touches
+  }
+
+  starts
+}
+
+spec fn begins_at(frames: [Frame], i: Int) -> Bool {
+  is_touching(frames[i]) and (i == 0 or not is_touching(frames[i - 1]))
+}

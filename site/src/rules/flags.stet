@@ -1,0 +1,60 @@
+// What's wrong with a run.
+import ./geometry { Segment }
+import ./obstacle { Shape }
+import ./pace { Stop }
+import ./signals { Verdict }
+
+// A leg is known by the index of the keyframe that it ends at.
+pub type Flag =
+  | too_fast(leg: Size)
+  | lost_signal(keyframe: Size)
+  | hits_obstacle(leg: Size, obstacle: Size)
+  | hits_dog(frame: Size)
+
+pub fn fast_legs(stops: [Stop]) -> List<Flag> {
+  claim every i, stop in stops {
+    if stop.is_too_fast { result.has(:too_fast(i)) }
+  }
+
+  var flags = List<Flag>()
+  for i, stop in stops {
+    invariant every j in 0..i {
+      if stops[j].is_too_fast { flags.has(:too_fast(j)) }
+    }
+
+    if stop.is_too_fast { flags.push(:too_fast(i)) }
+  }
+
+  flags
+}
+
+pub fn is_lost(verdict: Verdict?) -> Bool { verdict is not none and verdict != :counts }
+
+pub fn lost_signals(verdicts: [Verdict?]) -> List<Flag> {
+  claim every i, verdict in verdicts {
+    if is_lost(verdict) { result.has(:lost_signal(i)) }
+  }
+
+  var flags = List<Flag>()
+  for i, verdict in verdicts {
+    invariant every j in 0..i {
+      if is_lost(verdicts[j]) { flags.has(:lost_signal(j)) }
+    }
+
+    if is_lost(verdict) { flags.push(:lost_signal(i)) }
+  }
+
+  flags
+}
+
+pub fn blocked_legs(stops: [Stop], shapes: [Shape]) -> List<Flag> {
+  var flags = List<Flag>()
+  for leg in 1..stops.size {
+    line = Segment { from: stops[leg - 1].point, to: stops[leg].point }
+    for obstacle, shape in shapes {
+      if shape.is_touched_by(line) { flags.push(:hits_obstacle(leg, obstacle)) }
+    }
+  }
+
+  flags
+}

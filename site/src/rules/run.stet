@@ -1,0 +1,107 @@
+// A plan, played out. The page shows nothing about a run that doesn't come from here.
+import ./collisions
+import ./dog { Dog }
+import ./flags { Flag, blocked_legs, fast_legs, is_lost, lost_signals }
+import ./frame { Frame, frame_time }
+import ./pace { Mark, Stop }
+import ./plan { Plan }
+import ./route { Side }
+import ./sides { Crossing, crossings_of, sides_of }
+import ./signals { Verdict }
+
+// `stops` and `verdicts` have an item for each keyframe, and `sides` has one for each frame.
+pub type Run {
+  pub readonly dog: Dog,
+  pub readonly stops: List<Stop>,
+  pub readonly verdicts: List<Verdict?>,
+  pub readonly frames: List<Frame>,
+  pub readonly sides: List<Side?>,
+  pub readonly crossings: List<Crossing>,
+  pub readonly flags: List<Flag>,
+}
+
+// Fails if the dog has no clean way round the course.
+pub fn Run.new(plan: Plan) -> Run {
+  require not plan.obstacles.is_empty()
+
+  // The rules are applied to this plan's own obstacles, keyframes and top speed.
+  claim if succeeds {
+    result.dog.track.shapes == plan.obstacles.map(obstacle => obstacle.shape())
+  }
+
+  claim if succeeds { follows(plan, result.dog, result.stops) }
+
+  // Each leg that's too fast, and each signal that doesn't count, ends up among the flags.
+  claim if succeeds {
+    every i, stop in result.stops {
+      if stop.is_too_fast { result.flags.has(:too_fast(i)) }
+    }
+  }
+
+  claim if succeeds {
+    every i, keyframe in plan.route.keyframes {
+      keyframe.signal is none
+        or signals.judge(result.stops[i], result.dog) == :counts
+        or result.flags.has(:lost_signal(i))
+    }
+  }
+
+  dog = Dog(plan.obstacles, plan.dog_speed)
+  stops = stops_of(plan, dog)
+  verdicts = verdicts_of(plan, dog, stops)
+  frames =
+    List.filled_by(dog.duration() / frame_time + 1, i => frame_at(dog, stops, i * frame_time))
+  sides = sides_of(frames)
+  flags = fast_legs(stops)
+    + lost_signals(verdicts)
+    + blocked_legs(stops, dog.track.shapes)
+    + collisions.collisions_of(frames).map(frame => Flag.hits_dog(frame))
+  Run { dog, stops, verdicts, crossings: crossings_of(frames, sides), frames, sides, flags }
+}
+
+spec fn follows(plan: Plan, dog: Dog, stops: [Stop]) -> Bool {
+  stops.size == plan.route.keyframes.size
+    and every i, keyframe in plan.route.keyframes {
+      stops[i].point == keyframe.point and stops[i].due == dog.time_of(keyframe.progress)
+    }
+    and every i in 1..stops.size { pace.is_paced(stops[i - 1], stops[i], plan.handler_speed) }
+}
+
+fn stops_of(plan: Plan, dog: Dog) -> List<Stop> {
+  claim follows(plan, dog, result)
+
+  marks = plan.route.keyframes.map(keyframe => Mark {
+    point: keyframe.point,
+    due: dog.time_of(keyframe.progress),
+  })
+
+  pace.schedule(marks, plan.handler_speed)
+}
+
+fn verdicts_of(plan: Plan, dog: Dog, stops: [Stop]) -> List<Verdict?> {
+  keyframes = plan.route.keyframes
+  List.filled_by(keyframes.size, i => keyframes[i].signal.map(_ => signals.judge(stops[i], dog)))
+}
+
+fn frame_at(dog: Dog, stops: [Stop], time: Int) -> Frame {
+  Frame { dog: dog.pose_at(time), handler: pace.place_at(stops, time) }
+}
+
+pub fn Run.at(self, time: Int) -> Frame { frame_at(@dog, @stops, time) }
+pub fn Run.side_at(self, time: Int) -> Side? { @sides[time / frame_time] }
+
+// The moment at which a flag is best seen.
+pub fn Run.time_of(self, flag: Flag) -> Int {
+  match flag {
+    :too_fast(i) | :lost_signal(i) | :hits_obstacle(i, _) => @stops[i].due
+    :hits_dog(frame) => frame * frame_time
+  }
+}
+
+pub fn Run.flags_in_order(self) -> List<Flag> { @flags.sorted_by(flag => @time_of(flag)) }
+
+pub fn Run.handler_distance(self) -> Int {
+  var total = 0
+  for i in 1..@stops.size { total += @stops[i - 1].point.distance(@stops[i].point) }
+  total
+}

@@ -1,0 +1,47 @@
+import ./fixtures { signal, stand, straight_plan }
+
+test "running beside the dog with a lead-out raises no flag" {
+  run = Run(straight_plan([signal(0, 700, 1300), signal(100, 900, 1300), stand(400, 2300, 1300)]))
+  expect run.flags.is_empty() and run.crossings.is_empty()
+  expect run.verdicts == [:counts, :counts, none]
+  expect run.side_at(0) == :left and run.side_at(4600) == :left
+  expect run.handler_distance() == 1600
+}
+
+test "a leg that's too fast makes a later signal late" {
+  run = Run(straight_plan([stand(0, 300, 1300), stand(100, 900, 1300), signal(150, 1000, 1300)]))
+  expect run.verdicts == [none, none, :late(450)]
+  expect run.flags_in_order() == [:too_fast(1), :lost_signal(2)]
+}
+
+test "signals are lost behind the dog and during the tunnel" {
+  run = Run(straight_plan([stand(0, 200, 1200), signal(150, 200, 1200), signal(220, 200, 1200)]))
+  expect run.verdicts == [none, :out_of_view, :in_tunnel]
+  expect run.flags == [:lost_signal(1), :lost_signal(2)]
+}
+
+test "standing on the dog's line is one collision" {
+  // The dog comes within 70 cm of x = 1800 just after 3260 ms.
+  run = Run(straight_plan([stand(0, 1800, 1000)]))
+  expect run.flags == [:hits_dog(164)] and run.time_of(run.flags[0]) == 3280
+}
+
+test "running through a tunnel is a collision with it, and not with the dog inside" {
+  run = Run(straight_plan([stand(0, 1250, 1300), stand(400, 1250, 700)]))
+  expect run.flags == [:hits_obstacle(1, 1)]
+}
+
+test "clipping a wing is a collision, and passing outside it isn't" {
+  expect Run(straight_plan([stand(0, 400, 1120), stand(400, 600, 1120)])).flags
+    == [:hits_obstacle(1, 0)]
+  expect Run(straight_plan([stand(0, 400, 1121), stand(400, 600, 1121)])).flags.is_empty()
+}
+
+test "a crossing is judged by where she can really be" {
+  var plan = straight_plan([stand(0, 1750, 1500), stand(250, 1750, 500)])
+  expect Run(plan).crossings.map(crossing => crossing.kind) == [:in_front]
+  plan.handler_speed = 120
+  expect Run(plan).crossings.is_empty()
+  plan.handler_speed = 140
+  expect Run(plan).crossings.map(crossing => crossing.kind) == [:behind]
+}
