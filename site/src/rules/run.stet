@@ -3,6 +3,7 @@ import ./collisions
 import ./dog { Dog }
 import ./flags { Flag, blocked_legs, fast_legs, is_lost, lost_signals }
 import ./frame { Frame, frame_time }
+import ./geometry { Point }
 import ./pace { Mark, Stop }
 import ./plan { Plan }
 import ./route { Side }
@@ -104,4 +105,25 @@ pub fn Run.handler_distance(self) -> Int {
   var total = 0
   for i in 1..@stops.size { total += @stops[i - 1].point.distance(@stops[i].point) }
   total
+}
+
+// A length of time for which the dog stays on one side.
+pub data Spell { side: Side, from: Int, to: Int }
+
+pub fn Run.spells(self) -> List<Spell> {
+  var spells = List<Spell>()
+  for i, known in @sides {
+    side = known else continue
+    if i > 0 and @sides[i - 1] == known { continue }
+    if edit spells.last() is some(last) { last.to = i * frame_time }
+    spells.push(Spell { side, from: i * frame_time, to: @dog.duration() })
+  }
+
+  spells
+}
+
+// The line that she runs during a spell.
+pub fn Run.trail(self, spell: Spell) -> List<Point> {
+  corners = @stops.filter(stop => spell.from < stop.arrives < spell.to).map(stop => stop.point)
+  [pace.place_at(@stops, spell.from)] + corners + [pace.place_at(@stops, spell.to)]
 }

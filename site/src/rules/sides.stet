@@ -3,8 +3,8 @@ import ./frame { Frame }
 import ./route { Side }
 
 pub table CrossingKind | label: Str {
-  in_front             | "Cross in front"
-  behind               | "Cross behind"
+  in_front             | "in front"
+  behind               | "behind"
 }
 
 // From this frame on, the dog is on `side`.

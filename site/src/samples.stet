@@ -1,0 +1,48 @@
+// Plans to start from.
+import ./rules/geometry { Point }
+import ./rules/obstacle { Bend, Heading, Obstacle }
+import ./rules/plan { Plan }
+import ./rules/route { Cue, Keyframe, Side, Signal }
+
+// The page opens with this one. It has a mistake in it, to show what flags look like.
+pub const club_night = sample(
+  "Club night",
+  [
+    jump(600, 1820, 0), jump(1200, 1850, 355), jump(1800, 1720, 350), jump(2400, 1830, 5),
+    tunnel(3180, 1550, 270, -160), jump(2450, 1180, 195), jump(1850, 1020, 180),
+    jump(1150, 1130, 180), tunnel(400, 800, 270, 160), jump(1100, 430, 350), jump(1700, 350, 5),
+    jump(2350, 520, 5), jump(3000, 420, 350),
+  ],
+  [
+    signal(0, 1150, 1560, :go_on, :right),
+    signal(260, 1800, 1420, :go_on, :right),
+    signal(400, 2300, 1500, :send_out, :right),
+    stand(555, 2160, 1320),
+    signal(620, 2030, 820, :turn_in, :left),
+    signal(765, 1530, 770, :send_out, :left),
+    signal(1040, 1780, 640, :go_on, :left),
+    stand(1225, 2130, 230),
+    stand(1400, 2650, 180),
+  ],
+)
+
+fn sample(name: Str, obstacles: [Obstacle], keyframes: [Keyframe]) -> Plan {
+  var plan = Plan(name)
+  for obstacle in obstacles { plan.add_obstacle(obstacle) }
+  for keyframe in keyframes { plan.put_keyframe(keyframe) }
+  plan
+}
+
+fn jump(x: Int, y: Int, heading: Heading) -> Obstacle {
+  Obstacle { id: 0, kind: :jump, center: Point { x, y }, heading }
+}
+
+fn tunnel(x: Int, y: Int, heading: Heading, bend: Bend) -> Obstacle {
+  Obstacle { id: 0, kind: :tunnel, center: Point { x, y }, heading, bend }
+}
+
+fn stand(progress: Int, x: Int, y: Int) -> Keyframe { Keyframe { progress, point: Point { x, y } } }
+
+fn signal(progress: Int, x: Int, y: Int, cue: Cue, hand: Side) -> Keyframe {
+  Keyframe { ..stand(progress, x, y), signal: Signal { cue, hand } }
+}

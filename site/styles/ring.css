@@ -1,0 +1,41 @@
+/* Lengths in the ring are centimeters of grass. */
+.ring {
+  --chalk: #fff;
+  --grass: #24603f;
+  display: block;
+  width: 100%;
+  fill: none;
+  stroke-linejoin: round;
+  user-select: none;
+}
+
+.ring text { font-size: 52px; font-weight: 700; text-anchor: middle; dominant-baseline: central }
+.ring .grass { fill: var(--grass) }
+.ring .mown { fill: var(--chalk); opacity: 0.03 }
+.ring .ruler { fill: var(--chalk); opacity: 0.55; font-size: 42px; font-weight: 400; text-anchor: start; dominant-baseline: auto }
+
+.ring .halo { stroke: transparent; stroke-width: 120; stroke-linecap: round }
+.ring .bar { stroke: var(--chalk); stroke-width: 14 }
+.ring .stripes { stroke: var(--tunnel); stroke-dasharray: 0 28 28 0 }
+.ring .wings { stroke: var(--chalk); stroke-width: 32 }
+.ring .tube { stroke: var(--tunnel) }
+.ring .ribs { stroke: #ffffff59; stroke-dasharray: 8 22.7 }
+.ring .way-in { stroke: var(--dog); stroke-width: 12; stroke-linecap: round }
+.ring .cone circle { fill: var(--dog) }
+.ring .cone text { fill: var(--ink); letter-spacing: -3px }
+
+.ring .dog-line { stroke: var(--dog); stroke-width: 10; stroke-linecap: round; stroke-dasharray: 2 24 }
+.ring .line-end { fill: var(--dog) }
+.ring .line-end text { font-size: 46px }
+
+.ring .route { stroke: var(--chalk); stroke-width: 6; opacity: 0.7 }
+.ring .trail { stroke: var(--side); stroke-width: 18 }
+.ring .flagged-leg { stroke: var(--flag); stroke-width: 54; stroke-linecap: round }
+.ring .collision { fill: var(--flag); stroke: var(--chalk); stroke-width: 7 }
+.ring .crossing rect { fill: var(--ink); stroke: var(--side); stroke-width: 7 }
+.ring .crossing text { fill: #fff; font-size: 46px }
+
+.ring .pin { fill: #fff; stroke: var(--ink); stroke-width: 7 }
+.ring .keyframe text { fill: var(--ink) }
+.ring .lost .pin { fill: var(--flag); stroke: var(--chalk) }
+.ring .lost text { fill: #fff }
