@@ -1,5 +1,7 @@
 @import "stet/look";
+@import "./styles/layout.css";
 @import "./styles/ring.css";
+@import "./styles/timeline.css";
 
 @palette { color: #1f6f4a; gray: warm }
 

@@ -39,3 +39,18 @@
 .ring .keyframe text { fill: var(--ink) }
 .ring .lost .pin { fill: var(--flag); stroke: var(--chalk) }
 .ring .lost text { fill: #fff }
+
+.ring .runners { pointer-events: none }
+.ring .sight-line { stroke: #fff3c4; stroke-width: 5; stroke-dasharray: 22 16; opacity: 0.8 }
+.ring .ghost-handler { stroke: #fff; stroke-width: 8; stroke-dasharray: 18 14 }
+.ring .shirt { fill: #ff7a59; stroke: var(--ink); stroke-width: 6 }
+.ring .arm { stroke: #ffdcc0; stroke-width: 22; stroke-linecap: round }
+.ring .face { fill: #ffdcc0 }
+.ring .hair, .ring .ears { fill: #3b2314 }
+.ring .coat { fill: #e88f2a; stroke: var(--ink); stroke-width: 5 }
+.ring .blaze { fill: #fff }
+.ring .legs { stroke: #fff; stroke-width: 12; stroke-linecap: round }
+.ring .tail { stroke: #e88f2a; stroke-width: 15; stroke-linecap: round }
+.ring .underground { opacity: 0.45 }
+.ring .call { fill: #fff; font-size: 60px; stroke: var(--ink); stroke-width: 16; paint-order: stroke }
+.ring .unheard { fill: #ffb4ad; text-decoration: line-through }

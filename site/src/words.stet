@@ -1,0 +1,37 @@
+// How the page words its measurements.
+import ./rules/dog { Dog }
+
+pub fn meters(centimeters: Int) -> Text { "{tenths((centimeters + 5) / 10)} m" }
+
+// Times and speeds are rounded up, so that nothing is ever "0.00 s late", and a leg that's too fast
+// never seems to be at her top speed.
+pub fn seconds(milliseconds: Int) -> Text {
+  hundredths = milliseconds.ceil_div(10)
+  "{hundredths / 100}.{(hundredths % 100).zero_pad(2)} s"
+}
+
+pub fn speed(centimeters_a_second: Int) -> Text {
+  "{tenths(centimeters_a_second.ceil_div(10))} m/s"
+}
+
+fn tenths(count: Int) -> Text { "{count / 10}.{count % 10}" }
+
+// Finishes a sentence that begins "The dog is".
+pub fn whereabouts(dog: Dog, time: Int) -> Text {
+  distance = dog.distance_at(time)
+  if distance == 0 { return "at the start" }
+  if distance >= dog.length() { return "at the finish" }
+
+  index = dog.stretches.find_where(stretch => distance <= stretch.to) else return "running out"
+  stretch = dog.stretches[index]
+  name = "{stretch.kind.name} {index + 1}"
+  if distance < stretch.from {
+    return "{meters(max(dog.distance_to(index + 1) - distance, 10))} before {name}"
+  }
+
+  if stretch.kind == :tunnel { "in {name}" } else { "over {name}" }
+}
+
+expect [meters(0), meters(244), meters(245)] == ["0.0 m", "2.4 m", "2.5 m"]
+expect [seconds(0), seconds(1), seconds(12_050)] == ["0.00 s", "0.01 s", "12.05 s"]
+expect [speed(400), speed(401)] == ["4.0 m/s", "4.1 m/s"]

@@ -1,0 +1,18 @@
+.app { display: grid; grid-template: auto 1fr / minmax(0, 1fr); min-height: 100dvh }
+
+.top { display: flex; flex-wrap: wrap; align-items: center; gap: 0.25rem 2rem; padding: 0.4rem 1rem; border-bottom: 1px solid var(--border); background: var(--card) }
+.top h1 { display: flex; align-items: center; gap: 0.5rem; margin: 0; font-size: 1.1rem; white-space: nowrap }
+.top h1 svg { color: var(--primary-text) }
+
+.workbench { display: grid; grid-template-columns: minmax(0, 1fr); align-content: start }
+.stage { display: grid; grid-template-columns: minmax(0, 1fr) }
+.ringside { position: relative; display: grid; place-items: center; background: #17402a }
+.ring-frame { width: 100% }
+
+/* On a wide screen everything fits the window, and the ring takes the room that's left. */
+@media screen and (min-width: 60rem) {
+  .workbench { grid-template: minmax(0, 1fr) / minmax(0, 1fr) 22rem; height: 100%; min-height: 36rem; contain: size }
+  .stage { grid-template-rows: minmax(0, 1fr) auto }
+  .ringside { container-type: size; padding: 0.5rem }
+  .ring-frame { width: min(100cqw, 100cqh * 36 / 22); outline: 2px solid #ffffff40 }
+}
