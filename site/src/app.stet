@@ -3,6 +3,7 @@ import icons { Icon }
 import widgets/tooltips
 import ./state/document
 import ./views/ring { Ring }
+import ./views/timeline { Timeline }
 import ./views/transport { Transport }
 
 view Page() {
@@ -13,7 +14,9 @@ view Page() {
     <main class="workbench">
       <div class="stage">
         <Ring/>
-        if document.run is some(run) { <div class="deck"><Transport run={run}/></div> }
+        if document.run is some(run) {
+          <div class="deck"><Transport run={run}/><Timeline run={run}/></div>
+        }
       </div>
     </main>
     <tooltips.Tooltips/>

@@ -19,10 +19,10 @@ pub const club_night = sample(
     signal(400, 2300, 1500, :send_out, :right),
     stand(555, 2160, 1320),
     signal(620, 2030, 820, :turn_in, :left),
-    signal(765, 1530, 770, :send_out, :left),
-    signal(1040, 1780, 640, :go_on, :left),
-    stand(1225, 2130, 230),
-    stand(1400, 2650, 180),
+    signal(750, 1530, 800, :send_out, :left),
+    signal(1030, 1560, 620, :go_on, :left),
+    stand(1235, 2080, 220),
+    stand(1400, 2580, 170),
   ],
 )
 

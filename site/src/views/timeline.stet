@@ -1,0 +1,137 @@
+// The run from left to right, in a lane each for the dog, its side, her pace and her keyframes.
+import ../rules/flags { is_lost }
+import ../rules/frame { frame_time }
+import ../rules/pace { speed_needed }
+import ../rules/plan { Speed }
+import ../rules/route { letter, per_obstacle }
+import ../rules/run { Run }
+import ../state/document
+import ../state/playback
+import ../words
+
+// An arrow key moves the playhead by this many milliseconds.
+const arrow_step = 100
+
+// Her top speed is this percentage of the way up its lane.
+const limit_height = 68
+
+pub view Timeline(run: Run) {
+  <div class="timeline">
+    <div class="lane-names" aria-hidden="true">
+      for name in ["Dog", "Side", "Your pace", "Keyframes"] { <span>{name}</span> }
+    </div>
+    <div class="lanes">
+      <DogLane run={run}/>
+      <SideLane run={run}/>
+      <PaceLane run={run} top_speed={document.plan.handler_speed}/>
+      <KeyframeLane run={run}/>
+      <input
+        class="scrubber"
+        type="range"
+        aria-label="Playhead"
+        aria-valuetext={words.seconds(playback.time)}
+        min="0"
+        max={playback.duration}
+        value={playback.time}
+        on.input={playback.seek(value)}
+        on.keydown.left.prevent={playback.seek(playback.time - arrow_step)}
+        on.keydown.right.prevent={playback.seek(playback.time + arrow_step)}
+      />
+      <div class="playhead" style.left="{percent(run, playback.time)}%"></div>
+    </div>
+  </div>
+}
+
+fn percent(run: Run, time: Int) -> F64 { (F64(100 * time) / F64(run.dog.duration())).round_to(2) }
+
+view DogLane(run: Run) {
+  <div class="lane dog-lane">
+    for i, stretch in run.dog.stretches key i {
+      start = run.dog.time_of((i + 1) * per_obstacle)
+      if stretch.kind == :tunnel {
+        <span
+          class="in-tunnel"
+          style.left="{percent(run, start)}%"
+          style.width="{percent(run, run.dog.time_to_run(stretch.to) - start)}%"
+        ></span>
+      }
+      <span class="milestone" style.left="{percent(run, start)}%">"{i + 1}"</span>
+    }
+    for i, flag in run.flags key i {
+      if flag is :hits_dog(_) {
+        <span
+          class="milestone crash"
+          role="img"
+          aria-label="Collision"
+          style.left="{percent(run, run.time_of(flag))}%"
+        >
+          "!"
+        </span>
+      }
+    }
+  </div>
+}
+
+view SideLane(run: Run) {
+  <div class="lane">
+    for i, spell in run.spells() key i {
+      <span
+        class="spell dog-{spell.side.name}"
+        style.left="{percent(run, spell.from)}%"
+        style.width="{percent(run, spell.to - spell.from)}%"
+      >
+        <span>"Dog on {spell.side.name}"</span>
+      </span>
+    }
+    for i, crossing in run.crossings key i {
+      <span class="change" style.left="{percent(run, crossing.frame * frame_time)}%">
+        {crossing.kind.label}
+      </span>
+    }
+  </div>
+}
+
+// Each leg is a bar whose height is the speed that it needs. Her top speed is a line across them.
+view PaceLane(run: Run, top_speed: Speed) {
+  <div class="lane">
+    for leg in 1..run.stops.size {
+      (from, to) = (run.stops[leg - 1], run.stops[leg])
+      needed = speed_needed(from, to)
+      height = min(needed.map(speed => speed * limit_height / top_speed) else 100, 100)
+      <span
+        class="leg"
+        class.too-fast={to.is_too_fast}
+        style.left="{percent(run, from.due)}%"
+        style.width="{percent(run, to.due - from.due)}%"
+        style.height="{height}%"
+      >
+        if needed is some(speed) { <span>{words.speed(speed)}</span> }
+      </span>
+    }
+    <span class="limit" style.bottom="{limit_height}%">"top speed"</span>
+  </div>
+}
+
+view KeyframeLane(run: Run) {
+  <div class="lane keyframe-lane">
+    for i, stop in run.stops key i {
+      if stop.late_by() > 0 {
+        <span
+          class="delay"
+          style.left="{percent(run, stop.due)}%"
+          style.width="{percent(run, min(stop.arrives, run.dog.duration()) - stop.due)}%"
+        ></span>
+      }
+      <button
+        class="plain key"
+        class.has-signal={run.verdicts[i] is not none}
+        class.lost={is_lost(run.verdicts[i])}
+        aria-label="Timing of {letter(i)}"
+        style.left="{percent(run, stop.due)}%"
+        on.click={playback.seek(stop.due)}
+      >
+        {letter(i)}
+      </button>
+    }
+  </div>
+}

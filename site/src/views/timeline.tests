@@ -1,0 +1,41 @@
+import test_tabs { BrowserTab, css }
+import ../helpers { drawn_at, open_straight }
+import ../rules/fixtures { signal, stand }
+
+with test_tabs
+
+// When something on the timeline begins and ends, in tenths of a second, as measured on the screen.
+fn extent(tab: BrowserTab, selector: Str) -> (F64, F64) {
+  (lanes, box) = (tab.bounding_box(css(".lanes")), tab.bounding_box(css(selector)))
+  (
+    ((box.x - lanes.x) / lanes.width * 46.0).round(),
+    ((box.x + box.width - lanes.x) / lanes.width * 46.0).round(),
+  )
+}
+
+test "scrubbing moves the pair, and the side changes at each crossing" {
+  tab = open_straight([
+    stand(0, 1700, 1400), stand(200, 1700, 700), stand(300, 1700, 850), stand(400, 1700, 1170),
+  ])
+  expect tab.texts(css(".change")) == ["in front", "behind"]
+  expect tab.count(css(".spell.dog-left")) == 2 and tab.count(css(".spell.dog-right")) == 1
+
+  tab.type("Playhead", "900")
+  expect drawn_at(tab, ".dog") == "550 1000" and drawn_at(tab, ".handler") == "1700 1050"
+  expect tab.is_visible("On your left") and tab.is_visible("Dog 4.5 m before tunnel 2")
+  tab.type("Playhead", "1600")
+  tab.press_in("Playhead", "right")
+  expect tab.texts(css(".clock")) == ["1.70 s"] and tab.is_visible("On your right")
+}
+
+test "the lanes show the tunnel, each leg's pace and how late she is" {
+  tab = open_straight([stand(0, 300, 1300), signal(100, 900, 1300), stand(300, 1500, 1300)])
+  expect tab.texts(css(".leg")) == ["7.5 m/s", "2.0 m/s"]
+  expect extent(tab, ".leg.too-fast") == (0.0, 8.0)
+  expect extent(tab, ".delay") == (8.0, 15.0)
+  expect extent(tab, ".in-tunnel") == (18.0, 28.0)
+  expect extent(tab, ".spell") == (0.0, 46.0)
+  expect tab.texts(css(".key.lost")) == ["B"] and tab.texts(css(".keyframe.lost")) == ["B"]
+  expect tab.attribute(css(".flagged-leg"), "points") == "300,1300 900,1300"
+  expect tab.attribute(css(".trail.dog-left"), "points") == "300,1300 900,1300 1500,1300 1500,1300"
+}
