@@ -1,5 +1,6 @@
 @import "stet/look";
 @import "./styles/layout.css";
+@import "./styles/panel.css";
 @import "./styles/ring.css";
 @import "./styles/timeline.css";
 

@@ -3,6 +3,7 @@
 .top { display: flex; flex-wrap: wrap; align-items: center; gap: 0.25rem 2rem; padding: 0.4rem 1rem; border-bottom: 1px solid var(--border); background: var(--card) }
 .top h1 { display: flex; align-items: center; gap: 0.5rem; margin: 0; font-size: 1.1rem; white-space: nowrap }
 .top h1 svg { color: var(--primary-text) }
+.top .tools { display: flex; gap: 0.15rem; margin-inline-start: auto }
 
 .workbench { display: grid; grid-template-columns: minmax(0, 1fr); align-content: start }
 .stage { display: grid; grid-template-columns: minmax(0, 1fr) }

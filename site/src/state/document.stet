@@ -1,18 +1,65 @@
-// The plan that's open, and the run that follows from it.
+// The plan that's open, its history, and the run that follows from it.
 import storage
+import extra/undo { History }
 import ../rules/plan { Plan }
 import ../rules/run { Run }
 import ../samples
 
 pub type Outcome = no_course | blocked(number: Int) | played(Run)
 
-live saved = storage.slot("plan", samples.club_night)
+live saved = storage.slot("plan", samples.club_night, on.outside_change: forget_history())
+var history = History<Plan>.new(max_steps: 200)
 
-pub live plan: Plan = @saved.value
+// While something is being dragged, the page shows this in place of what's saved.
+var draft: Plan? = none
+
+pub live plan: Plan = @draft else @saved.value
 pub live outcome = play_out(@plan)
 pub live run: Run? = if @outcome is :played(played) { played } else { none }
+pub live can_undo = @history.can_undo()
+pub live can_redo = @history.can_redo()
+pub live is_unreadable = @saved.is_unreadable
 
 fn play_out(open: Plan) -> Outcome {
   if open.obstacles.is_empty() { return :no_course }
   :played(Run(open) catch blocked { return :blocked(blocked.number) })
+}
+
+// Shows a change without saving it. `keep` then makes all that was previewed one step to undo.
+pub fn preview(make_change: fn(edit Plan)) {
+  var changed = @plan
+  make_change(edit changed)
+  @draft = changed
+}
+
+pub fn keep() {
+  changed = @draft.take() else return
+  if changed == @saved.value { return }
+  @history.record(@saved.value)
+  @saved.set(changed)
+}
+
+pub fn discard() { @draft = none }
+
+pub fn change(make_change: fn(edit Plan)) {
+  preview(make_change)
+  keep()
+}
+
+pub fn undo() {
+  discard()
+  var current = copy @saved.value
+  if @history.undo(edit current) { @saved.set(current) }
+}
+
+pub fn redo() {
+  discard()
+  var current = copy @saved.value
+  if @history.redo(edit current) { @saved.set(current) }
+}
+
+// Another tab has saved the plan, and an undo here would erase its work.
+fn forget_history() {
+  discard()
+  @history.clear()
 }

@@ -1,0 +1,50 @@
+// What each flag means, in the handler's own terms.
+import ./rules/flags { Flag }
+import ./rules/pace { speed_needed }
+import ./rules/route { letter }
+import ./rules/run { Run }
+import ./words
+
+pub data Advice { problem: Text, remedy: Text }
+
+pub fn advise(run: Run, flag: Flag) -> Advice {
+  match flag {
+    :too_fast(leg) => Advice {
+      problem: match speed_needed(run.stops[leg - 1], run.stops[leg]) {
+        some(speed) => "{leg_name(leg)} needs {words.speed(speed)}"
+        none => "{leg_name(leg)} has no time at all"
+      },
+      remedy: "That's beyond your top speed. Bring the two closer in the ring, or drag them apart on the timeline.",
+    }
+    :lost_signal(keyframe) => advise_on_signal(run, keyframe)
+    :hits_obstacle(leg, obstacle) => Advice {
+      problem: "{leg_name(leg)} runs into {run.dog.stretches[obstacle].kind.name} {obstacle + 1}",
+      remedy: "Add a keyframe that takes you round it.",
+    }
+    :hits_dog(_) => Advice {
+      problem: "Collision with the dog {words.whereabouts(run.dog, run.time_of(flag))}",
+      remedy: "Get off its line sooner, or wait until it has passed.",
+    }
+  }
+}
+
+fn advise_on_signal(run: Run, keyframe: Size) -> Advice {
+  name = "Signal {letter(keyframe)}"
+  match run.verdicts[keyframe] else panic("only a signal can be lost") {
+    :late(time) => Advice {
+      problem: "{name} is {words.seconds(time)} late",
+      remedy: "You can't get there in time. Ease the legs before it.",
+    }
+    :in_tunnel => Advice {
+      problem: "{name} comes while the dog is in a tunnel",
+      remedy: "Give it before the dog goes in, or once it's out.",
+    }
+    :out_of_view => Advice {
+      problem: "{name} is out of the dog's view",
+      remedy: "You're behind it. Get further ahead, or signal sooner.",
+    }
+    :counts => panic("a signal that counts isn't flagged")
+  }
+}
+
+fn leg_name(leg: Int) -> Text { "Leg {letter(leg - 1)}–{letter(leg)}" }

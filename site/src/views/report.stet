@@ -1,0 +1,77 @@
+// The two speeds, and how the run goes at them.
+import icons { Icon }
+import ../advice { advise }
+import ../rules/plan { Speed }
+import ../rules/run { Run }
+import ../state/document
+import ../state/playback
+import ../words
+
+pub view Speeds() {
+  <section class="speeds" aria-label="Speeds">
+    <SpeedSlider
+      label="Dog's speed"
+      speed={document.plan.dog_speed}
+      on.slide={document.preview(plan => plan.dog_speed = value)}
+    />
+    <SpeedSlider
+      label="Your top speed"
+      speed={document.plan.handler_speed}
+      on.slide={document.preview(plan => plan.handler_speed = value)}
+    />
+  </section>
+}
+
+view SpeedSlider(label: Str, speed: Speed, on.slide: Speed) {
+  <label class="slider">
+    <span>{label}</span>
+    <input
+      type="range"
+      aria-label={label}
+      aria-valuetext={words.speed(speed)}
+      min="100"
+      max="900"
+      step="10"
+      value={speed}
+      on.input={on.slide(value)}
+      on.change={document.keep()}
+    />
+    <b>{words.speed(speed)}</b>
+  </label>
+}
+
+pub view Figures(run: Run) {
+  live signals = run.verdicts.count(verdict => verdict is not none)
+
+  <dl class="figures">
+    <div><dt>"Time"</dt><dd>{words.seconds(run.dog.duration())}</dd></div>
+    <div><dt>"Dog runs"</dt><dd>{words.meters(run.dog.length())}</dd></div>
+    <div><dt>"You run"</dt><dd>{words.meters(run.handler_distance())}</dd></div>
+    <div>
+      <dt>"Good signals"</dt>
+      <dd>"{run.verdicts.count(verdict => verdict == :counts)} of {@signals}"</dd>
+    </div>
+  </dl>
+}
+
+pub view Flags(run: Run) {
+  <section class="flags">
+    <h2>
+      "Flags" if not run.flags.is_empty() { <span class="badge danger">"{run.flags.size}"</span> }
+    </h2>
+    if run.flags.is_empty() {
+      <p class="all-clear">
+        <Icon name={icons.circle_check}/>
+        "No flags. Every leg is within your speed, no signal is lost, and nothing collides."
+      </p>
+    }
+    for i, flag in run.flags_in_order() key i {
+      advice = advise(run, flag)
+      <button class="plain flag" on.click={playback.seek(run.time_of(flag))}>
+        <Icon name={icons.flag}/>
+        <strong>{advice.problem}</strong>
+        <small>{advice.remedy}</small>
+      </button>
+    }
+  </section>
+}

@@ -1,0 +1,65 @@
+import test_tabs { css, open_blank_tab, open_tab, role }
+import ../helpers { open_straight }
+import ../rules/fixtures { signal, stand }
+
+with test_tabs
+
+test "each kind of flag is listed in the order that it happens, and leads to its moment" {
+  tab = open_straight([
+    signal(0, 300, 1300), signal(100, 900, 1300), signal(240, 1200, 1200), signal(350, 1200, 800),
+  ])
+  expect tab.texts(css(".flag strong")) == [
+    "Leg A–B needs 7.5 m/s",
+    "Signal B is 0.70 s late",
+    "Signal C comes while the dog is in a tunnel",
+    "Signal D is out of the dog's view",
+    "Leg C–D runs into tunnel 2",
+  ]
+  expect tab.texts(css(".figures dd")) == ["4.60 s", "23.0 m", "13.2 m", "1 of 4"]
+  tab.click(css(".flag", showing: "Signal C"))
+  expect tab.texts(css(".clock")) == ["2.60 s"]
+}
+
+test "a collision is listed, and marked in the ring and on the timeline" {
+  tab = open_straight([stand(0, 1800, 1000)])
+  expect tab.texts(css(".flag strong")) == ["Collision with the dog 2.6 m before jump 3"]
+  expect tab.attribute(css(".collision"), "transform") == "translate(1800 1000)"
+  expect tab.count(css(".crash")) == 1
+}
+
+test "a faster handler or a slower dog clears the flags, and the speeds are saved" {
+  tab = open_straight([stand(0, 300, 1300), signal(100, 900, 1300)])
+  tab.type("Your top speed", "740")
+  expect tab.texts(css(".flag strong")) == ["Leg A–B needs 7.5 m/s", "Signal B is 0.02 s late"]
+  tab.type("Your top speed", "750")
+  expect tab.is_visible(css(".all-clear"))
+  tab.click("Undo")
+  expect not tab.is_visible(css(".all-clear"))
+  tab.type("Dog's speed", "250")
+  tab.reload()
+  expect tab.is_visible(css(".all-clear"))
+  expect tab.texts(css(".speeds b")) == ["2.5 m/s", "7.4 m/s"]
+}
+
+test "undo can't erase what another tab has done" {
+  tab = open_straight([])
+  other = open_tab("/")
+  tab.type("Dog's speed", "600")
+  expect tab.is_enabled("Undo")
+  other.type("Your top speed", "200")
+  expect tab.texts(css(".speeds b")) == ["6.0 m/s", "2.0 m/s"] and tab.is_disabled("Undo")
+}
+
+test "the page goes on working when it can't save" {
+  tab = open_straight([])
+  tab.set_storage_full(true)
+  tab.type("Dog's speed", "600")
+  expect tab.texts(css(".speeds b")) == ["6.0 m/s", "4.0 m/s"]
+}
+
+test "the page says so if the saved plan can't be read" {
+  tab = open_blank_tab()
+  tab.store(:local, "plan", "not a plan")
+  tab.visit("/")
+  expect tab.has_text(role(:alert), "couldn't be read")
+}

@@ -1,0 +1,21 @@
+.panel { overflow-y: auto; border-inline-start: 1px solid var(--border) }
+.panel > * { margin: 0; padding: 0.85rem 1rem; border-bottom: 1px solid var(--border) }
+.panel > :last-child { border-bottom: 0 }
+.panel > section { display: grid; grid-template-columns: minmax(0, 1fr); gap: 0.55rem }
+.panel h2 { display: flex; align-items: center; gap: 0.5rem; margin: 0; font-size: 1rem }
+.panel p { margin: 0 }
+
+.slider { grid-template-columns: 6.3rem minmax(0, 1fr) 3.3rem; align-items: center; gap: 0.5rem }
+.slider b { font-variant-numeric: tabular-nums; text-align: end; white-space: nowrap }
+
+.figures { display: flex; justify-content: space-between; gap: 0.5rem }
+.figures dt { color: var(--muted-foreground); font-size: 0.75rem; font-weight: 400 }
+.figures dd { margin: 0; font-size: 1.1rem; font-weight: 650; font-variant-numeric: tabular-nums }
+
+.flag, .all-clear { display: grid; grid-template-columns: auto 1fr; gap: 0 0.55rem; padding: 0.5rem 0.7rem; border-radius: var(--radius); text-align: start; white-space: normal }
+.flag svg, .all-clear svg { margin-top: 0.2rem }
+.flag { background: color-mix(in srgb, var(--flag) 9%, var(--card)) }
+.flag:hover { background: color-mix(in srgb, var(--flag) 16%, var(--card)) }
+.flag svg { color: var(--flag) }
+.flag small { grid-column: 2; color: var(--muted-foreground) }
+.all-clear { background: color-mix(in srgb, var(--primary) 14%, var(--card)) }
