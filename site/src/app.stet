@@ -2,13 +2,15 @@
 import icons { Icon }
 import widgets/tooltips
 import ./state/document
+import ./state/grip
+import ./views/keyframe_editor { KeyframeEditor }
 import ./views/report { Figures, Flags, Speeds }
 import ./views/ring { Ring }
 import ./views/timeline { Timeline }
 import ./views/transport { Transport }
 
 view Page() {
-  <div class="app">
+  <div class="app" on.keydown.escape={grip.cancel()}>
     <header class="top">
       <h1><Icon name={icons.paw_print}/>"Dog and Handler Paths"</h1>
       <div class="tools">
@@ -46,6 +48,7 @@ view Page() {
         <Speeds/>
         if document.run is some(run) {
           <Figures run={run}/>
+          <KeyframeEditor run={run}/>
           <Flags run={run}/>
         }
       </aside>

@@ -2,6 +2,8 @@
 import json
 import test_tabs { BrowserTab, css, open_blank_tab }
 import ./rules/fixtures { straight_plan }
+import ./rules/geometry { Point }
+import ./rules/plan { Plan }
 import ./rules/route { Keyframe }
 
 // Opens the page on the straight course that rules/fixtures.tests describes.
@@ -17,3 +19,25 @@ pub fn drawn_at(tab: BrowserTab, selector: Str) -> Text {
   transform = tab.attribute(css(selector), "transform") else panic("it has no transform")
   (transform.strip_prefix("translate(") else panic("it isn't placed")).cut(')').0
 }
+
+pub const ring = css("#ring")
+
+// Presses on one point of the ring and moves to another, without letting go.
+pub fn pull(tab: BrowserTab, from: (F64, F64), to: (F64, F64)) {
+  tab.point_at(ring, from.0, from.1)
+  tab.pointer_down()
+  tab.point_at(ring, to.0, to.1)
+}
+
+pub fn click_grass(tab: BrowserTab, x: F64, y: F64) {
+  tab.point_at(ring, x, y)
+  tab.pointer_down()
+  tab.pointer_up()
+}
+
+pub fn saved(tab: BrowserTab) -> Plan {
+  json.try_decode<Plan>(tab.stored(:local, "plan") else "") else panic("no plan is saved")
+}
+
+// A pixel is about four centimeters of grass.
+pub fn is_near(point: Point, x: Int, y: Int) -> Bool { point.distance(Point { x, y }) <= 6 }

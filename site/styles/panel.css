@@ -19,3 +19,10 @@
 .flag svg { color: var(--flag) }
 .flag small { grid-column: 2; color: var(--muted-foreground) }
 .all-clear { background: color-mix(in srgb, var(--primary) 14%, var(--card)) }
+
+/* The editor keeps its height, so that the flags below don't jump when one is clicked. */
+.editor { min-height: 12.25rem; align-content: space-between }
+.editor h2 small { color: var(--muted-foreground); font-weight: 400 }
+.setting { display: flex; align-items: center; gap: 0.5rem }
+.setting > :first-child { flex: 0 0 3rem }
+.setting > :is(input, select) { flex: 1; min-width: 0 }

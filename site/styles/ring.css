@@ -54,3 +54,12 @@
 .ring .underground { opacity: 0.45 }
 .ring .call { fill: #fff; font-size: 60px; stroke: var(--ink); stroke-width: 16; paint-order: stroke }
 .ring .unheard { fill: #ffb4ad; text-decoration: line-through }
+
+/* Only the grass and the pieces that can be moved take the pointer. */
+#ring { touch-action: none }
+#ring > * { pointer-events: none }
+#ring > .ground { pointer-events: auto; cursor: crosshair }
+#ring > .piece { pointer-events: auto; cursor: grab; outline: none }
+.piece:is(:hover, :focus-visible) .halo { stroke: #ffffff38 }
+.piece[aria-pressed="true"] .halo { stroke: #ffffff60 }
+.ring .keyframe .halo { fill: transparent; stroke-width: 40 }

@@ -49,3 +49,4 @@
 .key.has-signal::before { border-radius: 4px; rotate: 45deg }
 .lane > .key.lost { color: #fff }
 .key.lost::before { border-color: var(--flag); background: var(--flag) }
+.key[aria-pressed="true"]::before { outline: 3px solid var(--ring); outline-offset: 1px }

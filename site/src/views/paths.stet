@@ -65,7 +65,7 @@ pub view KeyframeDrawing(keyframe: Keyframe, index: Size, run: Run?) {
     class.lost={run is some(played) and is_lost(played.verdicts[index])}
     transform={placed(keyframe.point)}
   >
-    <circle class="halo" r="30"/>
+    <circle class="halo" r="66"/>
     if keyframe.signal is none {
       <circle class="pin" r="42"/>
     } else {

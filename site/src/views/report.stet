@@ -1,9 +1,11 @@
 // The two speeds, and how the run goes at them.
 import icons { Icon }
 import ../advice { advise }
+import ../rules/flags { Flag }
 import ../rules/plan { Speed }
 import ../rules/run { Run }
 import ../state/document
+import ../state/keyframes
 import ../state/playback
 import ../words
 
@@ -55,6 +57,13 @@ pub view Figures(run: Run) {
 }
 
 pub view Flags(run: Run) {
+  fn show(flag: Flag) {
+    match flag {
+      :too_fast(index) | :lost_signal(index) | :hits_obstacle(index, _) => keyframes.select(index)
+      :hits_dog(_) => playback.seek(run.time_of(flag))
+    }
+  }
+
   <section class="flags">
     <h2>
       "Flags" if not run.flags.is_empty() { <span class="badge danger">"{run.flags.size}"</span> }
@@ -67,7 +76,7 @@ pub view Flags(run: Run) {
     }
     for i, flag in run.flags_in_order() key i {
       advice = advise(run, flag)
-      <button class="plain flag" on.click={playback.seek(run.time_of(flag))}>
+      <button class="plain flag" on.click={show(flag)}>
         <Icon name={icons.flag}/>
         <strong>{advice.problem}</strong>
         <small>{advice.remedy}</small>

@@ -1,28 +1,90 @@
-// The ring, where the run is shown.
-import ../rules/geometry { ring_height, ring_width }
+// The ring, where the run is shown and its pieces are moved.
+import ../rules/geometry { Offset, ring_height, ring_width }
+import ../rules/route { letter }
 import ../state/document
+import ../state/grip
+import ../state/keyframes
 import ../state/playback
 import ./paths { DogLine, HandlerLine, KeyframeDrawing }
 import ./runners { Runners }
 import ./scenery { Grass, ObstacleDrawing }
+import ./svg { placed }
 
 pub view Ring() {
   <div class="ringside">
     <div class="ring-frame">
-      <svg class="ring" viewBox="0 0 {ring_width} {ring_height}" role="group" aria-label="The ring">
-        <Grass/>
+      <svg
+        id="ring"
+        class="ring"
+        viewBox="0 0 {ring_width} {ring_height}"
+        role="group"
+        aria-label="The ring"
+      >
+        <g
+          class="ground"
+          on.click={keyframes.stand_at(grip.in_ring(event.client_x, event.client_y).point())}
+        >
+          <Grass/>
+        </g>
         if document.run is some(run) { <DogLine dog={run.dog}/> }
-        for i, obstacle in document.plan.obstacles {
-          <ObstacleDrawing obstacle={obstacle} number={i + 1}/>
-        }
-        <HandlerLine route={document.plan.route} run={document.run}/>
-        for i, keyframe in document.plan.route.keyframes key i {
-          <KeyframeDrawing keyframe={keyframe} index={i} run={document.run}/>
-        }
-        if document.run is some(run) {
-          <Runners run={run} route={document.plan.route} time={playback.time}/>
-        }
+        <Handling/>
       </svg>
     </div>
   </div>
+}
+
+view Handling() {
+  for i, obstacle in document.plan.obstacles {
+    <ObstacleDrawing obstacle={obstacle} number={i + 1}/>
+  }
+  <HandlerLine route={document.plan.route} run={document.run}/>
+  if document.run is some(run) {
+    here = run.at(playback.time).handler
+    <circle
+      class="piece"
+      r="70"
+      fill="transparent"
+      transform={placed(here)}
+      on.pointerdown={grip.press(:handler(here), event)}
+    />
+  }
+  for i, keyframe in document.plan.route.keyframes key i {
+    <g
+      class="piece"
+      role="button"
+      tabindex="0"
+      aria-label="Keyframe {letter(i)}"
+      aria-pressed={keyframes.selected == i}
+      on.pointerdown={
+        keyframes.select(i)
+        grip.press(:keyframe(keyframe.point), event)
+      }
+      on.keydown={
+        offset = nudge(event) else return
+        keyframes.select(i)
+        keyframes.change(it => it.point = it.point.moved(offset))
+      }
+    >
+      <KeyframeDrawing keyframe={keyframe} index={i} run={document.run}/>
+    </g>
+  }
+  if document.run is some(run) {
+    <Runners run={run} route={document.plan.route} time={playback.time}/>
+  }
+}
+
+// How far a key moves the piece that has the focus. Enter only selects it.
+fn nudge(event: KeyEvent) -> Offset? {
+  step = if event.shift { 50 } else { 10 }
+  (x, y) = match event.key {
+    "ArrowLeft" => (-step, 0)
+    "ArrowRight" => (step, 0)
+    "ArrowUp" => (0, -step)
+    "ArrowDown" => (0, step)
+    "Enter" => (0, 0)
+    else => return none
+  }
+
+  event.prevent_default()
+  Offset { x, y }
 }

@@ -6,6 +6,8 @@ import ../rules/plan { Speed }
 import ../rules/route { letter, per_obstacle }
 import ../rules/run { Run }
 import ../state/document
+import ../state/grip
+import ../state/keyframes
 import ../state/playback
 import ../words
 
@@ -113,6 +115,11 @@ view PaceLane(run: Run, top_speed: Speed) {
 }
 
 view KeyframeLane(run: Run) {
+  fn shift(index: Size, progress: Int) {
+    keyframes.select(index)
+    keyframes.change(keyframe => keyframe.progress += progress)
+  }
+
   <div class="lane keyframe-lane">
     for i, stop in run.stops key i {
       if stop.late_by() > 0 {
@@ -128,7 +135,14 @@ view KeyframeLane(run: Run) {
         class.lost={is_lost(run.verdicts[i])}
         aria-label="Timing of {letter(i)}"
         style.left="{percent(run, stop.due)}%"
-        on.click={playback.seek(stop.due)}
+        aria-pressed={keyframes.selected == i}
+        on.click={keyframes.select(i)}
+        on.pointerdown={
+          keyframes.select(i)
+          grip.press(:timing, event)
+        }
+        on.keydown.left.prevent={shift(i, -5)}
+        on.keydown.right.prevent={shift(i, 5)}
       >
         {letter(i)}
       </button>

@@ -1,0 +1,61 @@
+// Dragging, in the ring and on the timeline. A drag previews a change to whatever is selected, and
+// that's kept at the drop, or discarded if the drag is interrupted.
+import page
+import extra/sortable/dragging
+import ../rules/geometry { Point, ring_width }
+import ../rules/vector { Vector }
+import ./document
+import ./keyframes
+
+// A piece in the ring has the point that it's picked up from.
+pub type Piece = keyframe(Point) | handler(Point) | timing
+
+var held = Piece.timing
+var pressed_at = Vector {}
+
+live drag = dragging.drag<Piece>(
+  on.lift: lift(value),
+  on.follow: follow(),
+  on.drop: document.keep(),
+  on.cancel: document.discard(),
+)
+
+pub fn press(piece: Piece, event: PointerEvent) {
+  if @drag.begin(piece, event.handle, on_handle: true) {
+    @pressed_at = in_ring(event.client_x, event.client_y)
+  }
+}
+
+pub fn cancel() {
+  @drag.stop()
+  document.discard()
+}
+
+// The place on the grass that's under a point of the window.
+pub fn in_ring(x: F64, y: F64) -> Vector {
+  box = page.rect("#ring") else panic("the ring is on the page")
+  Vector { x: x - box.x, y: y - box.y } * (F64(ring_width) / box.width)
+}
+
+fn lift(piece: Piece) {
+  @held = piece
+  if piece is :handler(_) { keyframes.open_at_playhead() }
+  follow()
+}
+
+fn follow() {
+  moved = in_ring(@drag.pointer.x, @drag.pointer.y) - @pressed_at
+  match @held {
+    :keyframe(from) | :handler(from) =>
+      keyframes.preview(keyframe => keyframe.point = (Vector.at(from) + moved).point())
+    :timing => retime(@drag.pointer.x)
+  }
+}
+
+fn retime(x: F64) {
+  (some(run), some(box)) = (document.run, page.rect(".lanes")) else return
+  duration = run.dog.duration()
+  progress =
+    run.dog.progress_at(((x - box.x) / box.width * F64(duration)).to_int_clamped(0, duration))
+  keyframes.preview(keyframe => keyframe.progress = progress)
+}
