@@ -5,6 +5,11 @@
 .top h1 svg { color: var(--primary-text) }
 .top .tools { display: flex; gap: 0.15rem; margin-inline-start: auto }
 
+main, main > [role="tabpanel"] { display: grid; grid-template-columns: minmax(0, 1fr); margin: 0; padding: 0 }
+
+.no-run { display: grid; place-content: center; justify-items: center; gap: 0.5rem; min-height: 10rem; text-align: center }
+.no-run > * { margin: 0 }
+
 .workbench { display: grid; grid-template-columns: minmax(0, 1fr); align-content: start }
 .stage { display: grid; grid-template-columns: minmax(0, 1fr) }
 .ringside { position: relative; display: grid; place-items: center; background: #17402a }

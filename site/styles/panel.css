@@ -26,3 +26,10 @@
 .setting { display: flex; align-items: center; gap: 0.5rem }
 .setting > :first-child { flex: 0 0 3rem }
 .setting > :is(input, select) { flex: 1; min-width: 0 }
+.panel:has(.order) .editor { position: sticky; top: 0; z-index: 1; background: var(--background) }
+.editor .row { --gap: 0.35rem }
+
+.order ul { gap: 0.25rem }
+.order li { padding-block: 0.1rem }
+.order .plain { display: inline-block; vertical-align: baseline; width: 5.5rem; text-align: start }
+.order .plain[aria-pressed="true"] { color: var(--primary-text); font-weight: 700 }

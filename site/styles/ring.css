@@ -63,3 +63,5 @@
 .piece:is(:hover, :focus-visible) .halo { stroke: #ffffff38 }
 .piece[aria-pressed="true"] .halo { stroke: #ffffff60 }
 .ring .keyframe .halo { fill: transparent; stroke-width: 40 }
+.ring .dial { fill: #fff; stroke: var(--ink); stroke-width: 8 }
+.ring .blocked .halo { stroke: var(--flag) }

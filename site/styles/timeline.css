@@ -1,4 +1,5 @@
-.deck { padding: 0.5rem 1rem 0.75rem; background: var(--card) }
+/* The deck keeps its height without a run, or the ring would move under an obstacle that's held. */
+.deck { min-height: 12.25rem; padding: 0.5rem 1rem 0.75rem; background: var(--card) }
 
 .transport { display: flex; flex-wrap: wrap; align-items: center; justify-content: space-between; gap: 0.25rem 1rem }
 .transport .buttons { display: flex; align-items: center; gap: 0.25rem }

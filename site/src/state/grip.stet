@@ -3,12 +3,14 @@
 import page
 import extra/sortable/dragging
 import ../rules/geometry { Point, ring_width }
-import ../rules/vector { Vector }
+import ../rules/obstacle { Obstacle, heading_near, site_near }
+import ../rules/vector { Vector, bearing }
 import ./document
 import ./keyframes
+import ./obstacles
 
 // A piece in the ring has the point that it's picked up from.
-pub type Piece = keyframe(Point) | handler(Point) | timing
+pub type Piece = keyframe(Point) | handler(Point) | timing | obstacle(Point) | dial(Point, Obstacle)
 
 var held = Piece.timing
 var pressed_at = Vector {}
@@ -44,12 +46,21 @@ fn lift(piece: Piece) {
 }
 
 fn follow() {
-  moved = in_ring(@drag.pointer.x, @drag.pointer.y) - @pressed_at
   match @held {
     :keyframe(from) | :handler(from) =>
-      keyframes.preview(keyframe => keyframe.point = (Vector.at(from) + moved).point())
+      keyframes.preview(keyframe => keyframe.point = carried(from))
     :timing => retime(@drag.pointer.x)
+    :obstacle(from) => obstacles.preview(obstacle => obstacle.center = site_near(carried(from)))
+    :dial(from, before) => {
+      turn = bearing(before.center, carried(from)) - bearing(before.center, from)
+      obstacles.preview(obstacle => obstacle.heading = heading_near(F64(before.heading) + turn))
+    }
   }
+}
+
+// Where a point gets to if it moves as the pointer has.
+fn carried(from: Point) -> Point {
+  (Vector.at(from) + in_ring(@drag.pointer.x, @drag.pointer.y) - @pressed_at).point()
 }
 
 fn retime(x: F64) {

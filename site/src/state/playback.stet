@@ -13,8 +13,10 @@ pub var is_slow = false
 pub live duration = document.run?.dog.duration() else 0
 pub live time = (@position * F64(@duration)).round().to_int_clamped(0, @duration)
 
+pub fn pause() { @is_playing = false }
+
 pub fn seek(moment: Int) {
-  @is_playing = false
+  pause()
   if @duration > 0 { @position = F64(moment.clamp(0, @duration)) / F64(@duration) }
 }
 

@@ -1,9 +1,12 @@
 // The ring, where the run is shown and its pieces are moved.
 import ../rules/geometry { Offset, ring_height, ring_width }
+import ../rules/obstacle { site_near }
 import ../rules/route { letter }
 import ../state/document
 import ../state/grip
 import ../state/keyframes
+import ../state/mode
+import ../state/obstacles
 import ../state/playback
 import ./paths { DogLine, HandlerLine, KeyframeDrawing }
 import ./runners { Runners }
@@ -20,20 +23,63 @@ pub view Ring() {
         role="group"
         aria-label="The ring"
       >
-        <g
-          class="ground"
-          on.click={keyframes.stand_at(grip.in_ring(event.client_x, event.client_y).point())}
-        >
+        <g class="ground" on.click={click_grass(event)}>
           <Grass/>
         </g>
         if document.run is some(run) { <DogLine dog={run.dog}/> }
-        <Handling/>
+        if mode.current == :course { <CoursePieces/> } else { <RoutePieces/> }
+        if document.run is some(run) {
+          <Runners run={run} route={document.plan.route} time={playback.time}/>
+        }
       </svg>
     </div>
   </div>
 }
 
-view Handling() {
+fn click_grass(event: PointerEvent) {
+  if event.click_count > 1 { return }
+  point = grip.in_ring(event.client_x, event.client_y).point()
+  if mode.current == :course { obstacles.add_at(:jump, point) } else { keyframes.stand_at(point) }
+}
+
+view CoursePieces() {
+  <g opacity="0.25"><HandlerLine route={document.plan.route} run={none}/></g>
+  for i, obstacle in document.plan.obstacles {
+    <g
+      class="piece"
+      class.blocked={document.outcome is :blocked(number) and number == i + 1}
+      role="button"
+      tabindex="0"
+      aria-label="Obstacle {i + 1}"
+      aria-pressed={obstacles.selected == i}
+      on.pointerdown={
+        obstacles.select(obstacle.id)
+        grip.press(:obstacle(obstacle.center), event)
+      }
+      on.keydown={
+        offset = nudge(event) else return
+        obstacles.select(obstacle.id)
+        obstacles.change(it => it.center = site_near(it.center.moved(offset)))
+      }
+    >
+      <ObstacleDrawing obstacle={obstacle} number={i + 1}/>
+    </g>
+  }
+  if obstacles.selected is some(index) {
+    chosen = document.plan.obstacles[index]
+    handle = chosen.point_at(chosen.reach() + (if chosen.kind == :jump { 150.0 } else { 50.0 }))
+    <g
+      class="piece dial"
+      transform={placed(handle)}
+      on.pointerdown={grip.press(:dial(handle, chosen), event)}
+    >
+      <circle r="42"/>
+      <path d="M19 9A21 21 0 1 1 17 -12M20 -27V-9H2" fill="none"/>
+    </g>
+  }
+}
+
+view RoutePieces() {
   for i, obstacle in document.plan.obstacles {
     <ObstacleDrawing obstacle={obstacle} number={i + 1}/>
   }
@@ -67,9 +113,6 @@ view Handling() {
     >
       <KeyframeDrawing keyframe={keyframe} index={i} run={document.run}/>
     </g>
-  }
-  if document.run is some(run) {
-    <Runners run={run} route={document.plan.route} time={playback.time}/>
   }
 }
 

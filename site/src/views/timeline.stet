@@ -8,6 +8,7 @@ import ../rules/run { Run }
 import ../state/document
 import ../state/grip
 import ../state/keyframes
+import ../state/mode
 import ../state/playback
 import ../words
 
@@ -135,6 +136,7 @@ view KeyframeLane(run: Run) {
         class.lost={is_lost(run.verdicts[i])}
         aria-label="Timing of {letter(i)}"
         style.left="{percent(run, stop.due)}%"
+        disabled={mode.current != :handling}
         aria-pressed={keyframes.selected == i}
         on.click={keyframes.select(i)}
         on.pointerdown={

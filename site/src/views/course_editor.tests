@@ -1,0 +1,80 @@
+import test_tabs { BrowserTab, css }
+import ../helpers { click_grass, drawn_at, is_near, open_straight, pull, saved }
+import ../rules/fixtures { stand }
+
+with test_tabs
+
+fn open_course() -> BrowserTab {
+  tab = open_straight([stand(0, 700, 1300), stand(200, 1000, 1300), stand(300, 1700, 1300)])
+  tab.click("Course")
+  tab
+}
+
+test "a click on the grass adds the next jump, facing the dog" {
+  tab = open_course()
+  click_grass(tab, 2015.0, 1700.0)
+  added = saved(tab).obstacles[3]
+  expect is_near(added.center, 2015, 1700) and added.heading == 90
+  expect tab.texts(css(".editor h2")) == ["Jump 4"]
+  expect tab.texts(css(".milestone")) == ["1", "2", "3", "4"]
+}
+
+test "an obstacle is moved and turned by dragging, and stops short of the fence" {
+  tab = open_course()
+  pull(tab, (2000.0, 1000.0), (3590.0, 1000.0))
+  tab.pointer_up()
+  pull(tab, (3300.0 + 165.0, 1000.0), (3300.0, 300.0))
+  tab.pointer_up()
+  expect is_near(saved(tab).obstacles[2].center, 3300, 1000)
+  expect saved(tab).obstacles.map(obstacle => obstacle.heading) == [0, 0, 270]
+}
+
+test "marking a tunnel's other side sends the dog in at its far end" {
+  tab = open_course()
+  tab.click("Tunnel 2")
+  tab.click("Other side")
+  tab.click("Next obstacle")
+  tab.click("Next obstacle")
+  expect drawn_at(tab, ".dog") == "1500 1000"
+  expect (tab.attribute(css(".dog-line"), "points") else "").contains("1500,1000 1000,1000")
+}
+
+test "no run is shown while obstacles lie on each other" {
+  tab = open_course()
+  pull(tab, (2000.0, 1000.0), (1300.0, 1000.0))
+  tab.pointer_up()
+  expect tab.is_visible("The dog has no clean way to take obstacle 3")
+  expect tab.count(css(".dog-line")) == 0
+  tab.click("Undo")
+  expect tab.count(css(".dog-line")) == 1
+}
+
+test "deleting an obstacle renumbers the rest, and says what went with it" {
+  tab = open_course()
+  tab.click("Tunnel 2")
+  tab.click("Delete")
+  expect tab.texts(css(".order .plain")) == ["Jump 1", "Jump 2"]
+  expect tab.has_text(css(".toast"), "removed 1 keyframe ")
+  expect saved(tab).route.keyframes[1..] == [stand(200, 1700, 1300)]
+}
+
+test "the running order can be changed, and keyframes keep to their obstacles" {
+  tab = open_course()
+  tab.press_in(css(".order li:last-child button:not(.plain)"), "space")
+  tab.press("up")
+  tab.press("space")
+  expect tab.texts(css(".order .plain")) == ["Jump 1", "Jump 2", "Tunnel 3"]
+  expect saved(tab).route.keyframes[1..] == [stand(200, 1700, 1300), stand(300, 1000, 1300)]
+}
+
+test "the ring can be filled to its limit, and still has a run" {
+  set_time_limit(120s)
+  tab = open_course()
+  for i in 3..30 {
+    tab.click(if i % 6 == 0 { "Add tunnel" } else { "Add jump" })
+  }
+
+  expect tab.is_disabled("Add jump") and tab.count(css(".dog-line")) == 1
+  click_grass(tab, 3550.0, 2150.0)
+  expect tab.has_text(css(".toast"), "The ring is full") and saved(tab).obstacles.size == 30
+}
