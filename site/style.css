@@ -2,6 +2,7 @@
 @import "./styles/layout.css";
 @import "./styles/panel.css";
 @import "./styles/ring.css";
+@import "./styles/sheet.css";
 @import "./styles/timeline.css";
 
 @palette { color: #1f6f4a; gray: warm }

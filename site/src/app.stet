@@ -2,14 +2,27 @@
 import widgets/tabs
 import widgets/toasts
 import widgets/tooltips
+import ./state/document
 import ./state/grip
+import ./state/mode
+import ./views/sheet { Sheet }
 import ./views/top_bar { TopBar }
-import ./views/workbench { Workbench }
+import ./views/workbench { NoRun, Workbench }
 
 view Page() {
   <div class="app" on.keydown.escape={grip.cancel()}>
     <TopBar/>
-    <main><tabs.Panel id="modes"><Workbench/></tabs.Panel></main>
+    <main>
+      <tabs.Panel id="modes">
+        if mode.current != :walk {
+          <Workbench/>
+        } else if document.run is some(run) {
+          <Sheet plan={document.plan} run={run}/>
+        } else {
+          <NoRun/>
+        }
+      </tabs.Panel>
+    </main>
     <toasts.ToastList/>
     <tooltips.Tooltips/>
   </div>

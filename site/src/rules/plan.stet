@@ -35,6 +35,10 @@ pub fn Plan.new(name: Str) -> Plan {
   Plan { name, obstacles: [], route: Route(Point { x: 200, y: 2000 }) }
 }
 
+pub fn Plan.title(self) -> Text {
+  if @name.is_blank() { "Untitled course" } else { @name }
+}
+
 pub fn Plan.finish(self) -> Int { (@obstacles.size + 1) * per_obstacle }
 pub fn Plan.is_full(self) -> Bool { @obstacles.size == max_obstacles }
 pub fn Plan.find(self, id: Int) -> Size? { @obstacles.find_where(obstacle => obstacle.id == id) }

@@ -7,6 +7,7 @@ import ./playback
 pub table Mode | label: Str {
   course       | "Course"
   handling     | "Handling"
+  walk         | "Walk"
 }
 
 pub var current = Mode.handling
@@ -18,4 +19,12 @@ pub fn switch_to(next: Mode) {
   obstacles.deselect()
   playback.pause()
   @current = next
+}
+
+// The browser's own Print command should give the sheet too.
+task show_sheet_to_print {
+  loop {
+    await Window.wait_for(["beforeprint"])
+    switch_to(:walk)
+  }
 }

@@ -1,0 +1,86 @@
+// The sheet to print and take into the ring.
+import icons { Icon }
+import extra/data_table { column }
+import ../rules/geometry { ring_height, ring_width }
+import ../rules/plan { Plan }
+import ../rules/run { Run }
+import ../walk { Direction }
+import ../words
+import ./paths { DogLine, HandlerLine, KeyframeDrawing }
+import ./scenery { Grass, ObstacleDrawing }
+
+pub view Sheet(plan: Plan, run: Run) {
+  <div class="desk">
+    <article class="paper light">
+      <header>
+        <div>
+          <h2>{plan.title()}</h2>
+          <p>
+            "Dog {words.speed(plan.dog_speed)} · You, at most {words.speed(plan.handler_speed)} · {words.seconds(run.dog.duration())} · {run.flags.size.with_noun("flag")}"
+          </p>
+        </div>
+        <button class="primary" on.click={Window.print()}>
+          <Icon name={icons.printer}/>"Print"
+        </button>
+      </header>
+      <CourseMap plan={plan} run={run}/>
+      <Legend/>
+      <Directions directions={walk.directions(plan, run)}/>
+      <small class="muted">
+        "A pace is {walk.pace_length} cm. The speeds are what you'll need with the dog. Left and right of an obstacle are as the dog takes it."
+      </small>
+    </article>
+  </div>
+}
+
+view CourseMap(plan: Plan, run: Run) {
+  <svg
+    class="ring"
+    viewBox="0 0 {ring_width} {ring_height}"
+    role="img"
+    aria-label="Map of the course and your route"
+  >
+    <Grass/>
+    <DogLine dog={run.dog}/>
+    for i, obstacle in plan.obstacles { <ObstacleDrawing obstacle={obstacle} number={i + 1}/> }
+    <HandlerLine route={plan.route} run={run}/>
+    for i, keyframe in plan.route.keyframes key i {
+      <KeyframeDrawing keyframe={keyframe} index={i} run={run}/>
+    }
+  </svg>
+}
+
+view Legend() {
+  <ul class="legend">
+    <li class="stroke">"The dog"</li>
+    <li class="stroke dog-left">"You, with the dog on your left"</li>
+    <li class="stroke dog-right">"On your right"</li>
+    <li>"◇ Hand signal"</li>
+  </ul>
+}
+
+view Directions(directions: List<Direction>) {
+  live columns = [
+    column("letter", "At", sortable: false, width: 48),
+    column("way", "Get there", sortable: false, width: 240, cell_class: "wrap"),
+    column("place", "Stand", sortable: false, cell_class: "wrap"),
+    column("dog", "The dog is", sortable: false, cell_class: "wrap"),
+    column("signal", "Signal", sortable: false, width: 96, cell_class: "wrap"),
+  ]
+  live table =
+    data_table.table(directions, direction => direction.letter, @columns, is_paged: false)
+
+  <data_table.Table table={@table} label="Directions">
+    view cell(direction, field) {
+      <div>
+        {@table.cell_text(direction, field)}
+        if field == "way" {
+          for i, crossing in direction.crossings key i { <p class="cross-note">{crossing}</p> }
+          for i, warning in direction.warnings key i {
+            <p class="flag-note"><Icon name={icons.flag}/>" {warning}"</p>
+          }
+        }
+      </div>
+    }
+  </data_table.Table>
+}

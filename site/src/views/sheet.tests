@@ -1,0 +1,35 @@
+import test_tabs { css }
+import ../helpers { open_straight }
+import ../rules/fixtures { signal, stand }
+
+with test_tabs
+
+test "the sheet gives directions from each keyframe to the next" {
+  tab = open_straight([
+    signal(0, 1400, 1300), stand(100, 1700, 1300), signal(240, 1700, 700), stand(400, 1700, 700),
+  ])
+  tab.click("Walk")
+  expect tab.texts(css(".paper header p"))
+    == ["Dog 5.0 m/s · You, at most 4.0 m/s · 4.60 s · 1 flag"]
+  expect tab.texts(css("tbody tr:has(td div)")) == [
+    "A Start here 1.0 m before and 3.0 m right of tunnel 2's exit at the start, on your left Go on, left hand",
+    "B Set off, 4 paces (3.8 m/s) 2.0 m past and 3.0 m right of tunnel 2's exit over jump 1, on your left",
+    "C Turn left, 8 paces (3.4 m/s) Signal C comes while the dog is in a tunnel 2.0 m past and 3.0 m left of tunnel 2's exit in tunnel 2, on your left Go on, left hand",
+    "D Stay where you are Cross in front, with the dog 4.9 m before jump 3 2.0 m past and 3.0 m left of tunnel 2's exit at the finish, on your right",
+  ]
+}
+
+test "a collision after her last keyframe is still on the sheet" {
+  tab = open_straight([stand(0, 1800, 1000)])
+  tab.click("Walk")
+  expect tab.texts(css(".flag-note")) == ["Collision with the dog 2.6 m before jump 3"]
+}
+
+test "the browser's own Print gives the whole sheet and no controls, from any tab" {
+  tab = open_straight(List.filled_by(80, i => stand(i * 5, 300 + i * 10, 1300)))
+  tab.set_printing(true)
+  expect tab.count(css("tbody tr:has(td div)")) == 80
+  expect not tab.is_visible("Print") and not tab.is_visible("Undo")
+  tab.set_printing(false)
+  expect tab.is_visible("Print") and tab.is_visible("Undo")
+}

@@ -1,0 +1,135 @@
+// The route as directions, to follow on foot while walking the course without the dog.
+import fields
+import ./advice { advise }
+import ./rules/flags { Flag }
+import ./rules/frame { frame_time }
+import ./rules/geometry { Point }
+import ./rules/obstacle { Obstacle }
+import ./rules/pace { Stop, speed_needed }
+import ./rules/plan { Plan }
+import ./rules/route { letter }
+import ./rules/run { Run }
+import ./rules/sides { Crossing }
+import ./rules/vector { Vector, bearing, turn_between }
+import ./words
+
+pub const pace_length = 75
+
+// There's one of these for each keyframe.
+pub data Direction {
+  letter: Text,
+  way: Text,
+  place: Text,
+  dog: Text,
+  signal: Text,
+  crossings: List<Text>,
+  warnings: List<Text>,
+}
+
+pub Direction is fields.Fields
+
+pub fn directions(plan: Plan, run: Run) -> List<Direction> {
+  flags = run.flags_in_order()
+  List.filled_by(run.stops.size, i => Direction {
+    letter: letter(i),
+    way: way_to(run.stops, i),
+    place: place_of(run.stops[i].point, plan.obstacles),
+    dog: dog_at(run, run.stops[i].due),
+    signal: plan.route.keyframes[i].signal.map(
+      signal => "{signal.cue.label}, {signal.hand.name} hand"
+    ) else "",
+    crossings: run.crossings
+      .filter(crossing => leg_at(run, crossing.frame * frame_time) == i)
+      .map(crossing => describe(run, crossing)),
+    warnings: flags.filter(flag => leg_of(run, flag) == i).map(flag => advise(run, flag).problem),
+  })
+}
+
+// Whatever happens after her last keyframe is listed with it.
+fn leg_at(run: Run, time: Int) -> Int {
+  run.stops.find_where(stop => stop.arrives >= time) else (run.stops.size - 1)
+}
+
+fn leg_of(run: Run, flag: Flag) -> Int {
+  match flag {
+    :too_fast(i) | :lost_signal(i) | :hits_obstacle(i, _) => i
+    :hits_dog(_) => leg_at(run, run.time_of(flag))
+  }
+}
+
+fn describe(run: Run, crossing: Crossing) -> Text {
+  "Cross {crossing.kind.label}, with the dog {words.whereabouts(run.dog, crossing.frame * frame_time)}"
+}
+
+fn dog_at(run: Run, time: Int) -> Text {
+  words.whereabouts(run.dog, time)
+    + (run.side_at(time).map(side => ", on your {side.name}") else "")
+}
+
+fn way_to(stops: [Stop], i: Size) -> Text {
+  if i == 0 { return "Start here" }
+  (from, to) = (stops[i - 1], stops[i])
+  if from.point == to.point { return "Stay where you are" }
+
+  paces = max((from.point.distance(to.point) + pace_length / 2) / pace_length, 1)
+  speed = speed_needed(from, to).map(needed => " ({words.speed(needed)})") else ""
+  earlier = stops[..i].last_where(stop => stop.point != from.point)
+  turn = earlier.map(
+    before => turn_between(bearing(before.point, from.point), bearing(from.point, to.point))
+  )
+  "{turn.map(turn_name) else "Set off"}, {paces.with_noun("pace")}{speed}"
+}
+
+fn turn_name(degrees: F64) -> Text {
+  side = if degrees > 0.0 { "right" } else { "left" }
+  if degrees.abs() < 15.0 { return "Straight on" }
+  if degrees.abs() < 60.0 { return "Bear {side}" }
+  if degrees.abs() < 135.0 { "Turn {side}" } else { "Turn back {side}" }
+}
+
+// A jump or one end of a tunnel, and the way that the dog goes through it.
+type Landmark { name: Text, point: Point, heading: F64 }
+
+fn landmarks(obstacles: [Obstacle]) -> List<Landmark> {
+  var found = List<Landmark>()
+  for i, obstacle in obstacles {
+    parts: List<(Text, F64)> = match obstacle.kind {
+      :jump => [("jump {i + 1}", 0.0)]
+      :tunnel => [
+        ("tunnel {i + 1}'s entry", -obstacle.reach()),
+        ("tunnel {i + 1}'s exit", obstacle.reach()),
+      ]
+    }
+
+    for (name, along) in parts {
+      found.push(Landmark {
+        name,
+        point: obstacle.point_at(along),
+        heading: obstacle.heading_at(along),
+      })
+    }
+  }
+
+  found
+}
+
+// Left and right are the dog's, as it takes the nearest obstacle.
+fn place_of(point: Point, obstacles: [Obstacle]) -> Text {
+  nearest = landmarks(obstacles).min_by(landmark => landmark.point.distance(point))
+    else panic("a run has an obstacle")
+  offset = Vector.facing(bearing(nearest.point, point) - nearest.heading)
+    * F64(nearest.point.distance(point))
+  parts = [
+    measure(offset.x, "past", "before"),
+    measure(offset.y, "right of", "left of"),
+  ].filter_map(part => part)
+  "{if parts.is_empty() { "at" } else { parts.join(" and ") }} {nearest.name}"
+}
+
+// Nobody can pace out less than this many centimeters, so it's left unsaid.
+const too_small = 25.0
+
+fn measure(length: F64, if_positive: Str, if_negative: Str) -> Text? {
+  if length.abs() < too_small { return none }
+  "{words.meters(length.abs().round().to_int_clamped())} {if length > 0.0 { if_positive } else { if_negative }}"
+}
