@@ -20,6 +20,11 @@ pub fn seek(moment: Int) {
   if @duration > 0 { @position = F64(moment.clamp(0, @duration)) / F64(@duration) }
 }
 
+pub fn rewind() {
+  pause()
+  @position = 0.0
+}
+
 pub fn toggle() {
   if @position == 1.0 { @position = 0.0 }
   @is_playing = not @is_playing

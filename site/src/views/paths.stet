@@ -3,6 +3,7 @@ import ../rules/dog { Dog }
 import ../rules/flags { is_lost }
 import ../rules/route { Keyframe, Route, letter }
 import ../rules/run { Run }
+import ../rules/signals { Verdict }
 import ./svg { placed, polyline }
 
 pub view DogLine(dog: Dog) {
@@ -17,16 +18,18 @@ pub view DogLine(dog: Dog) {
   }
 }
 
-// Without a run there's only the bare route to draw.
-pub view HandlerLine(route: Route, run: Run?) {
-  if run is some(played) { <FlaggedLegs run={played}/> }
+pub view BareRoute(route: Route) {
   <polyline class="route" points={polyline(route.keyframes.map(keyframe => keyframe.point))}/>
-  if run is some(played) {
-    for i, spell in played.spells() key i {
-      <polyline class="trail dog-{spell.side.name}" points={polyline(played.trail(spell))}/>
-    }
-    <Crossings run={played}/>
+}
+
+// Her route, in the color of the side that the dog is on.
+pub view HandlerLine(route: Route, run: Run) {
+  <FlaggedLegs run={run}/>
+  <BareRoute route={route}/>
+  for i, spell in run.spells() key i {
+    <polyline class="trail dog-{spell.side.name}" points={polyline(run.trail(spell))}/>
   }
+  <Crossings run={run}/>
 }
 
 view FlaggedLegs(run: Run) {
@@ -58,11 +61,11 @@ view Crossings(run: Run) {
   }
 }
 
-pub view KeyframeDrawing(keyframe: Keyframe, index: Size, run: Run?) {
+pub view KeyframeDrawing(keyframe: Keyframe, index: Size, verdict: Verdict?) {
   <g
     class="keyframe"
     class.has-signal={keyframe.signal is not none}
-    class.lost={run is some(played) and is_lost(played.verdicts[index])}
+    class.lost={is_lost(verdict)}
     transform={placed(keyframe.point)}
   >
     <circle class="halo" r="66"/>

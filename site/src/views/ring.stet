@@ -8,7 +8,7 @@ import ../state/keyframes
 import ../state/mode
 import ../state/obstacles
 import ../state/playback
-import ./paths { DogLine, HandlerLine, KeyframeDrawing }
+import ./paths { BareRoute, DogLine, HandlerLine, KeyframeDrawing }
 import ./runners { Runners }
 import ./scenery { Grass, ObstacleDrawing }
 import ./svg { placed }
@@ -43,7 +43,7 @@ fn click_grass(event: PointerEvent) {
 }
 
 view CoursePieces() {
-  <g opacity="0.25"><HandlerLine route={document.plan.route} run={none}/></g>
+  <g opacity="0.25"><BareRoute route={document.plan.route}/></g>
   for i, obstacle in document.plan.obstacles {
     <g
       class="piece"
@@ -83,8 +83,9 @@ view RoutePieces() {
   for i, obstacle in document.plan.obstacles {
     <ObstacleDrawing obstacle={obstacle} number={i + 1}/>
   }
-  <HandlerLine route={document.plan.route} run={document.run}/>
+  if document.run is none { <BareRoute route={document.plan.route}/> }
   if document.run is some(run) {
+    <HandlerLine route={document.plan.route} run={run}/>
     here = run.at(playback.time).handler
     <circle
       class="piece"
@@ -111,7 +112,7 @@ view RoutePieces() {
         keyframes.change(it => it.point = it.point.moved(offset))
       }
     >
-      <KeyframeDrawing keyframe={keyframe} index={i} run={document.run}/>
+      <KeyframeDrawing keyframe={keyframe} index={i} verdict={if document.run is some(run) { run.verdicts[i] } else { none }}/>
     </g>
   }
 }

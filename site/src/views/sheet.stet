@@ -45,7 +45,7 @@ view CourseMap(plan: Plan, run: Run) {
     for i, obstacle in plan.obstacles { <ObstacleDrawing obstacle={obstacle} number={i + 1}/> }
     <HandlerLine route={plan.route} run={run}/>
     for i, keyframe in plan.route.keyframes key i {
-      <KeyframeDrawing keyframe={keyframe} index={i} run={run}/>
+      <KeyframeDrawing keyframe={keyframe} index={i} verdict={run.verdicts[i]}/>
     }
   </svg>
 }

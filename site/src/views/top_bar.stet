@@ -1,7 +1,11 @@
 import icons { Icon }
+import widgets/menus { Menu, MenuItem }
 import widgets/tabs
+import ../rules/plan { Plan }
+import ../samples
 import ../state/document
 import ../state/mode { Mode }
+import ../state/plans
 
 pub view TopBar() {
   <header class="top">
@@ -16,6 +20,7 @@ pub view TopBar() {
       view label(step) { {step.label} }
     </tabs.Tabs>
     <div class="tools">
+      <PlansMenu/>
       <button
         class="icon ghost"
         aria-label="Undo"
@@ -36,4 +41,33 @@ pub view TopBar() {
       </button>
     </div>
   </header>
+}
+
+view PlansMenu() {
+  // A new key replaces the field, so that the same file can be chosen again.
+  var files_chosen = 0
+
+  <Menu class="ghost">
+    view label() { <Icon name={icons.folder_open}/>"Plans" }
+    <MenuItem on.click={plans.start(Plan(""))}>"New, empty ring"</MenuItem>
+    <MenuItem on.click={Window.click_match("#plan-file", 0)}>"Open a file…"</MenuItem>
+    <MenuItem on.click={plans.save_file()}>"Save to a file"</MenuItem>
+    <hr/>
+    for sample in samples.all key sample.name {
+      <MenuItem on.click={plans.start(sample)}>"Sample: {sample.name}"</MenuItem>
+    }
+  </Menu>
+  <input
+    id="plan-file"
+    class="sr-only"
+    type="file"
+    accept=".json"
+    tabindex="-1"
+    aria-label="Plan file"
+    key={@files_chosen}
+    on.change={
+      for file in event.files { plans.open_file(file) }
+      @files_chosen += 1
+    }
+  />
 }
