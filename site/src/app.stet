@@ -3,15 +3,15 @@ import widgets/dialog
 import widgets/tabs
 import widgets/toasts
 import widgets/tooltips
+import ./state/commands
 import ./state/document
-import ./state/grip
 import ./state/mode
 import ./views/sheet { Sheet }
 import ./views/top_bar { TopBar }
 import ./views/workbench { NoRun, Workbench }
 
 view Page() {
-  <div class="app" on.keydown.escape={grip.cancel()}>
+  <div class="app" on.keydown={commands.press(event)}>
     <TopBar/>
     <main>
       <tabs.Panel id="modes">

@@ -1,4 +1,6 @@
 import test_tabs { css, open_tab }
+import ./helpers { open_straight, pull, ring, saved }
+import ./rules/fixtures { stand }
 
 with test_tabs
 
@@ -6,4 +8,47 @@ test "the page opens on a sample that has both kinds of crossing" {
   tab = open_tab("/")
   expect tab.count(css(".ring .jump")) == 11 and tab.count(css(".ring .tunnel")) == 2
   expect tab.texts(css(".ring .crossing")) == ["in front", "behind"]
+}
+
+test "the sample's flags all go once she leaves for the crossing sooner" {
+  tab = open_tab("/")
+  expect tab.count(css(".flag")) == 3
+  tab.click("Timing of D")
+  tab.type("When", "530")
+  expect tab.is_visible(css(".all-clear")) and tab.is_visible("6 of 6")
+}
+
+test "the keys add, delete, undo and play" {
+  tab = open_straight([])
+  for key in ["]", "]", "[", "k", "k"] { tab.press(key) }
+  expect saved(tab).route.keyframes.map(keyframe => keyframe.progress) == [0, 100]
+  for (key, left) in [("delete", 1), ("delete", 1), ("ctrl+z", 2), ("ctrl+shift+z", 1)] {
+    tab.press(key)
+    expect saved(tab).route.keyframes.size == left
+  }
+
+  tab.press("space")
+  expect tab.is_visible("Pause")
+}
+
+test "deleting a keyframe in the middle of its drag doesn't move the next one" {
+  tab = open_straight([stand(100, 900, 1400), stand(300, 1800, 1400)])
+  pull(tab, (900.0, 1400.0), (900.0, 1800.0))
+  tab.press("delete")
+  tab.point_at(ring, 500.0, 500.0)
+  tab.pointer_up()
+  expect saved(tab).route.keyframes[1..] == [stand(300, 1800, 1400)]
+}
+
+test "the help explains the rules" {
+  tab = open_tab("/")
+  tab.click("Help")
+  expect tab.has_text(css(".help"), "within 120° of its nose")
+  tab.click("Close")
+  expect tab.count(css(".help")) == 0
+}
+
+test "random use never breaks the page" {
+  set_time_limit(180s)
+  open_tab("/").run_random_steps(80)
 }

@@ -19,8 +19,8 @@ pub const club_night = sample(
     signal(400, 2300, 1500, :send_out, :right),
     stand(555, 2160, 1320),
     signal(620, 2030, 820, :turn_in, :left),
-    signal(750, 1530, 800, :send_out, :left),
-    signal(1030, 1560, 620, :go_on, :left),
+    signal(730, 1610, 830, :send_out, :left),
+    signal(1030, 1500, 600, :go_on, :left),
     stand(1235, 2080, 220),
     stand(1400, 2580, 170),
   ],

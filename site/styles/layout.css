@@ -22,3 +22,6 @@ main, main > [role="tabpanel"] { display: grid; grid-template-columns: minmax(0,
   .ringside { container-type: size; padding: 0.5rem }
   .ring-frame { width: min(100cqw, 100cqh * 36 / 22); outline: 2px solid #ffffff40 }
 }
+
+.help { width: 52rem; max-width: calc(100vw - 2rem) }
+.help .columns { --gap: 2rem; align-items: start }

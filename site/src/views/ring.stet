@@ -23,7 +23,7 @@ pub view Ring() {
         role="group"
         aria-label="The ring"
       >
-        <g class="ground" on.click={click_grass(event)}>
+        <g class="ground" role="presentation" on.click={click_grass(event)}>
           <Grass/>
         </g>
         if document.run is some(run) { <DogLine dog={run.dog}/> }

@@ -6,8 +6,11 @@ import ../samples
 import ../state/document
 import ../state/mode { Mode }
 import ../state/plans
+import ./help { Help }
 
 pub view TopBar() {
+  var shows_help = false
+
   <header class="top">
     <h1><Icon name={icons.paw_print}/>"Dog and Handler Paths"</h1>
     <tabs.Tabs
@@ -39,8 +42,10 @@ pub view TopBar() {
       >
         <Icon name={icons.redo_2}/>
       </button>
+      <button class="icon ghost" aria-label="Help" data-tip="Help" on.click={@shows_help = true}><Icon name={icons.circle_question_mark}/></button>
     </div>
   </header>
+  if @shows_help { <Help on.close={@shows_help = false}/> }
 }
 
 view PlansMenu() {
