@@ -22,9 +22,11 @@ pub const all = Shortcut.all.map(id => Command { id, label: id.label, keys: id.k
 
 var listener = shortcuts.Listener()
 
-// The walking sheet is a page to read, so it leaves Space and the rest to the browser.
 pub fn press(key: KeyEvent) {
-  if mode.current != :walk and @listener.press(key, all) is some(shortcut) { carry_out(shortcut) }
+  // Space has to go on scrolling the walking sheet, and pressing a button that has the focus.
+  if mode.current == :walk { return }
+  if key.key == " " and not Window.find("button:focus", "id").is_empty() { return }
+  if @listener.press(key, all) is some(shortcut) { carry_out(shortcut) }
 }
 
 fn carry_out(shortcut: Shortcut) {
