@@ -29,14 +29,27 @@ pub const club_night = sample(
 // The dog runs the long way round, and she keeps up by staying on the inside.
 const horseshoe = sample(
   "Horseshoe",
-  [jump(800, 1750, 0), jump(1450, 1820, 0), jump(2100, 1720, 345), tunnel(2950, 1100, 270, -120), jump(2100, 480, 195), jump(1450, 380, 180), jump(800, 450, 180)],
-  [signal(0, 1200, 1450, :go_on, :right), signal(300, 2100, 1350, :send_out, :right), signal(460, 1850, 900, :turn_in, :right), signal(600, 1350, 750, :go_on, :right), stand(800, 750, 750)],
+  [
+    jump(800, 1750, 0), jump(1450, 1820, 0), jump(2100, 1720, 345), tunnel(2950, 1100, 270, -120),
+    jump(2100, 480, 195), jump(1450, 380, 180), jump(800, 450, 180),
+  ],
+  [
+    signal(0, 1200, 1450, :go_on, :right),
+    signal(300, 2100, 1350, :send_out, :right),
+    signal(460, 1850, 900, :turn_in, :right),
+    signal(600, 1350, 750, :go_on, :right),
+    stand(800, 750, 750),
+  ],
 )
 
 // This one has no route yet.
 const wraps = sample(
   "Wraps to solve",
-  [jump(550, 1150, 0), jump(1150, 1100, 0), jump(1700, 650, 315), jump(2350, 450, 180), tunnel(2050, 1250, 45, -60), jump(2900, 1150, 315), jump(3150, 550, 90), jump(2900, 1800, 150), jump(2150, 1880, 180), jump(1450, 1650, 270), tunnel(650, 1750, 180, 0)],
+  [
+    jump(550, 1150, 0), jump(1150, 1100, 0), jump(1700, 650, 315), jump(2350, 450, 180),
+    tunnel(2050, 1250, 45, -60), jump(2900, 1150, 315), jump(3150, 550, 90), jump(2900, 1800, 150),
+    jump(2150, 1880, 180), jump(1450, 1650, 270), tunnel(650, 1750, 180, 0),
+  ],
   [signal(0, 1000, 1400, :go_on, :left)],
 )
 

@@ -25,3 +25,10 @@ main, main > [role="tabpanel"] { display: grid; grid-template-columns: minmax(0,
 
 .help { width: 52rem; max-width: calc(100vw - 2rem) }
 .help .columns { --gap: 2rem; align-items: start }
+
+@media (width < 40rem) {
+  .top { gap: 0; padding: 0.25rem 0.5rem 0 0.75rem }
+  .top h1 { font-size: 0.95rem }
+  .top [role="tablist"] { order: 1; width: 100%; border: 0 }
+  .ring-frame button[aria-disabled="true"] { display: none }
+}

@@ -5,7 +5,9 @@
 .panel h2 { display: flex; align-items: center; gap: 0.5rem; margin: 0; font-size: 1rem }
 .panel p { margin: 0 }
 
-.slider { grid-template-columns: 6.3rem minmax(0, 1fr) 3.3rem; align-items: center; gap: 0.5rem }
+.slider { display: flex; align-items: center; gap: 0.5rem }
+.slider span { flex: 0 0 6.3rem }
+.slider input { flex: 1; min-width: 0 }
 .slider b { font-variant-numeric: tabular-nums; text-align: end; white-space: nowrap }
 
 .figures { display: flex; justify-content: space-between; gap: 0.5rem }

@@ -65,3 +65,7 @@
 .ring .keyframe .halo { fill: transparent; stroke-width: 40 }
 .ring .dial { fill: #fff; stroke: var(--ink); stroke-width: 8 }
 .ring .blocked .halo { stroke: var(--flag) }
+
+@media screen and (width < 40rem) {
+  .ring :is(.cone, .keyframe, .dial, .crossing) > * { scale: 1.6 }
+}

@@ -51,3 +51,17 @@
 .lane > .key.lost { color: #fff }
 .key.lost::before { border-color: var(--flag); background: var(--flag) }
 .key[aria-pressed="true"]::before { outline: 3px solid var(--ring); outline-offset: 1px }
+
+/* The readout gets a row to itself, so that it doesn't wrap and unwrap as its words change. */
+@media (width < 48rem), (60rem <= width < 72rem) {
+  .readout { width: 100% }
+  .readout li:first-child { flex: 1; overflow: hidden; text-overflow: ellipsis }
+  .deck { min-height: 14rem }
+}
+
+@media (width < 40rem) {
+  .readout { gap: 0.25rem; font-size: 0.75rem }
+  .readout .tag { width: 5.6rem; font-size: inherit }
+  .readout svg, .lane-names { display: none }
+  .timeline { display: block; margin-inline: 0 }
+}

@@ -7,15 +7,15 @@ import ./mode
 import ./obstacles
 import ./playback
 
-pub table Shortcut | label: Str | keys: Str {
-  play | "Play or pause" | "space"
-  previous | "Previous obstacle" | "["
-  next | "Next obstacle" | "]"
-  keyframe | "Add a keyframe at the playhead" | "k"
-  delete | "Delete what's selected" | "delete"
-  cancel | "Cancel a drag, and deselect" | "escape"
-  undo | "Undo" | "mod+z"
-  redo | "Redo" | "mod+shift+z"
+pub table Shortcut | label: Str                       | keys: Str {
+  play             | "Play or pause"                  | "space"
+  previous         | "Previous obstacle"              | "["
+  next             | "Next obstacle"                  | "]"
+  keyframe         | "Add a keyframe at the playhead" | "k"
+  delete           | "Delete what's selected"         | "delete"
+  cancel           | "Cancel a drag, and deselect"    | "escape"
+  undo             | "Undo"                           | "mod+z"
+  redo             | "Redo"                           | "mod+shift+z"
 }
 
 pub const all = Shortcut.all.map(id => Command { id, label: id.label, keys: id.keys })

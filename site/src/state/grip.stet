@@ -23,6 +23,8 @@ live drag = dragging.drag<Piece>(
 )
 
 pub fn press(piece: Piece, event: PointerEvent) {
+  // The same press would otherwise pan the ring.
+  event.stop_propagation()
   if @drag.begin(piece, event.handle, on_handle: true) {
     @pressed_at = in_ring(event.client_x, event.client_y)
   }

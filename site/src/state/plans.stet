@@ -18,7 +18,13 @@ pub action start(plan: Plan) {
   is_her_work = not document.plan.obstacles.is_empty() and not samples.all.has(document.plan)
   if is_her_work {
     detail = "This page holds one plan at a time. To keep this one, save it to a file first."
-    if not await dialog.confirm("Replace “{document.plan.title()}”?", detail: detail, accept: "Replace") { return }
+    if not await dialog.confirm(
+      "Replace “{document.plan.title()}”?",
+      detail: detail,
+      accept: "Replace",
+    ) {
+      return
+    }
   }
 
   mode.switch_to(if plan.obstacles.is_empty() { :course } else { :handling })

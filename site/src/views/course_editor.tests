@@ -75,6 +75,6 @@ test "the ring can be filled to its limit, and still has a run" {
   }
 
   expect tab.is_disabled("Add jump") and tab.count(css(".dog-line")) == 1
-  click_grass(tab, 3550.0, 2150.0)
+  click_grass(tab, 50.0, 2150.0)
   expect tab.has_text(css(".toast"), "The ring is full") and saved(tab).obstacles.size == 30
 }

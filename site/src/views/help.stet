@@ -9,11 +9,26 @@ pub view Help(on.close) {
     <h2>"How a run is judged"</h2>
     <div class="columns">
       <div class="stack">
-        <p><b>"The dog"</b>" takes every obstacle once, in order, from the side where its number stands. It runs at one steady speed."</p>
-        <p><b>"You"</b>" run straight from keyframe to keyframe, and never above your top speed. If a leg asks for more, you're late until you catch up, and a dashed circle shows where you meant to be."</p>
-        <p><b>"A signal"</b>" counts if you're on time, the dog is outside a tunnel, and you're within {half_view.to_fixed(0)}° of its nose."</p>
-        <p><b>"The side"</b>" is the one that the dog is on when you face the way that it's running. A change is a crossing in front if you're ahead of it, and otherwise behind."</p>
-        <p><b>"A collision"</b>" is coming within {safe_gap} cm of the dog, or running through an obstacle."</p>
+        <p>
+          <b>"The dog"</b>
+          " takes every obstacle once, in order, from the side where its number stands. It runs at one steady speed."
+        </p>
+        <p>
+          <b>"You"</b>
+          " run straight from keyframe to keyframe, and never above your top speed. If a leg asks for more, you're late until you catch up, and a dashed circle shows where you meant to be."
+        </p>
+        <p>
+          <b>"A signal"</b>
+          " counts if you're on time, the dog is outside a tunnel, and you're within {half_view.to_fixed(0)}° of its nose."
+        </p>
+        <p>
+          <b>"The side"</b>
+          " is the one that the dog is on when you face the way that it's running. A change is a crossing in front if you're ahead of it, and otherwise behind."
+        </p>
+        <p>
+          <b>"A collision"</b>
+          " is coming within {safe_gap} cm of the dog, or running through an obstacle."
+        </p>
       </div>
       <shortcuts.Sheet commands={commands.all}/>
     </div>

@@ -1,4 +1,5 @@
 // The ring, where the run is shown and its pieces are moved.
+import extra/zoomable { Zoomable }
 import ../rules/geometry { Offset, ring_height, ring_width }
 import ../rules/obstacle { site_near }
 import ../rules/route { letter }
@@ -15,28 +16,28 @@ import ./svg { placed }
 
 pub view Ring() {
   <div class="ringside">
-    <div class="ring-frame">
-      <svg
-        id="ring"
-        class="ring"
-        viewBox="0 0 {ring_width} {ring_height}"
-        role="group"
-        aria-label="The ring"
-      >
-        <g class="ground" role="presentation" on.click={click_grass(event)}>
-          <Grass/>
-        </g>
-        if document.run is some(run) { <DogLine dog={run.dog}/> }
-        if mode.current == :course { <CoursePieces/> } else { <RoutePieces/> }
-        if document.run is some(run) {
-          <Runners run={run} route={document.plan.route} time={playback.time}/>
-        }
-      </svg>
-    </div>
+    <div class="ring-frame"><Zoomable label="Zoomable ring" most={4.0}><Picture/></Zoomable></div>
   </div>
 }
 
-fn click_grass(event: PointerEvent) {
+view Picture() {
+  <svg
+    id="ring"
+    class="ring"
+    viewBox="0 0 {ring_width} {ring_height}"
+    role="group"
+    aria-label="The ring"
+  >
+    <g class="ground" role="presentation" on.click={handle_click(event)}><Grass/></g>
+    if document.run is some(run) { <DogLine dog={run.dog}/> }
+    if mode.current == :course { <CoursePieces/> } else { <RoutePieces/> }
+    if document.run is some(run) {
+      <Runners run={run} route={document.plan.route} time={playback.time}/>
+    }
+  </svg>
+}
+
+fn handle_click(event: PointerEvent) {
   if event.click_count > 1 { return }
   point = grip.in_ring(event.client_x, event.client_y).point()
   if mode.current == :course { obstacles.add_at(:jump, point) } else { keyframes.stand_at(point) }
@@ -112,7 +113,11 @@ view RoutePieces() {
         keyframes.change(it => it.point = it.point.moved(offset))
       }
     >
-      <KeyframeDrawing keyframe={keyframe} index={i} verdict={if document.run is some(run) { run.verdicts[i] } else { none }}/>
+      <KeyframeDrawing
+        keyframe={keyframe}
+        index={i}
+        verdict={if document.run is some(run) { run.verdicts[i] } else { none }}
+      />
     </g>
   }
 }
@@ -129,6 +134,8 @@ fn nudge(event: KeyEvent) -> Offset? {
     else => return none
   }
 
+  // The same keys would otherwise pan the ring.
+  event.stop_propagation()
   event.prevent_default()
   Offset { x, y }
 }

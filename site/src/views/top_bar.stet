@@ -42,7 +42,9 @@ pub view TopBar() {
       >
         <Icon name={icons.redo_2}/>
       </button>
-      <button class="icon ghost" aria-label="Help" data-tip="Help" on.click={@shows_help = true}><Icon name={icons.circle_question_mark}/></button>
+      <button class="icon ghost" aria-label="Help" data-tip="Help" on.click={@shows_help = true}>
+        <Icon name={icons.circle_question_mark}/>
+      </button>
     </div>
   </header>
   if @shows_help { <Help on.close={@shows_help = false}/> }
@@ -52,8 +54,10 @@ view PlansMenu() {
   // A new key replaces the field, so that the same file can be chosen again.
   var files_chosen = 0
 
-  <Menu class="ghost">
-    view label() { <Icon name={icons.folder_open}/>"Plans" }
+  <Menu class="ghost" aria-label="Plans">
+    view label() {
+      <Icon name={icons.folder_open}/><span class="wide-only">"Plans"</span>
+    }
     <MenuItem on.click={plans.start(Plan(""))}>"New, empty ring"</MenuItem>
     <MenuItem on.click={Window.click_match("#plan-file", 0)}>"Open a file…"</MenuItem>
     <MenuItem on.click={plans.save_file()}>"Save to a file"</MenuItem>
