@@ -20,8 +20,8 @@ pub const club_night = sample(
     stand(555, 2160, 1320),
     signal(620, 2030, 820, :turn_in, :left),
     signal(730, 1610, 830, :send_out, :left),
-    signal(1030, 1500, 600, :go_on, :left),
-    stand(1235, 2080, 220),
+    signal(1030, 1560, 660, :go_on, :left),
+    stand(1235, 2090, 240),
     stand(1400, 2580, 170),
   ],
 )
@@ -48,7 +48,7 @@ const wraps = sample(
   [
     jump(550, 1150, 0), jump(1150, 1100, 0), jump(1700, 650, 315), jump(2350, 450, 180),
     tunnel(2050, 1250, 45, -60), jump(2900, 1150, 315), jump(3150, 550, 90), jump(2900, 1800, 150),
-    jump(2150, 1880, 180), jump(1450, 1650, 270), tunnel(650, 1750, 180, 0),
+    jump(2150, 1880, 180), jump(1450, 1650, 270), tunnel(780, 1750, 180, 0),
   ],
   [signal(0, 1000, 1400, :go_on, :left)],
 )

@@ -1,5 +1,5 @@
 /* The deck keeps its height without a run, or the ring would move under an obstacle that's held. */
-.deck { min-height: 12.25rem; padding: 0.5rem 1rem 0.75rem; background: var(--card) }
+.deck { min-height: 12.5rem; padding: 0.5rem 1rem 0.75rem; background: var(--card) }
 
 .transport { display: flex; flex-wrap: wrap; align-items: center; justify-content: space-between; gap: 0.25rem 1rem }
 .transport .buttons { display: flex; align-items: center; gap: 0.25rem }
@@ -13,7 +13,7 @@
 .tag { display: inline-flex; align-items: center; justify-content: center; gap: 0.3rem; padding: 0.15rem 0.5rem; border-radius: 1rem; background: var(--muted); font-size: 0.82rem; font-weight: 600; white-space: nowrap }
 .tag:is(.dog-left, .dog-right) { background: var(--side); color: var(--ink) }
 
-.timeline { display: grid; grid-template-columns: auto minmax(0, 1fr); gap: 1.25rem; margin: 0.4rem 0.5rem 0 0; font-size: 0.75rem; user-select: none }
+.timeline { display: grid; grid-template-columns: auto minmax(0, 1fr); gap: 1.25rem; margin: 0.7rem 0.5rem 0 0; font-size: 0.75rem; user-select: none }
 .lane-names, .lanes { display: grid; grid-template-rows: 1.5rem 1.4rem 2.6rem 1.9rem; gap: 0.25rem }
 .lane-names { align-items: center; color: var(--muted-foreground) }
 .lanes, .lane { position: relative }
@@ -28,20 +28,22 @@
 .scrubber:focus-visible + .playhead { box-shadow: 0 0 0 1px var(--ring) }
 
 .dog-lane, .keyframe-lane { background: linear-gradient(var(--border), var(--border)) center / 100% 2px no-repeat }
-.milestone, .change, .key { top: 50%; translate: -50% -50%; font-weight: 700 }
+.milestone, .key { top: 50%; translate: -50% -50%; font-weight: 700 }
 .milestone { width: 1.3rem; height: 1.3rem; border-radius: 50%; background: var(--dog); color: var(--ink) }
 .crash { background: var(--flag); color: #fff }
 .in-tunnel { inset-block: 0.25rem; background: repeating-linear-gradient(90deg, #0000 0 5px, #fff5 5px 7px) var(--tunnel) }
 
 .spell, .leg { container-type: inline-size }
-.spell { inset-block: 0; border-radius: 4px; background: var(--side); color: var(--ink) }
-.change { padding: 0 0.45rem; border-radius: 1rem; background: var(--ink); color: #fff }
+.spell { display: flex; inset-block: 0; border-radius: 4px; background: var(--side); color: var(--ink) }
+.side-name { margin: auto }
+.change { display: flex; flex: none; align-items: center; gap: 0.1rem; height: 100%; padding: 0 0.25rem; border-radius: 4px 0 0 4px; background: #33443b; color: #fff; font-weight: 700 }
 .leg { bottom: 0; min-height: 2px; align-content: end; border-inline: 1px solid var(--card); border-radius: 4px 4px 0 0; background: light-dark(#cfe3d5, #2c4d3a) }
 .leg.too-fast { background: var(--flag); color: #fff; font-weight: 700 }
 .limit { inset-inline: 0; place-items: end; border-bottom: 1px dashed var(--muted-foreground); color: var(--muted-foreground); font-size: 0.68rem; line-height: 1.2 }
 
 /* A bar that's too narrow for its words goes without them. */
-@container (width < 6.5rem) { .spell span { display: none } }
+@container (width < 8.6rem) { .change + .side-name { display: none } }
+@container (width < 4.5rem) { .side-name, .change span { display: none } }
 @container (width < 2.7rem) { .leg span { display: none } }
 
 .delay { top: calc(50% - 3px); height: 6px; border-radius: 3px; background: var(--flag) }

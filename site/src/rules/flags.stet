@@ -4,6 +4,9 @@ import ./obstacle { Shape }
 import ./pace { Stop }
 import ./signals { Verdict }
 
+// She needs this many centimeters between her line and an obstacle.
+const half_shoulders = 25
+
 // A leg is known by the index of the keyframe that it ends at.
 pub type Flag =
   | too_fast(leg: Size)
@@ -52,7 +55,7 @@ pub fn blocked_legs(stops: [Stop], shapes: [Shape]) -> List<Flag> {
   for leg in 1..stops.size {
     line = Segment { from: stops[leg - 1].point, to: stops[leg].point }
     for obstacle, shape in shapes {
-      if shape.is_touched_by(line) { flags.push(:hits_obstacle(leg, obstacle)) }
+      if shape.is_within(half_shoulders, line) { flags.push(:hits_obstacle(leg, obstacle)) }
     }
   }
 

@@ -58,6 +58,22 @@ fn overlap(a: Int, b: Int, c: Int, d: Int) -> Bool {
   min(a, b) <= max(c, d) and min(c, d) <= max(a, b)
 }
 
+// Whether the two segments ever come closer than `gap`.
+pub fn Segment.passes_within(self, gap: Int, other: Segment) -> Bool {
+  @meets(other)
+    or [other.from, other.to].any(end => @is_within(gap, end))
+    or [@from, @to].any(end => other.is_within(gap, end))
+}
+
+fn Segment.is_within(self, gap: Int, point: Point) -> Bool {
+  (direction, way) = (@direction(), @from.toward(point))
+  (along, aside, squared_length) =
+    (direction.dot(way), direction.cross(way), direction.dot(direction))
+  if along <= 0 { return @from.squared_distance(point) < gap * gap }
+  if along >= squared_length { return @to.squared_distance(point) < gap * gap }
+  aside * aside < gap * gap * squared_length
+}
+
 // The point that's `part` out of `whole` along the segment. It never goes past either end.
 pub fn Segment.part_way(self, part: Int, whole: Int) -> Point {
   if part >= whole { return @to }

@@ -34,3 +34,11 @@ test "segments meet just when algebra says so" (n: [Small; 8]) {
   (a, b) = (segment(n[0], n[1], n[2], n[3]), segment(n[4], n[5], n[6], n[7]))
   expect a.meets(b) == meets_by_algebra(a, b)
 }
+
+test "a near miss is measured from the side of a segment, or from its nearer end" {
+  line = segment(100, 100, 200, 100)
+  for other in [segment(150, 105, 150, 300), segment(203, 104, 300, 300), segment(0, 0, 97, 96)] {
+    expect line.passes_within(6, other) and other.passes_within(6, line)
+    expect not line.passes_within(5, other)
+  }
+}

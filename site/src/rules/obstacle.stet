@@ -44,8 +44,8 @@ pub data Obstacle is Json {
 // from the dog's left to its right, so the side to take it from is on the gate's own right.
 pub data Shape { entry: Segment, exit: Segment, walls: List<Segment> }
 
-pub fn Shape.is_touched_by(self, step: Segment) -> Bool {
-  step.meets(@entry) or step.meets(@exit) or @walls.any(wall => step.meets(wall))
+pub fn Shape.is_within(self, gap: Int, line: Segment) -> Bool {
+  (@walls + [@entry, @exit]).any(edge => line.passes_within(gap, edge))
 }
 
 pub fn site_near(point: Point) -> Site {

@@ -32,9 +32,9 @@ test "running through a tunnel is a collision with it, and not with the dog insi
 }
 
 test "clipping a wing is a collision, and passing outside it isn't" {
-  expect Run(straight_plan([stand(0, 400, 1120), stand(400, 600, 1120)])).flags
+  expect Run(straight_plan([stand(0, 400, 1144), stand(400, 600, 1144)])).flags
     == [:hits_obstacle(1, 0)]
-  expect Run(straight_plan([stand(0, 400, 1121), stand(400, 600, 1121)])).flags.is_empty()
+  expect Run(straight_plan([stand(0, 400, 1145), stand(400, 600, 1145)])).flags.is_empty()
 }
 
 test "a crossing is judged by where she can really be" {

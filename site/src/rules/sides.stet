@@ -10,13 +10,20 @@ pub table CrossingKind | label: Str {
 // From this frame on, the dog is on `side`.
 pub data Crossing { frame: Size, kind: CrossingKind, side: Side }
 
-// There's no telling while the dog is in a tunnel, or she's within about 11° of its nose or tail.
-// That margin keeps a wobble in its line from counting as two crossings.
+// She's within about 11° of the dog's nose or tail, and within two meters of that line. This margin
+// keeps a wobble in its line from counting as two crossings.
+fn is_in_line(frame: Frame) -> Bool {
+  aside = frame.aside().abs()
+  5 * aside <= frame.ahead().abs()
+    and aside * aside <= 200 * 200 * frame.dog.heading.dot(frame.dog.heading)
+}
+
+// There's no telling while the dog is in a tunnel, or she's in line with it.
 fn clear_side(frame: Frame) -> Side? {
   claim if result == :left { frame.aside() > 0 }
   claim if result == :right { frame.aside() < 0 }
 
-  if frame.dog.is_in_tunnel or 5 * frame.aside().abs() <= frame.ahead().abs() { return none }
+  if frame.dog.is_in_tunnel or is_in_line(frame) { return none }
   if frame.aside() > 0 { :left } else { :right }
 }
 

@@ -30,3 +30,7 @@ test "a change of side during a tunnel shows when the dog comes out" {
   frames = [handler_at(0, 200), handler_at(-300, -200, is_in_tunnel: true), handler_at(300, -200)]
   expect crossings(frames) == [Crossing { frame: 2, kind: :in_front, side: :right }]
 }
+
+test "a long lead-out has a side, if she's well off the dog's line" {
+  expect sides_of([handler_at(1600, 200), handler_at(1600, 201)]) == [none, :left]
+}

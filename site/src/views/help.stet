@@ -27,7 +27,7 @@ pub view Help(on.close) {
         </p>
         <p>
           <b>"A collision"</b>
-          " is coming within {safe_gap} cm of the dog, or running through an obstacle."
+          " is coming within {safe_gap} cm of the dog, or brushing an obstacle."
         </p>
       </div>
       <shortcuts.Sheet commands={commands.all}/>

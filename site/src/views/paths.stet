@@ -1,6 +1,7 @@
 // The lines that the dog and the handler run, and the marks along them.
 import ../rules/dog { Dog }
 import ../rules/flags { is_lost }
+import ../rules/geometry { Offset, Point, ring_height, ring_width }
 import ../rules/route { Keyframe, Route, letter }
 import ../rules/run { Run }
 import ../rules/signals { Verdict }
@@ -11,9 +12,9 @@ pub view DogLine(dog: Dog) {
 
   <polyline class="dog-line" points={polyline(@points)}/>
   for (word, point) in [("Start", @points[0]), ("Finish", @points[@points.size - 1])] key word {
-    <g class="line-end" transform={placed(point)}>
-      <circle r="16"/>
-      <text y="72">{word}</text>
+    <g class="line-end">
+      <circle r="16" transform={placed(point)}/>
+      <text transform={placed(readable(point.moved(Offset { x: 0, y: 72 })))}>{word}</text>
     </g>
   }
 }
@@ -50,15 +51,39 @@ view FlaggedLegs(run: Run) {
 }
 
 view Crossings(run: Run) {
-  for i, crossing in run.crossings key i {
-    <g
-      class="crossing dog-{crossing.side.name}"
-      transform={placed(run.frames[crossing.frame].handler)}
-    >
+  for i, place in label_places(run) key i {
+    crossing = run.crossings[i]
+    <g class="crossing dog-{crossing.side.name}" transform={placed(place)}>
       <rect x="-105" y="-34" width="210" height="68" rx="34"/>
       <text>{crossing.kind.label}</text>
     </g>
   }
+}
+
+// A crossing's label goes where she is at the time, or as near as it can without covering a
+// keyframe or another label.
+fn label_places(run: Run) -> List<Point> {
+  var taken = run.stops.map(stop => stop.point)
+  for crossing in run.crossings {
+    var place = readable(run.frames[crossing.frame].handler)
+    inward = Offset { x: 0, y: if place.y < ring_height / 2 { 15 } else { -15 } }
+    for _ in 0..50 {
+      if taken.all(other => (other.x - place.x).abs() > 150 or (other.y - place.y).abs() > 80) {
+        break
+      }
+
+      place = place.moved(inward)
+    }
+
+    taken.push(place)
+  }
+
+  taken[run.stops.size..]
+}
+
+// The nearest place where the fence doesn't cut a label off.
+fn readable(point: Point) -> Point {
+  Point { x: point.x.clamp(110, ring_width - 110), y: point.y.clamp(40, ring_height - 40) }
 }
 
 pub view KeyframeDrawing(keyframe: Keyframe, index: Size, verdict: Verdict?) {

@@ -1,10 +1,11 @@
 // The run from left to right, in a lane each for the dog, its side, her pace and her keyframes.
+import icons { Icon }
 import ../rules/flags { is_lost }
-import ../rules/frame { frame_time }
 import ../rules/pace { speed_needed }
 import ../rules/plan { Speed }
 import ../rules/route { letter, per_obstacle }
 import ../rules/run { Run }
+import ../rules/sides { CrossingKind }
 import ../state/document
 import ../state/grip
 import ../state/keyframes
@@ -83,15 +84,19 @@ view SideLane(run: Run) {
         style.left="{percent(run, spell.from)}%"
         style.width="{percent(run, spell.to - spell.from)}%"
       >
-        <span>"Dog on {spell.side.name}"</span>
-      </span>
-    }
-    for i, crossing in run.crossings key i {
-      <span class="change" style.left="{percent(run, crossing.frame * frame_time)}%">
-        {crossing.kind.label}
+        if i > 0 { <Change kind={run.crossings[i - 1].kind}/> }
+        <span class="side-name">"Dog on {spell.side.name}"</span>
       </span>
     }
   </div>
+}
+
+// Every spell but the first begins with one of these.
+view Change(kind: CrossingKind) {
+  <span class="change" role="img" aria-label="Crossing {kind.label}">
+    <Icon name={if kind == :in_front { icons.chevrons_right } else { icons.chevrons_left }}/>
+    <span>{kind.label}</span>
+  </span>
 }
 
 // Each leg is a bar whose height is the speed that it needs. Her top speed is a line across them.

@@ -17,7 +17,8 @@ test "scrubbing moves the pair, and the side changes at each crossing" {
   tab = open_straight([
     stand(0, 1700, 1400), stand(200, 1700, 700), stand(300, 1700, 850), stand(400, 1700, 1170),
   ])
-  expect tab.texts(css(".change")) == ["in front", "behind"]
+  expect tab.name_of(css(".spell:nth-child(2) .change")) == "Crossing in front"
+  expect tab.name_of(css(".spell:nth-child(3) .change")) == "Crossing behind"
   expect tab.count(css(".spell.dog-left")) == 2 and tab.count(css(".spell.dog-right")) == 1
 
   tab.type("Playhead", "900")
@@ -38,4 +39,10 @@ test "the lanes show the tunnel, each leg's pace and how late she is" {
   expect tab.texts(css(".key.lost")) == ["B"] and tab.texts(css(".keyframe.lost")) == ["B"]
   expect tab.attribute(css(".flagged-leg"), "points") == "300,1300 900,1300"
   expect tab.attribute(css(".trail.dog-left"), "points") == "300,1300 900,1300 1500,1300 1500,1300"
+}
+
+test "a crossing is labeled in the ring where she makes it, clear of her keyframe" {
+  // The side changes as the dog leaves the tunnel, and by then she's standing at C.
+  tab = open_straight([stand(0, 1700, 1300), stand(200, 1700, 1100), stand(249, 1700, 800)])
+  expect tab.texts(css(".crossing")) == ["in front"] and drawn_at(tab, ".crossing") == "1700 890"
 }
