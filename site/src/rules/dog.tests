@@ -1,4 +1,5 @@
 import ./fixtures { straight_plan }
+import ./obstacle { Bend, Heading }
 
 fn straight_dog(speed: Speed = 500) -> Dog { Dog(straight_plan([]).obstacles, speed) }
 
@@ -26,4 +27,19 @@ test "the dog faces down the course at the start, and stays at the finish" {
   dog = straight_dog()
   expect dog.pose_at(0).heading.x > 0 and dog.pose_at(9000).heading.x > 0
   expect dog.pose_at(9000).point == Point { x: 2400, y: 1000 }
+}
+
+test "however a tunnel lies, the dog is hidden just while it's between the mouths" (
+  heading: Heading,
+  bend: Bend,
+) {
+  tunnel = Obstacle { id: 0, kind: :tunnel, center: Point { x: 1500, y: 1100 }, heading, bend }
+  dog = Dog([tunnel], 500)
+  poses = List.filled_by(dog.duration() / 10, i => dog.pose_at(i * 10))
+  hidden = poses.filter(pose => pose.is_in_tunnel)
+
+  // The dog covers 5 cm between one look and the next.
+  expect 99 <= hidden.size <= 102
+  expect hidden[0].point.distance(tunnel.point_at(-250.0)) <= 5
+  expect hidden[hidden.size - 1].point.distance(tunnel.point_at(250.0)) <= 6
 }

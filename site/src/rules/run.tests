@@ -45,3 +45,24 @@ test "a crossing is judged by where she can really be" {
   plan.handler_speed = 140
   expect Run(plan).crossings.map(crossing => crossing.kind) == [:behind]
 }
+
+test "any route's spells, crossings and flags agree with each other" (
+  moves: List<(u16, Point, Bool)>,
+) {
+  run = Run(straight_plan(moves.map(((pick, at, is_signal)) => {
+    progress = Int(pick) % 401
+    if is_signal { signal(progress, at.x, at.y) } else { stand(progress, at.x, at.y) }
+  })))
+
+  spells = run.spells()
+  expect run.crossings.size == max(spells.size - 1, 0)
+  for i, crossing in run.crossings {
+    expect spells[i].to == spells[i + 1].from and spells[i + 1].from == crossing.frame * frame_time
+    expect spells[i].side != crossing.side and spells[i + 1].side == crossing.side
+  }
+
+  for i, stop in run.stops {
+    expect run.flags.has(:too_fast(i)) == stop.is_too_fast
+    expect run.flags.has(:lost_signal(i)) == is_lost(run.verdicts[i])
+  }
+}
