@@ -1,6 +1,6 @@
 import test_tabs { css, open_tab, wait }
-import ../helpers { click_grass, is_near, open_straight, pull, ring, saved }
-import ../rules/fixtures { stand }
+import ../helpers { click_grass, drawn_at, is_near, open_straight, pull, ring, saved }
+import ../rules/fixtures { signal, stand }
 
 with test_tabs
 
@@ -28,4 +28,19 @@ test "every tab fits a phone" {
     if name == "Handling" { tab.click("Timing of G") }
     expect not tab.overflows_horizontally(css("html"))
   }
+}
+
+test "a number stands on the marked side, and moves when the other side is marked" {
+  tab = open_straight([])
+  tab.click("Course")
+  cone = "[aria-label='Obstacle 3'] .cone"
+  expect drawn_at(tab, cone) == "1930 880"
+  tab.click("Jump 3")
+  tab.click("Other side")
+  expect drawn_at(tab, cone) == "2070 1120"
+}
+
+test "as she runs across the page, her left hand points up it" {
+  tab = open_straight([signal(0, 700, 1500), stand(400, 1700, 1500)])
+  expect tab.bounding_box(css(".arm")).y < tab.bounding_box(css(".shirt")).y
 }

@@ -46,3 +46,11 @@ test "a crossing is labeled in the ring where she makes it, clear of her keyfram
   tab = open_straight([stand(0, 1700, 1300), stand(200, 1700, 1100), stand(249, 1700, 800)])
   expect tab.texts(css(".crossing")) == ["in front"] and drawn_at(tab, ".crossing") == "1700 890"
 }
+
+test "a leg at her top speed just reaches the line, and the playhead is at the time shown" {
+  tab = open_straight([stand(0, 300, 1300), stand(100, 620, 1300)])
+  (leg, limit) = (tab.bounding_box(css(".leg")), tab.bounding_box(css(".limit")))
+  expect leg.y.is_near(limit.y + limit.height, 1.0)
+  tab.type("Playhead", "2300")
+  expect extent(tab, ".playhead") == (23.0, 23.0)
+}
