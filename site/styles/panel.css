@@ -14,7 +14,16 @@
 .figures dt { color: var(--muted-foreground); font-size: 0.75rem; font-weight: 400 }
 .figures dd { margin: 0; font-size: 1.1rem; font-weight: 650; font-variant-numeric: tabular-nums }
 
-.flag, .all-clear { display: grid; grid-template-columns: auto 1fr; gap: 0 0.55rem; padding: 0.5rem 0.7rem; border-radius: var(--radius); text-align: start; white-space: normal }
+.flag, .all-clear {
+  display: grid;
+  grid-template-columns: auto 1fr;
+  gap: 0 0.55rem;
+  padding: 0.5rem 0.7rem;
+  border-radius: var(--radius);
+  text-align: start;
+  white-space: normal;
+}
+
 .flag svg, .all-clear svg { margin-top: 0.2rem }
 .flag { background: color-mix(in srgb, var(--flag) 9%, var(--card)) }
 .flag:hover { background: color-mix(in srgb, var(--flag) 16%, var(--card)) }

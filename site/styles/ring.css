@@ -12,7 +12,15 @@
 .ring text { font-size: 52px; font-weight: 700; text-anchor: middle; dominant-baseline: central }
 .ring .grass { fill: var(--grass) }
 .ring .mown { fill: var(--chalk); opacity: 0.03 }
-.ring .ruler { fill: var(--chalk); opacity: 0.55; font-size: 42px; font-weight: 400; text-anchor: start; dominant-baseline: auto }
+
+.ring .ruler {
+  fill: var(--chalk);
+  opacity: 0.55;
+  font-size: 42px;
+  font-weight: 400;
+  text-anchor: start;
+  dominant-baseline: auto;
+}
 
 .ring .halo { stroke: transparent; stroke-width: 120; stroke-linecap: round }
 .ring .bar { stroke: var(--chalk); stroke-width: 14 }
@@ -24,7 +32,13 @@
 .ring .cone circle { fill: var(--dog) }
 .ring .cone text { fill: var(--ink); letter-spacing: -3px }
 
-.ring .dog-line { stroke: var(--dog); stroke-width: 10; stroke-linecap: round; stroke-dasharray: 2 24 }
+.ring .dog-line {
+  stroke: var(--dog);
+  stroke-width: 10;
+  stroke-linecap: round;
+  stroke-dasharray: 2 24;
+}
+
 .ring .line-end { fill: var(--dog) }
 .ring .line-end text { font-size: 46px }
 
@@ -52,7 +66,15 @@
 .ring .legs { stroke: #fff; stroke-width: 12; stroke-linecap: round }
 .ring .tail { stroke: #e88f2a; stroke-width: 15; stroke-linecap: round }
 .ring .underground { opacity: 0.45 }
-.ring .call { fill: #fff; font-size: 60px; stroke: var(--ink); stroke-width: 16; paint-order: stroke }
+
+.ring .call {
+  fill: #fff;
+  font-size: 60px;
+  stroke: var(--ink);
+  stroke-width: 16;
+  paint-order: stroke;
+}
+
 .ring .unheard { fill: #ffb4ad; text-decoration: line-through }
 
 /* Only the grass and the pieces that can be moved take the pointer. */

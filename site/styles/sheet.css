@@ -1,4 +1,11 @@
-.paper { display: grid; grid-template-columns: minmax(0, 1fr); gap: 0.7rem; color: var(--ink); print-color-adjust: exact }
+.paper {
+  display: grid;
+  grid-template-columns: minmax(0, 1fr);
+  gap: 0.7rem;
+  color: var(--ink);
+  print-color-adjust: exact;
+}
+
 .paper header { display: flex; align-items: center; justify-content: space-between; gap: 1rem }
 .paper :is(h2, p, ul, li) { margin: 0 }
 .paper h2 { font-size: 1.5rem; overflow-wrap: anywhere }
@@ -11,8 +18,24 @@
 .paper .trail.dog-right { stroke-dasharray: 55 25 }
 .paper .flagged-leg { opacity: 0.4 }
 
-.legend { display: flex; flex-wrap: wrap; gap: 0.2rem 1.25rem; padding: 0; list-style: none; font-size: 0.8rem }
-.stroke::before { content: ""; display: inline-block; width: 1.6rem; margin-inline-end: 0.4rem; border-top: 3px dotted var(--side, var(--dog-ink)); vertical-align: middle }
+.legend {
+  display: flex;
+  flex-wrap: wrap;
+  gap: 0.2rem 1.25rem;
+  padding: 0;
+  list-style: none;
+  font-size: 0.8rem;
+}
+
+.stroke::before {
+  content: "";
+  display: inline-block;
+  width: 1.6rem;
+  margin-inline-end: 0.4rem;
+  border-top: 3px dotted var(--side, var(--dog-ink));
+  vertical-align: middle;
+}
+
 .stroke.dog-left::before { border-top-style: solid }
 .stroke.dog-right::before { border-top-style: dashed }
 
@@ -24,7 +47,14 @@
 
 @media screen {
   .desk { padding: min(1.5rem, 2vw); background: var(--muted) }
-  .paper { max-width: 56rem; margin: auto; padding: min(2rem, 4vw); background: #fff; box-shadow: 0 2px 14px #0002 }
+
+  .paper {
+    max-width: 56rem;
+    margin: auto;
+    padding: min(2rem, 4vw);
+    background: #fff;
+    box-shadow: 0 2px 14px #0002;
+  }
 }
 
 @media print {
