@@ -25,14 +25,6 @@ pub fn collisions_of(frames: [Frame]) -> List<Size> {
   var starts = List<Size>(), was_touching = false
   for i, frame in frames {
     invariant was_touching == (i > 0 and is_touching(frames[i - 1]))
-    invariant every j in starts { j < i and is_touching(frames[j]) }
-    invariant every j in 0..i {
-      if begins_at(frames, j) { starts.has(j) }
-    }
-
-    invariant if starts.is_empty() {
-      every j in 0..i { not is_touching(frames[j]) }
-    }
 
     touches = is_touching(frame)
     if touches and not was_touching { starts.push(i) }

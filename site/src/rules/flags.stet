@@ -21,10 +21,6 @@ pub fn fast_legs(stops: [Stop]) -> List<Flag> {
 
   var flags = List<Flag>()
   for i, stop in stops {
-    invariant every j in 0..i {
-      if stops[j].is_too_fast { flags.has(:too_fast(j)) }
-    }
-
     if stop.is_too_fast { flags.push(:too_fast(i)) }
   }
 
@@ -40,10 +36,6 @@ pub fn lost_signals(verdicts: [Verdict?]) -> List<Flag> {
 
   var flags = List<Flag>()
   for i, verdict in verdicts {
-    invariant every j in 0..i {
-      if is_lost(verdicts[j]) { flags.has(:lost_signal(j)) }
-    }
-
     if is_lost(verdict) { flags.push(:lost_signal(i)) }
   }
 

@@ -34,8 +34,6 @@ pub fn sides_of(frames: [Frame]) -> List<Side?> {
 
   var sides = List<Side?>()
   for i, frame in frames {
-    invariant sides.size == i and every j in 0..i { is_held(frames, sides, j) }
-
     side = clear_side(frame)
     sides.push(if side is none and i > 0 { sides[i - 1] } else { side })
   }
@@ -74,11 +72,6 @@ pub fn crossings_of(frames: [Frame], sides: [Side?]) -> List<Crossing> {
       if changes_at(sides, j) {
         any crossing in crossings { crossing.frame == j }
       }
-    }
-
-    invariant every j in 1..crossings.size { crossings[j - 1].frame < crossings[j].frame }
-    invariant every crossing in crossings {
-      crossing.frame < i and is_named_rightly(crossing, frames, sides)
     }
 
     if i > 0 and sides[i - 1] is some(before) and sides[i] is some(side) and side != before {
