@@ -1,6 +1,6 @@
 // What each flag means, in the handler's own terms.
 import ./rules/flags { Flag }
-import ./rules/pace { speed_needed }
+import ./rules/pace { leg_line, speed_needed }
 import ./rules/route { letter }
 import ./rules/run { Run }
 import ./words
@@ -17,14 +17,24 @@ pub fn advise(run: Run, flag: Flag) -> Advice {
       remedy: "That's beyond your top speed. Bring the two closer in the ring, or drag them apart on the timeline.",
     }
     :lost_signal(keyframe) => advise_on_signal(run, keyframe)
-    :hits_obstacle(leg, obstacle) => Advice {
-      problem: "{leg_name(leg)} runs into {run.dog.stretches[obstacle].kind.name} {obstacle + 1}",
-      remedy: "Add a keyframe that takes you round it.",
-    }
+    :hits_obstacle(leg, obstacle) => advise_on_obstacle(run, leg, obstacle)
     :hits_dog(_) => Advice {
       problem: "Collision with the dog {words.whereabouts(run.dog, run.time_of(flag))}",
       remedy: "Get off its line sooner, or wait until it has passed.",
     }
+  }
+}
+
+fn advise_on_obstacle(run: Run, leg: Size, obstacle: Size) -> Advice {
+  name = "{run.dog.stretches[obstacle].kind.name} {obstacle + 1}"
+  line = leg_line(run.stops, leg)
+  if line.from == line.to {
+    return Advice { problem: "Keyframe {letter(leg)} is on {name}", remedy: "Move it clear." }
+  }
+
+  Advice {
+    problem: "{leg_name(leg)} runs into {name}",
+    remedy: "Add a keyframe that takes you round it.",
   }
 }
 

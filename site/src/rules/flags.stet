@@ -1,13 +1,13 @@
 // What's wrong with a run.
-import ./geometry { Segment }
 import ./obstacle { Shape }
-import ./pace { Stop }
+import ./pace { Stop, leg_line }
 import ./signals { Verdict }
 
 // She needs this many centimeters between her line and an obstacle.
 const half_shoulders = 25
 
-// A leg is known by the index of the keyframe that it ends at.
+// A leg is known by the index of the keyframe that it ends at. A route of just one keyframe has a
+// leg 0, on which she stands there for the whole run.
 pub type Flag =
   | too_fast(leg: Size)
   | lost_signal(keyframe: Size)
@@ -44,8 +44,9 @@ pub fn lost_signals(verdicts: [Verdict?]) -> List<Flag> {
 
 pub fn blocked_legs(stops: [Stop], shapes: [Shape]) -> List<Flag> {
   var flags = List<Flag>()
-  for leg in 1..stops.size {
-    line = Segment { from: stops[leg - 1].point, to: stops[leg].point }
+  first_leg = if stops.size == 1 { 0 } else { 1 }
+  for leg in first_leg..stops.size {
+    line = leg_line(stops, leg)
     for obstacle, shape in shapes {
       if shape.is_within(half_shoulders, line) { flags.push(:hits_obstacle(leg, obstacle)) }
     }

@@ -100,6 +100,11 @@ fn run_to(mark: Mark, from: Stop, top_speed: Speed) -> Stop {
   }
 }
 
+// The line that she runs to a stop. She begins at the first one, so that line has no length.
+pub fn leg_line(stops: [Stop], leg: Size) -> Segment {
+  Segment { from: stops[max(leg - 1, 0)].point, to: stops[leg].point }
+}
+
 // Where she really is.
 pub fn place_at(stops: [Stop], time: Int) -> Point { follow(stops, time, stop => stop.arrives) }
 

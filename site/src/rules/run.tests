@@ -37,6 +37,13 @@ test "clipping a wing is a collision, and passing outside it isn't" {
   expect Run(straight_plan([stand(0, 400, 1145), stand(400, 600, 1145)])).flags.is_empty()
 }
 
+test "standing on a wing is one collision, even if that's her only keyframe" {
+  expect Run(straight_plan([stand(0, 500, 1110)])).flags == [:hits_obstacle(0, 0)]
+  expect Run(straight_plan([stand(0, 500, 1110), stand(400, 500, 1500)])).flags
+    == [:hits_obstacle(1, 0)]
+  expect Run(straight_plan([stand(0, 500, 1145)])).flags.is_empty()
+}
+
 test "a crossing is judged by where she can really be" {
   var plan = straight_plan([stand(0, 1750, 1500), stand(250, 1750, 500)])
   expect Run(plan).crossings.map(crossing => crossing.kind) == [:in_front]

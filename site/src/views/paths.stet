@@ -1,7 +1,8 @@
 // The lines that the dog and the handler run, and the marks along them.
 import ../rules/dog { Dog }
 import ../rules/flags { is_lost }
-import ../rules/geometry { Offset, Point, ring_height, ring_width }
+import ../rules/geometry { Offset, Point, Segment, ring_height, ring_width }
+import ../rules/pace { leg_line }
 import ../rules/route { Keyframe, Route, letter }
 import ../rules/run { Run }
 import ../rules/signals { Verdict }
@@ -36,18 +37,28 @@ pub view HandlerLine(route: Route, run: Run) {
 view FlaggedLegs(run: Run) {
   for i, flag in run.flags key i {
     match flag {
-      :too_fast(leg) | :hits_obstacle(leg, _) => <polyline
-        class="flagged-leg"
-        points={polyline([run.stops[leg - 1].point, run.stops[leg].point])}
-      />
-      :hits_dog(frame) => <path
-        class="collision"
-        transform={placed(run.frames[frame].handler)}
-        d="M0 -90L20 -42L66 -62L46 -16L92 6L44 22L60 70L14 46L-8 94L-24 44L-72 60L-46 14L-92 -10L-42 -22L-58 -70L-16 -46Z"
-      />
+      :too_fast(leg) | :hits_obstacle(leg, _) => <FlaggedLeg line={leg_line(run.stops, leg)}/>
+      :hits_dog(frame) => <Collision point={run.frames[frame].handler}/>
       :lost_signal(_) => {}
     }
   }
+}
+
+// If she stands still, there's no line to color.
+view FlaggedLeg(line: Segment) {
+  if line.from == line.to {
+    <Collision point={line.to}/>
+  } else {
+    <polyline class="flagged-leg" points={polyline([line.from, line.to])}/>
+  }
+}
+
+view Collision(point: Point) {
+  <path
+    class="collision"
+    transform={placed(point)}
+    d="M0 -90L20 -42L66 -62L46 -16L92 6L44 22L60 70L14 46L-8 94L-24 44L-72 60L-46 14L-92 -10L-42 -22L-58 -70L-16 -46Z"
+  />
 }
 
 view Crossings(run: Run) {

@@ -27,6 +27,16 @@ test "a collision is listed, and marked in the ring and on the timeline" {
   expect tab.count(css(".crash")) == 1
 }
 
+test "standing on an obstacle is listed, marked in the ring and printed" {
+  tab = open_straight([stand(0, 500, 1110)])
+  expect tab.texts(css(".flag strong")) == ["Keyframe A is on jump 1"]
+  expect tab.attribute(css(".collision"), "transform") == "translate(500 1110)"
+  tab.click(css(".flag"))
+  expect tab.has_text(css(".editor h2"), "Keyframe A")
+  tab.click("Walk")
+  expect tab.texts(css(".flag-note")) == ["Keyframe A is on jump 1"]
+}
+
 test "a faster handler or a slower dog clears the flags, and the speeds are saved" {
   tab = open_straight([stand(0, 300, 1300), signal(100, 900, 1300)])
   tab.type("Your top speed", "740")
