@@ -42,10 +42,15 @@ pub data Obstacle is Json {
 
 // The dog goes in by `entry` and out by `exit`, and nobody can go through a wall. Each gate runs
 // from the dog's left to its right, so the side to take it from is on the gate's own right.
-pub data Shape { entry: Segment, exit: Segment, walls: List<Segment> }
+// A tunnel is wide enough for her to stand clear of both walls, so it has a `floor` too. That's its
+// middle line and its two mouths.
+pub data Shape { entry: Segment, exit: Segment, walls: List<Segment>, floor: List<Segment> }
+
+// The lines that the handler has to keep away from.
+pub fn Shape.edges(self) -> List<Segment> { @walls + @floor + [@entry, @exit] }
 
 pub fn Shape.is_within(self, gap: Int, line: Segment) -> Bool {
-  (@walls + [@entry, @exit]).any(edge => line.passes_within(gap, edge))
+  @edges().any(edge => line.passes_within(gap, edge))
 }
 
 pub fn site_near(point: Point) -> Site {
@@ -118,6 +123,12 @@ pub fn Obstacle.shape(self) -> Shape {
     }
   }
 
+  floor: List<Segment> = if @kind == :tunnel {
+    joined(@spine()) + [@across(-@reach(), opening), @across(@reach(), opening)]
+  } else {
+    []
+  }
+
   gate = @reach() - gate_inset
-  Shape { entry: @across(-gate, opening), exit: @across(gate, opening), walls }
+  Shape { entry: @across(-gate, opening), exit: @across(gate, opening), walls, floor }
 }

@@ -44,6 +44,13 @@ test "standing on a wing is one collision, even if that's her only keyframe" {
   expect Run(straight_plan([stand(0, 500, 1145)])).flags.is_empty()
 }
 
+test "standing inside a tunnel is a collision, and so is walking along inside it" {
+  expect Run(straight_plan([stand(0, 1250, 1000), stand(400, 1250, 1000)])).flags
+    == [:hits_obstacle(1, 1)]
+  expect Run(straight_plan([stand(0, 1100, 1000), stand(400, 1400, 1000)])).flags
+    == [:hits_obstacle(1, 1)]
+}
+
 test "a crossing is judged by where she can really be" {
   var plan = straight_plan([stand(0, 1750, 1500), stand(250, 1750, 500)])
   expect Run(plan).crossings.map(crossing => crossing.kind) == [:in_front]
