@@ -16,8 +16,20 @@ pub fn has_in_view(dog: Pose, handler: Point) -> Bool {
   claim if dog.heading.dot(way) >= 0 { result }
   claim if dog.heading.dot(way) < 0 and dog.heading.cross(way) == 0 { not result }
 
+  // The edge of its view is at exactly 120°.
+  claim result == is_within_120_degrees(dog, handler)
+
   offset = dog.point.toward(handler)
   is_within_view(dog.heading.dot(offset), dog.heading.cross(offset))
+}
+
+// The cosine of the angle between two directions is their dot product over their lengths, and at
+// 120° it's -1/2. This is written out from the coordinates, so it shares nothing with the code.
+pub spec fn is_within_120_degrees(dog: Pose, handler: Point) -> Bool {
+  (nose_x, nose_y) = (dog.heading.x, dog.heading.y)
+  (x, y) = (handler.x - dog.point.x, handler.y - dog.point.y)
+  product = nose_x * x + nose_y * y
+  product >= 0 or 4 * product * product <= (nose_x * nose_x + nose_y * nose_y) * (x * x + y * y)
 }
 
 // Behind the dog, the edge of its view is √3 times as far aside as back. Squared, that is exact.
@@ -30,7 +42,13 @@ fn is_within_view(ahead: Int, aside: Int) -> Bool {
 pub fn judge(stop: Stop, dog: Dog) -> Verdict {
   spec then = dog.pose_at(stop.due)
   claim (result == :counts)
-    == (stop.arrives <= stop.due and not then.is_in_tunnel and has_in_view(then, stop.point))
+    == (stop.arrives <= stop.due
+      and not then.is_in_tunnel
+      and is_within_120_degrees(then, stop.point))
+
+  // The reason that she's given is true.
+  claim (result == :in_tunnel) == (stop.arrives <= stop.due and then.is_in_tunnel)
+  claim if result is :late(_) { stop.arrives > stop.due }
   claim if stop.arrives > stop.due { result == :late(stop.arrives - stop.due) }
 
   // She's never left to rely on a signal while the dog is between the two mouths of a tunnel.
