@@ -1,6 +1,8 @@
 // Exact geometry in the ring. Lengths are whole centimeters, and y points down the page.
 import json { Json }
 
+part proofs/meeting
+
 pub const ring_width = 3600
 pub const ring_height = 2200
 
@@ -43,11 +45,55 @@ pub fn Offset.cross(self, other: Offset) -> Int { @x * other.y - @y * other.x }
 
 pub fn Segment.direction(self) -> Offset { @from.toward(@to) }
 
+// This is positive if the point is to the right of the segment's line.
+pub spec fn offside(line: Segment, point: Point) -> Int {
+  (line.to.x - line.from.x) * (point.y - line.from.y)
+    - (line.to.y - line.from.y) * (point.x - line.from.x)
+}
+
 // Gives 1 for a point to the right of the segment's line, -1 for one to its left, and 0 on it.
-pub fn Segment.side_of(self, point: Point) -> Int { @direction().cross(@from.toward(point)).sign() }
+pub fn Segment.side_of(self, point: Point) -> Int {
+  claim result == offside(self, point).sign()
+
+  @direction().cross(@from.toward(point)).sign()
+}
+
+// A place on each of two segments, `first` and `second` parts out of `whole` along them. The
+// numbers have no limit, so the places needn't be at whole centimeters.
+pub spec data Places { first: Int, second: Int, whole: Int }
+
+pub spec fn Places.are_on_both(self) -> Bool {
+  @whole > 0 and 0 <= @first <= @whole and 0 <= @second <= @whole
+}
+
+// How far apart the two places are, across and down, times `whole`.
+pub spec fn Places.across(self, a: Segment, b: Segment) -> Int {
+  between(a.from.x, a.to.x, @first, @whole) - between(b.from.x, b.to.x, @second, @whole)
+}
+
+pub spec fn Places.down(self, a: Segment, b: Segment) -> Int {
+  between(a.from.y, a.to.y, @first, @whole) - between(b.from.y, b.to.y, @second, @whole)
+}
+
+// The number that's `part` out of `whole` of the way from one to another, times `whole`.
+pub spec fn between(from: Int, to: Int, part: Int, whole: Int) -> Int {
+  from * whole + (to - from) * part
+}
+
+pub spec fn Places.coincide(self, a: Segment, b: Segment) -> Bool {
+  @are_on_both() and @across(a, b) == 0 and @down(a, b) == 0
+}
 
 // Whether two segments have any point in common, even if they only touch.
+pub spec fn touch(a: Segment, b: Segment) -> Bool {
+  opaque
+  any places: Places { places.coincide(a, b) }
+}
+
 pub fn Segment.meets(self, other: Segment) -> Bool {
+  claim result == touch(self, other)
+
+  proof straddling_is_touching(self, other)
   overlap(@from.x, @to.x, other.from.x, other.to.x)
     and overlap(@from.y, @to.y, other.from.y, other.to.y)
     and @side_of(other.from) * @side_of(other.to) <= 0

@@ -1,6 +1,6 @@
 // The first rule: the dog takes every obstacle once, in numbered order and from its marked side.
 // Any code may propose a line for the dog, but only one that keeps the rule can become a Track.
-import ./geometry { Segment }
+import ./geometry { Segment, offside, touch }
 import ./obstacle { Shape }
 
 // The steps of a track on which the dog goes into an obstacle, and comes out of it.
@@ -29,16 +29,25 @@ pub type Track {
   // The dog is never sent into a wing, or the side of a tunnel.
   claim every shape in @shapes {
     every wall in shape.walls {
-      every step in @steps { not step.meets(wall) }
+      every step in @steps { not touch(step, wall) }
     }
   }
 
 // Step `at` goes from the gate's marked side to its other side, and no other step touches it.
 spec fn passes_once(steps: [Segment], gate: Segment, at: Int) -> Bool {
   0 <= at < steps.size
-    and gate.side_of(steps[at].from) == 1
-    and gate.side_of(steps[at].to) == -1
-    and every i, step in steps { step.meets(gate) == (i == at) }
+    and offside(gate, steps[at].from) > 0
+    and offside(gate, steps[at].to) < 0
+    and every i, step in steps { touch(step, gate) == (i == at) }
+}
+
+spec fn takes_cleanly(steps: [Segment], shape: Shape, passage: Passage) -> Bool {
+  passage.enter <= passage.leave
+    and passes_once(steps, shape.entry, passage.enter)
+    and passes_once(steps, shape.exit, passage.leave)
+    and every wall in shape.walls {
+      every step in steps { not touch(step, wall) }
+    }
 }
 
 pub fn Track.new(
@@ -48,11 +57,21 @@ pub fn Track.new(
 ) -> Track {
   require passages.size == shapes.size
   require every i in 1..steps.size { steps[i - 1].to == steps[i].from }
-  claim if succeeds { result.shapes == old shapes }
+  claim if succeeds {
+    result.shapes == old shapes and result.steps == old steps and result.passages == old passages
+  }
+
+  // No line that keeps the rule is refused.
+  claim if fails {
+    any i in 0..(old passages).size {
+      not takes_cleanly(old steps, (old shapes)[i], (old passages)[i])
+        or (i > 0 and (old passages)[i - 1].leave >= (old passages)[i].enter)
+    }
+  }
 
   for i, passage in passages {
     invariant every j in 1..i { passages[j - 1].leave < passages[j].enter }
-    invariant every j in 0..i { is_clean(steps, shapes[j], passages[j]) }
+    invariant every j in 0..i { takes_cleanly(steps, shapes[j], passages[j]) }
 
     is_in_turn = i == 0 or passages[i - 1].leave < passage.enter
     if not (is_in_turn and is_clean(steps, shapes[i], passage)) { fail Blocked { number: i + 1 } }
@@ -62,6 +81,8 @@ pub fn Track.new(
 }
 
 fn is_clean(steps: [Segment], shape: Shape, passage: Passage) -> Bool {
+  claim result == takes_cleanly(steps, shape, passage)
+
   passage.enter <= passage.leave
     and is_only_pass(steps, shape.entry, passage.enter)
     and is_only_pass(steps, shape.exit, passage.leave)
@@ -73,7 +94,7 @@ fn is_only_pass(steps: [Segment], gate: Segment, at: Size) -> Bool {
 
   pass = steps.get(at) else return false
   for i, step in steps {
-    invariant every j in 0..i { steps[j].meets(gate) == (j == at) }
+    invariant every j in 0..i { touch(steps[j], gate) == (j == at) }
 
     if step.meets(gate) != (i == at) { return false }
   }
