@@ -1,5 +1,6 @@
 // What's wrong with a run.
-import ./obstacle { Shape }
+import ./geometry { Segment }
+import ./obstacle { Shape, brushes }
 import ./pace { Stop, leg_line }
 import ./signals { Verdict }
 
@@ -19,6 +20,10 @@ pub fn fast_legs(stops: [Stop]) -> List<Flag> {
     if stop.is_too_fast { result.has(:too_fast(i)) }
   }
 
+  claim every flag in result {
+    flag is :too_fast(i) and i < stops.size and stops[i].is_too_fast
+  }
+
   var flags = List<Flag>()
   for i, stop in stops {
     if stop.is_too_fast { flags.push(:too_fast(i)) }
@@ -34,6 +39,10 @@ pub fn lost_signals(verdicts: [Verdict?]) -> List<Flag> {
     if is_lost(verdict) { result.has(:lost_signal(i)) }
   }
 
+  claim every flag in result {
+    flag is :lost_signal(i) and i < verdicts.size and is_lost(verdicts[i])
+  }
+
   var flags = List<Flag>()
   for i, verdict in verdicts {
     if is_lost(verdict) { flags.push(:lost_signal(i)) }
@@ -42,7 +51,25 @@ pub fn lost_signals(verdicts: [Verdict?]) -> List<Flag> {
   flags
 }
 
+// She runs within 25 cm of the obstacle on this leg, or stands there if it's her only keyframe.
+pub spec fn hits(stops: [Stop], shapes: [Shape], leg: Int, obstacle: Int) -> Bool {
+  if not (0 <= leg < stops.size and 0 <= obstacle < shapes.size) { return false }
+  if leg == 0 and stops.size > 1 { return false }
+  from = if leg == 0 { stops[0].point } else { stops[leg - 1].point }
+  brushes(25, Segment { from, to: stops[leg].point }, shapes[obstacle])
+}
+
 pub fn blocked_legs(stops: [Stop], shapes: [Shape]) -> List<Flag> {
+  claim every leg in 0..stops.size {
+    every obstacle in 0..shapes.size {
+      if hits(stops, shapes, leg, obstacle) { result.has(:hits_obstacle(leg, obstacle)) }
+    }
+  }
+
+  claim every flag in result {
+    flag is :hits_obstacle(leg, obstacle) and hits(stops, shapes, leg, obstacle)
+  }
+
   var flags = List<Flag>()
   first_leg = if stops.size == 1 { 0 } else { 1 }
   for leg in first_leg..stops.size {

@@ -2,6 +2,7 @@
 import json { Json }
 
 part proofs/meeting
+part proofs/nearness
 
 pub const ring_width = 3600
 pub const ring_height = 2200
@@ -9,6 +10,7 @@ pub const ring_height = 2200
 pub type Across = Int where 0 <= it <= ring_width
 pub type Down = Int where 0 <= it <= ring_height
 pub type Difference = Int where -ring_width <= it <= ring_width
+pub type Gap = Int where 0 < it <= ring_width
 
 // A place in the ring. There's no way to write one that's outside it.
 pub data Point is Json { x: Across, y: Down }
@@ -104,14 +106,31 @@ fn overlap(a: Int, b: Int, c: Int, d: Int) -> Bool {
   min(a, b) <= max(c, d) and min(c, d) <= max(a, b)
 }
 
-// Whether the two segments ever come closer than `gap`.
-pub fn Segment.passes_within(self, gap: Int, other: Segment) -> Bool {
+pub spec fn Places.are_within(self, gap: Gap, a: Segment, b: Segment) -> Bool {
+  (x, y) = (@across(a, b), @down(a, b))
+  @are_on_both() and x * x + y * y < (gap * @whole) * (gap * @whole)
+}
+
+// Whether any place on one segment is closer than `gap` to any place on the other.
+pub spec fn come_within(gap: Gap, a: Segment, b: Segment) -> Bool {
+  opaque
+
+  any places: Places { places.are_within(gap, a, b) }
+}
+
+pub fn Segment.passes_within(self, gap: Gap, other: Segment) -> Bool {
+  claim result == come_within(gap, self, other)
+
+  proof nearest_places_include_an_end(gap, self, other)
   @meets(other)
     or [other.from, other.to].any(end => @is_within(gap, end))
     or [@from, @to].any(end => other.is_within(gap, end))
 }
 
-fn Segment.is_within(self, gap: Int, point: Point) -> Bool {
+fn Segment.is_within(self, gap: Gap, point: Point) -> Bool {
+  claim result == is_near(gap, self, point)
+
+  proof nearest_place_is_the_foot(gap, self, point)
   (direction, way) = (@direction(), @from.toward(point))
   (along, aside, squared_length) =
     (direction.dot(way), direction.cross(way), direction.dot(direction))

@@ -1,6 +1,6 @@
 // Jumps and tunnels, and the ground that each one covers.
 import json { Json }
-import ./geometry { Point, Segment, joined, ring_height, ring_width }
+import ./geometry { Gap, Point, Segment, come_within, joined, ring_height, ring_width }
 import ./vector { Vector }
 
 // An obstacle's middle stays this far from the fence, which leaves the dog room to get round it.
@@ -46,11 +46,18 @@ pub data Obstacle is Json {
 // middle line and its two mouths.
 pub data Shape { entry: Segment, exit: Segment, walls: List<Segment>, floor: List<Segment> }
 
-// The lines that the handler has to keep away from.
-pub fn Shape.edges(self) -> List<Segment> { @walls + @floor + [@entry, @exit] }
+// Whether any place on the line is closer than `gap` to any line of the shape.
+pub spec fn brushes(gap: Gap, line: Segment, shape: Shape) -> Bool {
+  come_within(gap, line, shape.entry)
+    or come_within(gap, line, shape.exit)
+    or (any wall in shape.walls { come_within(gap, line, wall) })
+    or (any edge in shape.floor { come_within(gap, line, edge) })
+}
 
-pub fn Shape.is_within(self, gap: Int, line: Segment) -> Bool {
-  @edges().any(edge => line.passes_within(gap, edge))
+pub fn Shape.is_within(self, gap: Gap, line: Segment) -> Bool {
+  claim result == brushes(gap, line, self)
+
+  (@walls + @floor + [@entry, @exit]).any(edge => line.passes_within(gap, edge))
 }
 
 pub fn site_near(point: Point) -> Site {
