@@ -1,6 +1,7 @@
 // Jumps and tunnels, and the ground that each one covers.
 import json { Json }
 import ./geometry { Gap, Point, Segment, come_within, joined, ring_height, ring_width }
+import ./survey
 import ./vector { Vector }
 
 // An obstacle's middle stays this far from the fence, which leaves the dog room to get round it.
@@ -119,6 +120,9 @@ pub fn Obstacle.marker(self) -> Point {
 }
 
 pub fn Obstacle.shape(self) -> Shape {
+  // The prover can't follow sines, so obstacle.tests tries this at every heading and every bend.
+  tested claim survey.is_outline_of(self, result)
+
   opening = if @kind == :tunnel { tunnel_radius } else { bar_reach }
   var walls = joined(@spine(-opening)) + joined(@spine(opening))
   if @kind == :jump {

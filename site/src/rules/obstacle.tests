@@ -22,6 +22,29 @@ test "the number stands on the side that the dog has to come from" (
   expect obstacle.shape().entry.side_of(obstacle.marker()) == 1
 }
 
+// Each call of `shape` also checks its claim against the survey.
+test "every obstacle has its true outline, and its number stands before its entry" {
+  for heading in 0..360 {
+    jump = Obstacle { id: 0, kind: :jump, center: middle, heading, bend: heading - 180 }
+    expect jump.shape().entry.side_of(jump.marker()) == 1
+    for bend in -180..=180 {
+      tunnel = Obstacle { ..jump, kind: :tunnel, bend }
+      expect tunnel.shape().entry.side_of(tunnel.marker()) == 1
+    }
+  }
+}
+
+test "the fence cuts nothing off an obstacle that's in a corner of the ring" (
+  kind: Kind,
+  heading: Heading,
+  bend: Bend,
+) {
+  for corner in [Point { x: 0, y: 0 }, Point { x: ring_width, y: ring_height }] {
+    obstacle = Obstacle { id: 0, kind, center: site_near(corner), heading, bend }
+    expect survey.is_outline_of(obstacle, obstacle.shape())
+  }
+}
+
 test "flipping swaps the ends and moves nothing" (kind: Kind, heading: Heading, bend: Bend) {
   var obstacle = Obstacle { id: 0, kind, center: middle, heading, bend }
   before = obstacle.spine()
