@@ -7,6 +7,8 @@ import ./plan { Speed }
 import ./route { per_obstacle }
 import ./track { Track }
 
+part proofs/progress
+
 const half_body = 30
 
 // The part of the track that an obstacle takes up.
@@ -21,13 +23,28 @@ pub type Dog {
   // The distance to the start of each step, and then to the end of the last.
   distances: List<Int>,
 }
+  claim @distances.size == @track.steps.size + 1
+  claim every i, distance in @distances { distance == @track.length_before(i) }
+  // Each stretch is the track's own passage, from the start of the step that goes in to the end of
+  // the one that comes out.
+  claim @stretches.size == @track.passages.size
+  claim every i, passage in @track.passages {
+    @stretches[i].from == @track.length_before(passage.enter)
+      and @stretches[i].to == @track.length_before(passage.leave + 1)
+  }
+
+// This is the dog for these obstacles and this speed.
+pub spec fn Dog.runs(self, obstacles: [Obstacle], speed: Speed) -> Bool {
+  @speed == speed
+    and @track.shapes == obstacles.map(obstacle => obstacle.shape())
+    and @stretches.size == obstacles.size
+    and every i, obstacle in obstacles { @stretches[i].kind == obstacle.kind }
+}
 
 // Fails if there's no clean way round the course.
 pub fn Dog.new(obstacles: [Obstacle], speed: Speed) -> Dog {
   require not obstacles.is_empty()
-  claim if succeeds {
-    result.track.shapes == obstacles.map(obstacle => obstacle.shape())
-  }
+  claim if succeeds { result.runs(obstacles, speed) }
 
   track = pathfinder.find_track(obstacles)
   var distances: List<Int> = [0]
@@ -42,23 +59,100 @@ pub fn Dog.new(obstacles: [Obstacle], speed: Speed) -> Dog {
   Dog { track, speed, stretches, distances }
 }
 
-pub fn Dog.length(self) -> Int { @distances[@distances.size - 1] }
-pub fn Dog.duration(self) -> Int { @time_to_run(@length()) }
-pub fn Dog.time_to_run(self, distance: Int) -> Int { (distance * 1000).ceil_div(@speed) }
-pub fn Dog.distance_at(self, time: Int) -> Int { time * @speed / 1000 }
+pub fn Dog.length(self) -> Int {
+  claim result == @track.length_before(@track.steps.size)
 
-// The distance to a jump's bar or a tunnel's mouth. Number 0 is the start, and the one after the
-// last obstacle is the finish.
+  @distances[@distances.size - 1]
+}
+
+// This is the first millisecond by which the dog, at its speed, has run so far.
+pub spec fn Dog.covers(self, distance: Int, time: Int) -> Bool {
+  @speed * (time - 1) < 1000 * distance <= @speed * time
+}
+
+pub fn Dog.duration(self) -> Int {
+  claim @covers(@track.length_before(@track.steps.size), result)
+
+  @time_to_run(@length())
+}
+
+pub fn Dog.time_to_run(self, distance: Int) -> Int {
+  claim @covers(distance, result)
+
+  (distance * 1000).ceil_div(@speed)
+}
+
+pub fn Dog.distance_at(self, time: Int) -> Int {
+  claim if time >= 0 { 1000 * result <= @speed * time < 1000 * (result + 1) }
+
+  // No centimeter is lost by turning a distance into a time and back.
+  claim every distance: Size {
+    if @covers(distance, time) { result == distance }
+  }
+
+  time * @speed / 1000
+}
+
+// How far it is along the track to a tunnel's mouth, or to the middle of the leap over a jump.
+// Number 0 is the start, and the one after the last obstacle is the finish.
+pub spec fn Dog.milestone(self, number: Int) -> Int {
+  if number <= 0 { return 0 }
+  if number > @track.passages.size { return @track.length_before(@track.steps.size) }
+  passage = @track.passages[number - 1]
+  (way_in, way_out) = (@track.length_before(passage.enter), @track.length_before(passage.leave + 1))
+  if @stretches[number - 1].kind == :jump { (way_in + way_out) / 2 } else { way_in }
+}
+
+// The dog gets to this progress at this time. Progress is in hundredths of the way between
+// milestones.
+pub spec fn Dog.gets_to(self, progress: Int, time: Int) -> Bool {
+  @covers(@distance_of(progress), time)
+}
+
+pub spec fn Dog.distance_of(self, progress: Int) -> Int {
+  (last, next) = (@milestone(progress / 100), @milestone(progress / 100 + 1))
+  last + (next - last) * (progress % 100) / 100
+}
+
 pub fn Dog.distance_to(self, number: Int) -> Int {
+  claim if number >= 0 { result == @milestone(number) }
+
   if number == 0 { return 0 }
   stretch = @stretches.get(number - 1) else return @length()
   if stretch.kind == :tunnel { stretch.from } else { (stretch.from + stretch.to) / 2 }
 }
 
 pub fn Dog.time_of(self, progress: Int) -> Int {
+  claim if progress >= 0 { @gets_to(progress, result) }
+
   passed = progress / per_obstacle
   (from, to) = (@distance_to(passed), @distance_to(passed + 1))
   @time_to_run(from + (to - from) * (progress % per_obstacle) / per_obstacle)
+}
+
+// No keyframe falls due before the dog's release, after its finish, or before an earlier keyframe.
+pub proof fn progress_keeps_order(
+  dog: Dog,
+  earlier: Size,
+  later: Size,
+  first: Int,
+  second: Int,
+  finish: Int,
+) {
+  require earlier <= later and dog.gets_to(earlier, first) and dog.gets_to(later, second)
+  require dog.covers(dog.track.length_before(dog.track.steps.size), finish)
+  claim 0 <= first <= second <= finish
+
+  distances_keep_order(dog, earlier, later)
+  times_keep_order(dog, 0, dog.distance_of(earlier), 0, first)
+  times_keep_order(dog, dog.distance_of(earlier), dog.distance_of(later), first, second)
+  times_keep_order(
+    dog,
+    dog.distance_of(later),
+    dog.track.length_before(dog.track.steps.size),
+    second,
+    finish,
+  )
 }
 
 // The furthest progress that the dog has made by this time.
@@ -75,7 +169,34 @@ pub fn Dog.tunnel_at(self, time: Int) -> Size? {
   )
 }
 
+// The dog is on the track's way through a tunnel, when it has run at its speed for this long.
+pub spec fn Dog.is_underground(self, time: Int) -> Bool {
+  any i, passage in @track.passages {
+    @stretches[i].kind == :tunnel
+      and @track.length_before(passage.enter)
+        <= @speed * time / 1000
+        <= @track.length_before(passage.leave + 1)
+  }
+}
+
+// The dog is as far along the track as its speed has taken it, and faces from its tail to its nose.
+pub spec fn Dog.has_pose(self, time: Int, pose: Pose) -> Bool {
+  distance = min(@speed * time / 1000, @track.length_before(@track.steps.size))
+  pose.is_in_tunnel == @is_underground(time)
+    and @track.reaches(pose.point, distance)
+    and any tail: Point {
+      any nose: Point {
+        @track.reaches(tail, distance - 30)
+          and @track.reaches(nose, distance + 30)
+          and pose.heading.x == nose.x - tail.x
+          and pose.heading.y == nose.y - tail.y
+      }
+    }
+}
+
 pub fn Dog.pose_at(self, time: Int) -> Pose {
+  claim @has_pose(time, result)
+
   distance = min(@distance_at(time), @length())
   (tail, nose) = (@point_after(distance - half_body), @point_after(distance + half_body))
   Pose {
@@ -86,6 +207,8 @@ pub fn Dog.pose_at(self, time: Int) -> Pose {
 }
 
 fn Dog.point_after(self, distance: Int) -> Point {
+  claim @track.reaches(result, distance)
+
   step =
     (@distances.partition_point(start => start <= distance) - 1).clamp(0, @track.steps.size - 1)
   (start, end) = (@distances[step], @distances[step + 1])

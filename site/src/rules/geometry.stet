@@ -27,7 +27,10 @@ pub fn Point.moved(self, offset: Offset) -> Point {
   Point { x: (@x + offset.x).clamp(0, ring_width), y: (@y + offset.y).clamp(0, ring_height) }
 }
 
+pub spec fn square(x: Int, y: Int) -> Int { x * x + y * y }
+
 pub fn Point.squared_distance(self, other: Point) -> Int {
+  claim result == square(other.x - @x, other.y - @y)
   claim 0 <= result <= 2 * ring_width * ring_width
 
   offset = @toward(other)
@@ -36,6 +39,10 @@ pub fn Point.squared_distance(self, other: Point) -> Int {
 
 // The distance to the nearest centimeter.
 pub fn Point.distance(self, other: Point) -> Int {
+  spec doubled = 4 * square(other.x - @x, other.y - @y)
+  claim result >= 0 and doubled < (2 * result + 1) * (2 * result + 1)
+  claim result == 0 or doubled >= (2 * result - 1) * (2 * result - 1)
+
   ((4 * @squared_distance(other)).isqrt() + 1) / 2
 }
 
@@ -139,8 +146,18 @@ fn Segment.is_within(self, gap: Gap, point: Point) -> Bool {
   aside * aside < gap * gap * squared_length
 }
 
-// The point that's `part` out of `whole` along the segment. It never goes past either end.
+// The point is `part` out of `whole` along the line, to within a centimeter across and down.
+pub spec fn is_part_way(line: Segment, part: Int, whole: Int, point: Point) -> Bool {
+  if part >= whole { return point == line.to }
+  if part <= 0 { return point == line.from }
+  (point.x * whole - between(line.from.x, line.to.x, part, whole)).abs() < whole
+    and (point.y * whole - between(line.from.y, line.to.y, part, whole)).abs() < whole
+}
+
+// It never goes past either end.
 pub fn Segment.part_way(self, part: Int, whole: Int) -> Point {
+  claim is_part_way(self, part, whole, result)
+
   if part >= whole { return @to }
   if part <= 0 { return @from }
   direction = @direction()

@@ -1,6 +1,6 @@
 // The first rule: the dog takes every obstacle once, in numbered order and from its marked side.
 // Any code may propose a line for the dog, but only one that keeps the rule can become a Track.
-import ./geometry { Segment, offside, touch }
+import ./geometry { Point, Segment, is_part_way, offside, touch }
 import ./obstacle { Shape }
 
 // The steps of a track on which the dog goes into an obstacle, and comes out of it.
@@ -48,6 +48,28 @@ spec fn takes_cleanly(steps: [Segment], shape: Shape, passage: Passage) -> Bool 
     and every wall in shape.walls {
       every step in steps { not touch(step, wall) }
     }
+}
+
+// How far it is along the track to the start of a step. Each step is measured to the nearest
+// centimeter.
+pub spec fn Track.length_before(self, step: Int) -> Int {
+  require 0 <= step <= @steps.size
+
+  @steps[..step].sum(earlier => earlier.from.distance(earlier.to))
+}
+
+// The point is this far along the track, or at the nearer end if the track doesn't go so far.
+pub spec fn Track.reaches(self, point: Point, distance: Int) -> Bool {
+  any i in 0..@steps.size { @reaches_on(i, point, distance) }
+}
+
+pub spec fn Track.reaches_on(self, step: Int, point: Point, distance: Int) -> Bool {
+  require 0 <= step < @steps.size
+
+  (start, end) = (@length_before(step), @length_before(step + 1))
+  (start <= distance or step == 0)
+    and (distance < end or step == @steps.size - 1)
+    and is_part_way(@steps[step], distance - start, end - start, point)
 }
 
 pub fn Track.new(

@@ -2,8 +2,6 @@
 // and a segment is nearest to a point at an end, or at the foot of the perpendicular.
 part of geometry
 
-spec fn square(x: Int, y: Int) -> Int { x * x + y * y }
-
 // The place that's `first` out of `whole` along the line is closer than `gap` to the point.
 spec fn Places.is_near(self, gap: Gap, line: Segment, point: Point) -> Bool {
   0 <= @first <= @whole

@@ -1,0 +1,85 @@
+// Why more progress is never less distance, nor less time.
+part of dog
+
+proof fn lengths_keep_order(track: Track, earlier: Int, later: Int) {
+  require 0 <= earlier <= later <= track.steps.size
+  claim 0 <= track.length_before(earlier) <= track.length_before(later)
+
+  if earlier < later { lengths_keep_order(track, earlier, later - 1) }
+}
+
+proof fn milestone_is_before_the_next(dog: Dog, number: Int) {
+  require number >= 0
+  claim 0
+    <= dog.milestone(number)
+    <= dog.milestone(number + 1)
+    <= dog.track.length_before(dog.track.steps.size)
+
+  (track, passages) = (dog.track, dog.track.passages)
+  lengths_keep_order(track, 0, track.steps.size)
+  if number < passages.size {
+    next = passages[number]
+    lengths_keep_order(track, next.enter, next.leave + 1)
+    lengths_keep_order(track, next.leave + 1, track.steps.size)
+  }
+
+  if 0 < number <= passages.size {
+    last = passages[number - 1]
+    lengths_keep_order(track, last.enter, last.leave + 1)
+    lengths_keep_order(
+      track,
+      last.leave + 1,
+      if number < passages.size { passages[number].enter } else { track.steps.size },
+    )
+  }
+}
+
+proof fn milestones_keep_order(dog: Dog, earlier: Int, later: Int) {
+  require 0 <= earlier <= later
+  claim dog.milestone(earlier) <= dog.milestone(later)
+
+  if earlier < later {
+    milestones_keep_order(dog, earlier, later - 1)
+    milestone_is_before_the_next(dog, later - 1)
+  }
+}
+
+proof fn distance_is_between_milestones(dog: Dog, progress: Size) {
+  claim 0
+    <= dog.milestone(progress / 100)
+    <= dog.distance_of(progress)
+    <= dog.milestone(progress / 100 + 1)
+    <= dog.track.length_before(dog.track.steps.size)
+
+  milestone_is_before_the_next(dog, progress / 100)
+  mul_monotonic(
+    progress % 100,
+    100,
+    dog.milestone(progress / 100 + 1) - dog.milestone(progress / 100),
+  )
+}
+
+proof fn distances_keep_order(dog: Dog, earlier: Size, later: Size) {
+  require earlier <= later
+  claim 0
+    <= dog.distance_of(earlier)
+    <= dog.distance_of(later)
+    <= dog.track.length_before(dog.track.steps.size)
+
+  distance_is_between_milestones(dog, earlier)
+  distance_is_between_milestones(dog, later)
+  if earlier / 100 < later / 100 {
+    milestones_keep_order(dog, earlier / 100 + 1, later / 100)
+  } else {
+    mul_monotonic(
+      earlier % 100,
+      later % 100,
+      dog.milestone(later / 100 + 1) - dog.milestone(later / 100),
+    )
+  }
+}
+
+proof fn times_keep_order(dog: Dog, nearer: Int, further: Int, first: Int, second: Int) {
+  require nearer <= further and dog.covers(nearer, first) and dog.covers(further, second)
+  claim first <= second
+}
