@@ -179,38 +179,75 @@ pub spec fn Dog.is_underground(self, time: Int) -> Bool {
   }
 }
 
-// The dog is as far along the track as its speed has taken it, and faces from its tail to its nose.
+// The dog is as far along the track as its speed has taken it.
 pub spec fn Dog.has_pose(self, time: Int, pose: Pose) -> Bool {
   distance = min(@speed * time / 1000, @track.length_before(@track.steps.size))
   pose.is_in_tunnel == @is_underground(time)
     and @track.reaches(pose.point, distance)
-    and any tail: Point {
-      any nose: Point {
-        @track.reaches(tail, distance - 30)
-          and @track.reaches(nose, distance + 30)
-          and pose.heading.x == nose.x - tail.x
-          and pose.heading.y == nose.y - tail.y
-      }
+    and @faces(distance, pose.heading)
+}
+
+// It faces from its tail to its nose. Those meet where it doubles back, so there it faces along its
+// step.
+pub spec fn Dog.faces(self, distance: Int, heading: Offset) -> Bool {
+  any tail: Point {
+    any nose: Point {
+      @track.reaches(tail, distance - 30)
+        and @track.reaches(nose, distance + 30)
+        and if tail != nose {
+          leads(heading, tail, nose)
+        } else {
+          any i, step in @track.steps {
+            @track.is_on_step(i, distance) and leads(heading, step.from, step.to)
+          }
+        }
     }
+  }
+}
+
+pub spec fn leads(heading: Offset, from: Point, to: Point) -> Bool {
+  from.x + heading.x == to.x and from.y + heading.y == to.y
 }
 
 pub fn Dog.pose_at(self, time: Int) -> Pose {
   claim @has_pose(time, result)
 
+  // A dog that faced no way at all would see a signal from anywhere.
+  claim if 0 <= @distance_at(time) < @length() { result.heading != Offset { x: 0, y: 0 } }
+
   distance = min(@distance_at(time), @length())
-  (tail, nose) = (@point_after(distance - half_body), @point_after(distance + half_body))
   Pose {
     point: @point_after(distance),
-    heading: tail.toward(nose),
+    heading: @heading_after(distance),
     is_in_tunnel: @tunnel_at(time) is not none,
   }
+}
+
+fn Dog.heading_after(self, distance: Int) -> Offset {
+  claim @faces(distance, result)
+  claim if 0 <= distance < @length() { result != Offset { x: 0, y: 0 } }
+
+  (tail, nose) = (@point_after(distance - half_body), @point_after(distance + half_body))
+  if tail != nose { return tail.toward(nose) }
+
+  index = @step_after(distance)
+  step = @track.steps[index]
+
+  // The dog is never on a step that has no length, unless it's the last.
+  prove @track.length_before(index + 1) == @track.length_before(index) + step.from.distance(step.to)
+  step.direction()
 }
 
 fn Dog.point_after(self, distance: Int) -> Point {
   claim @track.reaches(result, distance)
 
-  step =
-    (@distances.partition_point(start => start <= distance) - 1).clamp(0, @track.steps.size - 1)
+  step = @step_after(distance)
   (start, end) = (@distances[step], @distances[step + 1])
   @track.steps[step].part_way(distance - start, end - start)
+}
+
+fn Dog.step_after(self, distance: Int) -> Int {
+  claim @track.is_on_step(result, distance)
+
+  (@distances.partition_point(start => start <= distance) - 1).clamp(0, @track.steps.size - 1)
 }

@@ -43,3 +43,12 @@ test "however a tunnel lies, the dog is hidden just while it's between the mouth
   expect hidden[0].point.distance(tunnel.point_at(-250.0)) <= 5
   expect hidden[hidden.size - 1].point.distance(tunnel.point_at(250.0)) <= 6
 }
+
+test "the dog faces one way or the other, even at the instant that it doubles back" {
+  // The jumps are so close that it overshoots the second one's takeoff, and turns on the spot.
+  jumps =
+    [600, 720].map(x => Obstacle { id: x, kind: :jump, center: Point { x, y: 1000 }, heading: 0 })
+  dog = Dog(jumps, 500)
+  headings = [956, 958, 960].map(time => dog.pose_at(time).heading)
+  expect headings.map(heading => (heading.x.sign(), heading.y)) == [(1, 0), (-1, 0), (-1, 0)]
+}

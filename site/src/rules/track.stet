@@ -60,16 +60,21 @@ pub spec fn Track.length_before(self, step: Int) -> Int {
 
 // The point is this far along the track, or at the nearer end if the track doesn't go so far.
 pub spec fn Track.reaches(self, point: Point, distance: Int) -> Bool {
-  any i in 0..@steps.size { @reaches_on(i, point, distance) }
+  any i, step in @steps {
+    @is_on_step(i, distance)
+      and is_part_way(
+        step,
+        distance - @length_before(i),
+        @length_before(i + 1) - @length_before(i),
+        point,
+      )
+  }
 }
 
-pub spec fn Track.reaches_on(self, step: Int, point: Point, distance: Int) -> Bool {
-  require 0 <= step < @steps.size
-
-  (start, end) = (@length_before(step), @length_before(step + 1))
-  (start <= distance or step == 0)
-    and (distance < end or step == @steps.size - 1)
-    and is_part_way(@steps[step], distance - start, end - start, point)
+pub spec fn Track.is_on_step(self, step: Int, distance: Int) -> Bool {
+  0 <= step < @steps.size
+    and (@length_before(step) <= distance or step == 0)
+    and (distance < @length_before(step + 1) or step == @steps.size - 1)
 }
 
 pub fn Track.new(
