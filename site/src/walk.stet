@@ -2,7 +2,7 @@
 import fields
 import ./advice { advise }
 import ./rules/flags { Flag }
-import ./rules/frame { frame_time }
+import ./rules/frame { moment_of }
 import ./rules/geometry { Point }
 import ./rules/obstacle { Obstacle }
 import ./rules/pace { Stop, speed_needed }
@@ -39,7 +39,7 @@ pub fn directions(plan: Plan, run: Run) -> List<Direction> {
       signal => "{signal.cue.label}, {signal.hand.name} hand"
     ) else "",
     crossings: run.crossings
-      .filter(crossing => leg_at(run, crossing.frame * frame_time) == i)
+      .filter(crossing => leg_at(run, moment_of(crossing.frame, run.dog)) == i)
       .map(crossing => describe(run, crossing)),
     warnings: flags.filter(flag => leg_of(run, flag) == i).map(flag => advise(run, flag).problem),
   })
@@ -58,7 +58,7 @@ fn leg_of(run: Run, flag: Flag) -> Int {
 }
 
 fn describe(run: Run, crossing: Crossing) -> Text {
-  "Cross {crossing.kind.label}, with the dog {words.whereabouts(run.dog, crossing.frame * frame_time)}"
+  "Cross {crossing.kind.label}, with the dog {words.whereabouts(run.dog, moment_of(crossing.frame, run.dog))}"
 }
 
 fn dog_at(run: Run, time: Int) -> Text {

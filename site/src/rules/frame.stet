@@ -1,8 +1,18 @@
-// Sides and collisions are found by looking at the pair fifty times a second.
-import ./dog { Pose }
+// Sides and collisions are found by looking at the pair fifty times a second, and at the finish.
+import ./dog { Dog, Pose }
 import ./geometry { Point }
 
-pub const frame_time = 20
+const frame_time = 20
+
+pub fn frame_count(dog: Dog) -> Int { dog.duration().ceil_div(frame_time) + 1 }
+
+// The last frame is at the finish, however soon that comes after the one before.
+pub fn moment_of(frame: Int, dog: Dog) -> Int { min(frame * frame_time, dog.duration()) }
+
+// The latest frame that has come by this time.
+pub fn latest_frame(time: Int, dog: Dog) -> Int {
+  if time >= dog.duration() { frame_count(dog) - 1 } else { time / frame_time }
+}
 
 pub data Frame { dog: Pose, handler: Point }
 

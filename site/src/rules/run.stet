@@ -2,7 +2,7 @@
 import ./collisions
 import ./dog { Dog }
 import ./flags { Flag, blocked_legs, fast_legs, is_lost, lost_signals }
-import ./frame { Frame, frame_time }
+import ./frame { Frame, frame_count, latest_frame, moment_of }
 import ./geometry { Point }
 import ./pace { Mark, Stop }
 import ./plan { Plan }
@@ -50,8 +50,7 @@ pub fn Run.new(plan: Plan) -> Run {
   dog = Dog(plan.obstacles, plan.dog_speed)
   stops = stops_of(plan, dog)
   verdicts = verdicts_of(plan, dog, stops)
-  frames =
-    List.filled_by(dog.duration() / frame_time + 1, i => frame_at(dog, stops, i * frame_time))
+  frames = List.filled_by(frame_count(dog), i => frame_at(dog, stops, moment_of(i, dog)))
   sides = sides_of(frames)
   flags = fast_legs(stops)
     + lost_signals(verdicts)
@@ -89,13 +88,13 @@ fn frame_at(dog: Dog, stops: [Stop], time: Int) -> Frame {
 }
 
 pub fn Run.at(self, time: Int) -> Frame { frame_at(@dog, @stops, time) }
-pub fn Run.side_at(self, time: Int) -> Side? { @sides[time / frame_time] }
+pub fn Run.side_at(self, time: Int) -> Side? { @sides[latest_frame(time, @dog)] }
 
 // The moment at which a flag is best seen.
 pub fn Run.time_of(self, flag: Flag) -> Int {
   match flag {
     :too_fast(i) | :lost_signal(i) | :hits_obstacle(i, _) => @stops[i].due
-    :hits_dog(frame) => frame * frame_time
+    :hits_dog(frame) => moment_of(frame, @dog)
   }
 }
 
@@ -115,8 +114,8 @@ pub fn Run.spells(self) -> List<Spell> {
   for i, known in @sides {
     side = known else continue
     if i > 0 and @sides[i - 1] == known { continue }
-    if edit spells.last() is some(last) { last.to = i * frame_time }
-    spells.push(Spell { side, from: i * frame_time, to: @dog.duration() })
+    if edit spells.last() is some(last) { last.to = moment_of(i, @dog) }
+    spells.push(Spell { side, from: moment_of(i, @dog), to: @dog.duration() })
   }
 
   spells

@@ -26,6 +26,14 @@ test "standing on the dog's line is one collision" {
   expect run.flags == [:hits_dog(164)] and run.time_of(run.flags[0]) == 3280
 }
 
+test "a collision at the very finish is flagged, though that falls between two frames" {
+  // The dog stops 62 cm from her after 2556 ms, and 16 ms before that it's 76 cm away.
+  var plan = straight_plan([stand(0, 2462, 1000)])
+  plan.dog_speed = 900
+  run = Run(plan)
+  expect run.flags == [:hits_dog(128)] and run.time_of(run.flags[0]) == 2556
+}
+
 test "running through a tunnel is a collision with it, and not with the dog inside" {
   run = Run(straight_plan([stand(0, 1250, 1300), stand(400, 1250, 700)]))
   expect run.flags == [:hits_obstacle(1, 1)]
@@ -71,7 +79,7 @@ test "any route's spells, crossings and flags agree with each other" (
   spells = run.spells()
   expect run.crossings.size == max(spells.size - 1, 0)
   for i, crossing in run.crossings {
-    expect spells[i].to == spells[i + 1].from and spells[i + 1].from == crossing.frame * frame_time
+    expect spells[i].to == spells[i + 1].from and spells[i + 1].from == crossing.frame * 20
     expect spells[i].side != crossing.side and spells[i + 1].side == crossing.side
   }
 
