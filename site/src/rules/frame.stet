@@ -4,7 +4,11 @@ import ./geometry { Point }
 
 const frame_time = 20
 
-pub fn frame_count(dog: Dog) -> Int { dog.duration().ceil_div(frame_time) + 1 }
+pub fn frame_count(dog: Dog) -> Int {
+  claim 20 * (result - 2) < dog.duration() <= 20 * (result - 1)
+
+  dog.duration().ceil_div(frame_time) + 1
+}
 
 // The last frame is at the finish, however soon that comes after the one before.
 pub fn moment_of(frame: Int, dog: Dog) -> Int { min(frame * frame_time, dog.duration()) }
@@ -17,5 +21,17 @@ pub fn latest_frame(time: Int, dog: Dog) -> Int {
 pub data Frame { dog: Pose, handler: Point }
 
 // These are positive when she's ahead of the dog, and to its right. They have the same scale.
-pub fn Frame.ahead(self) -> Int { @dog.heading.dot(@dog.point.toward(@handler)) }
-pub fn Frame.aside(self) -> Int { @dog.heading.cross(@dog.point.toward(@handler)) }
+pub fn Frame.ahead(self) -> Int {
+  claim result
+    == @dog.heading.x * (@handler.x - @dog.point.x) + @dog.heading.y * (@handler.y - @dog.point.y)
+
+  @dog.heading.dot(@dog.point.toward(@handler))
+}
+
+pub fn Frame.aside(self) -> Int {
+  // Down the page is to the right of a dog that runs across it.
+  claim result
+    == @dog.heading.x * (@handler.y - @dog.point.y) - @dog.heading.y * (@handler.x - @dog.point.x)
+
+  @dog.heading.cross(@dog.point.toward(@handler))
+}

@@ -1,6 +1,6 @@
 // Whether the handler can keep to her keyframes. She runs straight from each to the next, and never
 // above her top speed, so a leg that asks too much leaves her late until she can catch up.
-import ./geometry { Point, Segment }
+import ./geometry { Point, Segment, is_part_way }
 import ./plan { Speed }
 
 // A place, and the time in milliseconds at which she's due there.
@@ -105,8 +105,30 @@ pub fn leg_line(stops: [Stop], leg: Size) -> Segment {
   Segment { from: stops[max(leg - 1, 0)].point, to: stops[leg].point }
 }
 
+// She runs each leg straight and evenly, and stays where the last one ends.
+pub spec fn is_her_place(stops: [Stop], time: Int, point: Point) -> Bool {
+  any i, from in stops {
+    from.arrives <= time
+      and if stops.get(i + 1) is some(to) {
+        time < to.arrives
+          and is_part_way(
+            Segment { from: from.point, to: to.point },
+            time - from.arrives,
+            to.arrives - from.arrives,
+            point,
+          )
+      } else {
+        point == from.point
+      }
+  }
+}
+
 // Where she really is.
-pub fn place_at(stops: [Stop], time: Int) -> Point { follow(stops, time, stop => stop.arrives) }
+pub fn place_at(stops: [Stop], time: Int) -> Point {
+  claim if stops.size > 0 and stops[0].arrives <= time { is_her_place(stops, time, result) }
+
+  follow(stops, time, stop => stop.arrives)
+}
 
 // Where her keyframes say that she should be.
 pub fn planned_place_at(stops: [Stop], time: Int) -> Point { follow(stops, time, stop => stop.due) }

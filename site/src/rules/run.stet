@@ -7,7 +7,7 @@ import ./geometry { Point }
 import ./pace { Mark, Stop }
 import ./plan { Plan }
 import ./route { Side }
-import ./sides { Crossing, crossings_of, sides_of }
+import ./sides { Crossing, are_crossings_of, are_sides_of, crossings_of, sides_of }
 import ./signals { Verdict }
 
 // `stops` and `verdicts` have an item for each keyframe, and `sides` has one for each frame.
@@ -20,16 +20,27 @@ pub type Run {
   pub readonly crossings: List<Crossing>,
   pub readonly flags: List<Flag>,
 }
+  // She's on her first keyframe when the dog is released.
+  claim @stops.size > 0 and @stops[0].arrives == 0
+  // There's a frame every 20 ms and at the finish, and each shows where they both are then.
+  claim 20 * (@frames.size - 2) < @dog.duration() <= 20 * (@frames.size - 1)
+  claim every i, frame in @frames { shows(frame, @dog, @stops, min(20 * i, @dog.duration())) }
+  // The sides and the crossings are those of these frames.
+  claim are_sides_of(@frames, @sides)
+  claim are_crossings_of(@frames, @sides, @crossings)
+
+spec fn shows(frame: Frame, dog: Dog, stops: [Stop], time: Int) -> Bool {
+  opaque
+
+  dog.has_pose(time, frame.dog) and pace.is_her_place(stops, time, frame.handler)
+}
 
 // Fails if the dog has no clean way round the course.
 pub fn Run.new(plan: Plan) -> Run {
   require not plan.obstacles.is_empty()
 
-  // The rules are applied to this plan's own obstacles, keyframes and top speed.
-  claim if succeeds {
-    result.dog.track.shapes == plan.obstacles.map(obstacle => obstacle.shape())
-  }
-
+  // The rules are applied to this plan's own obstacles, keyframes and speeds.
+  claim if succeeds { result.dog.runs(plan.obstacles, plan.dog_speed) }
   claim if succeeds { follows(plan, result.dog, result.stops) }
 
   // Each leg that's too fast, and each signal that doesn't count, ends up among the flags.
@@ -62,13 +73,14 @@ pub fn Run.new(plan: Plan) -> Run {
 spec fn follows(plan: Plan, dog: Dog, stops: [Stop]) -> Bool {
   stops.size == plan.route.keyframes.size
     and every i, keyframe in plan.route.keyframes {
-      stops[i].point == keyframe.point and stops[i].due == dog.time_of(keyframe.progress)
+      stops[i].point == keyframe.point and dog.gets_to(keyframe.progress, stops[i].due)
     }
     and every i in 1..stops.size { pace.is_paced(stops[i - 1], stops[i], plan.handler_speed) }
 }
 
 fn stops_of(plan: Plan, dog: Dog) -> List<Stop> {
   claim follows(plan, dog, result)
+  claim result[0].arrives == 0
 
   marks = plan.route.keyframes.map(keyframe => Mark {
     point: keyframe.point,
@@ -84,11 +96,23 @@ fn verdicts_of(plan: Plan, dog: Dog, stops: [Stop]) -> List<Verdict?> {
 }
 
 fn frame_at(dog: Dog, stops: [Stop], time: Int) -> Frame {
+  claim if stops.size > 0 and stops[0].arrives <= time { shows(result, dog, stops, time) }
+
   Frame { dog: dog.pose_at(time), handler: pace.place_at(stops, time) }
 }
 
-pub fn Run.at(self, time: Int) -> Frame { frame_at(@dog, @stops, time) }
-pub fn Run.side_at(self, time: Int) -> Side? { @sides[latest_frame(time, @dog)] }
+pub fn Run.at(self, time: Int) -> Frame {
+  claim if time >= 0 { shows(result, @dog, @stops, time) }
+
+  frame_at(@dog, @stops, time)
+}
+
+pub fn Run.side_at(self, time: Int) -> Side? {
+  claim if 0 <= time < @dog.duration() { result == @sides[time / 20] }
+  claim if time >= @dog.duration() { result == @sides[@sides.size - 1] }
+
+  @sides[latest_frame(time, @dog)]
+}
 
 // The moment at which a flag is best seen.
 pub fn Run.time_of(self, flag: Flag) -> Int {

@@ -1,5 +1,6 @@
 // Which side of the handler the dog is on, as they both face the way that it's running.
 import ./frame { Frame }
+import ./geometry { square }
 import ./route { Side }
 
 pub table CrossingKind | label: Str {
@@ -18,10 +19,18 @@ fn is_in_line(frame: Frame) -> Bool {
     and aside * aside <= 200 * 200 * frame.dog.heading.dot(frame.dog.heading)
 }
 
+// The tangent of 11.3° is a fifth. `aside` is in centimeters, times the length of the heading.
+spec fn is_too_close_to_call(frame: Frame) -> Bool {
+  (ahead, aside, heading) = (frame.ahead(), frame.aside(), frame.dog.heading)
+  -ahead.abs() <= 5 * aside <= ahead.abs()
+    and aside * aside <= 40_000 * square(heading.x, heading.y)
+}
+
 // There's no telling while the dog is in a tunnel, or she's in line with it.
 fn clear_side(frame: Frame) -> Side? {
   claim if result == :left { frame.aside() > 0 }
   claim if result == :right { frame.aside() < 0 }
+  claim (result is none) == (frame.dog.is_in_tunnel or is_too_close_to_call(frame))
 
   if frame.dog.is_in_tunnel or is_in_line(frame) { return none }
   if frame.aside() > 0 { :left } else { :right }
@@ -29,8 +38,7 @@ fn clear_side(frame: Frame) -> Side? {
 
 // The side in each frame, which is the last one that was clear.
 pub fn sides_of(frames: [Frame]) -> List<Side?> {
-  claim result.size == frames.size
-  claim every i in 0..frames.size { is_held(frames, result, i) }
+  claim are_sides_of(frames, result)
 
   var sides = List<Side?>()
   for i, frame in frames {
@@ -39,6 +47,10 @@ pub fn sides_of(frames: [Frame]) -> List<Side?> {
   }
 
   sides
+}
+
+pub spec fn are_sides_of(frames: [Frame], sides: [Side?]) -> Bool {
+  sides.size == frames.size and every i in 0..frames.size { is_held(frames, sides, i) }
 }
 
 spec fn is_held(frames: [Frame], sides: [Side?], i: Int) -> Bool {
@@ -55,16 +67,7 @@ spec fn changes_at(sides: [Side?], i: Int) -> Bool {
 
 pub fn crossings_of(frames: [Frame], sides: [Side?]) -> List<Crossing> {
   require sides.size == frames.size
-
-  // Each change of side is listed, once, and nothing else is.
-  claim every i in 0..sides.size {
-    if changes_at(sides, i) {
-      any crossing in result { crossing.frame == i }
-    }
-  }
-
-  claim every i in 1..result.size { result[i - 1].frame < result[i].frame }
-  claim every crossing in result { is_named_rightly(crossing, frames, sides) }
+  claim are_crossings_of(frames, sides, result)
 
   var crossings = List<Crossing>()
   for i, frame in frames {
@@ -84,6 +87,18 @@ pub fn crossings_of(frames: [Frame], sides: [Side?]) -> List<Crossing> {
   }
 
   crossings
+}
+
+// Each change of side is listed, once, and nothing else is.
+pub spec fn are_crossings_of(frames: [Frame], sides: [Side?], crossings: [Crossing]) -> Bool {
+  sides.size == frames.size
+    and (every i in 0..sides.size {
+      if changes_at(sides, i) {
+        any crossing in crossings { crossing.frame == i }
+      }
+    })
+    and (every i in 1..crossings.size { crossings[i - 1].frame < crossings[i].frame })
+    and (every crossing in crossings { is_named_rightly(crossing, frames, sides) })
 }
 
 spec fn is_named_rightly(crossing: Crossing, frames: [Frame], sides: [Side?]) -> Bool {
