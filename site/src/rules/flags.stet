@@ -1,4 +1,6 @@
 // What's wrong with a run.
+import ./collisions { begins_at, collides, collisions_of }
+import ./frame { Frame }
 import ./geometry { Segment }
 import ./obstacle { Shape, brushes }
 import ./pace { Stop, leg_line }
@@ -15,7 +17,44 @@ pub type Flag =
   | hits_obstacle(leg: Size, obstacle: Size)
   | hits_dog(frame: Size)
 
-pub fn fast_legs(stops: [Stop]) -> List<Flag> {
+// What each flag says about a run.
+pub spec fn is_deserved(
+  flag: Flag,
+  stops: [Stop],
+  verdicts: [Verdict?],
+  shapes: [Shape],
+  frames: [Frame],
+) -> Bool {
+  match flag {
+    :too_fast(leg) => leg < stops.size and stops[leg].is_too_fast
+    :lost_signal(i) =>
+      i < verdicts.size and verdicts[i] is some(:late(_) | :in_tunnel | :out_of_view)
+    :hits_obstacle(leg, obstacle) => hits(stops, shapes, leg, obstacle)
+    :hits_dog(i) => i < frames.size and begins_at(frames, i)
+  }
+}
+
+pub fn flags_of(
+  stops: [Stop],
+  verdicts: [Verdict?],
+  shapes: [Shape],
+  frames: [Frame],
+) -> List<Flag> {
+  claim every flag: Flag {
+    result.has(flag) == is_deserved(flag, stops, verdicts, shapes, frames)
+  }
+
+  claim if result.is_empty() {
+    every frame in frames { not collides(frame) }
+  }
+
+  fast_legs(stops)
+    + lost_signals(verdicts)
+    + blocked_legs(stops, shapes)
+    + collisions_of(frames).map(frame => Flag.hits_dog(frame))
+}
+
+fn fast_legs(stops: [Stop]) -> List<Flag> {
   claim every i, stop in stops {
     if stop.is_too_fast { result.has(:too_fast(i)) }
   }
@@ -34,7 +73,7 @@ pub fn fast_legs(stops: [Stop]) -> List<Flag> {
 
 pub fn is_lost(verdict: Verdict?) -> Bool { verdict is not none and verdict != :counts }
 
-pub fn lost_signals(verdicts: [Verdict?]) -> List<Flag> {
+fn lost_signals(verdicts: [Verdict?]) -> List<Flag> {
   claim every i, verdict in verdicts {
     if is_lost(verdict) { result.has(:lost_signal(i)) }
   }
@@ -53,13 +92,15 @@ pub fn lost_signals(verdicts: [Verdict?]) -> List<Flag> {
 
 // She runs within 25 cm of the obstacle on this leg, or stands there if it's her only keyframe.
 pub spec fn hits(stops: [Stop], shapes: [Shape], leg: Int, obstacle: Int) -> Bool {
+  opaque
+
   if not (0 <= leg < stops.size and 0 <= obstacle < shapes.size) { return false }
   if leg == 0 and stops.size > 1 { return false }
   from = if leg == 0 { stops[0].point } else { stops[leg - 1].point }
   brushes(25, Segment { from, to: stops[leg].point }, shapes[obstacle])
 }
 
-pub fn blocked_legs(stops: [Stop], shapes: [Shape]) -> List<Flag> {
+fn blocked_legs(stops: [Stop], shapes: [Shape]) -> List<Flag> {
   claim every leg in 0..stops.size {
     every obstacle in 0..shapes.size {
       if hits(stops, shapes, leg, obstacle) { result.has(:hits_obstacle(leg, obstacle)) }

@@ -88,6 +88,34 @@ pub spec fn is_paced(from: Stop, to: Stop, top_speed: Speed) -> Bool {
   is_flagged_fairly and is_possible and is_her_best
 }
 
+// Only a leg that's flagged can make her late.
+pub proof fn easy_legs_keep_her_on_time(stops: [Stop], top_speed: Speed) {
+  require stops.size > 0 and stops[0].arrives == stops[0].due
+  require every i in 1..stops.size {
+    is_paced(stops[i - 1], stops[i], top_speed) and not stops[i].is_too_fast
+  }
+
+  claim every i in 0..stops.size { stops[i].arrives == stops[i].due }
+
+  if stops.size > 1 {
+    (from, to) = (stops[stops.size - 2], stops[stops.size - 1])
+    easy_legs_keep_her_on_time(stops[..stops.size - 1], top_speed)
+    more_time_is_no_harder(
+      from.point,
+      to.point,
+      to.due - from.due,
+      to.arrives - from.arrives - 1,
+      top_speed,
+    )
+  }
+}
+
+proof fn more_time_is_no_harder(from: Point, to: Point, time: Int, more: Int, speed: Speed) {
+  claim if can_run(from, to, time, speed) and time <= more { can_run(from, to, more, speed) }
+
+  squares_keep_order(speed * time, speed * more)
+}
+
 fn run_to(mark: Mark, from: Stop, top_speed: Speed) -> Stop {
   claim is_paced(from, result, top_speed)
 

@@ -1,7 +1,7 @@
 // A plan, played out. The page shows nothing about a run that doesn't come from here.
-import ./collisions
+import ./collisions { collides }
 import ./dog { Dog }
-import ./flags { Flag, blocked_legs, fast_legs, is_lost, lost_signals }
+import ./flags { Flag, flags_of, hits, is_deserved }
 import ./frame { Frame, frame_count, latest_frame, moment_of }
 import ./geometry { Point }
 import ./pace { Mark, Stop }
@@ -9,6 +9,8 @@ import ./plan { Plan }
 import ./route { Side }
 import ./sides { Crossing, are_crossings_of, are_sides_of, crossings_of, sides_of }
 import ./signals { Verdict }
+
+part proofs/flagging
 
 // `stops` and `verdicts` have an item for each keyframe, and `sides` has one for each frame.
 pub type Run {
@@ -28,6 +30,10 @@ pub type Run {
   // The sides and the crossings are those of these frames.
   claim are_sides_of(@frames, @sides)
   claim are_crossings_of(@frames, @sides, @crossings)
+  // Everything that's wrong is flagged, and nothing else is.
+  claim every flag: Flag {
+    @flags.has(flag) == is_deserved(flag, @stops, @verdicts, @dog.track.shapes, @frames)
+  }
 
 spec fn shows(frame: Frame, dog: Dog, stops: [Stop], time: Int) -> Bool {
   opaque
@@ -43,31 +49,28 @@ pub fn Run.new(plan: Plan) -> Run {
   claim if succeeds { result.dog.runs(plan.obstacles, plan.dog_speed) }
   claim if succeeds { follows(plan, result.dog, result.stops) }
 
-  // Each leg that's too fast, and each signal that doesn't count, ends up among the flags.
+  // Each verdict is on its own keyframe's signal.
   claim if succeeds {
-    every i, stop in result.stops {
-      if stop.is_too_fast { result.flags.has(:too_fast(i)) }
-    }
+    are_verdicts_of(plan, result.dog, result.stops, result.verdicts)
   }
 
-  claim if succeeds {
-    every i, keyframe in plan.route.keyframes {
-      keyframe.signal is none
-        or signals.judge(result.stops[i], result.dog) == :counts
-        or result.flags.has(:lost_signal(i))
-    }
-  }
+  // Every bad leg and signal is flagged, and no good one is.
+  claim if succeeds { flags_fast_legs(plan, result) }
+  claim if succeeds { flags_lost_signals(plan, result) }
+
+  // She's never told that all is clear, when she'd be late anywhere or run into anything.
+  claim if succeeds and result.flags.is_empty() { is_safe(result) }
 
   dog = Dog(plan.obstacles, plan.dog_speed)
   stops = stops_of(plan, dog)
   verdicts = verdicts_of(plan, dog, stops)
   frames = List.filled_by(frame_count(dog), i => frame_at(dog, stops, moment_of(i, dog)))
   sides = sides_of(frames)
-  flags = fast_legs(stops)
-    + lost_signals(verdicts)
-    + blocked_legs(stops, dog.track.shapes)
-    + collisions.collisions_of(frames).map(frame => Flag.hits_dog(frame))
-  Run { dog, stops, verdicts, crossings: crossings_of(frames, sides), frames, sides, flags }
+  flags = flags_of(stops, verdicts, dog.track.shapes, frames)
+  run = Run { dog, stops, verdicts, crossings: crossings_of(frames, sides), frames, sides, flags }
+  proof flags_are_fair(plan, run)
+  proof no_flags_is_safe(plan, run)
+  run
 }
 
 spec fn follows(plan: Plan, dog: Dog, stops: [Stop]) -> Bool {
@@ -75,7 +78,56 @@ spec fn follows(plan: Plan, dog: Dog, stops: [Stop]) -> Bool {
     and every i, keyframe in plan.route.keyframes {
       stops[i].point == keyframe.point and dog.gets_to(keyframe.progress, stops[i].due)
     }
+    and stops[0].arrives == stops[0].due
+    and not stops[0].is_too_fast
     and every i in 1..stops.size { pace.is_paced(stops[i - 1], stops[i], plan.handler_speed) }
+}
+
+spec fn are_verdicts_of(plan: Plan, dog: Dog, stops: [Stop], verdicts: [Verdict?]) -> Bool {
+  verdicts.size == plan.route.keyframes.size
+    and stops.size == verdicts.size
+    and every i, keyframe in plan.route.keyframes {
+      if keyframe.signal is none {
+        verdicts[i] is none
+      } else {
+        verdicts[i] == signals.judge(stops[i], dog)
+          and (verdicts[i] == :counts) == signals.reaches_dog(stops[i], dog)
+      }
+    }
+}
+
+// A leg is flagged just when it's beyond her top speed.
+spec fn flags_fast_legs(plan: Plan, run: Run) -> Bool {
+  opaque
+
+  keyframes = plan.route.keyframes
+  run.stops.size == keyframes.size and every leg in 1..keyframes.size {
+    time = run.stops[leg].due - run.stops[leg - 1].due
+    run.flags.has(:too_fast(leg))
+      == not pace.can_run(keyframes[leg - 1].point, keyframes[leg].point, time, plan.handler_speed)
+  }
+}
+
+// A keyframe is flagged just when it has a signal that can't reach the dog.
+spec fn flags_lost_signals(plan: Plan, run: Run) -> Bool {
+  opaque
+
+  run.stops.size == plan.route.keyframes.size and every i, keyframe in plan.route.keyframes {
+    run.flags.has(:lost_signal(i))
+      == (keyframe.signal is not none and not signals.reaches_dog(run.stops[i], run.dog))
+  }
+}
+
+spec fn is_safe(run: Run) -> Bool {
+  opaque
+
+  (every stop in run.stops { stop.arrives == stop.due })
+    and (every frame in run.frames { not collides(frame) })
+    and (every leg in 0..run.stops.size {
+      every obstacle in 0..run.dog.track.shapes.size {
+        not hits(run.stops, run.dog.track.shapes, leg, obstacle)
+      }
+    })
 }
 
 fn stops_of(plan: Plan, dog: Dog) -> List<Stop> {
@@ -91,6 +143,9 @@ fn stops_of(plan: Plan, dog: Dog) -> List<Stop> {
 }
 
 fn verdicts_of(plan: Plan, dog: Dog, stops: [Stop]) -> List<Verdict?> {
+  require stops.size == plan.route.keyframes.size
+  claim are_verdicts_of(plan, dog, stops, result)
+
   keyframes = plan.route.keyframes
   List.filled_by(keyframes.size, i => keyframes[i].signal.map(_ => signals.judge(stops[i], dog)))
 }
@@ -122,7 +177,11 @@ pub fn Run.time_of(self, flag: Flag) -> Int {
   }
 }
 
-pub fn Run.flags_in_order(self) -> List<Flag> { @flags.sorted_by(flag => @time_of(flag)) }
+pub fn Run.flags_in_order(self) -> List<Flag> {
+  claim is_permutation(result, @flags)
+
+  @flags.sorted_by(flag => @time_of(flag))
+}
 
 pub fn Run.handler_distance(self) -> Int {
   var total = 0

@@ -1,4 +1,5 @@
 import ./fixtures { signal, stand, straight_plan }
+import ./flags { is_lost }
 
 test "running beside the dog with a lead-out raises no flag" {
   run = Run(straight_plan([signal(0, 700, 1300), signal(100, 900, 1300), stand(400, 2300, 1300)]))

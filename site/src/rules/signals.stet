@@ -39,12 +39,18 @@ fn is_within_view(ahead: Int, aside: Int) -> Bool {
   ahead >= 0 or 3 * (ahead * ahead) <= aside * aside
 }
 
+// She's there on time, the dog isn't on the track's way through a tunnel, and it has her in view.
+pub spec fn reaches_dog(stop: Stop, dog: Dog) -> Bool {
+  opaque
+
+  stop.arrives <= stop.due
+    and not dog.is_underground(stop.due)
+    and is_within_120_degrees(dog.pose_at(stop.due), stop.point)
+}
+
 pub fn judge(stop: Stop, dog: Dog) -> Verdict {
   spec then = dog.pose_at(stop.due)
-  claim (result == :counts)
-    == (stop.arrives <= stop.due
-      and not then.is_in_tunnel
-      and is_within_120_degrees(then, stop.point))
+  claim (result == :counts) == reaches_dog(stop, dog)
 
   // The reason that she's given is true.
   claim (result == :in_tunnel) == (stop.arrives <= stop.due and then.is_in_tunnel)
