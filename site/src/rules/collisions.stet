@@ -5,17 +5,22 @@ import ./geometry { square }
 // The two collide if their middles are closer than this many centimeters.
 pub const safe_gap = 70
 
-pub spec fn collides(frame: Frame) -> Bool {
-  (dog, handler) = (frame.dog.point, frame.handler)
-  not frame.dog.is_in_tunnel and square(dog.x - handler.x, dog.y - handler.y) < 70 * 70
+pub spec fn collides(frames: [Frame], i: Int) -> Bool {
+  (dog, handler) = (frames[i].dog.point, frames[i].handler)
+  is_in_reach = not frames[i].dog.is_in_tunnel
+    or (i > 0 and not frames[i - 1].dog.is_in_tunnel)
+    or (i + 1 < frames.size and not frames[i + 1].dog.is_in_tunnel)
+  is_in_reach and square(dog.x - handler.x, dog.y - handler.y) < 70 * 70
 }
 
-// In a tunnel the dog is out of her reach, and it's the tunnel that she'd run into.
-pub fn is_touching(frame: Frame) -> Bool {
-  claim result == collides(frame)
+// In a tunnel the dog is out of her reach, and it's the tunnel that she'd run into. Its first and
+// last frames there still count, or a collision at the very mouth would be missed.
+fn is_touching(frames: [Frame], i: Size) -> Bool {
+  require i < frames.size
+  claim result == collides(frames, i)
 
-  not frame.dog.is_in_tunnel
-    and frame.dog.point.squared_distance(frame.handler) < safe_gap * safe_gap
+  frames[i].dog.point.squared_distance(frames[i].handler) < safe_gap * safe_gap
+    and frames[max(i - 1, 0)..min(i + 2, frames.size)].any(frame => not frame.dog.is_in_tunnel)
 }
 
 // The frame in which each collision begins.
@@ -26,15 +31,13 @@ pub fn collisions_of(frames: [Frame]) -> List<Size> {
   }
 
   // A run in which they ever touch is never passed as safe.
-  claim if result.is_empty() {
-    every frame in frames { not collides(frame) }
-  }
+  claim if result.is_empty() { never_collide(frames) }
 
   var starts = List<Size>(), was_touching = false
-  for i, frame in frames {
-    invariant was_touching == (i > 0 and collides(frames[i - 1]))
+  for i in 0..frames.size {
+    invariant was_touching == (i > 0 and collides(frames, i - 1))
 
-    touches = is_touching(frame)
+    touches = is_touching(frames, i)
     if touches and not was_touching { starts.push(i) }
     was_touching = touches
   }
@@ -43,5 +46,9 @@ pub fn collisions_of(frames: [Frame]) -> List<Size> {
 }
 
 pub spec fn begins_at(frames: [Frame], i: Int) -> Bool {
-  collides(frames[i]) and (i == 0 or not collides(frames[i - 1]))
+  collides(frames, i) and (i == 0 or not collides(frames, i - 1))
+}
+
+pub spec fn never_collide(frames: [Frame]) -> Bool {
+  every i in 0..frames.size { not collides(frames, i) }
 }

@@ -1,5 +1,5 @@
 // What's wrong with a run.
-import ./collisions { begins_at, collides, collisions_of }
+import ./collisions { begins_at, collisions_of, never_collide }
 import ./frame { Frame }
 import ./geometry { Segment }
 import ./obstacle { Shape, brushes }
@@ -44,9 +44,7 @@ pub fn flags_of(
     result.has(flag) == is_deserved(flag, stops, verdicts, shapes, frames)
   }
 
-  claim if result.is_empty() {
-    every frame in frames { not collides(frame) }
-  }
+  claim if result.is_empty() { never_collide(frames) }
 
   fast_legs(stops)
     + lost_signals(verdicts)

@@ -1,5 +1,5 @@
 // A plan, played out. The page shows nothing about a run that doesn't come from here.
-import ./collisions { collides }
+import ./collisions { never_collide }
 import ./dog { Dog }
 import ./flags { Flag, flags_of, hits, is_deserved }
 import ./frame { Frame, frame_count, latest_frame, moment_of }
@@ -122,7 +122,7 @@ spec fn is_safe(run: Run) -> Bool {
   opaque
 
   (every stop in run.stops { stop.arrives == stop.due })
-    and (every frame in run.frames { not collides(frame) })
+    and never_collide(run.frames)
     and (every leg in 0..run.stops.size {
       every obstacle in 0..run.dog.track.shapes.size {
         not hits(run.stops, run.dog.track.shapes, leg, obstacle)

@@ -35,6 +35,14 @@ test "a collision at the very finish is flagged, though that falls between two f
   expect run.flags == [:hits_dog(128)] and run.time_of(run.flags[0]) == 2556
 }
 
+test "a collision at either mouth of a tunnel is flagged, but further along the dog is out of reach" {
+  // She's 25 cm from the wall and 66 cm from a mouth, but 71 cm from the dog in the frame outside.
+  expect Run(straight_plan([stand(0, 1028, 1060)])).flags == [:hits_dog(90)]
+  expect Run(straight_plan([stand(0, 1472, 1060)])).flags == [:hits_dog(140)]
+  expect Run(straight_plan([stand(0, 1037, 1060)])).flags.is_empty()
+  expect Run(straight_plan([stand(0, 1463, 1060)])).flags.is_empty()
+}
+
 test "running through a tunnel is a collision with it, and not with the dog inside" {
   run = Run(straight_plan([stand(0, 1250, 1300), stand(400, 1250, 700)]))
   expect run.flags == [:hits_obstacle(1, 1)]

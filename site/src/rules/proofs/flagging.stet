@@ -10,9 +10,7 @@ proof fn flags_are_fair(plan: Plan, run: Run) {
 
 proof fn no_flags_is_safe(plan: Plan, run: Run) {
   require follows(plan, run.dog, run.stops)
-  require if run.flags.is_empty() {
-    every frame in run.frames { not collides(frame) }
-  }
+  require if run.flags.is_empty() { never_collide(run.frames) }
 
   claim if run.flags.is_empty() { is_safe(run) }
 
