@@ -7,9 +7,11 @@ import ./rules/plan { Plan }
 import ./rules/route { Keyframe }
 
 // Opens the page on the straight course that rules/fixtures.tests describes.
-pub fn open_straight(keyframes: [Keyframe]) -> BrowserTab {
+pub fn open_straight(keyframes: [Keyframe]) -> BrowserTab { open_plan(straight_plan(keyframes)) }
+
+pub fn open_plan(plan: Plan) -> BrowserTab {
   tab = open_blank_tab()
-  tab.store(:local, "plan", json.encode(straight_plan(keyframes)))
+  tab.store(:local, "plan", json.encode(plan))
   tab.visit("/")
   tab
 }

@@ -15,6 +15,11 @@ test "a leg that's too fast makes a later signal late" {
   expect run.flags_in_order() == [:too_fast(1), :lost_signal(2)]
 }
 
+test "flags are put in the order that they happen, whatever their kinds" {
+  run = Run(straight_plan([stand(0, 300, 1000), signal(150, 300, 1000), stand(160, 300, 1300)]))
+  expect run.flags_in_order() == [:hits_dog(14), :lost_signal(1), :too_fast(2)]
+}
+
 test "signals are lost behind the dog and during the tunnel" {
   run = Run(straight_plan([stand(0, 200, 1200), signal(150, 200, 1200), signal(220, 200, 1200)]))
   expect run.verdicts == [none, :out_of_view, :in_tunnel]

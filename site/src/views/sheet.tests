@@ -11,6 +11,7 @@ test "the sheet gives directions from each keyframe to the next" {
   tab.click("Walk")
   expect tab.texts(css(".paper header p"))
     == ["Dog 5.0 m/s · You, at most 4.0 m/s · 4.60 s · 1 flag"]
+  expect tab.texts(css(".paper .keyframe.lost")) == ["C"]
   expect tab.texts(css("tbody tr:has(td div)")) == [
     "A Start here 1.0 m before and 3.0 m right of tunnel 2's exit at the start, on your left Go on, left hand",
     "B Set off, 4 paces (3.8 m/s) 2.0 m past and 3.0 m right of tunnel 2's exit over jump 1, on your left",
