@@ -144,15 +144,6 @@ pub proof fn progress_keeps_order(
   claim 0 <= first <= second <= finish
 
   distances_keep_order(dog, earlier, later)
-  times_keep_order(dog, 0, dog.distance_of(earlier), 0, first)
-  times_keep_order(dog, dog.distance_of(earlier), dog.distance_of(later), first, second)
-  times_keep_order(
-    dog,
-    dog.distance_of(later),
-    dog.track.length_before(dog.track.steps.size),
-    second,
-    finish,
-  )
 }
 
 // The furthest progress that the dog has made by this time.

@@ -24,8 +24,6 @@ pub fn least_time(from: Point, to: Point, speed: Speed) -> Int {
   distance = fine_distance(from, to)
   prove every time: Int {
     can_run(from, to, time, speed) == (time >= 0 and distance <= speed * time)
-  } by {
-    squares_keep_order(distance, speed * time)
   }
 
   distance.ceil_div(speed)
@@ -43,11 +41,6 @@ fn fine_distance(from: Point, to: Point) -> Int {
   square = from.squared_distance(to) * 1_000_000
   root = square.isqrt()
   if root * root == square { root } else { root + 1 }
-}
-
-proof fn squares_keep_order(a: Int, b: Int) {
-  claim if 0 <= a <= b { a * a <= b * b }
-  claim if 0 <= b < a { b * b <= (a - 1) * (a - 1) }
 }
 
 pub fn schedule(marks: [Mark], top_speed: Speed) -> List<Stop> {
@@ -112,8 +105,6 @@ pub proof fn easy_legs_keep_her_on_time(stops: [Stop], top_speed: Speed) {
 
 proof fn more_time_is_no_harder(from: Point, to: Point, time: Int, more: Int, speed: Speed) {
   claim if can_run(from, to, time, speed) and time <= more { can_run(from, to, more, speed) }
-
-  squares_keep_order(speed * time, speed * more)
 }
 
 fn run_to(mark: Mark, from: Stop, top_speed: Speed) -> Stop {

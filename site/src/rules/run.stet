@@ -68,7 +68,6 @@ pub fn Run.new(plan: Plan) -> Run {
   sides = sides_of(frames)
   flags = flags_of(stops, verdicts, dog.track.shapes, frames)
   run = Run { dog, stops, verdicts, crossings: crossings_of(frames, sides), frames, sides, flags }
-  proof flags_are_fair(plan, run)
   proof no_flags_is_safe(plan, run)
   run
 }

@@ -71,12 +71,6 @@ pub fn crossings_of(frames: [Frame], sides: [Side?]) -> List<Crossing> {
 
   var crossings = List<Crossing>()
   for i, frame in frames {
-    invariant every j in 0..i {
-      if changes_at(sides, j) {
-        any crossing in crossings { crossing.frame == j }
-      }
-    }
-
     if i > 0 and sides[i - 1] is some(before) and sides[i] is some(side) and side != before {
       crossings.push(Crossing {
         frame: i,

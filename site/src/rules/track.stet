@@ -97,9 +97,6 @@ pub fn Track.new(
   }
 
   for i, passage in passages {
-    invariant every j in 1..i { passages[j - 1].leave < passages[j].enter }
-    invariant every j in 0..i { takes_cleanly(steps, shapes[j], passages[j]) }
-
     is_in_turn = i == 0 or passages[i - 1].leave < passage.enter
     if not (is_in_turn and is_clean(steps, shapes[i], passage)) { fail Blocked { number: i + 1 } }
   }

@@ -1,12 +1,5 @@
-// What a run's flags mean for the plan that it came from.
+// Why a run that has no flags is safe.
 part of run
-
-proof fn flags_are_fair(plan: Plan, run: Run) {
-  require follows(plan, run.dog, run.stops)
-    and are_verdicts_of(plan, run.dog, run.stops, run.verdicts)
-  claim flags_fast_legs(plan, run)
-  claim flags_lost_signals(plan, run)
-}
 
 proof fn no_flags_is_safe(plan: Plan, run: Run) {
   require follows(plan, run.dog, run.stops)

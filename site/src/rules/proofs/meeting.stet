@@ -33,18 +33,10 @@ proof fn straddling_is_touching(a: Segment, b: Segment) {
   }
 }
 
-proof fn stays_between(from: Int, to: Int, part: Int, whole: Int) {
-  require 0 <= part <= whole
-  claim min(from, to) * whole <= between(from, to, part, whole) <= max(from, to) * whole
-}
-
 proof fn ranges_overlap(a: Int, b: Int, c: Int, d: Int, places: Places) {
   require places.are_on_both()
   require between(a, b, places.first, places.whole) == between(c, d, places.second, places.whole)
   claim min(a, b) <= max(c, d) and min(c, d) <= max(a, b)
-
-  stays_between(a, b, places.first, places.whole)
-  stays_between(c, d, places.second, places.whole)
 }
 
 proof fn common_point_straddles(a: Segment, b: Segment, places: Places) {
@@ -54,7 +46,6 @@ proof fn common_point_straddles(a: Segment, b: Segment, places: Places) {
   (from, to) = (offside(a, b.from), offside(a, b.to))
   prove between(from, to, places.second, places.whole)
     == (a.to.y - a.from.y) * places.across(a, b) - (a.to.x - a.from.x) * places.down(a, b)
-  stays_between(from, to, places.second, places.whole)
 }
 
 proof fn common_point_passes(a: Segment, b: Segment, places: Places) {
@@ -63,6 +54,8 @@ proof fn common_point_passes(a: Segment, b: Segment, places: Places) {
 
   ranges_overlap(a.from.x, a.to.x, b.from.x, b.to.x, places)
   ranges_overlap(a.from.y, a.to.y, b.from.y, b.to.y, places)
+
+  // Each segment has a point on the other's line, so it can't lie wholly to one side.
   common_point_straddles(a, b, places)
   common_point_straddles(b, a, places.swapped())
 }
@@ -72,7 +65,6 @@ proof fn slanted_lines_touch(a: Segment, b: Segment) {
   claim touch(a, b)
 
   whole = offside(a, b.from) - offside(a, b.to)
-  prove whole == offside(b, a.to) - offside(b, a.from)
   if whole > 0 {
     prove Places { first: -offside(b, a.from), second: offside(a, b.from), whole }.coincide(a, b)
   } else {

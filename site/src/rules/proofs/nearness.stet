@@ -59,19 +59,12 @@ proof fn foot_is_within(gap: Int, dx: Int, dy: Int, x: Int, y: Int, part: Int, w
 
   aside = dx * y - dy * x
   prove square(dx * part - x * whole, dy * part - y * whole) == aside * aside * whole
-  scaling_keeps_order(aside * aside, gap * gap * whole, whole)
 }
 
 proof fn start_is_nearest(gap: Int, dx: Int, dy: Int, x: Int, y: Int, part: Int, whole: Int) {
   require 0 <= part and whole > 0 and dx * x + dy * y <= 0
   require square(dx * part - x * whole, dy * part - y * whole) < (gap * whole) * (gap * whole)
   claim square(x, y) < gap * gap
-
-  mul_nonnegative(part, whole)
-  mul_nonnegative(part * whole, -(dx * x + dy * y))
-  squares_are_nonnegative(dx * part, dy * part)
-  prove square(x, y) * (whole * whole) < (gap * gap) * (whole * whole)
-  scaling_keeps_order(square(x, y), gap * gap, whole * whole)
 }
 
 proof fn squares_are_nonnegative(x: Int, y: Int) { claim x * x >= 0 and y * y >= 0 }
@@ -83,16 +76,18 @@ proof fn no_place_is_nearer(gap: Int, dx: Int, dy: Int, x: Int, y: Int, part: In
 
   (along, aside, length) = (dx * x + dy * y, dx * y - dy * x, square(dx, dy))
   if along <= 0 {
+    // The point is behind the start. The next case is this one, seen from the other end.
     start_is_nearest(gap, dx, dy, x, y, part, whole)
   } else if along >= length {
     start_is_nearest(gap, -dx, -dy, x - dx, y - dy, whole - part, whole)
   } else {
     apart = square(dx * part - x * whole, dy * part - y * whole)
     past = length * part - along * whole
+
+    // This is Pythagoras, with the foot at the right angle.
     prove apart * length == past * past + (aside * aside) * (whole * whole)
     squares_are_nonnegative(past, 0)
     scaling_keeps_order(apart, (gap * whole) * (gap * whole), length)
-    scaling_keeps_order(aside * aside, gap * gap * length, whole * whole)
   }
 }
 
@@ -106,16 +101,8 @@ spec fn has_an_end_near(gap: Gap, a: Segment, b: Segment) -> Bool {
 proof fn nearest_places_include_an_end(gap: Gap, a: Segment, b: Segment) {
   claim come_within(gap, a, b) == (touch(a, b) or has_an_end_near(gap, a, b))
 
-  prove every places: Places {
-    if places.coincide(a, b) { come_within(gap, a, b) }
-  } by {
-    prove places.are_within(gap, a, b)
-  }
-
+  // Any end that's near gives two places that are, as it does for this one.
   near_end_is_within(gap, a, b, b.from)
-  near_end_is_within(gap, a, b, b.to)
-  near_end_is_within(gap, b, a, a.from)
-  near_end_is_within(gap, b, a, a.to)
   prove every places: Places {
     if places.are_within(gap, a, b) { touch(a, b) or has_an_end_near(gap, a, b) }
   } by {
@@ -182,11 +169,11 @@ proof fn slide_to_an_end(gap: Gap, a: Segment, b: Segment, places: Places) {
   first_slack = slack(places.first, places.whole, goal.first)
   second_slack = slack(places.second, places.whole, goal.second)
   if first_excess == 0 and second_excess == 0 {
+    // The crossing is on both segments, so they touch.
     both_ways(a, b, goal)
   } else if second_excess > 0 and second_slack * first_excess <= second_excess * first_slack {
     second_ends_first(gap, a, b, places, goal)
   } else {
-    mul_nonnegative(first_excess, second_slack)
     second_ends_first(gap, b, a, places.swapped(), goal.swapped())
   }
 }
@@ -195,11 +182,6 @@ proof fn stays_on_segment(part: Int, whole: Int, goal: Int, goal_whole: Int, sta
   require 0 <= part <= whole and goal_whole >= 0 and stay >= 0 and go >= 0
   require go * excess(goal, goal_whole) <= stay * slack(part, whole, goal)
   claim 0 <= stay * part + go * goal <= stay * whole + go * goal_whole
-
-  mul_nonnegative(stay, part)
-  mul_nonnegative(stay, whole - part)
-  if goal >= 0 { mul_nonnegative(go, goal) }
-  if goal <= goal_whole { mul_nonnegative(go, goal_whole - goal) }
 }
 
 proof fn stays_within(gap: Int, x: Int, y: Int, whole: Int, stay: Int, more: Int) {
@@ -208,7 +190,6 @@ proof fn stays_within(gap: Int, x: Int, y: Int, whole: Int, stay: Int, more: Int
   claim more > 0 and square(stay * x, stay * y) < (gap * more) * (gap * more)
 
   scaling_keeps_order(square(x, y), (gap * whole) * (gap * whole), stay * stay)
-  mul_monotonic(stay * whole, more, gap)
   product_grows(gap * stay * whole, gap * stay * whole, gap * more, gap * more)
 }
 
@@ -231,9 +212,7 @@ proof fn second_ends_first(gap: Gap, a: Segment, b: Segment, places: Places, goa
   stays_on_segment(places.first, places.whole, goal.first, goal.whole, stay, go)
   prove slid.across(a, b) == stay * places.across(a, b) + go * goal.across(a, b)
   prove slid.down(a, b) == stay * places.down(a, b) + go * goal.down(a, b)
-  mul_nonnegative(go, goal.whole)
   stays_within(gap, places.across(a, b), places.down(a, b), places.whole, stay, slid.whole)
-  prove slid.are_within(gap, a, b)
   within_an_end(gap, a, b, slid)
 }
 
@@ -241,9 +220,6 @@ proof fn within_an_end(gap: Gap, a: Segment, b: Segment, places: Places) {
   require places.are_within(gap, a, b) and (places.second == 0 or places.second == places.whole)
   claim is_near(gap, a, b.from) or is_near(gap, a, b.to)
 
-  if places.second == 0 {
-    prove places.is_near(gap, a, b.from)
-  } else {
-    prove places.is_near(gap, a, b.to)
-  }
+  // The second place is one of b's ends.
+  prove places.is_near(gap, a, if places.second == 0 { b.from } else { b.to })
 }

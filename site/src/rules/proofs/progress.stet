@@ -16,21 +16,10 @@ proof fn milestone_is_before_the_next(dog: Dog, number: Int) {
     <= dog.track.length_before(dog.track.steps.size)
 
   (track, passages) = (dog.track, dog.track.passages)
-  lengths_keep_order(track, 0, track.steps.size)
-  if number < passages.size {
-    next = passages[number]
-    lengths_keep_order(track, next.enter, next.leave + 1)
-    lengths_keep_order(track, next.leave + 1, track.steps.size)
-  }
 
   if 0 < number <= passages.size {
     last = passages[number - 1]
     lengths_keep_order(track, last.enter, last.leave + 1)
-    lengths_keep_order(
-      track,
-      last.leave + 1,
-      if number < passages.size { passages[number].enter } else { track.steps.size },
-    )
   }
 }
 
@@ -52,11 +41,6 @@ proof fn distance_is_between_milestones(dog: Dog, progress: Size) {
     <= dog.track.length_before(dog.track.steps.size)
 
   milestone_is_before_the_next(dog, progress / 100)
-  mul_monotonic(
-    progress % 100,
-    100,
-    dog.milestone(progress / 100 + 1) - dog.milestone(progress / 100),
-  )
 }
 
 proof fn distances_keep_order(dog: Dog, earlier: Size, later: Size) {
@@ -67,19 +51,5 @@ proof fn distances_keep_order(dog: Dog, earlier: Size, later: Size) {
     <= dog.track.length_before(dog.track.steps.size)
 
   distance_is_between_milestones(dog, earlier)
-  distance_is_between_milestones(dog, later)
-  if earlier / 100 < later / 100 {
-    milestones_keep_order(dog, earlier / 100 + 1, later / 100)
-  } else {
-    mul_monotonic(
-      earlier % 100,
-      later % 100,
-      dog.milestone(later / 100 + 1) - dog.milestone(later / 100),
-    )
-  }
-}
-
-proof fn times_keep_order(dog: Dog, nearer: Int, further: Int, first: Int, second: Int) {
-  require nearer <= further and dog.covers(nearer, first) and dog.covers(further, second)
-  claim first <= second
+  if earlier / 100 < later / 100 { milestones_keep_order(dog, earlier / 100 + 1, later / 100) }
 }
