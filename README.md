@@ -17,32 +17,36 @@ It's written in Stet, whose pages are experimental, and it has been tried only i
 
 ## The rules, and how they're kept
 
-**The dog takes every obstacle once, in numbered order and from its marked side.** This is checked on every run. A pathfinder that isn't proved proposes a line, and it's proved that a line which passes the check is unbroken, goes in and out of each of the plan's obstacles just once, in order and the right way, and touches no wing or tunnel wall. If no such line is found, the page names the obstacle and shows no run. These are only tested: that a line is found when obstacles stand apart, the obstacles' outlines, where their numbers stand, and the test of whether two lines meet.
+**The dog takes every obstacle once, in numbered order and from its marked side.** This is checked on every run. A pathfinder that isn't proved proposes a line, and it's proved that a line passes the check just when it goes in and out of each of the plan's obstacles once, in order and the right way, and touches no wing or tunnel wall. The line is unbroken, and "touches" means having any point in common. If the proposed line fails, the page names the obstacle and shows no run. That a line is found when obstacles stand apart is only tested.
 
-**A signal counts only when the dog is outside a tunnel and has her in view.** It's proved that a signal counts just when those both hold and she's on time, and that every other signal is flagged. It's also proved that the dog sees someone who's level or ahead, and not someone straight behind. The exact edge of its view is only tested, and so is working out where the dog is at a given time, including whether that's in a tunnel.
+**The obstacles are where the plan puts them.** This is only tested, since the prover can't follow sines. Every outline, at every heading and bend, is compared with one that's worked out separately, and its number is checked to stand on the marked side. The proofs about obstacles all stop at these outlines.
 
-**Any leg beyond her top speed is flagged.** Given the time that each keyframe is due, this is proved, with no rounding. It's also proved that she never arrives sooner than she could run there, and is late only if she couldn't have come sooner. Turning the dog's progress into those times is only tested.
+**The dog runs that line at the plan's speed.** It's proved that its place at each moment is that far along the line, to within a centimeter across and down, with each step of the line measured to the nearest centimeter. It counts as in a tunnel just while it's on the line's way through one of the plan's tunnels. Each keyframe is due at the first millisecond by which the dog has made its progress, so they fall due in order, and within the run. That the way through a tunnel begins and ends at its mouths, and that a jump's progress falls at its bar, are only tested.
 
-**Each change of side is a crossing in front or behind.** It's proved that every change from one frame to the next is listed once, that nothing else is, and that it's "in front" just when she's ahead of the dog. Deciding when a side is clear enough to count is only tested.
+**A signal counts only when the dog is outside a tunnel and has her in view.** It's proved that a signal counts just when those both hold and she's on time, that the view ends at exactly 120°, and that the reason given for a lost signal is true. Every signal that doesn't count is flagged, and no other keyframe is.
 
-**Collisions are flagged.** It's proved that each collision with the dog is found in the frame where it begins. There are 50 frames a second, so the slightest graze can fall between two. Putting those among the flags is only tested, as are collisions with obstacles.
+**Any leg beyond her top speed is flagged,** and no other leg is. This is proved, with no rounding beyond that of the times that the keyframes are due. It's also proved that she never arrives sooner than she could run there, that she's late only if she couldn't have come sooner, and that she's never late in a run with no flags.
+
+**Each change of side is a crossing in front or behind.** A run has a frame every 20 ms, and one at the finish. It's proved that each frame has the two where they are at that moment, and that its side is the last one that was clear, as defined below. Every change from one frame to the next is listed once, nothing else is, and it's "in front" just when she's ahead of the dog. Joining the frames into the timeline's bands of color is only tested.
+
+**Collisions are flagged.** It's proved that a collision with the dog is flagged in the frame where it begins, and in no other. A graze can fall between two frames, and it's only tested that none which comes within 65 cm does. It's proved that a leg is flagged for an obstacle just when some place on it is within 25 cm of the lines of that obstacle's outline, and likewise her place if she has only one keyframe. That those lines leave no room to stand inside a tunnel is only tested.
 
 **A plan stays sound.** It's proved that no edit leaves the keyframes out of order, without a start or past the finish, or gives an obstacle two numbers. That keyframes follow their obstacles through a renumbering, and that a damaged file is refused, are only tested.
 
-Nothing that's drawn is proved. Page tests read back the ring, the timeline, the flags and the sheet against a course that was worked out by hand, and try interrupted drags, two tabs, full storage and a phone's screen.
+The proofs say nothing about a call that panics. They end at the run and its list of flags, so nothing that's drawn or put into words is proved. Nor is it proved that the flags come in order of time, and once each. Page tests read back the ring, the timeline, the flags and the sheet against a course that was worked out by hand, and try interrupted drags, two tabs, full storage and a phone's screen.
 
 ## What was decided where the brief is silent
 
 - The ring is 36 by 22 m, and holds up to 30 obstacles. A tunnel is 5 m long, and can bend to a half circle.
 - The dog keeps one speed, and takes the shorter way round a wing. She runs straight between keyframes. Neither needs time to speed up or to turn, so leave a margin.
 - A signal is late if she can't reach its keyframe by the time that the dog reaches its progress. Lateness carries over until she catches up. The page doesn't judge whether a signal is the right one, or early enough for the dog to act on.
-- The dog sees 120° to either side of its nose, at any distance, and obstacles don't hide her.
+- The dog sees 120° to either side of its nose, at any distance, and obstacles don't hide her. At the instant that it doubles back, it faces the way that it's running then.
 - The side is taken along the way that the dog is running. So a dog that wraps round a wing can change sides while she stands still, and that's listed as a crossing too. The side holds while the dog is in a tunnel, or while she's within both 11° and 2 m of the line through its nose and tail.
-- A collision is coming within 70 cm of the dog, or running within 25 cm of an obstacle.
+- A collision is coming within 70 cm of the dog, or running or standing within 25 cm of an obstacle, which includes being inside a tunnel. The dog is out of her reach in a tunnel, apart from its first and last frames there.
 - Deleting an obstacle deletes the keyframes on the way to it. The page says so, and it can be undone.
 
 ## The code
 
-In site/src, rules/ has the rules and their claims, with no vars or views. Begin with run.stet. state/ has the open plan, the playhead and the gestures, and views/ draws them. words.stet, advice.stet and walk.stet put a run into words.
+In site/src, rules/ has the rules and their claims, with no vars or views. Begin with run.stet. The longer proofs are in rules/proofs, and rules/survey.stet is what the outlines are tested against. state/ has the open plan, the playhead and the gestures, and views/ draws them. words.stet, advice.stet and walk.stet put a run into words.
 
 The page uses Stet's look, icons, tabs, menus, dialog, toasts, tooltips, shortcuts, data_table, sortable, zoomable and undo. It leaves out panes, since the ring has a fixed shape and gains nothing from a divider, and uploads, since a plan's file is read on the spot and sent nowhere.
