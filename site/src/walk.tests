@@ -11,5 +11,13 @@ test "a crossing is listed with the leg that she's really on, even when she's la
   expect directions(plan, Run(plan)).map(direction => direction.crossings.size) == [0, 1, 0]
 }
 
+test "a crossing that she makes while the dog is in a tunnel is listed with the leg that makes it" {
+  plan = straight_plan([
+    stand(0, 1700, 1300), stand(200, 1700, 1100), stand(240, 1700, 800), stand(400, 1700, 800),
+  ])
+  expect directions(plan, Run(plan)).map(direction => direction.crossings)
+    == [[], [], ["Cross in front, with the dog in tunnel 2"], []]
+}
+
 expect [5.0, -30.0, 90.0, -170.0].map(turn_name)
   == ["Straight on", "Bear left", "Turn right", "Turn back left"]

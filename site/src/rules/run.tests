@@ -1,5 +1,6 @@
 import ./fixtures { signal, stand, straight_plan }
 import ./flags { is_lost }
+import ./obstacle { Obstacle }
 
 test "running beside the dog with a lead-out raises no flag" {
   run = Run(straight_plan([signal(0, 700, 1300), signal(100, 900, 1300), stand(400, 2300, 1300)]))
@@ -79,6 +80,18 @@ test "a crossing is judged by where she can really be" {
   plan.handler_speed = 120
   expect Run(plan).crossings.is_empty()
   plan.handler_speed = 140
+  expect Run(plan).crossings.map(crossing => crossing.kind) == [:behind]
+}
+
+test "crossing behind a dog that's in a curved tunnel isn't in front, though it comes out at her" {
+  // The dog goes in to the right along y = 841, and comes back to the left along y = 1159.
+  var plan = Plan("Curved tunnel")
+  center = Point { x: 2000, y: 1000 }
+  plan.add_obstacle(Obstacle { id: 0, kind: :tunnel, center, heading: 90, bend: 180 })
+  for keyframe in [stand(0, 1500, 700), stand(100, 1700, 740), stand(150, 1650, 1000)] {
+    plan.put_keyframe(keyframe)
+  }
+
   expect Run(plan).crossings.map(crossing => crossing.kind) == [:behind]
 }
 
