@@ -8,8 +8,9 @@ pub table CrossingKind | label: Str {
   behind               | "behind"
 }
 
-// From this frame on, the dog is on `side`.
-pub data Crossing { frame: Size, kind: CrossingKind, side: Side }
+// From `frame` on, the dog is on `side`. She got over its line in the frame `made`, which is
+// earlier if the side wasn't clear at once.
+pub data Crossing { made: Size, frame: Size, kind: CrossingKind, side: Side }
 
 // She's within about 11° of the dog's nose or tail, and within two meters of that line. This margin
 // keeps a wobble in its line from counting as two crossings.
@@ -73,6 +74,7 @@ pub fn crossings_of(frames: [Frame], sides: [Side?]) -> List<Crossing> {
   for i, frame in frames {
     if i > 0 and sides[i - 1] is some(before) and sides[i] is some(side) and side != before {
       crossings.push(Crossing {
+        made: i,
         frame: i,
         kind: if frame.ahead() > 0 { :in_front } else { :behind },
         side,
@@ -98,5 +100,21 @@ pub spec fn are_crossings_of(frames: [Frame], sides: [Side?], crossings: [Crossi
 spec fn is_named_rightly(crossing: Crossing, frames: [Frame], sides: [Side?]) -> Bool {
   changes_at(sides, crossing.frame)
     and sides[crossing.frame] == crossing.side
-    and (crossing.kind == :in_front) == (frames[crossing.frame].ahead() > 0)
+    and gets_over_at(crossing.made, crossing.side, frames[..crossing.frame])
+    and (crossing.kind == :in_front) == (frames[crossing.made].ahead() > 0)
+}
+
+// The dog is on this side from that frame on, however narrowly and even in a tunnel, and it wasn't
+// in the frame before.
+spec fn gets_over_at(made: Int, side: Side, frames: [Frame]) -> Bool {
+  0 <= made <= frames.size
+    and (made == 0 or not has_dog_on(side, frames[made - 1]))
+    and every i in made..frames.size { has_dog_on(side, frames[i]) }
+}
+
+spec fn has_dog_on(side: Side, frame: Frame) -> Bool {
+  match side {
+    :left => frame.aside() > 0
+    :right => frame.aside() < 0
+  }
 }

@@ -12,8 +12,8 @@ fn crossings(frames: [Frame]) -> List<Crossing> { crossings_of(frames, sides_of(
 test "passing the dog's nose is a crossing in front, and passing its tail is one behind" {
   frames = [(300, 200), (300, 0), (300, -200), (-300, -200), (-300, 0), (-300, 200)]
   expect crossings(frames.map(((ahead, below)) => handler_at(ahead, below))) == [
-    Crossing { frame: 2, kind: :in_front, side: :right },
-    Crossing { frame: 5, kind: :behind, side: :left },
+    Crossing { made: 2, frame: 2, kind: :in_front, side: :right },
+    Crossing { made: 5, frame: 5, kind: :behind, side: :left },
   ]
 }
 
@@ -28,7 +28,7 @@ test "someone who starts straight ahead has no side until she picks one" {
 
 test "a change of side during a tunnel shows when the dog comes out" {
   frames = [handler_at(0, 200), handler_at(-300, -200, is_in_tunnel: true), handler_at(300, -200)]
-  expect crossings(frames) == [Crossing { frame: 2, kind: :in_front, side: :right }]
+  expect crossings(frames) == [Crossing { made: 2, frame: 2, kind: :in_front, side: :right }]
 }
 
 test "a long lead-out has a side, if she's well off the dog's line" {
