@@ -39,7 +39,7 @@ pub fn directions(plan: Plan, run: Run) -> List<Direction> {
       signal => "{signal.cue.label}, {signal.hand.name} hand"
     ) else "",
     crossings: run.crossings
-      .filter(crossing => leg_at(run, moment_of(crossing.frame, run.dog)) == i)
+      .filter(crossing => leg_at(run, moment_of(crossing.made, run.dog)) == i)
       .map(crossing => describe(run, crossing)),
     warnings: flags.filter(flag => leg_of(run, flag) == i).map(flag => advise(run, flag).problem),
   })
@@ -58,7 +58,7 @@ fn leg_of(run: Run, flag: Flag) -> Int {
 }
 
 fn describe(run: Run, crossing: Crossing) -> Text {
-  "Cross {crossing.kind.label}, with the dog {words.whereabouts(run.dog, moment_of(crossing.frame, run.dog))}"
+  "Cross {crossing.kind.label}, with the dog {words.whereabouts(run.dog, moment_of(crossing.made, run.dog))}"
 }
 
 fn dog_at(run: Run, time: Int) -> Text {

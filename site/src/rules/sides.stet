@@ -71,18 +71,27 @@ pub fn crossings_of(frames: [Frame], sides: [Side?]) -> List<Crossing> {
   claim are_crossings_of(frames, sides, result)
 
   var crossings = List<Crossing>()
-  for i, frame in frames {
+  for i in 0..frames.size {
     if i > 0 and sides[i - 1] is some(before) and sides[i] is some(side) and side != before {
+      made = first_frame_on(side, frames[..i])
       crossings.push(Crossing {
-        made: i,
+        made,
         frame: i,
-        kind: if frame.ahead() > 0 { :in_front } else { :behind },
+        kind: if frames[made].ahead() > 0 { :in_front } else { :behind },
         side,
       })
     }
   }
 
   crossings
+}
+
+// Looks back for the frame in which the dog came to be on this side.
+fn first_frame_on(side: Side, frames: [Frame]) -> Size {
+  claim gets_over_at(result, side, frames)
+
+  sign = if side == :left { 1 } else { -1 }
+  frames.find_last_where(frame => frame.aside().sign() != sign).map(last => last + 1) else 0
 }
 
 // Each change of side is listed, once, and nothing else is.

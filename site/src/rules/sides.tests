@@ -26,9 +26,9 @@ test "someone who starts straight ahead has no side until she picks one" {
   expect sides_of(frames) == [none, :right] and crossings(frames).is_empty()
 }
 
-test "a change of side during a tunnel shows when the dog comes out" {
+test "a change of side during a tunnel shows when the dog comes out, and is named where she made it" {
   frames = [handler_at(0, 200), handler_at(-300, -200, is_in_tunnel: true), handler_at(300, -200)]
-  expect crossings(frames) == [Crossing { made: 2, frame: 2, kind: :in_front, side: :right }]
+  expect crossings(frames) == [Crossing { made: 1, frame: 2, kind: :behind, side: :right }]
 }
 
 test "a long lead-out has a side, if she's well off the dog's line" {

@@ -76,7 +76,7 @@ view Crossings(run: Run) {
 fn label_places(run: Run) -> List<Point> {
   var taken = run.stops.map(stop => stop.point)
   for crossing in run.crossings {
-    var place = readable(run.frames[crossing.frame].handler)
+    var place = readable(run.frames[crossing.made].handler)
     inward = Offset { x: 0, y: if place.y < ring_height / 2 { 15 } else { -15 } }
     for _ in 0..50 {
       if taken.all(other => (other.x - place.x).abs() > 150 or (other.y - place.y).abs() > 80) {

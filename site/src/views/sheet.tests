@@ -15,8 +15,8 @@ test "the sheet gives directions from each keyframe to the next" {
   expect tab.texts(css("tbody tr:has(td div)")) == [
     "A Start here 1.0 m before and 3.0 m right of tunnel 2's exit at the start, on your left Go on, left hand",
     "B Set off, 4 paces (3.8 m/s) 2.0 m past and 3.0 m right of tunnel 2's exit over jump 1, on your left",
-    "C Turn left, 8 paces (3.4 m/s) Signal C comes while the dog is in a tunnel 2.0 m past and 3.0 m left of tunnel 2's exit in tunnel 2, on your left Go on, left hand",
-    "D Stay where you are Cross in front, with the dog 4.9 m before jump 3 2.0 m past and 3.0 m left of tunnel 2's exit at the finish, on your right",
+    "C Turn left, 8 paces (3.4 m/s) Cross in front, with the dog 0.4 m before tunnel 2 Signal C comes while the dog is in a tunnel 2.0 m past and 3.0 m left of tunnel 2's exit in tunnel 2, on your left Go on, left hand",
+    "D Stay where you are 2.0 m past and 3.0 m left of tunnel 2's exit at the finish, on your right",
   ]
 }
 

@@ -42,9 +42,11 @@ test "the lanes show the tunnel, each leg's pace and how late she is" {
 }
 
 test "a crossing is labeled in the ring where she makes it, clear of her keyframe" {
-  // The side changes as the dog leaves the tunnel, and by then she's standing at C.
-  tab = open_straight([stand(0, 1700, 1300), stand(200, 1700, 1100), stand(249, 1700, 800)])
-  expect tab.texts(css(".crossing")) == ["in front"] and drawn_at(tab, ".crossing") == "1700 890"
+  // She crosses y = 1000 while the dog is in the tunnel. From 1050, that's too near B for a label.
+  for (from, label) in [(1100, "1700 996"), (1050, "1700 1134")] {
+    tab = open_straight([stand(0, 1700, 1300), stand(200, 1700, from), stand(249, 1700, 800)])
+    expect tab.texts(css(".crossing")) == ["in front"] and drawn_at(tab, ".crossing") == label
+  }
 }
 
 test "a leg at her top speed just reaches the line, and the playhead is at the time shown" {
