@@ -95,6 +95,17 @@ test "crossing behind a dog that's in a curved tunnel isn't in front, though it 
   expect Run(plan).crossings.map(crossing => crossing.kind) == [:behind]
 }
 
+test "standing beside two jumps that are three meters apart, she has no crossing and is in view" {
+  var plan = Plan("Short row")
+  for x in [800, 1100] {
+    plan.add_obstacle(Obstacle { id: 0, kind: :jump, center: Point { x, y: 1000 }, heading: 0 })
+  }
+
+  for progress in [0, 140, 150, 160] { plan.put_keyframe(signal(progress, 2000, 1400)) }
+  run = Run(plan)
+  expect (run.crossings.size, run.flags.size, run.dog.length()) == (0, 0, 400 + 300 + 400)
+}
+
 test "any route's spells, crossings and flags agree with each other" (
   moves: List<(u16, Point, Bool)>,
 ) {
