@@ -10,6 +10,28 @@ test "the dog runs straight down a straight course" {
   expect track.steps[0].from == Point { x: 100, y: 1000 }
 }
 
+type Spacing = Int where 150 <= it <= 700
+type Skew = Int where -20 <= it <= 20
+
+test "the dog never turns back on its way to an obstacle that's ahead of it, however near" (
+  kinds: (Kind, Kind),
+  direction: Heading,
+  skews: (Skew, Skew),
+  spacing: Spacing,
+) {
+  // The first one's exit and the second one's entry are `spacing` apart, about the ring's middle.
+  (middle, forward) = (Vector { x: 1800.0, y: 1100.0 }, Vector.facing(F64(direction)))
+  obstacles = [(kinds.0, skews.0, -1.0), (kinds.1, skews.1, 1.0)].map(((kind, skew, sign)) => {
+    obstacle = place(kind, 1800, 1100, (direction + skew).floor_mod(360))
+    offset = forward * F64(spacing) * 0.5 + Vector.facing(F64(obstacle.heading)) * obstacle.reach()
+    Obstacle { ..obstacle, center: (middle + offset * sign).point() }
+  })
+
+  for step in find_track(obstacles).steps {
+    expect F64(step.direction().x) * forward.x + F64(step.direction().y) * forward.y >= 0.0
+  }
+}
+
 test "the dog goes round a wing to reach the back of a jump" {
   track = find_track([place(:jump, 500, 1000, 0), place(:jump, 1500, 1000, 180)])
   leap = track.steps[track.passages[1].enter]
