@@ -1,5 +1,7 @@
 import ./fixtures { straight_plan }
+import ./geometry { joined }
 import ./obstacle { Bend, Heading }
+import ./track { Passage }
 
 fn straight_dog(speed: Speed = 500) -> Dog { Dog(straight_plan([]).obstacles, speed) }
 
@@ -45,10 +47,16 @@ test "however a tunnel lies, the dog is hidden just while it's between the mouth
 }
 
 test "the dog faces one way or the other, even at the instant that it doubles back" {
-  // The jumps are so close that it overshoots the second one's takeoff, and turns on the spot.
-  jumps =
-    [600, 720].map(x => Obstacle { id: x, kind: :jump, center: Point { x, y: 1000 }, heading: 0 })
-  dog = Dog(jumps, 500)
-  headings = [956, 958, 960].map(time => dog.pose_at(time).heading)
+  // It runs six meters, over a jump, and then turns on the spot.
+  jump = Obstacle { id: 0, kind: :jump, center: Point { x: 600, y: 1000 }, heading: 0 }
+  steps = joined([200, 800, 700].map(x => Point { x, y: 1000 }))
+  dog = Dog {
+    track: Track([jump.shape()], steps, [Passage { enter: 0, leave: 0 }]),
+    speed: 500,
+    stretches: [Stretch { kind: :jump, from: 0, to: 600 }],
+    distances: [0, 600, 700],
+  }
+
+  headings = [1198, 1200, 1202].map(time => dog.pose_at(time).heading)
   expect headings.map(heading => (heading.x.sign(), heading.y)) == [(1, 0), (-1, 0), (-1, 0)]
 }

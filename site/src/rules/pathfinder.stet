@@ -73,8 +73,10 @@ fn slice(obstacles: [Obstacle], i: Size) -> F64 {
 
 // The points that lie between the end of one line and the start of the next.
 fn link(clearance: Clearance, from: [Point], to: [Point]) -> List<Point>? {
-  landing = [from[from.size - 1]] + straight_on(clearance, from, stride)
-  takeoff = straight_on(clearance, to.reversed(), stride) + [to[0]]
+  // Each stride takes less than half of the gap, or the dog would have to run back between the two.
+  length = min(stride, 0.4 * F64(from[from.size - 1].distance(to[0])))
+  landing = [from[from.size - 1]] + straight_on(clearance, from, length)
+  takeoff = straight_on(clearance, to.reversed(), length) + [to[0]]
   way = try clearance.shortest_way(landing[landing.size - 1], takeoff[0])
   curve = clearance.smoothed(landing + way[1..way.size - 1] + takeoff)
   curve[1..curve.size - 1]
