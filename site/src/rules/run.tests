@@ -41,6 +41,14 @@ test "a collision at the very finish is flagged, though that falls between two f
   expect run.flags == [:hits_dog(128)] and run.time_of(run.flags[0]) == 2556
 }
 
+test "a collision that begins and ends between two frames is flagged" {
+  // They pass each other 69 cm apart, and are within 70 cm only from 1862 to 1879 ms.
+  var plan = straight_plan([stand(0, 1907, 1069), stand(250, 1907, 1069), stand(300, 1687, 1069)])
+  plan.dog_speed = 900
+  run = Run(plan)
+  expect run.flags.map(flag => run.time_of(flag)) == [1862]
+}
+
 test "a collision at either mouth of a tunnel is flagged, but further along the dog is out of reach" {
   // She's 25 cm from the wall and 66 cm from a mouth, but 71 cm from the dog in the frame outside.
   expect Run(straight_plan([stand(0, 1028, 1060)])).flags == [:hits_dog(90)]
