@@ -1,9 +1,19 @@
 // When the handler gets in the dog's way.
+import ./dog { Dog }
 import ./frame { Frame }
 import ./geometry { square }
+import ./pace { Stop, place_at }
 
 // The two collide if their middles are closer than this many centimeters.
 pub const safe_gap = 70
+
+// In a tunnel the dog is out of her reach, and it's the tunnel that she'd run into.
+pub spec fn collide_at(dog: Dog, stops: [Stop], time: Int) -> Bool {
+  opaque
+
+  (point, handler) = (dog.pose_at(time).point, place_at(stops, time))
+  not dog.is_underground(time) and square(point.x - handler.x, point.y - handler.y) < 70 * 70
+}
 
 pub spec fn collides(frames: [Frame], i: Int) -> Bool {
   (dog, handler) = (frames[i].dog.point, frames[i].handler)

@@ -1,5 +1,5 @@
 // A plan, played out. The page shows nothing about a run that doesn't come from here.
-import ./collisions { never_collide }
+import ./collisions { collide_at, never_collide }
 import ./dog { Dog }
 import ./flags { Flag, flags_of, hits, is_deserved }
 import ./frame { Frame, frame_count, latest_frame, moment_of }
@@ -57,6 +57,11 @@ pub fn Run.new(plan: Plan) -> Run {
   // Every bad leg and signal is flagged, and no good one is.
   claim if succeeds { flags_fast_legs(plan, result) }
   claim if succeeds { flags_lost_signals(plan, result) }
+
+  // There's no moment at which she can find herself in the dog's way without a flag to say so.
+  claim if succeeds and not result.flags.any(flag => flag is :hits_dog(_)) {
+    every time in 0..=result.dog.duration() { not collide_at(result.dog, result.stops, time) }
+  }
 
   // She's never told that all is clear, when she'd be late anywhere or run into anything.
   claim if succeeds and result.flags.is_empty() { is_safe(result) }

@@ -61,7 +61,7 @@ test "the dog is hidden whenever it's really in a tunnel, and nowhere else" (
   }
 }
 
-test "nothing worse than a graze goes unflagged, even between two frames" (
+test "no collision goes unflagged, even between two frames" (
   course: Course,
   speeds: (Speed, Speed),
   moves: [(u16, u16, u16); 3],
@@ -78,7 +78,7 @@ test "nothing worse than a graze goes unflagged, even between two frames" (
   expect Set.of(run.flags).size == run.flags.size
 
   moments = List.filled_by(run.dog.duration() / 7 + 2, i => run.at(min(7 * i, run.dog.duration())))
-  if moments.any(now => not now.dog.is_in_tunnel and now.dog.point.distance(now.handler) < 65) {
+  if moments.any(now => not now.dog.is_in_tunnel and now.dog.point.distance(now.handler) < 70) {
     expect run.flags.any(flag => flag is :hits_dog(_))
   }
 
