@@ -29,7 +29,7 @@ It's written in Stet, whose pages are experimental, and it has been tried only i
 
 **Each change of side is a crossing in front or behind.** A run has a frame every 20 ms, and one at the finish. It's proved that each frame has the two where they are at that moment, and that its side is the last one that was clear, as defined below. Every change from one frame to the next is listed once, nothing else is, and it's "in front" just when she's ahead of the dog in the frame where she gets over its line. Joining the frames into the timeline's bands of color is only tested.
 
-**Collisions are flagged.** It's proved that a collision with the dog is flagged in the frame where it begins, and in no other. A graze can fall between two frames, and it's only tested that none which comes within 65 cm does. It's proved that a leg is flagged for an obstacle just when some place on it is within 25 cm of the lines of that obstacle's outline, and likewise her place if she has only one keyframe. That those lines leave no room to stand inside a tunnel is only tested.
+**Collisions are flagged.** It's proved that a collision with the dog is flagged at the millisecond when it begins, and at no other, so a run with no such flag has none at any moment that she can scrub to. It's proved that a leg is flagged for an obstacle just when some place on it is within 25 cm of the lines of that obstacle's outline, and likewise her place if she has only one keyframe. That those lines leave no room to stand inside a tunnel is only tested.
 
 **A plan stays sound.** It's proved that no edit leaves the keyframes out of order, without a start or past the finish, or gives an obstacle two numbers. That keyframes follow their obstacles through a renumbering, and that a damaged file is refused, are only tested.
 
@@ -42,7 +42,7 @@ The proofs say nothing about a call that panics. They end at the run and its lis
 - A signal is late if she can't reach its keyframe by the time that the dog reaches its progress. Lateness carries over until she catches up. The page doesn't judge whether a signal is the right one, or early enough for the dog to act on.
 - The dog sees 120° to either side of its nose, at any distance, and obstacles don't hide her. At the instant that it doubles back, it faces the way that it's running then.
 - The side is taken along the way that the dog is running. So a dog that wraps round a wing can change sides while she stands still, and that's listed as a crossing too. The side holds while the dog is in a tunnel, or while she's within both 11° and 2 m of the line through its nose and tail. A crossing is still named, labeled in the ring and printed where she last got over that line, even if the dog was in a tunnel then.
-- A collision is coming within 70 cm of the dog, or running or standing within 25 cm of an obstacle, which includes being inside a tunnel. The dog is out of her reach in a tunnel, apart from its first and last frames there.
+- A collision is coming within 70 cm of the dog, or running or standing within 25 cm of an obstacle, which includes being inside a tunnel. The dog is out of her reach in a tunnel. Touches that are within a quarter of a second of each other are one collision.
 - Deleting an obstacle deletes the keyframes on the way to it. The page says so, and it can be undone.
 
 ## The code

@@ -1,6 +1,6 @@
 // What's wrong with a run.
 import ./collisions { begins_at, collisions_of, never_collide }
-import ./frame { Frame }
+import ./dog { Dog }
 import ./geometry { Segment }
 import ./obstacle { Shape, brushes }
 import ./pace { Stop, leg_line }
@@ -15,41 +15,28 @@ pub type Flag =
   | too_fast(leg: Size)
   | lost_signal(keyframe: Size)
   | hits_obstacle(leg: Size, obstacle: Size)
-  | hits_dog(frame: Size)
+  | hits_dog(time: Int)
 
 // What each flag says about a run.
-pub spec fn is_deserved(
-  flag: Flag,
-  stops: [Stop],
-  verdicts: [Verdict?],
-  shapes: [Shape],
-  frames: [Frame],
-) -> Bool {
+pub spec fn is_deserved(flag: Flag, stops: [Stop], verdicts: [Verdict?], dog: Dog) -> Bool {
   match flag {
     :too_fast(leg) => leg < stops.size and stops[leg].is_too_fast
     :lost_signal(i) =>
       i < verdicts.size and verdicts[i] is some(:late(_) | :in_tunnel | :out_of_view)
-    :hits_obstacle(leg, obstacle) => hits(stops, shapes, leg, obstacle)
-    :hits_dog(i) => i < frames.size and begins_at(frames, i)
+    :hits_obstacle(leg, obstacle) => hits(stops, dog.track.shapes, leg, obstacle)
+    :hits_dog(time) => 0 <= time <= dog.duration() and begins_at(dog, stops, time)
   }
 }
 
-pub fn flags_of(
-  stops: [Stop],
-  verdicts: [Verdict?],
-  shapes: [Shape],
-  frames: [Frame],
-) -> List<Flag> {
-  claim every flag: Flag {
-    result.has(flag) == is_deserved(flag, stops, verdicts, shapes, frames)
-  }
+pub fn flags_of(stops: [Stop], verdicts: [Verdict?], dog: Dog) -> List<Flag> {
+  claim every flag: Flag { result.has(flag) == is_deserved(flag, stops, verdicts, dog) }
 
-  claim if result.is_empty() { never_collide(frames) }
+  claim if not result.any(flag => flag is :hits_dog(_)) { never_collide(dog, stops) }
 
   fast_legs(stops)
     + lost_signals(verdicts)
-    + blocked_legs(stops, shapes)
-    + collisions_of(frames).map(frame => Flag.hits_dog(frame))
+    + blocked_legs(stops, dog.track.shapes)
+    + collisions_of(dog, stops).map(time => Flag.hits_dog(time))
 }
 
 fn fast_legs(stops: [Stop]) -> List<Flag> {

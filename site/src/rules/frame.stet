@@ -1,4 +1,4 @@
-// Sides and collisions are found by looking at the pair fifty times a second, and at the finish.
+// Sides are found by looking at the pair fifty times a second, and at the finish.
 import ./dog { Dog, Pose }
 import ./geometry { Point }
 

@@ -1,5 +1,5 @@
 // A plan, played out. The page shows nothing about a run that doesn't come from here.
-import ./collisions { collide_at, never_collide }
+import ./collisions { never_collide }
 import ./dog { Dog }
 import ./flags { Flag, flags_of, hits, is_deserved }
 import ./frame { Frame, frame_count, latest_frame, moment_of }
@@ -32,7 +32,7 @@ pub type Run {
   claim are_crossings_of(@frames, @sides, @crossings)
   // Everything that's wrong is flagged, and nothing else is.
   claim every flag: Flag {
-    @flags.has(flag) == is_deserved(flag, @stops, @verdicts, @dog.track.shapes, @frames)
+    @flags.has(flag) == is_deserved(flag, @stops, @verdicts, @dog)
   }
 
 spec fn shows(frame: Frame, dog: Dog, stops: [Stop], time: Int) -> Bool {
@@ -60,7 +60,7 @@ pub fn Run.new(plan: Plan) -> Run {
 
   // There's no moment at which she can find herself in the dog's way without a flag to say so.
   claim if succeeds and not result.flags.any(flag => flag is :hits_dog(_)) {
-    every time in 0..=result.dog.duration() { not collide_at(result.dog, result.stops, time) }
+    never_collide(result.dog, result.stops)
   }
 
   // She's never told that all is clear, when she'd be late anywhere or run into anything.
@@ -71,7 +71,7 @@ pub fn Run.new(plan: Plan) -> Run {
   verdicts = verdicts_of(plan, dog, stops)
   frames = List.filled_by(frame_count(dog), i => frame_at(dog, stops, moment_of(i, dog)))
   sides = sides_of(frames)
-  flags = flags_of(stops, verdicts, dog.track.shapes, frames)
+  flags = flags_of(stops, verdicts, dog)
   run = Run { dog, stops, verdicts, crossings: crossings_of(frames, sides), frames, sides, flags }
   proof no_flags_is_safe(plan, run)
   run
@@ -126,7 +126,7 @@ spec fn is_safe(run: Run) -> Bool {
   opaque
 
   (every stop in run.stops { stop.arrives == stop.due })
-    and never_collide(run.frames)
+    and never_collide(run.dog, run.stops)
     and (every leg in 0..run.stops.size {
       every obstacle in 0..run.dog.track.shapes.size {
         not hits(run.stops, run.dog.track.shapes, leg, obstacle)
@@ -177,7 +177,7 @@ pub fn Run.side_at(self, time: Int) -> Side? {
 pub fn Run.time_of(self, flag: Flag) -> Int {
   match flag {
     :too_fast(i) | :lost_signal(i) | :hits_obstacle(i, _) => @stops[i].due
-    :hits_dog(frame) => moment_of(frame, @dog)
+    :hits_dog(time) => time
   }
 }
 

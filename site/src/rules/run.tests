@@ -18,7 +18,7 @@ test "a leg that's too fast makes a later signal late" {
 
 test "flags are put in the order that they happen, whatever their kinds" {
   run = Run(straight_plan([stand(0, 300, 1000), signal(150, 300, 1000), stand(160, 300, 1300)]))
-  expect run.flags_in_order() == [:hits_dog(14), :lost_signal(1), :too_fast(2)]
+  expect run.flags_in_order() == [:hits_dog(262), :lost_signal(1), :too_fast(2)]
 }
 
 test "signals are lost behind the dog and during the tunnel" {
@@ -30,15 +30,15 @@ test "signals are lost behind the dog and during the tunnel" {
 test "standing on the dog's line is one collision" {
   // The dog comes within 70 cm of x = 1800 just after 3260 ms.
   run = Run(straight_plan([stand(0, 1800, 1000)]))
-  expect run.flags == [:hits_dog(164)] and run.time_of(run.flags[0]) == 3280
+  expect run.flags == [:hits_dog(3262)] and run.time_of(run.flags[0]) == 3262
 }
 
 test "a collision at the very finish is flagged, though that falls between two frames" {
-  // The dog stops 62 cm from her after 2556 ms, and 16 ms before that it's 76 cm away.
-  var plan = straight_plan([stand(0, 2462, 1000)])
+  // The dog stops 69 cm from her after 2556 ms, and a millisecond before that it's 70 cm away.
+  var plan = straight_plan([stand(0, 2469, 1000)])
   plan.dog_speed = 900
   run = Run(plan)
-  expect run.flags == [:hits_dog(128)] and run.time_of(run.flags[0]) == 2556
+  expect run.flags == [:hits_dog(2556)] and run.time_of(run.flags[0]) == 2556
 }
 
 test "a collision that begins and ends between two frames is flagged" {
@@ -50,9 +50,9 @@ test "a collision that begins and ends between two frames is flagged" {
 }
 
 test "a collision at either mouth of a tunnel is flagged, but further along the dog is out of reach" {
-  // She's 25 cm from the wall and 66 cm from a mouth, but 71 cm from the dog in the frame outside.
-  expect Run(straight_plan([stand(0, 1028, 1060)])).flags == [:hits_dog(90)]
-  expect Run(straight_plan([stand(0, 1472, 1060)])).flags == [:hits_dog(140)]
+  // She's 25 cm from the wall and 66 cm from a mouth, and then just over 70 cm from it.
+  expect Run(straight_plan([stand(0, 1028, 1060)])).flags == [:hits_dog(1784)]
+  expect Run(straight_plan([stand(0, 1472, 1060)])).flags == [:hits_dog(2802)]
   expect Run(straight_plan([stand(0, 1037, 1060)])).flags.is_empty()
   expect Run(straight_plan([stand(0, 1463, 1060)])).flags.is_empty()
 }
@@ -60,6 +60,20 @@ test "a collision at either mouth of a tunnel is flagged, but further along the 
 test "running through a tunnel is a collision with it, and not with the dog inside" {
   run = Run(straight_plan([stand(0, 1250, 1300), stand(400, 1250, 700)]))
   expect run.flags == [:hits_obstacle(1, 1)]
+}
+
+test "a slow graze is one collision, and meeting the dog again is another" {
+  // She starts 71 cm ahead of it and loses ground slowly, so rounding takes her in and out of
+  // reach.
+  var plan = straight_plan([stand(0, 171, 1000), stand(50, 368, 1000)])
+  plan.handler_speed = 900
+  expect Run(plan).flags.size == 1
+
+  for keyframe in [stand(60, 368, 1300), stand(200, 1700, 1300), stand(250, 1700, 1000)] {
+    plan.put_keyframe(keyframe)
+  }
+
+  expect Run(plan).flags.count(flag => flag is :hits_dog(_)) == 2
 }
 
 test "clipping a wing is a collision, and passing outside it isn't" {

@@ -1,5 +1,5 @@
 // Random plans, played out and measured against the true ground. The claims stop at the track that
-// the pathfinder proposes, at the outlines and at the frames, so these look beyond all three.
+// the pathfinder proposes, and at the outlines, so these look beyond both.
 import ./fixtures { stand }
 import ./frame { Frame }
 import ./geometry { Point }

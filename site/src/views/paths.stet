@@ -38,7 +38,7 @@ view FlaggedLegs(run: Run) {
   for i, flag in run.flags key i {
     match flag {
       :too_fast(leg) | :hits_obstacle(leg, _) => <FlaggedLeg line={leg_line(run.stops, leg)}/>
-      :hits_dog(frame) => <Collision point={run.frames[frame].handler}/>
+      :hits_dog(time) => <Collision point={run.at(time).handler}/>
       :lost_signal(_) => {}
     }
   }

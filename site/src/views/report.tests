@@ -22,7 +22,7 @@ test "each kind of flag is listed in the order that it happens, and leads to its
 
 test "a collision is listed, and marked in the ring and on the timeline" {
   tab = open_straight([stand(0, 1800, 1000)])
-  expect tab.texts(css(".flag strong")) == ["Collision with the dog 2.6 m before jump 3"]
+  expect tab.texts(css(".flag strong")) == ["Collision with the dog 2.7 m before jump 3"]
   expect tab.attribute(css(".collision"), "transform") == "translate(1800 1000)"
   expect tab.count(css(".crash")) == 1
 }

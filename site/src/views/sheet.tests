@@ -23,7 +23,7 @@ test "the sheet gives directions from each keyframe to the next" {
 test "a collision after her last keyframe is still on the sheet" {
   tab = open_straight([stand(0, 1800, 1000)])
   tab.click("Walk")
-  expect tab.texts(css(".flag-note")) == ["Collision with the dog 2.6 m before jump 3"]
+  expect tab.texts(css(".flag-note")) == ["Collision with the dog 2.7 m before jump 3"]
 }
 
 test "the browser's own Print gives the whole sheet and no controls, from any tab" {

@@ -3,7 +3,7 @@ part of run
 
 proof fn no_flags_is_safe(plan: Plan, run: Run) {
   require follows(plan, run.dog, run.stops)
-  require if run.flags.is_empty() { never_collide(run.frames) }
+  require if run.flags.is_empty() { never_collide(run.dog, run.stops) }
 
   claim if run.flags.is_empty() { is_safe(run) }
 
