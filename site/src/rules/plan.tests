@@ -30,6 +30,20 @@ test "keyframes follow an obstacle to its new number" {
   expect moves(plan) == [(280, 80), (100, 200), (150, 250), (200, 300), (350, 350)]
 }
 
+test "an obstacle that's put into the middle of the course doesn't take her finish with it" {
+  var plan = three_jumps()
+  plan.add_obstacle(Obstacle { id: 0, kind: :jump, center: Point { x: 750, y: 900 }, heading: 0 })
+  plan.renumber(3, 1)
+  expect moves(plan) == [(100, 100), (150, 250), (200, 300), (280, 380), (350, 450)]
+}
+
+test "adding an obstacle and deleting it again loses nothing" {
+  var plan = three_jumps()
+  plan.add_obstacle(Obstacle { id: 0, kind: :jump, center: Point { x: 750, y: 900 }, heading: 0 })
+  plan.remove_obstacle(3)
+  expect plan == three_jumps()
+}
+
 test "renumbering and then numbering back loses nothing" {
   (from, to) = (each(0..3), each(0..3))
   var plan = three_jumps()
