@@ -1,3 +1,5 @@
+import ./geometry { Across }
+
 // Three jumps, and keyframes whose x tells them apart by the progress that they began with.
 fn three_jumps() -> Plan {
   var plan = Plan("Three jumps")
@@ -50,6 +52,39 @@ test "renumbering and then numbering back loses nothing" {
   plan.renumber(from, to)
   plan.renumber(to, from)
   expect plan == three_jumps()
+}
+
+type CourseEdit = add | remove(u8) | renumber(u8, u8)
+
+// Each keyframe, with how far it is along the way to an obstacle, and the x of that obstacle. The
+// start and the finish have none.
+fn goals(plan: Plan) -> Set<(Point, Int, Across?)> {
+  Set.of(plan.route.keyframes.map(keyframe => {
+    (passed, share) = ((keyframe.progress - 1) / 100, (keyframe.progress - 1) % 100 + 1)
+    (keyframe.point, share, if share == 0 { none } else { plan.obstacles.get(passed)?.center.x })
+  }))
+}
+
+test "through any edits to the course, a keyframe keeps its goal for as long as that's there" (
+  edits: [CourseEdit; 8],
+  pick: u16,
+) {
+  var plan = three_jumps()
+  plan.put_keyframe(Keyframe { progress: Int(pick) % 401, point: Point { x: 0, y: 100 } })
+  before = goals(plan)
+  for i, change in edits {
+    size = plan.obstacles.size
+    center = Point { x: 2000 + i, y: 500 }
+    match change {
+      :add => plan.add_obstacle(Obstacle { id: 0, kind: :jump, center, heading: 0 })
+      :remove(index) => if size > 0 { plan.remove_obstacle(Int(index) % size) }
+      :renumber(from, to) => if size > 0 { plan.renumber(Int(from) % size, Int(to) % size) }
+    }
+
+    var kept = copy before
+    kept.retain(((_, _, goal)) => goal is none or plan.obstacles.any(it => goal == it.center.x))
+    expect goals(plan) == kept
+  }
 }
 
 test "a keyframe can't pass its neighbors or the finish, and the first stays at the start" {
