@@ -31,7 +31,7 @@ It's written in Stet, whose pages are experimental, and it has been tried only i
 
 **Collisions are flagged.** It's proved that a collision with the dog is flagged at the millisecond when it begins, and at no other, so a run with no such flag has none at any moment that she can scrub to. It's proved that a leg is flagged for an obstacle just when some place on it is within 25 cm of the lines of that obstacle's outline, and likewise her place if she has only one keyframe. That those lines leave no room to stand inside a tunnel is only tested.
 
-**A plan stays sound.** It's proved that no edit leaves the keyframes out of order, without a start or past the finish, or gives an obstacle two numbers. That keyframes follow their obstacles through a renumbering, and that a damaged file is refused, are only tested.
+**A plan stays sound.** It's proved that no edit leaves the keyframes out of order, without a start or past the finish, or gives an obstacle two numbers. That keyframes follow their obstacles, or the finish, as others are added, deleted and renumbered, and that a damaged file is refused, are only tested.
 
 The proofs say nothing about a call that panics. They end at the run and its list of flags, so nothing that's drawn or put into words is proved. Nor is it proved that the flags come in order of time, and once each. Page tests read back the ring, the timeline, the flags and the sheet against a course that was worked out by hand, and try interrupted drags, two tabs, full storage and a phone's screen.
 
@@ -43,6 +43,7 @@ The proofs say nothing about a call that panics. They end at the run and its lis
 - The dog sees 120° to either side of its nose, at any distance, and obstacles don't hide her. At the instant that it doubles back, it faces the way that it's running then.
 - The side is taken along the way that the dog is running. So a dog that wraps round a wing can change sides while she stands still, and that's listed as a crossing too. The side holds while the dog is in a tunnel, or while she's within both 11° and 2 m of the line through its nose and tail. A crossing is still named, labeled in the ring and printed where she last got over that line, even if the dog was in a tunnel then.
 - A collision is coming within 70 cm of the dog, or running or standing within 25 cm of an obstacle, which includes being inside a tunnel. The dog is out of her reach in a tunnel. Touches that are within a quarter of a second of each other are one collision.
+- A keyframe after the last obstacle belongs to the finish, so it moves on when an obstacle is added.
 - Deleting an obstacle deletes the keyframes on the way to it. The page says so, and it can be undone.
 
 ## The code

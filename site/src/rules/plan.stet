@@ -43,13 +43,14 @@ pub fn Plan.finish(self) -> Int { (@obstacles.size + 1) * per_obstacle }
 pub fn Plan.is_full(self) -> Bool { @obstacles.size == max_obstacles }
 pub fn Plan.find(self, id: Int) -> Size? { @obstacles.find_where(obstacle => obstacle.id == id) }
 
-// Gives the obstacle the next number, and an id of its own.
+// Gives the obstacle the next number, and an id of its own. The keyframes on the way to the finish
+// stay with the finish.
 pub fn Plan.add_obstacle(edit self, obstacle: Obstacle) {
   require not @is_full()
 
   var id = 0
   while @obstacles.any(other => other.id == id) { id += 1 }
-  @obstacles.push(Obstacle { ..obstacle, id })
+  @rearrange(@obstacles + [Obstacle { ..obstacle, id }])
 }
 
 pub fn Plan.change_obstacle(edit self, index: Size, change: fn(edit Obstacle)) {
