@@ -11,3 +11,22 @@ test "if a keyframe is on a wing, she's told to move it and not to go round" {
     Advice { problem: "Leg B–C runs into jump 1", remedy: "Move B clear of it." },
   ]
 }
+
+type Nearby = Int where -300 <= it <= 300
+
+test "the advice for a leg names just the ends that she couldn't stand on" (
+  from: (Nearby, Nearby),
+  to: (Nearby, Nearby),
+) {
+  // These are in and about the tunnel, and too far from the jumps to touch them.
+  ends = [from, to].map(((x, y)) => (1250 + x, 1000 + y / 3))
+  if ends[0] == ends[1] { return }
+  run = Run(straight_plan([stand(0, ends[0].0, ends[0].1), stand(400, ends[1].0, ends[1].1)]))
+  are_on_it =
+    ends.map(((x, y)) => not advice_on_obstacles(Run(straight_plan([stand(0, x, y)]))).is_empty())
+
+  for advice in advice_on_obstacles(run) {
+    expect [" A ", " B "].map(name => advice.remedy.contains(name)) == are_on_it
+    expect advice.remedy.contains("round") == not are_on_it.has(true)
+  }
+}
