@@ -1,5 +1,5 @@
 // What each flag means, in the handler's own terms.
-import ./rules/flags { Flag }
+import ./rules/flags { Flag, is_on }
 import ./rules/pace { leg_line, speed_needed }
 import ./rules/route { letter }
 import ./rules/run { Run }
@@ -32,9 +32,15 @@ fn advise_on_obstacle(run: Run, leg: Size, obstacle: Size) -> Advice {
     return Advice { problem: "Keyframe {letter(leg)} is on {name}", remedy: "Move it clear." }
   }
 
+  // No way round would help a leg that begins or ends on the obstacle.
+  ends = [leg - 1, leg].filter(end => is_on(run.stops[end].point, run.dog.track.shapes[obstacle]))
   Advice {
     problem: "{leg_name(leg)} runs into {name}",
-    remedy: "Add a keyframe that takes you round it.",
+    remedy: if ends.is_empty() {
+      "Add a keyframe that takes you round it."
+    } else {
+      "Move {ends.map(letter).join(" and ")} clear of it."
+    },
   }
 }
 

@@ -1,7 +1,7 @@
 // What's wrong with a run.
 import ./collisions { begins_at, collisions_of, never_collide }
 import ./dog { Dog }
-import ./geometry { Segment }
+import ./geometry { Point, Segment }
 import ./obstacle { Shape, brushes }
 import ./pace { Stop, leg_line }
 import ./signals { Verdict }
@@ -83,6 +83,11 @@ pub spec fn hits(stops: [Stop], shapes: [Shape], leg: Int, obstacle: Int) -> Boo
   if leg == 0 and stops.size > 1 { return false }
   from = if leg == 0 { stops[0].point } else { stops[leg - 1].point }
   brushes(25, Segment { from, to: stops[leg].point }, shapes[obstacle])
+}
+
+// Whether she'd be flagged just for standing there.
+pub fn is_on(point: Point, shape: Shape) -> Bool {
+  shape.is_within(half_shoulders, Segment { from: point, to: point })
 }
 
 fn blocked_legs(stops: [Stop], shapes: [Shape]) -> List<Flag> {
