@@ -78,3 +78,10 @@ test "the ring can be filled to its limit, and still has a run" {
   click_grass(tab, 50.0, 2150.0)
   expect tab.has_text(css(".toast"), "The ring is full") and saved(tab).obstacles.size == 30
 }
+
+test "a name that she has just typed is on the sheet that she prints" {
+  tab = open_course()
+  tab.type("Course name", "Saturday trial")
+  tab.set_printing(true)
+  expect tab.texts(css(".paper h2")) == ["Saturday trial"]
+}
