@@ -40,6 +40,35 @@ test "deleting a keyframe in the middle of its drag doesn't move the next one" {
   expect saved(tab).route.keyframes[1..] == [stand(300, 1800, 1400)]
 }
 
+test "whatever a field shows is saved at once, and one Undo takes it back" {
+  (step, piece, field, text) = each(
+    ("Course", "Tunnel 2", "Course name", "Saturday trial"),
+    ("Course", "Tunnel 2", "Angle", "20"),
+    ("Course", "Tunnel 2", "Bend", "40"),
+    ("Handling", "Timing of B", "Dog's speed", "600"),
+    ("Handling", "Timing of B", "Your top speed", "200"),
+    ("Handling", "Timing of B", "When", "250"),
+    ("Handling", "Timing of B", "Signal", "Send out"),
+  )
+  tab = open_straight([stand(300, 1800, 1400)])
+  before = saved(tab)
+  tab.click(step)
+  tab.click(piece)
+  tab.type(field, text)
+
+  // The field still has the focus, as it would if she closed the tab now.
+  (shown, stored) = (tab.value(field), saved(tab))
+  expect stored != before
+  tab.click("Undo")
+  expect saved(tab) == before
+  tab.click("Redo")
+  expect saved(tab) == stored
+  tab.reload()
+  tab.click(step)
+  tab.click(piece)
+  expect tab.value(field) == shown
+}
+
 test "the help explains the rules" {
   tab = open_tab("/")
   tab.click("Help")
