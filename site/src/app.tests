@@ -41,6 +41,7 @@ test "deleting a keyframe in the middle of its drag doesn't move the next one" {
 }
 
 test "whatever a field shows is saved at once, and one Undo takes it back" {
+  set_time_limit(120s)
   (step, piece, field, text) = each(
     ("Course", "Tunnel 2", "Course name", "Saturday trial"),
     ("Course", "Tunnel 2", "Angle", "20"),

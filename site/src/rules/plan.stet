@@ -36,7 +36,11 @@ pub fn Plan.new(name: Str) -> Plan {
 }
 
 pub fn Plan.title(self) -> Text {
-  if @name.is_blank() { "Untitled course" } else { @name }
+  if @name.is_blank() { "Untitled course" } else { @name.trim() }
+}
+
+pub fn Plan.differs_only_in_name(self, other: Plan) -> Bool {
+  Plan { ..self, name: other.name } == other
 }
 
 pub fn Plan.finish(self) -> Int { (@obstacles.size + 1) * per_obstacle }

@@ -10,6 +10,9 @@ pub type Outcome = no_course | blocked(number: Int) | played(Run)
 live saved = storage.slot("plan", samples.club_night, on.outside_change: forget_history())
 var history = History<Plan>.new(max_steps: 200)
 
+// The name is saved at each key, but a spell of typing is one step to undo.
+var is_renaming = false
+
 // While something is being dragged, the page shows this in place of what's saved.
 var draft: Plan? = none
 
@@ -35,7 +38,9 @@ pub fn preview(make_change: fn(edit Plan)) {
 pub fn keep() {
   changed = @draft.take() else return
   if changed == @saved.value { return }
-  @history.record(@saved.value)
+  renames = changed.differs_only_in_name(@saved.value)
+  if not (renames and @is_renaming) { @history.record(@saved.value) }
+  @is_renaming = renames
   @saved.set(changed)
 }
 
@@ -46,20 +51,20 @@ pub fn change(make_change: fn(edit Plan)) {
   keep()
 }
 
-pub fn undo() {
-  discard()
-  var current = copy @saved.value
-  if @history.undo(edit current) { @saved.set(current) }
-}
+pub fn undo() { travel(is_back: true) }
+pub fn redo() { travel(is_back: false) }
 
-pub fn redo() {
+fn travel(is_back: Bool) {
   discard()
+  @is_renaming = false
   var current = copy @saved.value
-  if @history.redo(edit current) { @saved.set(current) }
+  has_moved = if is_back { @history.undo(edit current) } else { @history.redo(edit current) }
+  if has_moved { @saved.set(current) }
 }
 
 // Another tab has saved the plan, and an undo here would erase its work.
 fn forget_history() {
   discard()
+  @is_renaming = false
   @history.clear()
 }

@@ -13,7 +13,7 @@ pub view CourseEditor() {
       <input
         maxlength="60"
         value={document.plan.name}
-        on.change={document.change(plan => plan.name = value.trim())}
+        on.input={document.change(plan => plan.name = copy value)}
       />
     </label>
     <div class="row">

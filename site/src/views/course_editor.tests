@@ -85,3 +85,15 @@ test "a name that she has just typed is on the sheet that she prints" {
   tab.set_printing(true)
   expect tab.texts(css(".paper h2")) == ["Saturday trial"]
 }
+
+test "typing after an undo is a new step, and spaces round the name are left off its file" {
+  tab = open_course()
+  tab.type("Course name", "Friday")
+  tab.click("Undo")
+  tab.type("Course name", " Saturday ")
+  tab.click("Plans")
+  tab.click("Save to a file")
+  expect tab.downloads()[0].name == "Saturday.json"
+  tab.click("Undo")
+  expect saved(tab).name == "Straight line" and tab.is_disabled("Undo")
+}
