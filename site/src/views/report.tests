@@ -1,6 +1,7 @@
+import json
 import test_tabs { css, open_blank_tab, open_tab, role }
-import ../helpers { open_straight }
-import ../rules/fixtures { signal, stand }
+import ../helpers { open_straight, saved }
+import ../rules/fixtures { signal, stand, straight_plan }
 
 with test_tabs
 
@@ -58,6 +59,14 @@ test "undo can't erase what another tab has done" {
   expect tab.is_enabled("Undo")
   other.type("Your top speed", "200")
   expect tab.texts(css(".speeds b")) == ["6.0 m/s", "2.0 m/s"] and tab.is_disabled("Undo")
+}
+
+test "a tab that was asleep doesn't erase the keyframe that another has added" {
+  tab = open_straight([])
+  newer = straight_plan([stand(100, 900, 1300)])
+  tab.store(:local, "plan", json.encode(newer), is_heard: false)
+  tab.type("Dog's speed", "600")
+  expect saved(tab).route == newer.route
 }
 
 test "the page goes on working when it can't save" {
