@@ -44,6 +44,7 @@ The proofs say nothing about a call that panics. They end at the run and its lis
 - The side is taken along the way that the dog is running. So a dog that wraps round a wing can change sides while she stands still, and that's listed as a crossing too. The side holds while the dog is in a tunnel, or while she's within both 11° and 2 m of the line through its nose and tail. A crossing is still named, labeled in the ring and printed where she last got over that line, even if the dog was in a tunnel then.
 - A collision is coming within 70 cm of the dog, or running or standing within 25 cm of an obstacle, which includes being inside a tunnel. The dog is out of her reach in a tunnel. Touches that are within a quarter of a second of each other are one collision.
 - A keyframe after the last obstacle belongs to the finish, so it moves on when an obstacle is added.
+- Tabs share one plan. If a tab has slept through another's save, it shows the newer plan in place of making her change, and says so.
 - Deleting an obstacle deletes the keyframes on the way to it. The page says so, and it can be undone.
 
 ## The code

@@ -1,6 +1,7 @@
 // The plan that's open, its history, and the run that follows from it.
 import storage
 import extra/undo { History }
+import widgets/toasts
 import ../rules/plan { Plan }
 import ../rules/run { Run }
 import ../samples
@@ -37,7 +38,7 @@ pub fn preview(make_change: fn(edit Plan)) {
 
 pub fn keep() {
   changed = @draft.take() else return
-  if changed == @saved.value { return }
+  if changed == @saved.value or catches_up() { return }
   renames = changed.differs_only_in_name(@saved.value)
   if not (renames and @is_renaming) { @history.record(@saved.value) }
   @is_renaming = renames
@@ -56,10 +57,21 @@ pub fn redo() { travel(is_back: false) }
 
 fn travel(is_back: Bool) {
   discard()
+  if catches_up() { return }
   @is_renaming = false
   var current = copy @saved.value
   has_moved = if is_back { @history.undo(edit current) } else { @history.redo(edit current) }
   if has_moved { @saved.set(current) }
+}
+
+// A tab that's frozen doesn't hear what another saves, so every save looks first. If this finds a
+// newer plan, that's shown, and the change that she made to the old one has to be dropped.
+fn catches_up() -> Bool {
+  shown = copy @saved.value
+  @saved.read_again()
+  if @saved.value == shown { return false }
+  toasts.show("The plan had been changed in another tab. This is the latest, so try that again.")
+  true
 }
 
 // Another tab has saved the plan, and an undo here would erase its work.

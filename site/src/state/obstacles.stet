@@ -40,7 +40,9 @@ pub fn remove() {
   before = document.plan.route.keyframes.size
   document.change(plan => plan.remove_obstacle(index))
   lost = before - document.plan.route.keyframes.size
-  if lost > 0 {
+
+  // There's nothing to undo if another tab's plan was found, and the deletion was dropped.
+  if lost > 0 and document.can_undo {
     toasts.show(
       "That also removed {lost.with_noun("keyframe")} on the way to it. You can undo this."
     )

@@ -74,6 +74,11 @@ test "the page goes on working when it can't save" {
   tab.set_storage_full(true)
   tab.type("Dog's speed", "600")
   expect tab.texts(css(".speeds b")) == ["6.0 m/s", "4.0 m/s"]
+  tab.type("Your top speed", "200")
+  expect tab.texts(css(".speeds b")) == ["6.0 m/s", "2.0 m/s"]
+  tab.set_storage_full(false)
+  tab.click("Undo")
+  expect (saved(tab).dog_speed, saved(tab).handler_speed) == (600, 400)
 }
 
 test "the page says so if the saved plan can't be read" {
@@ -81,4 +86,6 @@ test "the page says so if the saved plan can't be read" {
   tab.store(:local, "plan", "not a plan")
   tab.visit("/")
   expect tab.has_text(role(:alert), "couldn't be read")
+  tab.type("Dog's speed", "600")
+  expect saved(tab).dog_speed == 600 and tab.stored(:local, "plan.unread") == "not a plan"
 }
