@@ -1,5 +1,5 @@
 import test_tabs { BrowserTab, css }
-import ../helpers { drawn_at, open_straight }
+import ../helpers { drawn_at, open_straight, saved }
 import ../rules/fixtures { signal, stand }
 
 with test_tabs
@@ -55,4 +55,15 @@ test "a leg at her top speed just reaches the line, and the playhead is at the t
   expect leg.y.is_near(limit.y + limit.height, 1.0)
   tab.type("Playhead", "2300")
   expect extent(tab, ".playhead") == (23.0, 23.0)
+}
+
+test "on the Course tab, a drag along the timeline scrubs, even if it begins on a keyframe" {
+  tab = open_straight([stand(300, 1840, 1300)])
+  tab.click("Course")
+  (lanes, key) = (tab.bounding_box(css(".lanes")), tab.bounding_box("Timing of B"))
+  tab.point_at(css(".lanes"), key.x + key.width / 2.0 - lanes.x, key.y + key.height / 2.0 - lanes.y)
+  tab.pointer_down()
+  tab.point_at(css(".lanes"), lanes.width / 2.0, 10.0)
+  tab.pointer_up()
+  expect saved(tab).route.keyframes[1].progress == 300 and tab.is_visible("Dog in tunnel 2")
 }
