@@ -70,6 +70,20 @@ test "whatever a field shows is saved at once, and one Undo takes it back" {
   expect tab.value(field) == shown
 }
 
+test "a drag from any control that's disabled changes nothing" {
+  tab = open_straight([stand(100, 900, 1400), stand(300, 1800, 1400)])
+  before = saved(tab)
+  tab.click("Timing of A")
+  tab.click(each("Course", "Handling"))
+  for box in tab.bounding_boxes(css(":disabled")) {
+    tab.point_at(css(".app"), box.x + box.width / 2.0, box.y + box.height / 2.0)
+    tab.pointer_down()
+    tab.point_at(css(".app"), box.x - 60.0, box.y + 20.0)
+    tab.pointer_up()
+    expect saved(tab) == before
+  }
+}
+
 test "the help explains the rules" {
   tab = open_tab("/")
   tab.click("Help")
