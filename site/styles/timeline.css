@@ -182,6 +182,9 @@
   touch-action: none;
 }
 
+/* A browser sends pointerdown even to a disabled button, so let the press through to the slider. */
+.lane > .key:disabled { pointer-events: none }
+
 .key::before {
   content: "";
   position: absolute;
