@@ -34,3 +34,11 @@ test "the browser's own Print gives the whole sheet and no controls, from any ta
   tab.set_printing(false)
   expect tab.is_visible("Print") and tab.is_visible("Undo")
 }
+
+test "the help isn't printed over the map" {
+  tab = open_straight([])
+  tab.click("Help")
+  expect tab.is_visible(css(".help"))
+  tab.set_printing(true)
+  expect tab.is_visible(css(".paper .ring")) and not tab.is_visible(css(".help"))
+}
