@@ -42,3 +42,22 @@ test "the help isn't printed over the map" {
   tab.set_printing(true)
   expect tab.is_visible(css(".paper .ring")) and not tab.is_visible(css(".help"))
 }
+
+test "whatever is open, the sheet is all that's printed" {
+  set_time_limit(120s)
+  tab = open_straight([stand(100, 900, 1300)])
+  tab.click("Walk")
+  tab.set_printing(true)
+  sheet = tab.texts(css("body"))
+  tab.set_printing(false)
+
+  steps: List<Text> = each(
+    ["Help"],
+    ["Plans"],
+    ["Plans", "Sample: Horseshoe"],
+    ["Course", "Jump 1", "Delete", "Undo"],
+  )
+  for step in steps { tab.click(step) }
+  tab.set_printing(true)
+  expect tab.texts(css("body")) == sheet
+}
