@@ -59,7 +59,7 @@
 
 @media print {
   .app, main, main > [role="tabpanel"] { display: block; min-height: 0 }
-  .top, .paper header button { display: none }
+  .app > :not(main), .paper header button { display: none }
   .paper .ring { width: 88%; margin: auto }
   .paper table { font-size: 0.7rem }
   .paper tr { break-inside: avoid }
