@@ -33,7 +33,7 @@ It's written in Stet, whose pages are experimental, and it has been tried only i
 
 **A plan stays sound.** It's proved that no edit leaves the keyframes out of order, without a start or past the finish, or gives an obstacle two numbers. That keyframes follow their obstacles, or the finish, as others are added, deleted and renumbered, and that a damaged file is refused, are only tested.
 
-The proofs say nothing about a call that panics. They end at the run and its list of flags, so nothing that's drawn or put into words is proved. Nor is it proved that the flags come in order of time, and once each. Page tests read back the ring, the timeline, the flags and the sheet against a course that was worked out by hand, and try interrupted drags, two tabs, full storage and a phone's screen.
+The proofs say nothing about a call that panics. They end at the run and its list of flags, so nothing that's drawn or put into words is proved. It's proved that the flags are listed in order of time, and only tested that each comes once. Page tests read back the ring, the timeline, the flags and the sheet against a course that was worked out by hand, and try interrupted drags, two tabs, full storage and a phone's screen.
 
 ## What was decided where the brief is silent
 

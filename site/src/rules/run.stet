@@ -183,6 +183,7 @@ pub fn Run.time_of(self, flag: Flag) -> Int {
 
 pub fn Run.flags_in_order(self) -> List<Flag> {
   claim is_permutation(result, @flags)
+  claim every i in 1..result.size { @time_of(result[i - 1]) <= @time_of(result[i]) }
 
   @flags.sorted_by(flag => @time_of(flag))
 }
