@@ -15,9 +15,17 @@ It's written in Stet, whose pages are experimental, and it has been tried only i
     stet prove          # proves the claims
     stet release        # writes the site to site/dist
 
+## Open questions
+
+- **Is it a crossing if the dog changes sides while she stands still?** Today it is, so on "Wraps to solve" the sheet says "Cross" six times to someone who never moves. The alternative is to word those as the dog's own change of side.
+- **Should a tunnel hide her from a dog that's outside it?** Today nothing does, so a signal from behind one counts.
+- **How early must a signal be?** Today it counts if she's there when it's due, even with the dog already over the jump. The alternative is to flag one that leaves the dog too little time to act.
+- **Should either need time to speed up or turn?** Today neither does, so a leg can pass that she couldn't run from a standstill.
+- **How close may obstacles stand?** The pathfinder keeps 30 cm from their sides, so it can call a course blocked where they're under a meter apart, though a line could squeeze through.
+
 ## The rules, and how they're kept
 
-**The dog takes every obstacle once, in numbered order and from its marked side.** This is checked on every run. A pathfinder that isn't proved proposes a line, and it's proved that a line passes the check just when it goes in and out of each of the plan's obstacles once, in order and the right way, and touches no wing or tunnel wall. The line is unbroken, and "touches" means having any point in common. If the proposed line fails, the page names the obstacle and shows no run. That a line is found when obstacles stand apart is only tested.
+**The dog takes every obstacle once, in numbered order and from its marked side.** This is checked on every run. A pathfinder that isn't proved proposes a line, and it's proved that a line passes the check just when it goes in and out of each of the plan's obstacles once, in order and the right way, and touches no wing or tunnel wall. The line is unbroken, and "touches" means having any point in common. If the proposed line fails, the page names the obstacle and shows no run. The check allows any detour that's clean, so it's only tested that a line is found when obstacles stand apart, and that it never turns back on the way to one that's straight ahead.
 
 **The obstacles are where the plan puts them.** This is only tested, since the prover can't follow sines. Every outline, at every heading and bend, is compared with one that's worked out separately, and its number is checked to stand on the marked side. The proofs about obstacles all stop at these outlines.
 
