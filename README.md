@@ -18,10 +18,6 @@ It's written in Stet, whose pages are experimental, and it has been tried only i
 ## Open questions
 
 - **Is it a crossing if the dog changes sides while she stands still?** Today it is, so on "Wraps to solve" the sheet says "Cross" six times to someone who never moves. The alternative is to word those as the dog's own change of side.
-- **Should a tunnel hide her from a dog that's outside it?** Today nothing does, so a signal from behind one counts.
-- **How early must a signal be?** Today it counts if she's there when it's due, even with the dog already over the jump. The alternative is to flag one that leaves the dog too little time to act.
-- **Should either need time to speed up or turn?** Today neither does, so a leg can pass that she couldn't run from a standstill.
-- **How close may obstacles stand?** The pathfinder keeps 30 cm from their sides, so it can call a course blocked where they're under a meter apart, though a line could squeeze through.
 
 ## The rules, and how they're kept
 
@@ -43,12 +39,13 @@ It's written in Stet, whose pages are experimental, and it has been tried only i
 
 The proofs say nothing about a call that panics. They end at the run and its list of flags, so nothing that's drawn or put into words is proved. It's proved that the flags are listed in order of time, and only tested that each comes once. Page tests read back the ring, the timeline, the flags and the sheet against a course that was worked out by hand, and try interrupted drags, two tabs, full storage and a phone's screen.
 
-## What was decided where the brief is silent
+## Decisions and limits
 
 - The ring is 36 by 22 m, and holds up to 30 obstacles. A tunnel is 5 m long, and can bend to a half circle.
-- The dog keeps one speed, and takes the shorter way round a wing. She runs straight between keyframes. Neither needs time to speed up or to turn, so leave a margin.
-- A signal is late if she can't reach its keyframe by the time that the dog reaches its progress. Lateness carries over until she catches up. The page doesn't judge whether a signal is the right one, or early enough for the dog to act on.
-- The dog sees 120° to either side of its nose, at any distance, and obstacles don't hide her. At the instant that it doubles back, it faces the way that it's running then.
+- Obstacles that are under a meter apart may be called blocked, though a line could squeeze through, since the pathfinder keeps 30 cm from their sides. No real course is that tight.
+- The dog keeps one speed, and takes the shorter way round a wing. She runs straight between keyframes. Neither needs time to speed up or to turn, so a leg can pass that she couldn't run from a standstill. Leave a margin.
+- A signal is due when she says that it is, even with the dog already over the jump. It's late only if she can't reach its keyframe by the time that the dog reaches its progress. Lateness carries over until she catches up. The page doesn't judge whether a signal is the right one, or early enough for the dog to act on.
+- The dog sees 120° to either side of its nose, at any distance. No obstacle hides her, since she's much taller than a tunnel. At the instant that it doubles back, it faces the way that it's running then.
 - The side is taken along the way that the dog is running. So a dog that wraps round a wing can change sides while she stands still, and that's listed as a crossing too. The side holds while the dog is in a tunnel, or while she's within both 11° and 2 m of the line through its nose and tail. A crossing is still named, labeled in the ring and printed where she last got over that line, even if the dog was in a tunnel then.
 - A collision is coming within 70 cm of the dog, or running or standing within 25 cm of an obstacle, which includes being inside a tunnel. The dog is out of her reach in a tunnel. Touches that are within a quarter of a second of each other are one collision.
 - A keyframe after the last obstacle belongs to the finish, so it moves on when an obstacle is added.
