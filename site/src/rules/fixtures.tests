@@ -1,6 +1,6 @@
-// A course that's simple enough to work out by hand.
+// Courses that are simple enough to work out by hand.
 import ./geometry { Point }
-import ./obstacle { Kind, Obstacle }
+import ./obstacle { Heading, Kind, Obstacle }
 import ./plan { Plan }
 import ./route { Keyframe, Signal }
 
@@ -27,4 +27,36 @@ pub fn stand(progress: Int, x: Int, y: Int) -> Keyframe {
 
 pub fn signal(progress: Int, x: Int, y: Int) -> Keyframe {
   Keyframe { progress, point: Point { x, y }, signal: Signal { cue: :go_on, hand: :left } }
+}
+
+// A course of jumps alone, each given by its place and its heading.
+pub fn jumps_plan(jumps: [(Int, Int, Heading)], keyframes: [Keyframe]) -> Plan {
+  var plan = Plan("Jumps")
+  for (x, y, heading) in jumps {
+    plan.add_obstacle(Obstacle { id: 0, kind: :jump, center: Point { x, y }, heading })
+  }
+
+  for keyframe in keyframes { plan.put_keyframe(keyframe) }
+  plan
+}
+
+// She jogs down one side of the dog's line, while it wraps round to the back of jump 2.
+pub fn backside_plan() -> Plan {
+  jumps_plan(
+    [(1800, 450, 0), (2400, 500, 180), (2500, 1100, 90)],
+    [stand(0, 1900, 750), stand(180, 2250, 780), stand(300, 2250, 1100)],
+  )
+}
+
+// The dog runs to the right along y = 1000. It's over the jumps at 800 and 4800 ms, and finishes at
+// 5600. She keeps to x = 3200, beyond the finish, and each move gives a progress and her y then.
+// She starts at y = 1300, with the dog on her left.
+pub fn weaving_plan(moves: [(Int, Int)]) -> Plan {
+  var plan = jumps_plan(
+    [(500, 1000, 0), (2500, 1000, 0)],
+    [stand(0, 3200, 1300)] + moves.map(((progress, y)) => stand(progress, 3200, y)),
+  )
+  plan.dog_speed = 500
+  plan.handler_speed = 900
+  plan
 }

@@ -1,6 +1,6 @@
 import test_tabs { BrowserTab, css }
-import ../helpers { drawn_at, open_straight, saved }
-import ../rules/fixtures { signal, stand }
+import ../helpers { drawn_at, open_plan, open_straight, saved }
+import ../rules/fixtures { backside_plan, signal, stand }
 
 with test_tabs
 
@@ -27,6 +27,19 @@ test "scrubbing moves the pair, and the side changes at each crossing" {
   tab.type("Playhead", "1600")
   tab.press_in("Playhead", "right")
   expect tab.texts(css(".clock")) == ["1.70 s"] and tab.is_visible("On your right")
+}
+
+test "on a backside, the ring, the timeline, the scrubbed side and the sheet all keep one side" {
+  tab = open_plan(backside_plan())
+  expect tab.count(css(".crossing")) == 0 and tab.count(css(".trail.dog-right")) == 0
+  expect tab.count(css(".change")) == 0 and tab.texts(css(".spell")) == ["Dog on left"]
+  for time in 0..4000 by 250 {
+    tab.type("Playhead", "{time}")
+    expect tab.is_visible("On your left")
+  }
+
+  tab.click("Walk")
+  expect tab.count(css(".cross-note")) == 0 and not tab.has_text(css("tbody"), "on your right")
 }
 
 test "the lanes show the tunnel, each leg's pace and how late she is" {
