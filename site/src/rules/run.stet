@@ -7,7 +7,7 @@ import ./geometry { Point }
 import ./pace { Mark, Stop }
 import ./plan { Plan }
 import ./route { Side }
-import ./sides { Crossing, are_crossings_of, are_sides_of, crossings_of, sides_of }
+import ./sides { Crossing, are_crossings_of, are_sides_of, changes_at, crossings_of, sides_of }
 import ./signals { Verdict }
 
 part proofs/flagging
@@ -30,6 +30,14 @@ pub type Run {
   // The sides and the crossings are those of these frames.
   claim are_sides_of(@frames, @sides)
   claim are_crossings_of(@frames, @sides, @crossings)
+  // She's never asked to change hands twice within a second.
+  claim every later in 0..@sides.size {
+    every earlier in 0..later {
+      if changes_at(@sides, earlier) and changes_at(@sides, later) {
+        min(20 * later, @dog.duration()) - 20 * earlier >= 1000
+      }
+    }
+  }
   // Everything that's wrong is flagged, and nothing else is.
   claim every flag: Flag {
     @flags.has(flag) == is_deserved(flag, @stops, @verdicts, @dog)

@@ -59,7 +59,7 @@ spec fn is_held(frames: [Frame], sides: [Side?], i: Int) -> Bool {
     == (if clear_side(frames[i]) is none and i > 0 { sides[i - 1] } else { clear_side(frames[i]) })
 }
 
-spec fn changes_at(sides: [Side?], i: Int) -> Bool {
+pub spec fn changes_at(sides: [Side?], i: Int) -> Bool {
   0 < i < sides.size
     and sides[i - 1] is some(before)
     and sides[i] is some(after)

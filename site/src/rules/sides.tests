@@ -1,5 +1,8 @@
 import ./dog { Pose }
+import ./fixtures { weaving_plan }
 import ./geometry { Offset, Point }
+import ./plan { Speed }
+import ./run { Run, Spell }
 
 // The dog faces right, so a handler who's further down the page has it on her left.
 fn handler_at(ahead: Int, below: Int, is_in_tunnel: Bool = false) -> Frame {
@@ -33,4 +36,50 @@ test "a change of side during a tunnel shows when the dog comes out, and is name
 
 test "a long lead-out has a side, if she's well off the dog's line" {
   expect sides_of([handler_at(1600, 200), handler_at(1600, 201)]) == [none, :left]
+}
+
+// The rule in the owner's words. First find each spell of the side that was last clear. Then keep
+// the first, the last and those of a full second, and let the earlier side carry on through the
+// rest.
+fn spells_that_count(run: Run) -> List<Spell> {
+  finish = run.dog.duration()
+  var found = List<Spell>()
+  for i, frame in run.frames {
+    side = clear_side(frame) else continue
+    if found.last()?.side == side { continue }
+    from = min(20 * i, finish)
+    if edit found.last() is some(last) { last.to = from }
+    found.push(Spell { side, from, to: finish })
+  }
+
+  var kept = List<Spell>()
+  for i, spell in found {
+    counts = i == 0 or i == found.size - 1 or spell.to - spell.from >= 1000
+    if counts and kept.last()?.side != spell.side {
+      kept.push(spell)
+    } else if edit kept.last() is some(last) {
+      last.to = spell.to
+    }
+  }
+
+  kept
+}
+
+type Stint = Int where 1 <= it <= 50
+type Lane = Int where 0 <= it <= 4
+
+test "however she weaves, she's shown just the sides that count" (
+  stints: [(Stint, Lane); 10],
+  dog_speed: Speed,
+) {
+  var moves = List<(Int, Int)>(), progress = 0
+  for (stint, lane) in stints {
+    progress = min(progress + stint, 300)
+    moves.push((progress, [700, 1300, 750, 1250, 1000][lane]))
+  }
+
+  var plan = weaving_plan(moves)
+  plan.dog_speed = dog_speed
+  run = Run(plan)
+  expect run.spells() == spells_that_count(run)
 }
