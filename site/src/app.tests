@@ -88,6 +88,7 @@ test "the help explains the rules" {
   tab = open_tab("/")
   tab.click("Help")
   expect tab.has_text(css(".help"), "within 120° of its nose")
+  expect tab.has_text(css(".help"), "a new side counts only if it holds for a full second")
   tab.click("Close")
   expect tab.count(css(".help")) == 0
 }

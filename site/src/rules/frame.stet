@@ -18,7 +18,7 @@ pub fn latest_frame(time: Int, dog: Dog) -> Int {
   if time >= dog.duration() { frame_count(dog) - 1 } else { time / frame_time }
 }
 
-pub data Frame { dog: Pose, handler: Point }
+pub data Frame { time: Int, dog: Pose, handler: Point }
 
 // These are positive when she's ahead of the dog, and to its right. They have the same scale.
 pub fn Frame.ahead(self) -> Int {

@@ -46,7 +46,9 @@ pub type Run {
 spec fn shows(frame: Frame, dog: Dog, stops: [Stop], time: Int) -> Bool {
   opaque
 
-  dog.has_pose(time, frame.dog) and pace.is_her_place(stops, time, frame.handler)
+  frame.time == time
+    and dog.has_pose(time, frame.dog)
+    and pace.is_her_place(stops, time, frame.handler)
 }
 
 // Fails if the dog has no clean way round the course.
@@ -165,7 +167,7 @@ fn verdicts_of(plan: Plan, dog: Dog, stops: [Stop]) -> List<Verdict?> {
 fn frame_at(dog: Dog, stops: [Stop], time: Int) -> Frame {
   claim if stops.size > 0 and stops[0].arrives <= time { shows(result, dog, stops, time) }
 
-  Frame { dog: dog.pose_at(time), handler: pace.place_at(stops, time) }
+  Frame { time, dog: dog.pose_at(time), handler: pace.place_at(stops, time) }
 }
 
 pub fn Run.at(self, time: Int) -> Frame {

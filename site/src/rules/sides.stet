@@ -3,6 +3,9 @@ import ./frame { Frame }
 import ./geometry { square }
 import ./route { Side }
 
+// Nobody changes hands twice in fewer milliseconds than this.
+const shortest_spell = 1000
+
 pub table CrossingKind | label: Str {
   in_front             | "in front"
   behind               | "behind"
@@ -37,17 +40,33 @@ fn clear_side(frame: Frame) -> Side? {
   if frame.aside() > 0 { :left } else { :right }
 }
 
-// The side in each frame, which is the last one that was clear.
+// The side in each frame. It's the last one that was clear, leaving out any new side that doesn't
+// last.
 pub fn sides_of(frames: [Frame]) -> List<Side?> {
+  proved require every later in 0..frames.size {
+    every earlier in 0..later { frames[earlier].time <= frames[later].time }
+  }
+
   claim are_sides_of(frames, result)
+  claim are_steady(frames, result)
 
   var sides = List<Side?>()
   for i, frame in frames {
-    side = clear_side(frame)
-    sides.push(if side is none and i > 0 { sides[i - 1] } else { side })
+    var shown = if i > 0 { sides[i - 1] } else { none }
+    if clear_side(frame) is some(side) and shown != side {
+      if shown is none or lasts(side, frames, i) { shown = side }
+    }
+
+    sides.push(shown)
   }
 
   sides
+}
+
+fn lasts(side: Side, frames: [Frame], from: Size) -> Bool {
+  end = frames[from..].first_where(frame => clear_side(frame) is some(other) and other != side)
+    else return true
+  end.time - frames[from].time >= shortest_spell
 }
 
 pub spec fn are_sides_of(frames: [Frame], sides: [Side?]) -> Bool {
@@ -55,8 +74,34 @@ pub spec fn are_sides_of(frames: [Frame], sides: [Side?]) -> Bool {
 }
 
 spec fn is_held(frames: [Frame], sides: [Side?], i: Int) -> Bool {
+  is_first = i == 0 or sides[i - 1] is none
   sides[i]
-    == (if clear_side(frames[i]) is none and i > 0 { sides[i - 1] } else { clear_side(frames[i]) })
+    == (if is_first or holds_for_a_second(frames, i) {
+      clear_side(frames[i])
+    } else {
+      sides[i - 1]
+    })
+}
+
+// The side is clear in this frame, and the other side isn't clear in any frame of the next second.
+// The finish may cut that second short.
+spec fn holds_for_a_second(frames: [Frame], i: Int) -> Bool {
+  clear_side(frames[i]) is not none and every later in i..frames.size {
+    if frames[later].time < frames[i].time + 1000 {
+      clear_side(frames[later]) is none or clear_side(frames[later]) == clear_side(frames[i])
+    }
+  }
+}
+
+// After a change, the side stays the same for a second.
+spec fn are_steady(frames: [Frame], sides: [Side?]) -> Bool {
+  every later in 0..sides.size {
+    every earlier in 0..later {
+      if changes_at(sides, earlier) and frames[later].time < frames[earlier].time + 1000 {
+        sides[later] == sides[earlier]
+      }
+    }
+  }
 }
 
 pub spec fn changes_at(sides: [Side?], i: Int) -> Bool {

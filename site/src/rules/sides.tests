@@ -7,10 +7,19 @@ import ./run { Run, Spell }
 // The dog faces right, so a handler who's further down the page has it on her left.
 fn handler_at(ahead: Int, below: Int, is_in_tunnel: Bool = false) -> Frame {
   dog = Pose { point: Point { x: 1000, y: 1000 }, heading: Offset { x: 60, y: 0 }, is_in_tunnel }
-  Frame { dog, handler: Point { x: 1000 + ahead, y: 1000 + below } }
+  Frame { time: 0, dog, handler: Point { x: 1000 + ahead, y: 1000 + below } }
 }
 
-fn crossings(frames: [Frame]) -> List<Crossing> { crossings_of(frames, sides_of(frames)) }
+// These frames come a second apart, so that every side lasts long enough to count.
+fn crossings(moments: [Frame]) -> List<Crossing> {
+  frames = List.filled_by(moments.size, i => Frame { ..moments[i], time: 1000 * i })
+  crossings_of(frames, sides_of(frames))
+}
+
+// Each moment is a time, and how far below the dog's line she is then.
+fn sides_at(moments: [(Int, Int)]) -> List<Side?> {
+  sides_of(moments.map(((time, below)) => Frame { ..handler_at(300, below), time }))
+}
 
 test "passing the dog's nose is a crossing in front, and passing its tail is one behind" {
   frames = [(300, 200), (300, 0), (300, -200), (-300, -200), (-300, 0), (-300, 200)]
@@ -36,6 +45,18 @@ test "a change of side during a tunnel shows when the dog comes out, and is name
 
 test "a long lead-out has a side, if she's well off the dog's line" {
   expect sides_of([handler_at(1600, 200), handler_at(1600, 201)]) == [none, :left]
+}
+
+test "the first side counts, however short it is" {
+  expect sides_at([(0, 0), (20, -200), (40, 200)]) == [none, :right, :left]
+}
+
+test "a side goes on holding while she's in line with the dog" {
+  expect sides_at([(0, 200), (20, -200), (40, 0), (1020, 200)]) == [:left, :right, :right, :left]
+}
+
+test "a side that ends in the last frame is timed to the finish, which may come early" {
+  expect sides_at([(0, 200), (20, -200), (1000, -200), (1019, 200)]).all(side => side == :left)
 }
 
 // The rule in the owner's words. First find each spell of the side that was last clear. Then keep

@@ -23,7 +23,7 @@ pub view Help(on.close) {
         </p>
         <p>
           <b>"The side"</b>
-          " is the one that the dog is on when you face the way that it's running. A change is a crossing in front if you're ahead of it as you pass its line, and otherwise behind."
+          " is the one that the dog is on when you face the way that it's running. A change is a crossing in front if you're ahead of it as you pass its line, and otherwise behind. As a rule of thumb, a new side counts only if it holds for a full second, or until the finish."
         </p>
         <p>
           <b>"A collision"</b>
