@@ -69,5 +69,23 @@ test "Club night has a crossing of each kind" {
   ]
 }
 
+test "on Wraps to solve she never moves, so she's told to stay put at each crossing" {
+  expect crossings_listed(samples.all[2]) == [
+    [
+      "Stay put and change hands (crossing behind), with the dog 3.2 m before jump 4",
+      "Stay put and change hands (crossing in front), with the dog 6.3 m before tunnel 5",
+      "Stay put and change hands (crossing behind), with the dog 5.4 m before jump 6",
+      "Stay put and change hands (crossing behind), with the dog 1.7 m before jump 7",
+    ],
+  ]
+}
+
+test "a crossing that ends as she arrives is listed with the leg that she ran, not with her wait" {
+  // She's over the dog's line at 405 ms and stops at 408, so the next frame finds her waiting.
+  plan = weaving_plan([(51, 998), (200, 998), (300, 700)])
+  expect crossings_listed(plan)
+    == [[], ["Cross in front, with the dog 1.9 m before jump 1"], [], []]
+}
+
 expect [5.0, -30.0, 90.0, -170.0].map(turn_name)
   == ["Straight on", "Bear left", "Turn right", "Turn back left"]

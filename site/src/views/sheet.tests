@@ -1,6 +1,7 @@
 import test_tabs { css }
-import ../helpers { open_straight }
+import ../helpers { open_plan, open_straight }
 import ../rules/fixtures { signal, stand }
+import ../samples
 
 with test_tabs
 
@@ -18,6 +19,15 @@ test "the sheet gives directions from each keyframe to the next" {
     "C Turn left, 8 paces (3.4 m/s) Cross in front, with the dog 0.4 m before tunnel 2 Signal C comes while the dog is in a tunnel 2.0 m past and 3.0 m left of tunnel 2's exit in tunnel 2, on your left Go on, left hand",
     "D Stay where you are 2.0 m past and 3.0 m left of tunnel 2's exit at the finish, on your right",
   ]
+}
+
+test "a change of hands on the spot is a crossing in the ring and on the timeline" {
+  tab = open_plan(samples.all[2])
+  kinds: List<Text> = ["behind", "in front", "behind", "behind"]
+  expect tab.texts(css(".crossing")) == kinds and tab.count(css(".change")) == 4
+  tab.click("Walk")
+  expect tab.texts(css(".cross-note")).map(note => "{note.cut(',').0}")
+    == kinds.map(kind => "Stay put and change hands (crossing {kind})")
 }
 
 test "a collision after her last keyframe is still on the sheet" {
