@@ -1,4 +1,6 @@
-import ./rules/fixtures { backside_plan, stand, straight_plan, weaving_plan }
+import ./rules/fixtures { backside_plan, jumps_plan, stand, straight_plan, weaving_plan }
+import ./rules/plan { Speed }
+import ./rules/route { Keyframe }
 import ./samples
 
 // The crossings that the sheet lists with each keyframe.
@@ -85,6 +87,65 @@ test "a crossing that ends as she arrives is listed with the leg that she ran, n
   plan = weaving_plan([(51, 998), (200, 998), (300, 700)])
   expect crossings_listed(plan)
     == [[], ["Cross in front, with the dog 1.9 m before jump 1"], [], []]
+}
+
+// The dog wraps to the back of jump 2 and comes home, so it changes sides wherever she stands.
+fn wrapping_plan(keyframes: [Keyframe], dog_speed: Speed) -> Plan {
+  var plan = jumps_plan([(500, 1000, 0), (1500, 1000, 180), (500, 600, 180)], keyframes)
+  plan.dog_speed = dog_speed
+  plan
+}
+
+// She's to stay put just when she's waiting in the crossing's frame and in the one before, and a
+// row that tells her to stay where she is never tells her to cross.
+fn expect_no_cross_while_waiting(plan: Plan) {
+  run = Run(plan)
+  var waits: List<(Int, Int)> = [(run.stops[run.stops.size - 1].arrives, Int.max_value())]
+  for i in 1..run.stops.size {
+    if plan.route.keyframes[i - 1].point == plan.route.keyframes[i].point {
+      waits.push((run.stops[i - 1].arrives, run.stops[i].arrives))
+    }
+  }
+
+  rows = directions(plan, run)
+  notes = rows.flat_map(row => row.crossings)
+  expect notes.size == run.crossings.size
+  for i, crossing in run.crossings {
+    frames = run.frames[crossing.made - 1..=crossing.made]
+    if frames.all(frame => waits.any(((from, to)) => from <= frame.time <= to)) {
+      expect notes[i].starts_with("Stay put and change hands (crossing {crossing.kind.label}), ")
+    } else {
+      expect notes[i].starts_with("Cross {crossing.kind.label}, ")
+    }
+  }
+
+  for row in rows.filter(row => row.way == "Start here" or row.way == "Stay where you are") {
+    expect not row.crossings.any(note => note.starts_with("Cross"))
+  }
+}
+
+type Progress = Int where 1 <= it <= 400
+type Spot = Int where 0 <= it <= 2
+
+test "on any route, early or late, she's never told to cross while she's waiting" (
+  moves: [(Progress, Spot); 6],
+  speeds: (Speed, Speed),
+) {
+  // With so few spots, she often waits at one.
+  keyframes = moves.map(((progress, spot)) => stand(progress, 1000, [1600, 1400, 300][spot]))
+  var plan = wrapping_plan([stand(0, 1000, 1600)] + keyframes, speeds.0)
+  plan.handler_speed = speeds.1
+  expect_no_cross_while_waiting(plan)
+}
+
+test "nor is she if a wait begins or ends on the crossing's frame, or just beside it" {
+  // From (1000, 1600), the crossing comes at a progress of about 190. At 674 cm/s that's just on
+  // its frame, and at 550 cm/s a progress of 189 is just on the frame before.
+  (progress, dog_speed) = (each(188..=191), each(500, 550, 674))
+  for (before, after) in [(1590, 1600), (1600, 1590)] {
+    keyframes = [stand(0, 1000, before), stand(progress, 1000, 1600), stand(250, 1000, after)]
+    expect_no_cross_while_waiting(wrapping_plan(keyframes, dog_speed))
+  }
 }
 
 expect [5.0, -30.0, 90.0, -170.0].map(turn_name)
