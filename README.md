@@ -15,10 +15,6 @@ It's written in Stet, whose pages are experimental, and it has been tried only i
     stet prove          # proves the claims
     stet release        # writes the site to site/dist
 
-## Open questions
-
-- **Is it a crossing if the dog changes sides while she stands still?** Today it is, so on "Wraps to solve" the sheet says "Cross" six times to someone who never moves. The alternative is to word those as the dog's own change of side.
-
 ## The rules, and how they're kept
 
 **The dog takes every obstacle once, in numbered order and from its marked side.** This is checked on every run. A pathfinder that isn't proved proposes a line, and it's proved that a line passes the check just when it goes in and out of each of the plan's obstacles once, in order and the right way, and touches no wing or tunnel wall. The line is unbroken, and "touches" means having any point in common. If the proposed line fails, the page names the obstacle and shows no run. The check allows any detour that's clean, so it's only tested that a line is found when obstacles stand apart, and that it never turns back on the way to one that's straight ahead.
@@ -31,7 +27,7 @@ It's written in Stet, whose pages are experimental, and it has been tried only i
 
 **Any leg beyond her top speed is flagged,** and no other leg is. This is proved, with no rounding beyond that of the times that the keyframes are due. It's also proved that she never arrives sooner than she could run there, that she's late only if she couldn't have come sooner, and that she's never late in a run with no flags.
 
-**Each change of side is a crossing in front or behind.** A run has a frame every 20 ms, and one at the finish. It's proved that each frame has the two where they are at that moment, and that its side is the last one that was clear and that counts, as defined below. No side lasts under a second, unless it's the run's first or last. Every change from one frame to the next is listed once, nothing else is, and it's "in front" just when she's ahead of the dog in the frame where she gets over its line. Joining the frames into the timeline's bands of color is only tested.
+**Each change of side is a crossing in front or behind.** A run has a frame every 20 ms, and one at the finish. It's proved that each frame has the two where they are at that moment, and that its side is the last one that was clear and that counts, as defined below. No side lasts under a second, unless it's the run's first or last. Every change from one frame to the next is listed once, nothing else is, and it's "in front" just when she's ahead of the dog in the frame where she gets over its line. Joining the frames into the timeline's bands of color is only tested. So is that the sheet lists each crossing once, and never says "Cross" while she's waiting.
 
 **Collisions are flagged.** It's proved that a collision with the dog is flagged at the millisecond when it begins, and at no other, so a run with no such flag has none at any moment that she can scrub to. It's proved that a leg is flagged for an obstacle just when some place on it is within 25 cm of the lines of that obstacle's outline, and likewise her place if she has only one keyframe. That those lines leave no room to stand inside a tunnel is only tested.
 
@@ -48,6 +44,7 @@ The proofs say nothing about a call that panics. They end at the run and its lis
 - The dog sees 120° to either side of its nose, at any distance. No obstacle hides her, since she's much taller than a tunnel. At the instant that it doubles back, it faces the way that it's running then.
 - The side is taken along the way that the dog is running. So a dog that wraps round a wing can change sides while she stands still, and that's listed as a crossing too. The side holds while the dog is in a tunnel, or while she's within both 11° and 2 m of the line through its nose and tail. A crossing is still named, labeled in the ring and printed where she last got over that line, even if the dog was in a tunnel then.
 - A new side counts only if it goes on to hold for a full second, or until the finish. Otherwise the earlier side carries on through it, with no crossing at either end. The run's first side always counts. This is a rule of thumb, which goes by time alone. So a wrap that takes a second or more still gives two crossings, as a backside can for a dog that runs at about 3 m/s or less, and two real crossings that are under a second apart give none.
+- If she's waiting both in the frame where a crossing is made and in the one before, the sheet says "Stay put and change hands" in place of "Cross". She waits from her arrival at a keyframe until she reaches a next one at the same place, both moments included, and from her arrival at her last. If she stops between those two frames, the sheet says "Cross" with the leg that she ran, and not with the wait that follows.
 - A collision is coming within 70 cm of the dog, or running or standing within 25 cm of an obstacle, which includes being inside a tunnel. The dog is out of her reach in a tunnel. Touches that are within a quarter of a second of each other are one collision.
 - A keyframe after the last obstacle belongs to the finish, so it moves on when an obstacle is added.
 - Tabs share one plan. If a tab has slept through another's save, it shows the newer plan in place of making her change, and says so.

@@ -2,7 +2,6 @@
 import fields
 import ./advice { advise }
 import ./rules/flags { Flag }
-import ./rules/frame { moment_of }
 import ./rules/geometry { Point }
 import ./rules/obstacle { Obstacle }
 import ./rules/pace { Stop, speed_needed }
@@ -30,6 +29,7 @@ pub Direction is fields.Fields
 
 pub fn directions(plan: Plan, run: Run) -> List<Direction> {
   flags = run.flags_in_order()
+  crossings = run.crossings.map(crossing => (leg_of_crossing(run, crossing), crossing))
   List.filled_by(run.stops.size, i => Direction {
     letter: letter(i),
     way: way_to(run.stops, i),
@@ -38,9 +38,9 @@ pub fn directions(plan: Plan, run: Run) -> List<Direction> {
     signal: plan.route.keyframes[i].signal.map(
       signal => "{signal.cue.label}, {signal.hand.name} hand"
     ) else "",
-    crossings: run.crossings
-      .filter(crossing => leg_at(run, moment_of(crossing.made, run.dog)) == i)
-      .map(crossing => describe(run, crossing)),
+    crossings: crossings
+      .filter(((leg, _)) => leg == i)
+      .map(((_, crossing)) => describe(run, crossing)),
     warnings: flags.filter(flag => leg_of(run, flag) == i).map(flag => advise(run, flag).problem),
   })
 }
@@ -57,8 +57,23 @@ fn leg_of(run: Run, flag: Flag) -> Int {
   }
 }
 
+// She may have stopped by the frame that shows a crossing which she ran. That one is listed with
+// the leg that brought her there, and not with her wait.
+fn leg_of_crossing(run: Run, crossing: Crossing) -> Int {
+  leg = leg_at(run, run.frames[crossing.made].time)
+  if run.is_on_the_spot(crossing) { return leg }
+  run.stops[..leg].find_last_where(stop => stop.point != run.stops[leg].point).map(i => i + 1)
+    else 0
+}
+
 fn describe(run: Run, crossing: Crossing) -> Text {
-  "Cross {crossing.kind.label}, with the dog {words.whereabouts(run.dog, moment_of(crossing.made, run.dog))}"
+  order = if run.is_on_the_spot(crossing) {
+    "Stay put and change hands (crossing {crossing.kind.label})"
+  } else {
+    "Cross {crossing.kind.label}"
+  }
+
+  "{order}, with the dog {words.whereabouts(run.dog, run.frames[crossing.made].time)}"
 }
 
 fn dog_at(run: Run, time: Int) -> Text {

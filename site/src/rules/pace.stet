@@ -149,6 +149,18 @@ pub fn place_at(stops: [Stop], time: Int) -> Point {
   follow(stops, time, stop => stop.arrives)
 }
 
+// She waits from her arrival at a stop until she reaches a next one at the same place, both moments
+// included, and from her arrival at the last.
+pub fn is_waiting(stops: [Stop], time: Int) -> Bool {
+  for i, stop in stops {
+    if time < stop.arrives { return false }
+    next = stops.get(i + 1) else break
+    if next.point == stop.point and time <= next.arrives { return true }
+  }
+
+  true
+}
+
 // Where her keyframes say that she should be.
 pub fn planned_place_at(stops: [Stop], time: Int) -> Point { follow(stops, time, stop => stop.due) }
 

@@ -183,6 +183,11 @@ pub fn Run.side_at(self, time: Int) -> Side? {
   @sides[latest_frame(time, @dog)]
 }
 
+// The dog changes sides by itself, while she waits.
+pub fn Run.is_on_the_spot(self, crossing: Crossing) -> Bool {
+  @frames[crossing.made - 1..=crossing.made].all(frame => pace.is_waiting(@stops, frame.time))
+}
+
 // The moment at which a flag is best seen.
 pub fn Run.time_of(self, flag: Flag) -> Int {
   match flag {
