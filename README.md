@@ -19,6 +19,8 @@ It's written in Stet, whose pages are experimental, and it has been tried only i
 
 **The dog takes every obstacle once, in numbered order and from its marked side.** This is checked on every run. A pathfinder that isn't proved proposes a line, and it's proved that a line passes the check just when it goes in and out of each of the plan's obstacles once, in order and the right way, and touches no wing or tunnel wall. The line is unbroken, and "touches" means having any point in common. If the proposed line fails, the page names the obstacle and shows no run. The check allows any detour that's clean, so it's only tested that a line is found when obstacles stand apart, and that it never turns back on the way to one that's straight ahead.
 
+**The dog takes the shorter way round a wing.** This is only tested. Wraps and backsides at any heading have to pass the nearer wing. The search is compared with a slow one that tries every step. And on random courses, the dog's line between obstacles may be no longer than the best one that keeps the same stride and berth, round outlines that are worked out separately.
+
 **The obstacles are where the plan puts them.** This is only tested, since the prover can't follow sines. Every outline, at every heading and bend, is compared with one that's worked out separately, and its number is checked to stand on the marked side. The proofs about obstacles all stop at these outlines.
 
 **The dog runs that line at the plan's speed.** It's proved that its place at each moment is that far along the line, to within a centimeter across and down, with each step of the line measured to the nearest centimeter. It counts as in a tunnel just while it's on the line's way through one of the plan's tunnels. Each keyframe is due at the first millisecond by which the dog has made its progress, so they fall due in order, and within the run. That the way through a tunnel begins and ends at its mouths, and that a jump's progress falls at its bar, are only tested.
@@ -39,7 +41,7 @@ The proofs say nothing about a call that panics. They end at the run and its lis
 
 - The ring is 36 by 22 m, and holds up to 30 obstacles. A tunnel is 5 m long, and can bend to a half circle.
 - Obstacles that are under a meter apart may be called blocked, though a line could squeeze through, since the pathfinder keeps 30 cm from their sides. No real course is that tight.
-- The dog keeps one speed, and takes the shorter way round a wing. She runs straight between keyframes. Neither needs time to speed up or to turn, so a leg can pass that she couldn't run from a standstill. Leave a margin.
+- The dog keeps one speed, and takes the shorter way round a wing. That's measured from a stride after one obstacle to a stride before the next, by corners that stand 90 cm wide of a wing or tunnel, before the line is rounded into a curve. She runs straight between keyframes. Neither needs time to speed up or to turn, so a leg can pass that she couldn't run from a standstill. Leave a margin.
 - A signal is due when she says that it is, even with the dog already over the jump. It's late only if she can't reach its keyframe by the time that the dog reaches its progress. Lateness carries over until she catches up. The page doesn't judge whether a signal is the right one, or early enough for the dog to act on.
 - The dog sees 120° to either side of its nose, at any distance. No obstacle hides her, since she's much taller than a tunnel. At the instant that it doubles back, it faces the way that it's running then.
 - The side is taken along the way that the dog is running. So a dog that wraps round a wing can change sides while she stands still, and that's listed as a crossing too. The side holds while the dog is in a tunnel, or while she's within both 11° and 2 m of the line through its nose and tail. A crossing is still named, labeled in the ring and printed where she last got over that line, even if the dog was in a tunnel then.

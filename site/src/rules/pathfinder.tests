@@ -1,4 +1,6 @@
 import ./obstacle { Bend, Heading, Kind, site_near }
+import ./slow_search { least_length, length_of }
+import ./survey { station }
 
 fn place(kind: Kind, x: Int, y: Int, heading: Heading, bend: Bend = 0) -> Obstacle {
   Obstacle { id: 0, kind, center: Point { x, y }, heading, bend }
@@ -43,6 +45,102 @@ test "the dog goes round an obstacle that isn't next" {
     place(:jump, 500, 1000, 0), place(:jump, 2500, 1000, 0), place(:tunnel, 1500, 1000, 90),
   ])
   expect track.steps[..track.passages[1].enter].any(step => (step.to.y - 1000).abs() > 250)
+}
+
+test "the dog comes back past the nearer wing" {
+  track = find_track([place(:jump, 1800, 1000, 0), place(:jump, 1200, 600, 0)])
+  expect track.steps.filter(step => step.from.x > 1800 >= step.to.x).map(step => step.to.y < 1000)
+    == [true]
+  expect (track.steps.sum(step => step.from.distance(step.to)) + 5) / 10 == 207
+}
+
+type Setback = Int where 500 <= it <= 650
+type Sidestep = Int where 250 <= it <= 450
+
+test "a wrap or a backside goes round the wing that's nearer the other jump" (
+  headings: (Heading, Heading),
+  setback: Setback,
+  sidestep: Sidestep,
+  is_to_the_right: Bool,
+  is_backside: Bool,
+) {
+  // For a wrap the next jump is behind this one, and for a backside the last one is beyond it.
+  jump = place(:jump, 1800, 1100, headings.0)
+  (beyond, sign) =
+    (if is_backside { setback } else { -setback }, if is_to_the_right { 1.0 } else { -1.0 })
+  at = surveyed(jump, 0.0, F64(beyond), sign * F64(sidestep))
+  other = place(:jump, at.x, at.y, headings.1)
+  track = find_track(if is_backside { [other, jump] } else { [jump, other] })
+  between = track.steps[track.passages[0].leave + 1..track.passages[1].enter]
+
+  // These are how far toward the other jump's side the dog is, each time that it comes level.
+  asides = between.filter_map(step => {
+    (from, to) = (station(jump, 0.0).locate(step.from), station(jump, 0.0).locate(step.to))
+    if (from.0 < 0.0) == (to.0 < 0.0) { return none }
+    sign * (from.1 + (to.1 - from.1) * from.0 / (from.0 - to.0))
+  })
+
+  expect asides.size == 1 and asides[0] > 120.0
+}
+
+// The point that's `beyond` the obstacle's station at `along`, and `aside` to the right of that.
+fn surveyed(obstacle: Obstacle, along: F64, beyond: F64, aside: F64) -> Point {
+  at = station(obstacle, along)
+  (cos, sin) = (at.angle.cos(), at.angle.sin())
+  Vector { x: at.x + beyond * cos - aside * sin, y: at.y + beyond * sin + aside * cos }.point()
+}
+
+// Posts that stand round an obstacle, so far `beyond` its ends and `beside` its walls or wings.
+// There's one at each corner, and more along a curve.
+fn posts_round(obstacle: Obstacle, beyond: F64, beside: F64) -> List<Point> {
+  (end, side) = if obstacle.kind == :tunnel { (250.0, 35.0) } else { (15.0, 120.0) }
+  pieces = if obstacle.kind == :tunnel and obstacle.bend != 0 { 6 } else { 1 }
+  [1.0, -1.0].flat_map(sign => List.filled_by(pieces + 1, i => {
+    along = sign * (end + beyond) * (F64(2 * i) / F64(pieces) - 1.0)
+    inside = along.clamp(-end, end)
+    surveyed(obstacle, inside, along - inside, sign * (side + beside))
+  }))
+}
+
+// The point that's `length` beyond `to`, on the line from `from`.
+fn onward(from: Point, to: Point, length: F64) -> Point {
+  way = Vector.along(from.toward(to))
+  (Vector.at(to) + way * (length / way.length())).point()
+}
+
+type Nudge = Int where -100 <= it <= 100
+
+// A plodder leaves each obstacle as the dog does, and runs straight on for a stride of 1.7 m. It
+// comes to the next likewise. In between it goes from post to post, the shortest way.
+test "on any open course, the dog's way to each obstacle is no longer than a plodder's" (
+  choices: [(u8, Kind, Heading, Bend, Nudge, Nudge); 4],
+) {
+  var sites = List.filled_by(6, i => (800 + i % 3 * 1000, 600 + i / 3 * 1000))
+  var obstacles = List<Obstacle>()
+  for (pick, kind, heading, bend, across, down) in choices {
+    (x, y) = sites.remove(Int(pick) % sites.size)
+    obstacles.push(place(kind, x + across, y + down, heading, bend))
+  }
+
+  posts = obstacles.flat_map(obstacle => posts_round(obstacle, 70.0, 90.0))
+  fences = obstacles.flat_map(obstacle => {
+    corners = posts_round(obstacle, 12.0, 32.0)
+    joined(corners + [corners[0]])
+  })
+
+  track = find_track(obstacles)
+  for i in 1..obstacles.size {
+    // The way through a tunnel has a step outside each mouth.
+    first = track.passages[i - 1].leave + (if obstacles[i - 1].kind == :tunnel { 1 } else { 0 })
+    last = track.passages[i].enter - (if obstacles[i].kind == :tunnel { 1 } else { 0 })
+    (exit, entry) = (track.steps[first], track.steps[last])
+    (landing, takeoff) = (onward(exit.from, exit.to, 170.0), onward(entry.to, entry.from, 170.0))
+    plod = least_length(fences, posts, landing, takeoff) else panic("they stand apart")
+
+    // The last 5 cm allow for rounding the dog's points to whole centimeters.
+    line = track.steps[first..last].map(step => step.to)
+    expect length_of(line) <= 170.0 + plod + 170.0 + 5.0
+  }
 }
 
 test "a jump that stands across a tunnel blocks the course" {
