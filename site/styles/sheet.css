@@ -43,6 +43,7 @@
 .paper :is(tr, th, td) { background: #fff }
 .paper td { min-width: 0; padding-block: 0.3rem; vertical-align: top }
 .paper td:first-child, .cross-note, .flag-note { font-weight: 700 }
+.paper .cross-note + .cross-note { margin-block-start: 0.4em }
 .flag-note { color: #b3261e }
 
 @media screen {
