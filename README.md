@@ -19,7 +19,7 @@ It's written in Stet, whose pages are experimental, and it has been tried only i
 
 **The dog takes every obstacle once, in numbered order and from its marked side.** This is checked on every run. A pathfinder that isn't proved proposes a line, and it's proved that a line passes the check just when it goes in and out of each of the plan's obstacles once, in order and the right way, and touches no wing or tunnel wall. The line is unbroken, and "touches" means having any point in common. If the proposed line fails, the page names the obstacle and shows no run. The check allows any detour that's clean, so it's only tested that a line is found when obstacles stand apart, and that it never turns back on the way to one that's straight ahead.
 
-**The dog takes the shorter way round a wing.** This is only tested. Wraps and backsides at any heading have to pass the nearer wing. The search is compared with a slow one that tries every step. And on random courses, the dog's line between obstacles may be no longer than the best one that keeps the same stride and berth, round outlines that are worked out separately.
+**The dog takes the shorter way round a wing.** This is only tested. Wraps and backsides at any heading have to pass the nearer wing, where one is plainly nearer. The search is compared with a slow one that tries every step. And on random courses, the dog's line between obstacles may be no longer than the best one that keeps the same leaps, strides and berth, round outlines that are worked out separately.
 
 **The obstacles are where the plan puts them.** This is only tested, since the prover can't follow sines. Every outline, at every heading and bend, is compared with one that's worked out separately, and its number is checked to stand on the marked side. The proofs about obstacles all stop at these outlines.
 
@@ -29,7 +29,7 @@ It's written in Stet, whose pages are experimental, and it has been tried only i
 
 **Any leg beyond her top speed is flagged,** and no other leg is. This is proved, with no rounding beyond that of the times that the keyframes are due. It's also proved that she never arrives sooner than she could run there, that she's late only if she couldn't have come sooner, and that she's never late in a run with no flags.
 
-**Each change of side is a crossing in front or behind.** A run has a frame every 20 ms, and one at the finish. It's proved that each frame has the two where they are at that moment, and that its side is the last one that was clear and that counts, as defined below. No side lasts under a second, unless it's the run's first or last. Every change from one frame to the next is listed once, nothing else is, and it's "in front" just when she's ahead of the dog in the frame where she gets over its line. Joining the frames into the timeline's bands of color is only tested. So is that the sheet lists each crossing once, and never says "Cross" while she's waiting.
+**Each change of side is a crossing in front or behind.** A run has a frame every 20 ms, and one at the finish. It's proved that each frame has the two where they are at that moment, and that its side is the last one that was clear and that counts, as defined below. It's also proved that no side lasts under a second, unless it's the run's first or last, that every change from one frame to the next is listed once and nothing else is, and that it's "in front" just when she's ahead of the dog in the frame where she gets over its line. Joining the frames into the timeline's bands of color is only tested. So is that the sheet lists each crossing once, and never says "Cross" while she's waiting.
 
 **Collisions are flagged.** It's proved that a collision with the dog is flagged at the millisecond when it begins, and at no other, so a run with no such flag has none at any moment that she can scrub to. It's proved that a leg is flagged for an obstacle just when some place on it is within 25 cm of the lines of that obstacle's outline, and likewise her place if she has only one keyframe. That those lines leave no room to stand inside a tunnel is only tested.
 
@@ -54,6 +54,6 @@ The proofs say nothing about a call that panics. They end at the run and its lis
 
 ## The code
 
-In site/src, rules/ has the rules and their claims, with no vars or views. Begin with run.stet. The longer proofs are in rules/proofs, and rules/survey.stet is what the outlines are tested against. state/ has the open plan, the playhead and the gestures, and views/ draws them. words.stet, advice.stet and walk.stet put a run into words.
+In site/src, rules/ has the rules and their claims, with no vars or views. Begin with run.stet. The longer proofs are in rules/proofs, and rules/survey.stet is what the outlines are tested against, as rules/slow_search.tests is for the dog's line. state/ has the open plan, the playhead and the gestures, and views/ draws them. words.stet, advice.stet and walk.stet put a run into words.
 
 The page uses Stet's look, icons, tabs, menus, dialog, toasts, tooltips, shortcuts, data_table, sortable, zoomable and undo. It leaves out panes, since the ring has a fixed shape and gains nothing from a divider, and uploads, since a plan's file is read on the spot and sent nowhere.
