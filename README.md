@@ -1,9 +1,9 @@
 # Dog and Handler Paths
 
-A planner for a dog agility run. It plays the dog and its slower handler on one timeline, tracks which side the dog is on, and flags late signals, collisions and legs that she can't run.
+A planner for a dog agility run. It plays the dog and its slower handler on one timeline, tracks which side the dog is on, and flags late signals, turns that aren't signaled in time, collisions and legs that she can't run.
 
-- **Course.** Click the grass to add a jump, or use the buttons. Drag obstacles to move, turn or renumber them. Each number stands on the side to take it from, and the dog finds its own line.
-- **Handling.** Set both speeds. Scrub to a moment, and click where you want to be then. Drag that keyframe in the ring or on the timeline, and give it a hand signal. Keyframes are tied to the dog's progress, so their timing follows any change to the course.
+- **Course.** Click the grass to add a jump, or use the buttons. Drag obstacles to move, turn or renumber them. Each number stands on the side to take it from, and the dog finds its own line. Where a jump is a wrap or a backside, select it to choose the wing.
+- **Handling.** Set both speeds, and how far before a turn the dog commits. Scrub to a moment, and click where you want to be then. Drag that keyframe in the ring or on the timeline, and give it a hand signal. Keyframes are tied to the dog's progress, so their timing follows any change to the course.
 - **Walk.** Print a map, with directions in paces, for walking the course.
 
 The page opens on a sample with one mistake in it. Drag D a little to the left on the timeline, and its three flags go. The plan is saved in the browser, and the Plans menu keeps others in files.
@@ -37,12 +37,22 @@ It's written in Stet, whose pages are experimental, and it has been tried only i
 
 The proofs say nothing about a call that panics. They end at the run and its list of flags, so nothing that's drawn or put into words is proved. It's proved that the flags are listed in order of time, and only tested that each comes once. Page tests read back the ring, the timeline, the flags and the sheet against a course that was worked out by hand, and try interrupted drags, two tabs, full storage and a phone's screen.
 
+## Turns
+
+- A jump's line runs through its bar, without end. The jump is a *backside* if the obstacle before it is at least 1 m beyond that line, and a *wrap* if the one after it is at least 1 m behind. It can be both, and a tunnel is neither. That's measured to the nearest centimeter, from a jump's middle or from the tunnel mouth that the dog leaves or enters.
+- A backside's wing is the side where the dog last crosses the line before the jump, and a wrap's is where it first crosses after. Left and right are the dog's, as it takes the jump. For each turn she chooses "Shorter way", "Left wing" or "Right wing". The dog has to go right round a chosen wing, so dipping over the line there and coming back by the other doesn't do. If the wing is what leaves no clean way, the page names that jump.
+- A choice stays with its jump through every edit, and does nothing while the jump isn't that kind of turn.
+- A signal *fits* a wrap if it's "Turn to me" or "Slow down", and a backside if it's "Send out". It also has to count, and to come after the previous obstacle's progress, up to and including the jump's own. The start belongs to jump 1.
+- The dog commits 1 to 4 m, as she sets it, before the bar for a wrap, and before it crosses the line for a backside. That's measured along its path, and exactly that far is in time. Her earliest fitting signal is judged. A turn with none in time has one flag, at the moment that the dog commits, or at the start if it's committed by then.
+- The timeline marks where a turn's signal is in time. After a tunnel, that begins at the exit, since no signal counts inside.
+- **If obstacles are so close that the dog commits before any signal could fit, the flag can't be cleared by a signal.** She has to move them apart, or shorten the distance. The same goes for a wrap at jump 1 whose run-up is cut short.
+
 ## Decisions and limits
 
 - The ring is 36 by 22 m, and holds up to 30 obstacles. A tunnel is 5 m long, and can bend to a half circle.
 - Obstacles that are under a meter apart may be called blocked, though a line could squeeze through, since the pathfinder keeps 30 cm from their sides. No real course is that tight.
-- The dog keeps one speed, and takes the shorter way round a wing. That's measured from a stride after one obstacle to a stride before the next, by corners that stand 90 cm wide of a wing or tunnel, before the line is rounded into a curve. She runs straight between keyframes. Neither needs time to speed up or to turn, so a leg can pass that she couldn't run from a standstill. Leave a margin.
-- A signal is due when she says that it is, even with the dog already over the jump. It's late only if she can't reach its keyframe by the time that the dog reaches its progress. Lateness carries over until she catches up. The page doesn't judge whether a signal is the right one, or early enough for the dog to act on.
+- The dog keeps one speed, and takes the shorter way round a wing unless she chooses one. That's measured from a stride after one obstacle to a stride before the next, by corners that stand 90 cm wide of a wing or tunnel, before the line is rounded into a curve. She runs straight between keyframes. Neither needs time to speed up or to turn, so a leg can pass that she couldn't run from a standstill. Leave a margin.
+- A signal is due when she says that it is, even with the dog already over the jump. It's late only if she can't reach its keyframe by the time that the dog reaches its progress. Lateness carries over until she catches up. Only at a turn does the page judge whether a signal is the right one, and early enough for the dog to act on. That flags the turn, and leaves the signal's own verdict alone.
 - The dog sees 120° to either side of its nose, at any distance. No obstacle hides her, since she's much taller than a tunnel. At the instant that it doubles back, it faces the way that it's running then.
 - The side is taken along the way that the dog is running. So a dog that wraps round a wing can change sides while she stands still, and that's listed as a crossing too. The side holds while the dog is in a tunnel, or while she's within both 11° and 2 m of the line through its nose and tail. A crossing is still named, labeled in the ring and printed where she last got over that line, even if the dog was in a tunnel then.
 - A new side counts only if it goes on to hold for a full second, or until the finish. Otherwise the earlier side carries on through it, with no crossing at either end. The run's first side always counts. This is a rule of thumb, which goes by time alone. So a wrap that takes a second or more still gives two crossings, as a backside can for a dog that runs at about 3 m/s or less, and two real crossings that are under a second apart give none.
