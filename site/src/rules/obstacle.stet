@@ -95,12 +95,17 @@ pub fn Obstacle.heading_at(self, along: F64) -> F64 {
 // The point that's `along` centimeters past the middle, and `aside` to the dog's right. Beyond
 // either end, the way through goes straight on.
 pub fn Obstacle.point_at(self, along: F64, aside: F64 = 0.0) -> Point {
+  @place_at(along, aside: aside).point()
+}
+
+// The same place, before it's rounded to whole centimeters.
+pub fn Obstacle.place_at(self, along: F64, aside: F64 = 0.0) -> Vector {
   inside = along.clamp(-@reach(), @reach())
   half_turn = (@heading_at(inside / 2.0) - F64(@heading)).to_radians()
   chord = if half_turn == 0.0 { inside } else { inside * half_turn.sin() / half_turn }
   on_arc = Vector.at(@center) + Vector.facing(@heading_at(inside / 2.0)) * chord
   forward = Vector.facing(@heading_at(inside))
-  (on_arc + forward * (along - inside) + forward.turned_right() * aside).point()
+  on_arc + forward * (along - inside) + forward.turned_right() * aside
 }
 
 // A line from one end to the other, which keeps `aside` to the right of the middle.
