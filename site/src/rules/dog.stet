@@ -6,6 +6,8 @@ import ./pathfinder
 import ./plan { Speed }
 import ./route { per_obstacle }
 import ./track { Track }
+import ./turn { turns_of }
+import ./wing { Rounding, goes_round, rounding_of }
 
 part proofs/progress
 
@@ -20,6 +22,8 @@ pub type Dog {
   pub readonly track: Track,
   pub readonly speed: Speed,
   pub readonly stretches: List<Stretch>,
+  // There's one of these for each turn, in order.
+  pub readonly roundings: List<Rounding>,
   // The distance to the start of each step, and then to the end of the last.
   distances: List<Int>,
 }
@@ -32,6 +36,7 @@ pub type Dog {
     @stretches[i].from == @track.length_before(passage.enter)
       and @stretches[i].to == @track.length_before(passage.leave + 1)
   }
+  claim every rounding in @roundings { goes_round(@track, rounding) }
 
 // This is the dog for these obstacles and this speed.
 pub spec fn Dog.runs(self, obstacles: [Obstacle], speed: Speed) -> Bool {
@@ -56,7 +61,8 @@ pub fn Dog.new(obstacles: [Obstacle], speed: Speed) -> Dog {
     stretches.push(Stretch { kind: obstacles[i].kind, from, to })
   }
 
-  Dog { track, speed, stretches, distances }
+  roundings = turns_of(obstacles).map(turn => rounding_of(track, turn))
+  Dog { track, speed, stretches, roundings, distances }
 }
 
 pub fn Dog.length(self) -> Int {

@@ -1,4 +1,5 @@
 // Wraps and backsides, which are the jumps where the dog has to go round a wing.
+import ./line { Line, line_of }
 import ./obstacle { Obstacle }
 import ./vector { Vector }
 
@@ -9,7 +10,7 @@ pub const least_overshoot = 100
 pub type TurnKind = backside | wrap
 
 // `jump` is an index into the plan's obstacles.
-pub data Turn { jump: Size, kind: TurnKind }
+pub data Turn { jump: Size, kind: TurnKind, line: Line }
 
 pub fn turns_of(obstacles: [Obstacle]) -> List<Turn> {
   var turns = List<Turn>()
@@ -24,7 +25,7 @@ pub fn turns_of(obstacles: [Obstacle]) -> List<Turn> {
 
 pub fn turn_at(obstacles: [Obstacle], jump: Size, kind: TurnKind) -> Turn? {
   if not is_turn(obstacles, jump, kind) { return none }
-  Turn { jump, kind }
+  Turn { jump, kind, line: line_of(obstacles[jump]) }
 }
 
 pub fn is_turn(obstacles: [Obstacle], i: Size, kind: TurnKind) -> Bool {
