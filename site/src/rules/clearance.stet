@@ -1,4 +1,5 @@
 // Finding a way across the ring that keeps clear of every obstacle.
+import ./detour { Detour, Stage, stages_at }
 import ./geometry { Point, Segment, joined }
 import ./obstacle { Obstacle, tunnel_radius, wing_reach }
 import ./vector { bearing, turn_between }
@@ -37,19 +38,31 @@ pub fn Clearance.allows(self, from: Point, to: Point) -> Bool {
 }
 
 // The corners of the shortest clear way between two points, by an A* search over the waypoints.
-pub fn Clearance.shortest_way(self, from: Point, to: Point) -> List<Point>? {
-  if @allows(from, to) { return [from, to] }
+// The way makes each of the detours, so a waypoint is searched once for each stage of them.
+pub fn Clearance.shortest_way(
+  self,
+  from: Point,
+  to: Point,
+  detours: [Detour] = [],
+) -> List<Point>? {
+  var nearest = Reach { point: from, stages: detours.map(detour => detour.first), length: 0 }
+  goal = Reach { point: to, stages: detours.map(detour => detour.last) }
+  if @leads(nearest, goal, detours) { return [from, to] }
 
-  var open = @waypoints.map(point => Reach { point })
-  var nearest = Reach { point: from, length: 0 }
+  var open = List<Reach>()
+  for point in @waypoints {
+    for stages in stages_at(point, detours) { open.push(Reach { point, stages }) }
+  }
+
   loop {
     way = nearest.way + [nearest.point]
-    if @allows(nearest.point, to) { return way + [to] }
+    if @leads(nearest, goal, detours) { return way + [to] }
 
     for edit next in open {
       length = nearest.length + nearest.point.distance(next.point)
-      if length < next.length and @allows(nearest.point, next.point) {
-        next = Reach { point: next.point, length, way }
+      if length < next.length and @leads(nearest, next, detours) {
+        next.length = length
+        next.way = way
       }
     }
 
@@ -59,10 +72,19 @@ pub fn Clearance.shortest_way(self, from: Point, to: Point) -> List<Point>? {
   }
 }
 
+fn Clearance.leads(self, from: Reach, to: Reach, detours: [Detour]) -> Bool {
+  step = Segment { from: from.point, to: to.point }
+  for i, detour in detours {
+    if detour.after(from.stages[i], step) != to.stages[i] { return false }
+  }
+
+  @allows(from.point, to.point)
+}
+
 const unreached = 1_000_000_000
 
 // The best way to a waypoint that the search has found so far.
-type Reach { point: Point, length: Int = unreached, way: List<Point> = [] }
+type Reach { point: Point, stages: List<Stage>, length: Int = unreached, way: List<Point> = [] }
 
 // Rounds a line into a curve with the same two ends, as far as there's room to.
 pub fn Clearance.smoothed(self, corners: [Point]) -> List<Point> {

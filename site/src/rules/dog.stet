@@ -46,7 +46,7 @@ pub spec fn Dog.runs(self, obstacles: [Obstacle], speed: Speed) -> Bool {
     and every i, obstacle in obstacles { @stretches[i].kind == obstacle.kind }
 }
 
-// Fails if there's no clean way round the course.
+// Fails if there's no clean way round the course, by the wings that she chose.
 pub fn Dog.new(obstacles: [Obstacle], speed: Speed) -> Dog {
   require not obstacles.is_empty()
   claim if succeeds { result.runs(obstacles, speed) }

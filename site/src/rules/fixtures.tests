@@ -2,7 +2,8 @@
 import ./geometry { Point }
 import ./obstacle { Heading, Kind, Obstacle }
 import ./plan { Plan }
-import ./route { Keyframe, Signal }
+import ./route { Keyframe, Side, Signal }
+import ./turn { TurnKind, choose_wing }
 
 // The dog runs to the right along y = 1000, at 5 m/s, and the handler's top speed is 4 m/s.
 //
@@ -58,5 +59,23 @@ pub fn weaving_plan(moves: [(Int, Int)]) -> Plan {
   )
   plan.dog_speed = 500
   plan.handler_speed = 900
+  plan
+}
+
+// Jump 1 is a wrap, which the dog reaches after 4 m. She stands beyond it, in full view.
+pub fn wrap_plan(keyframes: [Keyframe]) -> Plan {
+  jumps_plan([(1800, 1000, 0), (1200, 600, 180)], [stand(0, 2300, 1000)] + keyframes)
+}
+
+pub fn with_wing(take plan: Plan, number: Int, kind: TurnKind, wing: Side?) -> Plan {
+  plan.change_obstacle(number - 1, jump => choose_wing(edit jump, kind, wing))
+  plan
+}
+
+// Jump 1 is a wrap. Two jumps and a tunnel shut in the ground beyond it, so the only way out is by
+// its left wing, which is the upper one.
+pub fn pocket_plan() -> Plan {
+  var plan = jumps_plan([(1800, 1000, 0), (1000, 600, 180), (1940, 660, 90), (1950, 1160, 90)], [])
+  plan.add_obstacle(Obstacle { id: 0, kind: :tunnel, center: Point { x: 2150, y: 900 }, heading: 270 })
   plan
 }

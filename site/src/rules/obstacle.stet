@@ -1,6 +1,7 @@
 // Jumps and tunnels, and the ground that each one covers.
 import json { Json }
 import ./geometry { Gap, Point, Segment, come_within, joined, ring_height, ring_width }
+import ./route { Side }
 import ./survey
 import ./vector { Vector }
 
@@ -32,13 +33,16 @@ pub type Site = Point
   where fence_margin <= it.x <= ring_width - fence_margin
     and fence_margin <= it.y <= ring_height - fence_margin
 
-// `heading` is the way that the dog goes through the middle. A jump ignores `bend`.
+// `heading` is the way that the dog goes through the middle. A jump ignores `bend`. The wings are
+// those that she has chosen for when it's that kind of turn, and none is the shorter way.
 pub data Obstacle is Json {
   key id: Int,
   kind: Kind,
   center: Site,
   heading: Heading,
   bend: Bend = 0,
+  backside_wing: Side? = none,
+  wrap_wing: Side? = none,
 }
 
 // The dog goes in by `entry` and out by `exit`, and nobody can go through a wall. Each gate runs

@@ -1,4 +1,6 @@
+import ./geometry { Segment }
 import ./obstacle { Bend, Heading, Kind, site_near }
+import ./route { Side }
 import ./slow_search { least_length, length_of }
 import ./survey { station }
 
@@ -110,11 +112,27 @@ fn onward(from: Point, to: Point, length: F64) -> Point {
 
 type Nudge = Int where -100 <= it <= 100
 
-// A plodder leaves each obstacle as the dog does, and runs straight on for a stride of 1.7 m. It
-// comes to the next likewise. In between it goes from post to post, the shortest way.
+type OpenCourse = [(u8, Kind, Heading, Bend, Nudge, Nudge); 4]
+
 test "on any open course, the dog's way to each obstacle is no longer than a plodder's" (
-  choices: [(u8, Kind, Heading, Bend, Nudge, Nudge); 4],
+  choices: OpenCourse,
 ) {
+  expect_no_longer_than_plodder(laid_out(choices))
+}
+
+test "nor is its way by the wings that she chose" (
+  choices: OpenCourse,
+  wings: [(Side?, Side?); 4],
+) {
+  var obstacles = laid_out(choices)
+  for i, (backside_wing, wrap_wing) in wings {
+    obstacles[i] = Obstacle { ..obstacles[i], backside_wing, wrap_wing }
+  }
+
+  expect_no_longer_than_plodder(obstacles)
+}
+
+fn laid_out(choices: OpenCourse) -> List<Obstacle> {
   var sites = List.filled_by(6, i => (800 + i % 3 * 1000, 600 + i / 3 * 1000))
   var obstacles = List<Obstacle>()
   for (pick, kind, heading, bend, across, down) in choices {
@@ -122,6 +140,21 @@ test "on any open course, the dog's way to each obstacle is no longer than a plo
     obstacles.push(place(kind, x + across, y + down, heading, bend))
   }
 
+  obstacles
+}
+
+// This runs from the middle of the jump to the edge of the ring, away from the chosen wing.
+fn hedge(jump: Obstacle, chosen: Side) -> Segment {
+  sign = if chosen == :left { 1.0 } else { -1.0 }
+  ends = List.filled_by(400, i => surveyed(jump, 0.0, 0.0, sign * 10.0 * F64(i)))
+  to = ends.last_where(end => 0 < end.x < 3600 and 0 < end.y < 2200) else panic("it's in the ring")
+  Segment { from: jump.center, to }
+}
+
+// A plodder leaves each obstacle as the dog does, and runs straight on for a stride of 1.7 m. It
+// comes to the next likewise. In between it goes from post to post, the shortest way, and a hedge
+// keeps it to any wing that's chosen.
+fn expect_no_longer_than_plodder(obstacles: [Obstacle]) {
   posts = obstacles.flat_map(obstacle => posts_round(obstacle, 70.0, 90.0))
   fences = obstacles.flat_map(obstacle => {
     corners = posts_round(obstacle, 12.0, 32.0)
@@ -135,7 +168,15 @@ test "on any open course, the dog's way to each obstacle is no longer than a plo
     last = track.passages[i].enter - (if obstacles[i].kind == :tunnel { 1 } else { 0 })
     (exit, entry) = (track.steps[first], track.steps[last])
     (landing, takeoff) = (onward(exit.from, exit.to, 170.0), onward(entry.to, entry.from, 170.0))
-    plod = least_length(fences, posts, landing, takeoff) else panic("they stand apart")
+    hedges = [turn_at(obstacles, i - 1, :wrap), turn_at(obstacles, i, :backside)]
+      .filter_map(turn => turn)
+      .filter_map(turn => turn.chosen.map(wing => hedge(obstacles[turn.jump], wing)))
+    strides = [Segment { from: exit.to, to: landing }, Segment { from: takeoff, to: entry.from }]
+    if strides.any(stride => hedges.any(other => stride.meets(other))) { continue }
+    plod = least_length(fences + hedges, posts, landing, takeoff) else {
+      expect not hedges.is_empty()
+      continue
+    }
 
     // The last 5 cm allow for rounding the dog's points to whole centimeters.
     line = track.steps[first..last].map(step => step.to)

@@ -1,4 +1,6 @@
 import ./geometry { Across }
+import ./obstacle { Kind }
+import ./route { Side }
 
 // Three jumps, and keyframes whose x tells them apart by the progress that they began with.
 fn three_jumps() -> Plan {
@@ -110,4 +112,20 @@ test "a saved plan reads back, unless it has been edited to break a rule" {
   ] {
     expect json.try_decode<Plan>(saved.replace(good, bad)) is none
   }
+}
+
+test "a choice of wing stays with its jump through every edit, and is saved" {
+  var plan = three_jumps()
+  plan.change_obstacle(1, jump => jump.wrap_wing = :right)
+  plan.change_obstacle(1, jump => jump.backside_wing = :left)
+  expect plan.route == three_jumps().route
+
+  plan.renumber(1, 2)
+  plan.remove_obstacle(0)
+  plan.add_obstacle(Obstacle { id: 0, kind: :jump, center: Point { x: 750, y: 900 }, heading: 0 })
+  for kind in [Kind.tunnel, Kind.jump] { plan.change_obstacle(1, jump => jump.kind = kind) }
+  plan.change_obstacle(1, jump => jump.flip())
+  wings: List<(Side?, Side?)> = [(none, none), (:left, :right), (none, none)]
+  expect plan.obstacles.map(jump => (jump.backside_wing, jump.wrap_wing)) == wings
+  expect json.try_decode<Plan>(json.encode(plan)) == plan
 }

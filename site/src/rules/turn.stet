@@ -1,6 +1,7 @@
 // Wraps and backsides, which are the jumps where the dog has to go round a wing.
 import ./line { Line, line_of }
 import ./obstacle { Obstacle }
+import ./route { Side }
 import ./vector { Vector }
 
 // The other obstacle has to be at least this many centimeters over a jump's line.
@@ -9,8 +10,23 @@ pub const least_overshoot = 100
 // These are in the order that the dog makes them.
 pub type TurnKind = backside | wrap
 
-// `jump` is an index into the plan's obstacles.
-pub data Turn { jump: Size, kind: TurnKind, line: Line }
+// `jump` is an index into the plan's obstacles. If no wing is `chosen`, the dog goes the shorter
+// way.
+pub data Turn { jump: Size, kind: TurnKind, line: Line, chosen: Side? = none }
+
+pub fn chosen_wing(jump: Obstacle, kind: TurnKind) -> Side? {
+  match kind {
+    :backside => jump.backside_wing
+    :wrap => jump.wrap_wing
+  }
+}
+
+pub fn choose_wing(edit jump: Obstacle, kind: TurnKind, wing: Side?) {
+  match kind {
+    :backside => jump.backside_wing = wing
+    :wrap => jump.wrap_wing = wing
+  }
+}
 
 pub fn turns_of(obstacles: [Obstacle]) -> List<Turn> {
   var turns = List<Turn>()
@@ -25,7 +41,7 @@ pub fn turns_of(obstacles: [Obstacle]) -> List<Turn> {
 
 pub fn turn_at(obstacles: [Obstacle], jump: Size, kind: TurnKind) -> Turn? {
   if not is_turn(obstacles, jump, kind) { return none }
-  Turn { jump, kind, line: line_of(obstacles[jump]) }
+  Turn { jump, kind, line: line_of(obstacles[jump]), chosen: chosen_wing(obstacles[jump], kind) }
 }
 
 pub fn is_turn(obstacles: [Obstacle], i: Size, kind: TurnKind) -> Bool {

@@ -1,7 +1,7 @@
 // Which wing the dog goes round at a turn. That's read off its track, and not taken on trust from
 // the pathfinder.
 import ./route { Side }
-import ./track { Track }
+import ./track { Blocked, Track }
 import ./turn { Turn }
 
 // The dog goes round `wing` by crossing the jump's line on this step of its track.
@@ -21,8 +21,17 @@ pub spec fn goes_round(track: Track, rounding: Rounding) -> Bool {
   }
 }
 
+// Fails if the dog goes round a wing other than the one that she chose.
 pub fn rounding_of(track: Track, turn: Turn) -> Rounding {
-  claim result.turn == turn and goes_round(track, result)
+  claim if succeeds { result.turn == turn and goes_round(track, result) }
+  claim if succeeds and turn.chosen is some(chosen) { result.wing == chosen }
+
+  // No track that goes round her wing is refused.
+  claim if fails {
+    turn.chosen is some(chosen) and any step in 0..track.steps.size {
+      goes_round(track, Rounding { turn, step, wing: if chosen == :left { :right } else { :left } })
+    }
+  }
 
   leap = track.passages[turn.jump]
   found = match turn.kind {
@@ -34,5 +43,6 @@ pub fn rounding_of(track: Track, turn: Turn) -> Rounding {
 
   step = found else panic("a turn has an obstacle on the other side of its line")
   wing = turn.line.side_crossed(track.steps[step]) else panic("this step crosses the line")
+  if turn.chosen is some(chosen) and chosen != wing { fail Blocked { number: turn.jump + 1 } }
   Rounding { turn, step, wing }
 }
