@@ -40,6 +40,12 @@
 .panel:has(.order) .editor { position: sticky; top: 0; z-index: 1; background: var(--background) }
 .editor .row { --gap: 0.35rem }
 
+.wing-chooser { display: block; margin: 0; padding: 0; border: 0 }
+.wing-chooser legend { margin: 0 0 0.2rem; padding: 0; font-size: inherit; font-weight: 500 }
+.wing-chooser .segmented { display: grid; grid-template-columns: repeat(3, 1fr) }
+.wing-chooser button { flex-direction: column; gap: 0; height: auto; padding: 0.2rem 0.25rem }
+.wing-chooser small { font-variant-numeric: tabular-nums }
+
 .order ul { gap: 0.25rem }
 .order li { padding-block: 0.1rem }
 .order .plain { display: inline-block; vertical-align: baseline; width: 5.5rem; text-align: start }

@@ -5,6 +5,7 @@ import ../rules/obstacle { Kind, Obstacle }
 import ../state/document
 import ../state/obstacles
 import ../words
+import ./wing_chooser { WingChoosers }
 
 pub view CourseEditor() {
   <section>
@@ -27,13 +28,14 @@ pub view CourseEditor() {
   <section class="editor" aria-label="Obstacle">
     if obstacles.selected is some(index) {
       <Fields obstacle={document.plan.obstacles[index]} number={index + 1}/>
+      <WingChoosers jump={index}/>
     } else {
       <h2>"Lay out the course"</h2>
       <p class="muted">
         "Click the grass to put the next jump there. Drag an obstacle to move it, and its round handle to turn it."
       </p>
       <p class="muted">
-        "Each number stands on the side that the dog must come from. The dog finds its own line."
+        "Each number stands on the side that the dog must come from. The dog finds its own line. Select a wrap or a backside to choose its wing."
       </p>
     }
   </section>

@@ -1,4 +1,5 @@
 // The ring with the timeline under it, and a panel beside them.
+import ../rules/turn { turns_of }
 import ../state/document
 import ../state/mode
 import ./course_editor { CourseEditor }
@@ -43,7 +44,11 @@ pub view NoRun() {
   <div class="no-run" role="status">
     if document.outcome is :blocked(number) {
       <h2>"The dog has no clean way to take obstacle {number}"</h2>
-      <p>"Give it, and the one before it, more room."</p>
+      if turns_of(document.plan.obstacles).any(turn => turn.jump + 1 == number and turn.chosen is not none) {
+        <p>"Select it and choose another wing, or give it more room."</p>
+      } else {
+        <p>"Give it, and the one before it, more room."</p>
+      }
     } else {
       <h2>"The ring is empty"</h2>
       <p>"Add a jump or a tunnel, and the run will appear here."</p>
