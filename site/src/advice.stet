@@ -1,7 +1,8 @@
 // What each flag means, in the handler's own terms.
+import ./rules/commitment { calls_for }
 import ./rules/flags { Flag, is_on }
 import ./rules/pace { leg_line, speed_needed }
-import ./rules/route { letter }
+import ./rules/route { Cue, letter }
 import ./rules/run { Run }
 import ./words
 
@@ -22,6 +23,7 @@ pub fn advise(run: Run, flag: Flag) -> Advice {
       problem: "Collision with the dog {words.whereabouts(run.dog, run.time_of(flag))}",
       remedy: "Get off its line sooner, or wait until it has passed.",
     }
+    :missed_turn(turn) => advise_on_turn(run, turn)
   }
 }
 
@@ -60,6 +62,28 @@ fn advise_on_signal(run: Run, keyframe: Size) -> Advice {
       remedy: "You're behind it. Get further ahead, or signal sooner.",
     }
     :counts => panic("a signal that counts isn't flagged")
+  }
+}
+
+fn advise_on_turn(run: Run, index: Size) -> Advice {
+  (turn, ruling) = (run.dog.roundings[index].turn, run.rulings[index])
+  cues = Cue.all.filter(cue => calls_for(turn.kind, cue)).map(cue => "“{cue.label}”").join(" or ")
+  (problem, remedy) = match ruling.timing {
+    :too_late(keyframe, shortfall) => (
+      "Signal {letter(keyframe)} is {words.shortfall(shortfall)} too late for the {words.turn_name(turn)}",
+      "The dog has committed by then. Give it sooner, in the stretch that's marked on the timeline.",
+    )
+    :no_signal => (
+      "The {words.turn_name(turn)} has no signal that counts",
+      "Give {cues} in the stretch that's marked on the timeline, where the dog can see you.",
+    )
+    :in_time(_) => panic("a turn that's signaled in time isn't flagged")
+  }
+
+  if ruling.window(turn, run.dog) is not none { return Advice { problem, remedy } }
+  Advice {
+    problem,
+    remedy: "The dog commits before there's room for a signal. Give it a longer approach to the jump.",
   }
 }
 

@@ -1,4 +1,6 @@
-import ./rules/fixtures { stand, straight_plan }
+import ./rules/fixtures { jumps_plan, send_out_plan, stand, straight_plan, with_cues, wrap_plan }
+import ./rules/plan { Plan }
+import ./samples
 
 fn advice_on_obstacles(run: Run) -> List<Advice> {
   run.flags_in_order().filter(flag => flag is :hits_obstacle(_, _)).map(flag => advise(run, flag))
@@ -29,4 +31,72 @@ test "the advice for a leg names just the ends that she couldn't stand on" (
     expect [" A ", " B "].map(name => advice.remedy.contains(name)) == are_on_it
     expect advice.remedy.contains("round") == not are_on_it.has(true)
   }
+}
+
+fn problems(plan: Plan) -> List<Text> {
+  run = Run(plan)
+  run.flags_in_order().map(flag => advise(run, flag).problem)
+}
+
+const unsignaled_wrap = "The wrap at jump 1 has no signal that counts"
+
+test "a wrap is flagged unless it's signaled before the dog commits" {
+  expect problems(wrap_plan([])) == [unsignaled_wrap]
+  expect problems(with_cues(wrap_plan([]), [(45, :turn_in)])).is_empty()
+
+  var plan = with_cues(wrap_plan([]), [(70, :turn_in)])
+  expect problems(plan) == ["Signal B is 0.8 m too late for the wrap at jump 1"]
+  expect Run(plan).verdicts[1] == :counts
+  plan.commit_distance = 100
+  expect problems(plan).is_empty()
+
+  expect problems(with_cues(wrap_plan([]), [(100, :slow_down)]))
+    == ["Signal B is 2.0 m too late for the wrap at jump 1"]
+}
+
+test "a signal doesn't fit if it's past the bar, the wrong one, or out of view" {
+  expect problems(with_cues(wrap_plan([]), [(101, :turn_in)])) == [unsignaled_wrap]
+  expect problems(with_cues(wrap_plan([]), [(45, :go_on)])) == [unsignaled_wrap]
+  expect problems(with_cues(wrap_plan([stand(0, 1000, 1400)]), [(45, :turn_in)]))
+    == ["Signal B is out of the dog's view", unsignaled_wrap]
+}
+
+test "a backside's signal is measured to the jump's line, and not to its bar" {
+  expect problems(with_cues(send_out_plan(2490), [(120, :send_out)])).is_empty()
+  plan = with_cues(send_out_plan(2490), [(160, :send_out)])
+
+  // It's 140 cm on the rounded line, which is within the 0.1 m allowed of the owner's 1.5 m.
+  expect problems(plan) == ["Signal B is 1.4 m too late for the backside at jump 2"]
+  dog = Run(plan).dog
+  expect words.meters(dog.distance_for(200) - dog.distance_for(160)) == "3.8 m"
+
+  expect problems(send_out_plan(2500)) == [
+    "The backside at jump 2 has no signal that counts",
+    "The wrap at jump 2 has no signal that counts",
+  ]
+}
+
+test "the remedy names the signals that fit, or says that there's no room for one" {
+  run = Run(send_out_plan(2500))
+  expect run.flags_in_order().map(flag => "{advise(run, flag).remedy.cut_text(" in the").0}")
+    == ["Give “Send out”", "Give “Turn to me” or “Slow down”"]
+
+  // Jump 2 is a wrap, three meters after jump 1.
+  var plan = jumps_plan([(1500, 1000, 0), (1800, 1000, 0), (1200, 400, 180)], [])
+  plan.commit_distance = 400
+  tight = Run(plan)
+  expect advise(tight, tight.flags[0]).remedy.contains("before there's room for a signal")
+}
+
+test "of the samples, only Wraps to solve has turns, and they all keep their lines" {
+  runs = samples.all.map(plan => Run(plan))
+  expect runs.map(run => (run.dog.roundings.size, run.dog.length()))
+    == [(0, 9409), (0, 5620), (3, 10287)]
+  expect runs[0].flags == [:too_fast(4), :lost_signal(4), :lost_signal(5)]
+    and runs[1].flags.is_empty()
+  expect problems(samples.all[2]) == [
+    "The backside at jump 4 has no signal that counts",
+    "The backside at jump 7 has no signal that counts",
+    "The wrap at jump 10 has no signal that counts",
+  ]
 }

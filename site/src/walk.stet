@@ -53,7 +53,7 @@ fn leg_at(run: Run, time: Int) -> Int {
 fn leg_of(run: Run, flag: Flag) -> Int {
   match flag {
     :too_fast(i) | :lost_signal(i) | :hits_obstacle(i, _) => i
-    :hits_dog(_) => leg_at(run, run.time_of(flag))
+    :hits_dog(_) | :missed_turn(_) => leg_at(run, run.time_of(flag))
   }
 }
 

@@ -1,5 +1,6 @@
 // How the page words its measurements.
 import ./rules/dog { Dog }
+import ./rules/turn { Turn }
 
 pub fn meters(centimeters: Int) -> Text { "{tenths((centimeters + 5) / 10)} m" }
 
@@ -10,11 +11,16 @@ pub fn seconds(milliseconds: Int) -> Text {
   "{hundredths / 100}.{(hundredths % 100).zero_pad(2)} s"
 }
 
+// A shortfall is rounded up too, so that a signal which moves by that much is in time.
+pub fn shortfall(centimeters: Int) -> Text { "{tenths(centimeters.ceil_div(10))} m" }
+
 pub fn speed(centimeters_a_second: Int) -> Text {
   "{tenths(centimeters_a_second.ceil_div(10))} m/s"
 }
 
 fn tenths(count: Int) -> Text { "{count / 10}.{count % 10}" }
+
+pub fn turn_name(turn: Turn) -> Text { "{turn.kind.name} at jump {turn.jump + 1}" }
 
 // Finishes a sentence that begins "The dog is".
 pub fn whereabouts(dog: Dog, time: Int) -> Text {
@@ -34,4 +40,5 @@ pub fn whereabouts(dog: Dog, time: Int) -> Text {
 
 expect [meters(0), meters(244), meters(245)] == ["0.0 m", "2.4 m", "2.5 m"]
 expect [seconds(0), seconds(1), seconds(12_050)] == ["0.00 s", "0.01 s", "12.05 s"]
+expect [shortfall(1), shortfall(80), shortfall(81)] == ["0.1 m", "0.8 m", "0.9 m"]
 expect [speed(400), speed(401)] == ["4.0 m/s", "4.1 m/s"]

@@ -131,9 +131,32 @@ pub fn Dog.distance_to(self, number: Int) -> Int {
 pub fn Dog.time_of(self, progress: Int) -> Int {
   claim if progress >= 0 { @gets_to(progress, result) }
 
+  @time_to_run(@distance_for(progress))
+}
+
+pub fn Dog.distance_for(self, progress: Int) -> Int {
+  claim if progress >= 0 { result == @distance_of(progress) }
+
   passed = progress / per_obstacle
   (from, to) = (@distance_to(passed), @distance_to(passed + 1))
-  @time_to_run(from + (to - from) * (progress % per_obstacle) / per_obstacle)
+  from + (to - from) * (progress % per_obstacle) / per_obstacle
+}
+
+// How far it is along the track to a wrap's bar, or to where the dog crosses a backside's line.
+pub spec fn Dog.turning_point(self, rounding: Rounding) -> Int {
+  if rounding.turn.kind == :wrap { return @milestone(rounding.turn.jump + 1) }
+  step = @track.steps.get(rounding.step) else return 0
+  @track.length_before(rounding.step) + rounding.turn.line.distance_along(step)
+}
+
+pub fn Dog.distance_to_turn(self, rounding: Rounding) -> Int {
+  claim result == @turning_point(rounding)
+
+  match rounding.turn.kind {
+    :wrap => @distance_to(rounding.turn.jump + 1)
+    :backside =>
+      @distances[rounding.step] + rounding.turn.line.distance_along(@track.steps[rounding.step])
+  }
 }
 
 // No keyframe falls due before the dog's release, after its finish, or before an earlier keyframe.

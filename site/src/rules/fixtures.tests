@@ -2,7 +2,7 @@
 import ./geometry { Point }
 import ./obstacle { Heading, Kind, Obstacle }
 import ./plan { Plan }
-import ./route { Keyframe, Side, Signal }
+import ./route { Cue, Keyframe, Side, Signal }
 import ./turn { TurnKind, choose_wing }
 
 // The dog runs to the right along y = 1000, at 5 m/s, and the handler's top speed is 4 m/s.
@@ -76,6 +76,27 @@ pub fn with_wing(take plan: Plan, number: Int, kind: TurnKind, wing: Side?) -> P
 // its left wing, which is the upper one.
 pub fn pocket_plan() -> Plan {
   var plan = jumps_plan([(1800, 1000, 0), (1000, 600, 180), (1940, 660, 90), (1950, 1160, 90)], [])
-  plan.add_obstacle(Obstacle { id: 0, kind: :tunnel, center: Point { x: 2150, y: 900 }, heading: 270 })
+  plan.add_obstacle(Obstacle {
+    id: 0,
+    kind: :tunnel,
+    center: Point { x: 2150, y: 900 },
+    heading: 270,
+  })
+
+  plan
+}
+
+// Jump 2 is a backside, and with jump 3 at x = 2500 it's a wrap as well. She stands beyond it.
+pub fn send_out_plan(third_x: Int) -> Plan {
+  jumps_plan([(1800, 450, 0), (2400, 500, 180), (third_x, 1100, 90)], [stand(0, 2800, 800)])
+}
+
+// She gives each cue at its progress, from the spot where she starts.
+pub fn with_cues(take plan: Plan, cues: [(Int, Cue)]) -> Plan {
+  point = plan.route.keyframes[0].point
+  for (progress, cue) in cues {
+    plan.put_keyframe(Keyframe { progress, point, signal: Signal { cue, hand: :left } })
+  }
+
   plan
 }

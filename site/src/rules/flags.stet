@@ -1,5 +1,6 @@
 // What's wrong with a run.
 import ./collisions { begins_at, collisions_of, never_collide }
+import ./commitment { Ruling }
 import ./dog { Dog }
 import ./geometry { Point, Segment }
 import ./obstacle { Shape, brushes }
@@ -10,26 +11,37 @@ import ./signals { Verdict }
 const half_shoulders = 25
 
 // A leg is known by the index of the keyframe that it ends at. A route of just one keyframe has a
-// leg 0, on which she stands there for the whole run.
+// leg 0, on which she stands there for the whole run. A turn is known by its place among the
+// dog's roundings.
 pub type Flag =
   | too_fast(leg: Size)
   | lost_signal(keyframe: Size)
   | hits_obstacle(leg: Size, obstacle: Size)
   | hits_dog(time: Int)
+  | missed_turn(turn: Size)
 
 // What each flag says about a run.
-pub spec fn is_deserved(flag: Flag, stops: [Stop], verdicts: [Verdict?], dog: Dog) -> Bool {
+pub spec fn is_deserved(
+  flag: Flag,
+  stops: [Stop],
+  verdicts: [Verdict?],
+  rulings: [Ruling],
+  dog: Dog,
+) -> Bool {
   match flag {
     :too_fast(leg) => leg < stops.size and stops[leg].is_too_fast
     :lost_signal(i) =>
       i < verdicts.size and verdicts[i] is some(:late(_) | :in_tunnel | :out_of_view)
     :hits_obstacle(leg, obstacle) => hits(stops, dog.track.shapes, leg, obstacle)
     :hits_dog(time) => 0 <= time <= dog.duration() and begins_at(dog, stops, time)
+    :missed_turn(i) => i < rulings.size and rulings[i].timing is :too_late(_, _) | :no_signal
   }
 }
 
-pub fn flags_of(stops: [Stop], verdicts: [Verdict?], dog: Dog) -> List<Flag> {
-  claim every flag: Flag { result.has(flag) == is_deserved(flag, stops, verdicts, dog) }
+pub fn flags_of(stops: [Stop], verdicts: [Verdict?], rulings: [Ruling], dog: Dog) -> List<Flag> {
+  claim every flag: Flag {
+    result.has(flag) == is_deserved(flag, stops, verdicts, rulings, dog)
+  }
 
   claim if not result.any(flag => flag is :hits_dog(_)) { never_collide(dog, stops) }
 
@@ -37,6 +49,7 @@ pub fn flags_of(stops: [Stop], verdicts: [Verdict?], dog: Dog) -> List<Flag> {
     + lost_signals(verdicts)
     + blocked_legs(stops, dog.track.shapes)
     + collisions_of(dog, stops).map(time => Flag.hits_dog(time))
+    + missed_turns(rulings)
 }
 
 fn fast_legs(stops: [Stop]) -> List<Flag> {
@@ -70,6 +83,23 @@ fn lost_signals(verdicts: [Verdict?]) -> List<Flag> {
   var flags = List<Flag>()
   for i, verdict in verdicts {
     if is_lost(verdict) { flags.push(:lost_signal(i)) }
+  }
+
+  flags
+}
+
+fn missed_turns(rulings: [Ruling]) -> List<Flag> {
+  claim every i, ruling in rulings {
+    if ruling.is_missed() { result.has(:missed_turn(i)) }
+  }
+
+  claim every flag in result {
+    flag is :missed_turn(i) and i < rulings.size and rulings[i].is_missed()
+  }
+
+  var flags = List<Flag>()
+  for i, ruling in rulings {
+    if ruling.is_missed() { flags.push(:missed_turn(i)) }
   }
 
   flags

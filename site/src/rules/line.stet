@@ -40,3 +40,18 @@ pub fn Line.side_crossed(self, step: Segment) -> Side? {
   (before, after) = (@ahead(step.from).abs(), @ahead(step.to).abs())
   if @aside(step.from) * after + @aside(step.to) * before > 0 { :right } else { :left }
 }
+
+// How far along a step it is to the line, to the nearest centimeter. It's 0 for one that doesn't
+// cross.
+pub fn Line.distance_along(self, step: Segment) -> Int {
+  spec length = step.from.distance(step.to)
+  spec from = @ahead(step.from)
+  spec to = @ahead(step.to)
+  claim if @is_crossed_by(step) {
+    2 * between(from, to, result, length).abs() <= (to - from).abs()
+  }
+
+  if not @is_crossed_by(step) { return 0 }
+  (before, after) = (@ahead(step.from).abs(), @ahead(step.to).abs())
+  (2 * step.from.distance(step.to) * before + before + after) / (2 * (before + after))
+}

@@ -1,4 +1,4 @@
-// Everything that the handler decides: the course, both speeds and her keyframes. It's what is
+// Everything that the handler decides: the course, her settings and her keyframes. It's what is
 // saved.
 import json { Json }
 import ./geometry { Point }
@@ -11,10 +11,14 @@ pub const max_obstacles = 30
 // Speeds are in centimeters a second.
 pub type Speed = Int where 100 <= it <= 900
 
+// How many centimeters before a turn the dog commits to it, in tenths of a meter.
+pub type CommitDistance = Int where 100 <= it <= 400 and it % 10 == 0
+
 pub type Plan {
   pub name: Text,
   pub dog_speed: Speed = 550,
   pub handler_speed: Speed = 350,
+  pub commit_distance: CommitDistance = 200,
   pub readonly obstacles: List<Obstacle>,
   pub readonly route: Route,
 }

@@ -108,6 +108,9 @@ test "a saved plan reads back, unless it has been edited to break a rule" {
     (`"progress":150`, `"progress":100`),
     (`"progress":0`, `"progress":1`),
     (`"dog_speed":550`, `"dog_speed":0`),
+    (`"commit_distance":200`, `"commit_distance":90`),
+    (`"commit_distance":200`, `"commit_distance":205`),
+    (`"commit_distance":200`, `"commit_distance":410`),
     (`"x":1500`, `"x":3599`),
   ] {
     expect json.try_decode<Plan>(saved.replace(good, bad)) is none
@@ -128,4 +131,13 @@ test "a choice of wing stays with its jump through every edit, and is saved" {
   wings: List<(Side?, Side?)> = [(none, none), (:left, :right), (none, none)]
   expect plan.obstacles.map(jump => (jump.backside_wing, jump.wrap_wing)) == wings
   expect json.try_decode<Plan>(json.encode(plan)) == plan
+}
+
+test "a plan from before there were turns opens with the shorter way and 2 m" {
+  saved = `{"name":"Old","dog_speed":550,"handler_speed":350,"obstacles":[`
+    + `{"id":0,"kind":"jump","center":{"x":1800,"y":1000},"heading":0,"bend":0}],`
+    + `"route":{"keyframes":[{"progress":0,"point":{"x":200,"y":2000}}]}}`
+  plan = json.decode<Plan>(saved)
+  expect plan.commit_distance == 200
+  expect plan.obstacles[0].backside_wing is none and plan.obstacles[0].wrap_wing is none
 }

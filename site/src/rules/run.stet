@@ -1,5 +1,6 @@
 // A plan, played out. The page shows nothing about a run that doesn't come from here.
 import ./collisions { never_collide }
+import ./commitment { Ruling, rule_on }
 import ./dog { Dog }
 import ./flags { Flag, flags_of, hits, is_deserved }
 import ./frame { Frame, frame_count, latest_frame, moment_of }
@@ -12,11 +13,13 @@ import ./signals { Verdict }
 
 part proofs/flagging
 
-// `stops` and `verdicts` have an item for each keyframe, and `sides` has one for each frame.
+// `stops` and `verdicts` have an item for each keyframe, `rulings` has one for each of the dog's
+// roundings, and `sides` has one for each frame.
 pub type Run {
   pub readonly dog: Dog,
   pub readonly stops: List<Stop>,
   pub readonly verdicts: List<Verdict?>,
+  pub readonly rulings: List<Ruling>,
   pub readonly frames: List<Frame>,
   pub readonly sides: List<Side?>,
   pub readonly crossings: List<Crossing>,
@@ -40,7 +43,7 @@ pub type Run {
   }
   // Everything that's wrong is flagged, and nothing else is.
   claim every flag: Flag {
-    @flags.has(flag) == is_deserved(flag, @stops, @verdicts, @dog)
+    @flags.has(flag) == is_deserved(flag, @stops, @verdicts, @rulings, @dog)
   }
 
 spec fn shows(frame: Frame, dog: Dog, stops: [Stop], time: Int) -> Bool {
@@ -79,10 +82,21 @@ pub fn Run.new(plan: Plan) -> Run {
   dog = Dog(plan.obstacles, plan.dog_speed)
   stops = stops_of(plan, dog)
   verdicts = verdicts_of(plan, dog, stops)
+  rulings = dog.roundings.map(rounding => rule_on(rounding, plan, dog, verdicts))
   frames = List.filled_by(frame_count(dog), i => frame_at(dog, stops, moment_of(i, dog)))
   sides = sides_of(frames)
-  flags = flags_of(stops, verdicts, dog)
-  run = Run { dog, stops, verdicts, crossings: crossings_of(frames, sides), frames, sides, flags }
+  flags = flags_of(stops, verdicts, rulings, dog)
+  run = Run {
+    dog,
+    stops,
+    verdicts,
+    rulings,
+    crossings: crossings_of(frames, sides),
+    frames,
+    sides,
+    flags,
+  }
+
   proof no_flags_is_safe(plan, run)
   run
 }
@@ -193,6 +207,7 @@ pub fn Run.time_of(self, flag: Flag) -> Int {
   match flag {
     :too_fast(i) | :lost_signal(i) | :hits_obstacle(i, _) => @stops[i].due
     :hits_dog(time) => time
+    :missed_turn(i) => @rulings[i].time(@dog)
   }
 }
 

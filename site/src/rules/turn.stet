@@ -9,8 +9,8 @@ pub const least_overshoot = 100
 
 // These are in the order that the dog makes them.
 pub table TurnKind | label: Str {
-  backside | "Backside"
-  wrap | "Wrap"
+  backside         | "Backside"
+  wrap             | "Wrap"
 }
 
 // `jump` is an index into the plan's obstacles. If no wing is `chosen`, the dog goes the shorter

@@ -60,7 +60,7 @@ pub view Flags(run: Run) {
   fn show(flag: Flag) {
     match flag {
       :too_fast(index) | :lost_signal(index) | :hits_obstacle(index, _) => keyframes.select(index)
-      :hits_dog(_) => playback.seek(run.time_of(flag))
+      :hits_dog(_) | :missed_turn(_) => playback.seek(run.time_of(flag))
     }
   }
 

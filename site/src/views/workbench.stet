@@ -44,7 +44,8 @@ pub view NoRun() {
   <div class="no-run" role="status">
     if document.outcome is :blocked(number) {
       <h2>"The dog has no clean way to take obstacle {number}"</h2>
-      if turns_of(document.plan.obstacles).any(turn => turn.jump + 1 == number and turn.chosen is not none) {
+      if turns_of(document.plan.obstacles)
+          .any(turn => turn.jump + 1 == number and turn.chosen is not none) {
         <p>"Select it and choose another wing, or give it more room."</p>
       } else {
         <p>"Give it, and the one before it, more room."</p>
