@@ -48,6 +48,7 @@ test "whatever a field shows is saved at once, and one Undo takes it back" {
     ("Course", "Tunnel 2", "Bend", "40"),
     ("Handling", "Timing of B", "Dog's speed", "600"),
     ("Handling", "Timing of B", "Your top speed", "200"),
+    ("Handling", "Timing of B", "Dog commits at", "350"),
     ("Handling", "Timing of B", "When", "250"),
     ("Handling", "Timing of B", "Signal", "Send out"),
   )

@@ -6,9 +6,15 @@
 .panel p { margin: 0 }
 
 .slider { display: flex; align-items: center; gap: 0.5rem }
-.slider span { flex: 0 0 6.3rem }
+.slider span { flex: 0 0 6.6rem }
 .slider input { flex: 1; min-width: 0 }
-.slider b { font-variant-numeric: tabular-nums; text-align: end; white-space: nowrap }
+
+.slider b {
+  min-width: 3rem;
+  font-variant-numeric: tabular-nums;
+  text-align: end;
+  white-space: nowrap;
+}
 
 .figures { display: flex; justify-content: space-between; gap: 0.5rem }
 .figures dt { color: var(--muted-foreground); font-size: 0.75rem; font-weight: 400 }

@@ -119,7 +119,7 @@
   background: repeating-linear-gradient(90deg, #0000 0 5px, #fff5 5px 7px) var(--tunnel);
 }
 
-.spell, .leg { container-type: inline-size }
+.spell, .leg, .turn-window { container-type: inline-size }
 
 .spell {
   display: flex;
@@ -164,10 +164,24 @@
   line-height: 1.2;
 }
 
+/* A jump can be both kinds of turn, so each kind has half of the lane. */
+.turn-window {
+  height: calc(50% - 1px);
+  min-width: 2px;
+  border-radius: 3px;
+  background: light-dark(#a9dcb9, #2f6b47);
+  font-size: 0.68rem;
+  line-height: 1;
+}
+
+.turn-window.for-backside { top: 0 }
+.turn-window.for-wrap { bottom: 0 }
+.turn-window.missed { background: none; box-shadow: inset 0 0 0 1.5px var(--flag) }
+
 /* A bar that's too narrow for its words goes without them. */
 @container (width < 8.6rem) { .change + .side-name { display: none } }
 @container (width < 4.5rem) { .side-name, .change span { display: none } }
-@container (width < 2.7rem) { .leg span { display: none } }
+@container (width < 2.7rem) { :is(.leg, .turn-window) span { display: none } }
 
 .delay { top: calc(50% - 3px); height: 6px; border-radius: 3px; background: var(--flag) }
 

@@ -1,8 +1,8 @@
-// The two speeds, and how the run goes at them.
+// The two speeds and when the dog commits, and how the run goes with them.
 import icons { Icon }
 import ../advice { advise }
 import ../rules/flags { Flag }
-import ../rules/plan { Speed }
+import ../rules/plan { CommitDistance, Speed }
 import ../rules/run { Run }
 import ../state/document
 import ../state/keyframes
@@ -21,6 +21,7 @@ pub view Speeds() {
       speed={document.plan.handler_speed}
       on.slide={document.preview(plan => plan.handler_speed = value)}
     />
+    <CommitSlider distance={document.plan.commit_distance}/>
   </section>
 }
 
@@ -39,6 +40,24 @@ view SpeedSlider(label: Str, speed: Speed, on.slide: Speed) {
       on.change={document.keep()}
     />
     <b>{words.speed(speed)}</b>
+  </label>
+}
+
+view CommitSlider(distance: CommitDistance) {
+  <label class="slider" data-tip="How far before a turn the dog commits to it">
+    <span>"Dog commits at"</span>
+    <input
+      type="range"
+      aria-label="Dog commits at"
+      aria-valuetext={words.meters(distance)}
+      min="100"
+      max="400"
+      step="10"
+      value={distance}
+      on.input={document.preview(plan => plan.commit_distance = value)}
+      on.change={document.keep()}
+    />
+    <b>{words.meters(distance)}</b>
   </label>
 }
 

@@ -1,7 +1,7 @@
 import json
 import test_tabs { css, open_blank_tab, open_tab, role }
-import ../helpers { open_straight, saved }
-import ../rules/fixtures { signal, stand, straight_plan }
+import ../helpers { open_plan, open_straight, saved }
+import ../rules/fixtures { signal, stand, straight_plan, with_cues, wrap_plan }
 
 with test_tabs
 
@@ -49,7 +49,24 @@ test "a faster handler or a slower dog clears the flags, and the speeds are save
   tab.type("Dog's speed", "250")
   tab.reload()
   expect tab.is_visible(css(".all-clear"))
-  expect tab.texts(css(".speeds b")) == ["2.5 m/s", "7.4 m/s"]
+  expect tab.texts(css(".speeds b")) == ["2.5 m/s", "7.4 m/s", "2.0 m"]
+}
+
+test "a turn's flag leads to the moment that the dog commits, and follows that setting" {
+  tab = open_plan(with_cues(wrap_plan([]), [(70, :turn_in)]))
+  late: List<Text> = ["Signal B is 0.8 m too late for the wrap at jump 1"]
+  expect tab.texts(css(".flag strong")) == late
+    and tab.has_text(css(".flag small"), "Give it sooner")
+  expect tab.texts(css(".figures dd"))[3] == "1 of 1" and tab.count(css(".lost")) == 0
+
+  // That's after 2 m, at 5.5 m/s.
+  tab.click(css(".flag"))
+  expect tab.texts(css(".clock")) == ["0.37 s"] and tab.is_visible("Dog 2.0 m before jump 1")
+
+  tab.type("Dog commits at", "100")
+  expect tab.is_visible(css(".all-clear")) and tab.texts(css(".speeds b"))[2] == "1.0 m"
+  tab.click("Undo")
+  expect tab.texts(css(".flag strong")) == late
 }
 
 test "undo can't erase what another tab has done" {
@@ -58,7 +75,7 @@ test "undo can't erase what another tab has done" {
   tab.type("Dog's speed", "600")
   expect tab.is_enabled("Undo")
   other.type("Your top speed", "200")
-  expect tab.texts(css(".speeds b")) == ["6.0 m/s", "2.0 m/s"] and tab.is_disabled("Undo")
+  expect tab.texts(css(".speeds b")) == ["6.0 m/s", "2.0 m/s", "2.0 m"] and tab.is_disabled("Undo")
 }
 
 test "a tab that was asleep doesn't erase the keyframe that another has added" {
@@ -73,9 +90,9 @@ test "the page goes on working when it can't save" {
   tab = open_straight([])
   tab.set_storage_full(true)
   tab.type("Dog's speed", "600")
-  expect tab.texts(css(".speeds b")) == ["6.0 m/s", "4.0 m/s"]
+  expect tab.texts(css(".speeds b")) == ["6.0 m/s", "4.0 m/s", "2.0 m"]
   tab.type("Your top speed", "200")
-  expect tab.texts(css(".speeds b")) == ["6.0 m/s", "2.0 m/s"]
+  expect tab.texts(css(".speeds b")) == ["6.0 m/s", "2.0 m/s", "2.0 m"]
   tab.set_storage_full(false)
   tab.click("Undo")
   expect (saved(tab).dog_speed, saved(tab).handler_speed) == (600, 400)

@@ -120,6 +120,24 @@ view PaceLane(run: Run, top_speed: Speed) {
   </div>
 }
 
+// Each turn's signal is in time if its keyframe is on one of these.
+view TurnWindows(run: Run) {
+  for i, ruling in run.rulings key i {
+    turn = run.dog.roundings[i].turn
+    (from, to) = ruling.window(turn, run.dog) else continue
+    <span
+      class="turn-window for-{turn.kind.name}"
+      class.missed={ruling.is_missed()}
+      role="img"
+      aria-label="In time for the {words.turn_name(turn)}"
+      style.left="{percent(run, from)}%"
+      style.width="{percent(run, to - from)}%"
+    >
+      <span>{turn.kind.name}</span>
+    </span>
+  }
+}
+
 view KeyframeLane(run: Run) {
   fn shift(index: Size, progress: Int) {
     keyframes.select(index)
@@ -127,6 +145,7 @@ view KeyframeLane(run: Run) {
   }
 
   <div class="lane keyframe-lane">
+    <TurnWindows run={run}/>
     for i, stop in run.stops key i {
       if stop.late_by() > 0 {
         <span

@@ -1,6 +1,9 @@
 import test_tabs { BrowserTab, css }
 import ../helpers { drawn_at, open_plan, open_straight, saved }
-import ../rules/fixtures { backside_plan, signal, stand }
+import ../rules/geometry { Point }
+import ../rules/obstacle { Obstacle }
+import ../rules/run { Run }
+import ../rules/fixtures { backside_plan, signal, stand, straight_plan, with_cues }
 
 with test_tabs
 
@@ -79,4 +82,42 @@ test "on the Course tab, a drag along the timeline scrubs, even if it begins on 
   tab.point_at(css(".lanes"), lanes.width / 2.0, 10.0)
   tab.pointer_up()
   expect saved(tab).route.keyframes[1].progress == 300 and tab.is_visible("Dog in tunnel 2")
+}
+
+// When each turn's window begins and ends, in tenths of a second.
+fn windows(tab: BrowserTab, duration: Int) -> List<(F64, F64)> {
+  lanes = tab.bounding_box(css(".lanes"))
+  scale = F64(duration) / 100.0 / lanes.width
+  tab.bounding_boxes(css(".turn-window")).map(
+    box => (((box.x - lanes.x) * scale).round(), ((box.x + box.width - lanes.x) * scale).round())
+  )
+}
+
+test "a turn's window runs from a tunnel's exit until the dog commits, and shows when it's met" {
+  // A fourth jump makes jump 3 a wrap. The dog is out of the tunnel at 2.8 s, and swings wide to be
+  // at the bar at 3.9 s. It runs a meter in 0.2 s.
+  var plan = straight_plan([stand(0, 2600, 1300)])
+  plan.add_obstacle(Obstacle {
+    id: 0,
+    kind: :jump,
+    center: Point { x: 1400, y: 400 },
+    heading: 180,
+  })
+
+  dog = Run(plan).dog
+  expect (dog.time_of(300) + 50) / 100 == 39
+  tab = open_plan(with_cues(plan, [(285, :turn_in)]))
+  expect tab.name_of(css(".turn-window.missed")) == "In time for the wrap at jump 3"
+  expect windows(tab, dog.duration()) == [(28.0, 35.0)]
+
+  tab.type("Dog commits at", "100")
+  expect windows(tab, dog.duration()) == [(28.0, 37.0)]
+    and tab.count(css(".turn-window.missed")) == 0
+}
+
+test "a jump that's both kinds of turn has two windows, and neither hides the other" {
+  tab = open_plan(backside_plan())
+  (backside, wrap) = (tab.bounding_box(css(".for-backside")), tab.bounding_box(css(".for-wrap")))
+  expect backside.x == wrap.x and backside.width < wrap.width
+  expect backside.y + backside.height <= wrap.y
 }
