@@ -90,6 +90,8 @@ test "the help explains the rules" {
   tab.click("Help")
   expect tab.has_text(css(".help"), "within 120° of its nose")
   expect tab.has_text(css(".help"), "a new side counts only if it holds for a full second")
+  expect tab.has_text(css(".help"), "a backside if the dog comes from at least 1.0 m beyond")
+  expect tab.has_text(css(".help"), "before the dog commits")
   tab.click("Close")
   expect tab.count(css(".help")) == 0
 }

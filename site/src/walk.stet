@@ -10,6 +10,7 @@ import ./rules/route { letter }
 import ./rules/run { Run }
 import ./rules/sides { Crossing }
 import ./rules/vector { Vector, bearing, turn_between }
+import ./rules/wing { Rounding }
 import ./words
 
 pub const pace_length = 75
@@ -42,6 +43,19 @@ pub fn directions(plan: Plan, run: Run) -> List<Direction> {
       .filter(((leg, _)) => leg == i)
       .map(((_, crossing)) => describe(run, crossing)),
     warnings: flags.filter(flag => leg_of(run, flag) == i).map(flag => advise(run, flag).problem),
+  })
+}
+
+// There's a line for each turn, with the wing that the dog really takes.
+pub fn turns(run: Run) -> List<Text> {
+  List.filled_by(run.rulings.size, i => {
+    Rounding { turn, wing, .. } = run.dog.roundings[i]
+    signal = match run.rulings[i].timing {
+      :in_time(keyframe) => "on signal {letter(keyframe)}"
+      :too_late(_, _) | :no_signal => "with no signal in time"
+    }
+
+    "Jump {turn.jump + 1}: {turn.kind.name} by the {wing.name} wing, {signal}"
   })
 }
 

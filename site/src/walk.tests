@@ -1,4 +1,7 @@
-import ./rules/fixtures { backside_plan, jumps_plan, stand, straight_plan, weaving_plan }
+import ./rules/fixtures {
+  backside_plan, jumps_plan, send_out_plan, stand, straight_plan, weaving_plan, with_cues,
+  with_wing, wrap_plan,
+}
 import ./rules/plan { Speed }
 import ./rules/route { Keyframe }
 import ./samples
@@ -146,6 +149,22 @@ test "nor is she if a wait begins or ends on the crossing's frame, or just besid
     keyframes = [stand(0, 1000, before), stand(progress, 1000, 1600), stand(250, 1000, after)]
     expect_no_cross_while_waiting(wrapping_plan(keyframes, dog_speed))
   }
+}
+
+test "each turn is listed with the wing that the dog takes, and the signal that's in time" {
+  expect turns(Run(wrap_plan([]))) == ["Jump 1: wrap by the left wing, with no signal in time"]
+  expect turns(Run(with_cues(wrap_plan([]), [(45, :turn_in)])))
+    == ["Jump 1: wrap by the left wing, on signal B"]
+  expect turns(Run(with_cues(with_wing(wrap_plan([]), 1, :wrap, :right), [(70, :turn_in)])))
+    == ["Jump 1: wrap by the right wing, with no signal in time"]
+  expect turns(Run(with_cues(send_out_plan(2490), [(120, :send_out)])))
+    == ["Jump 2: backside by the right wing, on signal B"]
+}
+
+test "a turn's flag is listed with the leg that she's on as the dog commits" {
+  plan = with_cues(wrap_plan([]), [(30, :go_on), (60, :go_on), (90, :turn_in)])
+  expect directions(plan, Run(plan)).map(direction => direction.warnings)
+    == [[], [], ["Signal D is 1.6 m too late for the wrap at jump 1"], []]
 }
 
 expect [5.0, -30.0, 90.0, -170.0].map(turn_name)

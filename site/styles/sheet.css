@@ -7,7 +7,7 @@
 }
 
 .paper header { display: flex; align-items: center; justify-content: space-between; gap: 1rem }
-.paper :is(h2, p, ul, li) { margin: 0 }
+.paper :is(h2, h3, p, ul, ol, li) { margin: 0 }
 .paper h2 { font-size: 1.5rem; overflow-wrap: anywhere }
 
 /* On paper the map saves ink, and its lines can be told apart without color. */
@@ -39,6 +39,10 @@
 .stroke.dog-left::before { border-top-style: solid }
 .stroke.dog-right::before { border-top-style: dashed }
 
+.turns h3 { font-size: 0.9rem }
+.turns ol { columns: 20rem; padding: 0; list-style: none; font-size: 0.8rem }
+.turns li { break-inside: avoid }
+
 .paper table { font-size: 0.8rem }
 .paper :is(tr, th, td) { background: #fff }
 .paper td { min-width: 0; padding-block: 0.3rem; vertical-align: top }
@@ -62,6 +66,6 @@
   .app, main, main > [role="tabpanel"] { display: block; min-height: 0 }
   .app > :not(main), .paper header button { display: none }
   .paper .ring { width: 88%; margin: auto }
-  .paper table { font-size: 0.7rem }
+  .paper :is(table, .turns ol) { font-size: 0.7rem }
   .paper tr { break-inside: avoid }
 }

@@ -2,7 +2,9 @@ import widgets/dialog { Dialog }
 import widgets/shortcuts
 import ../rules/collisions { safe_gap }
 import ../rules/signals { half_view }
+import ../rules/turn { least_overshoot }
 import ../state/commands
+import ../words
 
 pub view Help(on.close) {
   <Dialog class="help" aria-label="How a run is judged" on.close={on.close()}>
@@ -20,6 +22,14 @@ pub view Help(on.close) {
         <p>
           <b>"A signal"</b>
           " counts if you're on time, the dog is outside a tunnel, and you're within {half_view.to_fixed(0)}° of its nose."
+        </p>
+        <p>
+          <b>"A turn"</b>
+          " is a backside if the dog comes from at least {words.meters(least_overshoot)} beyond the line of the jump's bar, and a wrap if it goes next to as far behind that line. Select the jump on the Course tab to choose its wing. Left and right are the dog's, as it jumps."
+        </p>
+        <p>
+          <b>"A turn's signal"</b>
+          " is “Send out” for a backside, and “Turn to me” or “Slow down” for a wrap. It has to count, and come after the previous obstacle but before the dog commits. You set that distance, which is measured back from a wrap's bar, or from where the dog passes a backside's wing. The timeline marks the stretch that's in time."
         </p>
         <p>
           <b>"The side"</b>

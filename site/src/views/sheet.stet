@@ -25,6 +25,7 @@ pub view Sheet(plan: Plan, run: Run) {
       </header>
       <CourseMap plan={plan} run={run}/>
       <Legend/>
+      if not run.rulings.is_empty() { <Turns lines={walk.turns(run)}/> }
       <Directions directions={walk.directions(plan, run)}/>
       <small class="muted">
         "A pace is {walk.pace_length} cm. The speeds are what you'll need with the dog. Left and right of an obstacle are as the dog takes it."
@@ -57,6 +58,15 @@ view Legend() {
     <li class="stroke dog-right">"On your right"</li>
     <li>"◇ Hand signal"</li>
   </ul>
+}
+
+view Turns(lines: List<Text>) {
+  <section class="turns">
+    <h3>"Turns"</h3>
+    <ol>
+      for i, line in lines key i { <li>{line}</li> }
+    </ol>
+  </section>
 }
 
 view Directions(directions: List<Direction>) {

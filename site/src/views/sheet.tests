@@ -1,6 +1,6 @@
 import test_tabs { css }
 import ../helpers { open_plan, open_straight }
-import ../rules/fixtures { signal, stand }
+import ../rules/fixtures { send_out_plan, signal, stand, with_cues }
 import ../samples
 
 with test_tabs
@@ -28,6 +28,21 @@ test "a change of hands on the spot is a crossing in the ring and on the timelin
   tab.click("Walk")
   expect tab.texts(css(".cross-note")).map(note => "{note.cut(',').0}")
     == kinds.map(kind => "Stay put and change hands (crossing {kind})")
+}
+
+test "the sheet lists the turns in order, if there are any" {
+  tab = open_plan(with_cues(send_out_plan(2500), [(120, :send_out)]))
+  tab.set_printing(true)
+  expect tab.texts(css(".turns li")) == [
+    "Jump 2: backside by the right wing, on signal B",
+    "Jump 2: wrap by the left wing, with no signal in time",
+  ]
+  expect tab.texts(css(".flag-note")) == ["The wrap at jump 2 has no signal that counts"]
+  tab.set_printing(false)
+
+  straight = open_straight([])
+  straight.click("Walk")
+  expect straight.count(css(".paper")) == 1 and straight.count(css(".turns")) == 0
 }
 
 test "a collision after her last keyframe is still on the sheet" {
