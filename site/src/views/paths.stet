@@ -3,6 +3,7 @@ import ../rules/dog { Dog }
 import ../rules/flags { is_lost }
 import ../rules/geometry { Offset, Point, Segment, ring_height, ring_width }
 import ../rules/pace { leg_line }
+import ../rules/plan { Plan }
 import ../rules/route { Keyframe, Route, letter }
 import ../rules/run { Run }
 import ../rules/signals { Verdict }
@@ -25,13 +26,13 @@ pub view BareRoute(route: Route) {
 }
 
 // Her route, in the color of the side that the dog is on.
-pub view HandlerLine(route: Route, run: Run) {
+pub view HandlerLine(plan: Plan, run: Run) {
   <FlaggedLegs run={run}/>
-  <BareRoute route={route}/>
+  <BareRoute route={plan.route}/>
   for i, spell in run.spells() key i {
     <polyline class="trail dog-{spell.side.name}" points={polyline(run.trail(spell))}/>
   }
-  <Crossings run={run}/>
+  <Crossings run={run} numbers={plan.obstacles.map(obstacle => obstacle.marker())}/>
 }
 
 view FlaggedLegs(run: Run) {
@@ -61,8 +62,8 @@ view Collision(point: Point) {
   />
 }
 
-view Crossings(run: Run) {
-  for i, place in label_places(run) key i {
+view Crossings(run: Run, numbers: List<Point>) {
+  for i, place in label_places(run, numbers) key i {
     crossing = run.crossings[i]
     <g class="crossing dog-{crossing.side.name}" transform={placed(place)}>
       <rect x="-105" y="-34" width="210" height="68" rx="34"/>
@@ -72,24 +73,42 @@ view Crossings(run: Run) {
 }
 
 // A crossing's label goes where she is at the time, or as near as it can without covering a
-// keyframe or another label.
-fn label_places(run: Run) -> List<Point> {
+// keyframe, another label or an obstacle's number. If there's no room, it still keeps off the
+// numbers.
+fn label_places(run: Run, numbers: [Point]) -> List<Point> {
   var taken = run.stops.map(stop => stop.point)
   for crossing in run.crossings {
     var place = readable(run.frames[crossing.made].handler)
     inward = Offset { x: 0, y: if place.y < ring_height / 2 { 15 } else { -15 } }
     for _ in 0..50 {
-      if taken.all(other => (other.x - place.x).abs() > 150 or (other.y - place.y).abs() > 80) {
-        break
-      }
-
+      is_free =
+        taken.all(other => (other.x - place.x).abs() > 150 or (other.y - place.y).abs() > 80)
+      if is_free and is_off(numbers, place) { break }
       place = place.moved(inward)
     }
 
-    taken.push(place)
+    taken.push(if is_off(numbers, place) { place } else { nearest_off(numbers, place) })
   }
 
   taken[run.stops.size..]
+}
+
+// A label has round ends. This leaves room for a phone, where it and the numbers are drawn larger.
+fn is_off(numbers: [Point], label: Point) -> Bool {
+  numbers.all(number => {
+    (across, down) = (max((number.x - label.x).abs() - 115, 0), number.y - label.y)
+    across * across + down * down > 130 * 130
+  })
+}
+
+fn nearest_off(numbers: [Point], label: Point) -> Point {
+  var places = List<Point>()
+  for x in 0..=ring_width by 100 {
+    for y in 0..=ring_height by 100 { places.push(readable(Point { x, y })) }
+  }
+
+  places.filter(place => is_off(numbers, place)).min_by(place => place.squared_distance(label))
+    else panic("thirty numbers can't cover the ring")
 }
 
 // The nearest place where the fence doesn't cut a label off.

@@ -86,7 +86,7 @@ view RoutePieces() {
   }
   if document.run is none { <BareRoute route={document.plan.route}/> }
   if document.run is some(run) {
-    <HandlerLine route={document.plan.route} run={run}/>
+    <HandlerLine plan={document.plan} run={run}/>
     here = run.at(playback.time).handler
     <circle
       class="piece"

@@ -44,7 +44,7 @@ view CourseMap(plan: Plan, run: Run) {
     <Grass/>
     <DogLine dog={run.dog}/>
     for i, obstacle in plan.obstacles { <ObstacleDrawing obstacle={obstacle} number={i + 1}/> }
-    <HandlerLine route={plan.route} run={run}/>
+    <HandlerLine plan={plan} run={run}/>
     for i, keyframe in plan.route.keyframes key i {
       <KeyframeDrawing keyframe={keyframe} index={i} verdict={run.verdicts[i]}/>
     }
