@@ -1,5 +1,6 @@
 // How the page words its measurements.
 import ./rules/dog { Dog }
+import ./rules/obstacle { Kind }
 import ./rules/turn { Turn }
 
 pub fn meters(centimeters: Int) -> Text { "{tenths((centimeters + 5) / 10)} m" }
@@ -37,6 +38,27 @@ pub fn whereabouts(dog: Dog, time: Int) -> Text {
 
   if stretch.kind == :tunnel { "in {name}" } else { "over {name}" }
 }
+
+// Cuts a text into pieces, of which every second one is an obstacle's name, such as "jump 2".
+pub fn split_at_names(text: Str) -> List<Text> {
+  var pieces = List<Text>(), done = 0, at = 0
+  parts = text.split(' ').list()
+  for i in 1..parts.size {
+    (word, next) = (parts[i - 1], parts[i])
+    if Kind.from_name(word.lower_ascii()) is not none and next.bytes.first() is some('0'..='9') {
+      pieces += [text[done..at], "{word} {next}"]
+      done = at + word.size + 1 + next.size
+    }
+
+    at += word.size + 1
+  }
+
+  pieces.push(text[done..])
+  pieces
+}
+
+expect split_at_names("Jump 2: 1.0 m past tunnel 12's exit, by a jump or a 5 m tunnel")
+  == ["", "Jump 2:", " 1.0 m past ", "tunnel 12's", " exit, by a jump or a 5 m tunnel"]
 
 expect [meters(0), meters(244), meters(245)] == ["0.0 m", "2.4 m", "2.5 m"]
 expect [seconds(0), seconds(1), seconds(12_050)] == ["0.00 s", "0.01 s", "12.05 s"]

@@ -49,6 +49,7 @@
 .paper td:first-child, .cross-note, .flag-note { font-weight: 700 }
 .paper .cross-note + .cross-note { margin-block-start: 0.4em }
 .flag-note { color: #b3261e }
+.obstacle-name { white-space: nowrap }
 
 @media screen {
   .desk { padding: min(1.5rem, 2vw); background: var(--muted) }

@@ -64,7 +64,7 @@ view Turns(lines: List<Text>) {
   <section class="turns">
     <h3>"Turns"</h3>
     <ol>
-      for i, line in lines key i { <li>{line}</li> }
+      for i, line in lines key i { <li><Prose text={line}/></li> }
     </ol>
   </section>
 }
@@ -83,14 +83,23 @@ view Directions(directions: List<Direction>) {
   <data_table.Table table={@table} label="Directions">
     view cell(direction, field) {
       <div>
-        {@table.cell_text(direction, field)}
+        <Prose text={@table.cell_text(direction, field)}/>
         if field == "way" {
-          for i, crossing in direction.crossings key i { <p class="cross-note">{crossing}</p> }
+          for i, crossing in direction.crossings key i {
+            <p class="cross-note"><Prose text={crossing}/></p>
+          }
           for i, warning in direction.warnings key i {
-            <p class="flag-note"><Icon name={icons.flag}/>" {warning}"</p>
+            <p class="flag-note"><Icon name={icons.flag}/>" "<Prose text={warning}/></p>
           }
         }
       </div>
     }
   </data_table.Table>
+}
+
+// An obstacle's name and its number are kept on one line.
+view Prose(text: Str) {
+  for i, piece in words.split_at_names(text) key i {
+    if i % 2 == 1 { <span class="obstacle-name">{piece}</span> } else { {piece} }
+  }
 }

@@ -45,6 +45,20 @@ test "the sheet lists the turns in order, if there are any" {
   expect straight.count(css(".paper")) == 1 and straight.count(css(".turns")) == 0
 }
 
+test "no obstacle's name is broken across lines, at any width" {
+  tab = open_plan(samples.all[2])
+  tab.click("Walk")
+  expect tab.texts(css(".obstacle-name")) == [
+    "Jump 4:", "Jump 7:", "Jump 10:", "jump 4", "tunnel 5", "jump 6", "jump 7", "jump 4", "jump 7",
+    "jump 10", "jump 2",
+  ]
+
+  for width in [320, 360, 400, 700, 760, 820, 1280] {
+    tab.resize(width, 800)
+    expect tab.bounding_boxes(css(".obstacle-name")).all(box => box.height < 22.0)
+  }
+}
+
 test "a collision after her last keyframe is still on the sheet" {
   tab = open_straight([stand(0, 1800, 1000)])
   tab.click("Walk")
