@@ -24,14 +24,6 @@ pub view Help(on.close) {
           " counts if you're on time, the dog is outside a tunnel, and you're within {half_view.to_fixed(0)}° of its nose."
         </p>
         <p>
-          <b>"A turn"</b>
-          " is a backside if the dog comes from at least {words.meters(least_overshoot)} beyond the line of the jump's bar, and a wrap if it goes next to as far behind that line. Select the jump on the Course tab to choose its wing. Left and right are the dog's, as it jumps."
-        </p>
-        <p>
-          <b>"A turn's signal"</b>
-          " is “Send out” for a backside, and “Turn to me” or “Slow down” for a wrap. It has to count, and come after the previous obstacle but before the dog commits. You set that distance, which is measured back from a wrap's bar, or from where the dog passes a backside's wing. The timeline marks the stretch that's in time."
-        </p>
-        <p>
           <b>"The side"</b>
           " is the one that the dog is on when you face the way that it's running. A change is a crossing in front if you're ahead of it as you pass its line, and otherwise behind. As a rule of thumb, a new side counts only if it holds for a full second, or until the finish."
         </p>
@@ -40,7 +32,17 @@ pub view Help(on.close) {
           " is coming within {safe_gap} cm of the dog, or brushing an obstacle."
         </p>
       </div>
-      <shortcuts.Sheet commands={commands.all}/>
+      <div class="stack">
+        <p>
+          <b>"A turn"</b>
+          " is a backside if the dog comes from at least {words.meters(least_overshoot)} beyond the line of the jump's bar, and a wrap if it goes next to as far behind that line. Select the jump on the Course tab to choose its wing. Left and right are the dog's, as it jumps."
+        </p>
+        <p>
+          <b>"A turn's signal"</b>
+          " is “Send out” for a backside, and “Turn to me” or “Slow down” for a wrap. It has to count, and come after the previous obstacle but before the dog commits. You set that distance, which is measured back from a wrap's bar, or from where the dog passes a backside's wing. The timeline marks the stretch that's in time."
+        </p>
+        <shortcuts.Sheet commands={commands.all}/>
+      </div>
     </div>
     <footer><button on.click={on.close()}>"Close"</button></footer>
   </Dialog>
