@@ -29,7 +29,7 @@ pub data Direction {
 pub Direction is fields.Fields
 
 pub fn directions(plan: Plan, run: Run) -> List<Direction> {
-  flags = run.flags_in_order()
+  flags = run.flags_in_order().map(flag => (leg_of(run, flag), flag))
   crossings = run.crossings.map(crossing => (leg_of_crossing(run, crossing), crossing))
   List.filled_by(run.stops.size, i => Direction {
     letter: letter(i),
@@ -42,7 +42,7 @@ pub fn directions(plan: Plan, run: Run) -> List<Direction> {
     crossings: crossings
       .filter(((leg, _)) => leg == i)
       .map(((_, crossing)) => describe(run, crossing)),
-    warnings: flags.filter(flag => leg_of(run, flag) == i).map(flag => advise(run, flag).problem),
+    warnings: flags.filter(((leg, _)) => leg == i).map(((_, flag)) => advise(run, flag).problem),
   })
 }
 
