@@ -1,10 +1,10 @@
 // A turn needs a signal that fits it, before the dog commits. Distances are centimeters along the
 // dog's track.
-import ./dog { Dog }
+import ./dog { Dog, distances_keep_order }
 import ./pace { Stop }
 import ./plan { Plan }
 import ./route { Cue, Keyframe, per_obstacle }
-import ./signals { Verdict, reaches_dog }
+import ./signals { judge, reaches_dog }
 import ./turn { Turn, TurnKind }
 import ./wing { Rounding }
 
@@ -55,6 +55,8 @@ pub spec fn is_ruling_on(
   rounding: Rounding,
   ruling: Ruling,
 ) -> Bool {
+  opaque
+
   keyframes = plan.route.keyframes
   judged = match ruling.timing {
     :in_time(i) | :too_late(i, _) => i
@@ -73,11 +75,21 @@ pub spec fn is_ruling_on(
     }
 }
 
-pub fn rule_on(rounding: Rounding, plan: Plan, dog: Dog, verdicts: [Verdict?]) -> Ruling {
+pub fn rule_on(rounding: Rounding, plan: Plan, dog: Dog, stops: [Stop]) -> Ruling {
+  require stops.size == plan.route.keyframes.size
+  claim is_ruling_on(plan, dog, stops, rounding, result)
+
   (keyframes, turn) = (plan.route.keyframes, rounding.turn)
   commits_at = dog.distance_to_turn(rounding) - plan.commit_distance
   for i, keyframe in keyframes {
-    if verdicts[i] == :counts and is_meant_for(keyframe, turn) {
+    if is_meant_for(keyframe, turn) and judge(stops[i], dog) == :counts {
+      // No later signal could give the dog more notice.
+      prove every later in i..keyframes.size {
+        dog.distance_of(keyframe.progress) <= dog.distance_of(keyframes[later].progress)
+      } by {
+        distances_keep_order(dog, keyframe.progress, keyframes[later].progress)
+      }
+
       shortfall = dog.distance_for(keyframe.progress) - commits_at
       return Ruling {
         commits_at,
@@ -102,7 +114,11 @@ fn first_progress(turn: Turn) -> Int {
 pub fn Ruling.is_missed(self) -> Bool { @timing is not :in_time(_) }
 
 // The moment at which the dog commits, or its release if it's committed by then.
-pub fn Ruling.time(self, dog: Dog) -> Int { dog.time_to_run(max(@commits_at, 0)) }
+pub fn Ruling.time(self, dog: Dog) -> Int {
+  claim if @commits_at >= 0 { dog.covers(@commits_at, result) } else { result == 0 }
+
+  dog.time_to_run(max(@commits_at, 0))
+}
 
 // The first and last moments at which a signal for this turn could be in time. It's none if there's
 // no room for one.

@@ -43,13 +43,14 @@ fn room_by_trial(plan: Plan, run: Run, index: Int) -> List<Int> {
   cue = if rounding.turn.kind == :wrap { Cue.turn_in } else { Cue.send_out }
   List.filled_by(plan.finish() + 1, progress => progress).filter(progress => {
     tried = with_cues(plan, [(progress, cue)])
-    verdict = if run.dog.pose_at(run.dog.time_of(progress)).is_in_tunnel {
-      Verdict.in_tunnel
-    } else {
-      Verdict.counts
-    }
 
-    not rule_on(rounding, tried, run.dog, tried.route.keyframes.map(_ => some(verdict))).is_missed()
+    // She's right at the dog's nose, so only a tunnel can hide her.
+    stops = tried.route.keyframes.map(keyframe => {
+      due = run.dog.time_of(keyframe.progress)
+      Stop { point: run.dog.pose_at(due).point, due, arrives: due }
+    })
+
+    not rule_on(rounding, tried, run.dog, stops).is_missed()
   })
 }
 

@@ -6,7 +6,7 @@ import ./pathfinder
 import ./plan { Speed }
 import ./route { per_obstacle }
 import ./track { Track }
-import ./turn { turns_of }
+import ./turn { are_turns_of, turns_of }
 import ./wing { Rounding, goes_round, rounding_of }
 
 part proofs/progress
@@ -36,12 +36,17 @@ pub type Dog {
     @stretches[i].from == @track.length_before(passage.enter)
       and @stretches[i].to == @track.length_before(passage.leave + 1)
   }
-  claim every rounding in @roundings { goes_round(@track, rounding) }
+  // It really goes round each of these wings, and never round one that she didn't choose.
+  claim every rounding in @roundings {
+    goes_round(@track, rounding)
+      and (rounding.turn.chosen is none or rounding.turn.chosen == rounding.wing)
+  }
 
 // This is the dog for these obstacles and this speed.
 pub spec fn Dog.runs(self, obstacles: [Obstacle], speed: Speed) -> Bool {
   @speed == speed
     and @track.shapes == obstacles.map(obstacle => obstacle.shape())
+    and are_turns_of(obstacles, @roundings.map(rounding => rounding.turn))
     and @stretches.size == obstacles.size
     and every i, obstacle in obstacles { @stretches[i].kind == obstacle.kind }
 }

@@ -45,11 +45,35 @@ pub fn flags_of(stops: [Stop], verdicts: [Verdict?], rulings: [Ruling], dog: Dog
 
   claim if not result.any(flag => flag is :hits_dog(_)) { never_collide(dog, stops) }
 
-  fast_legs(stops)
-    + lost_signals(verdicts)
-    + blocked_legs(stops, dog.track.shapes)
-    + collisions_of(dog, stops).map(time => Flag.hits_dog(time))
-    + missed_turns(rulings)
+  (legs, signals, turns) = (fast_legs(stops), lost_signals(verdicts), missed_turns(rulings))
+  (obstacles, collisions) = (blocked_legs(stops, dog.track.shapes), dog_collisions(stops, dog))
+  prove every flag: Flag {
+    if is_deserved(flag, stops, verdicts, rulings, dog) {
+      legs.has(flag)
+        or signals.has(flag)
+        or obstacles.has(flag)
+        or collisions.has(flag)
+        or turns.has(flag)
+    }
+  } by {
+    cases flag
+  }
+
+  legs + signals + obstacles + collisions + turns
+}
+
+fn dog_collisions(stops: [Stop], dog: Dog) -> List<Flag> {
+  claim every time in 0..=dog.duration() {
+    if begins_at(dog, stops, time) { result.has(:hits_dog(time)) }
+  }
+
+  claim every flag in result {
+    flag is :hits_dog(time) and 0 <= time <= dog.duration() and begins_at(dog, stops, time)
+  }
+
+  claim if result.is_empty() { never_collide(dog, stops) }
+
+  collisions_of(dog, stops).map(time => Flag.hits_dog(time))
 }
 
 fn fast_legs(stops: [Stop]) -> List<Flag> {

@@ -1,6 +1,6 @@
 // A plan, played out. The page shows nothing about a run that doesn't come from here.
 import ./collisions { never_collide }
-import ./commitment { Ruling, rule_on }
+import ./commitment { Ruling, is_ruling_on, is_signaled_in_time, rule_on }
 import ./dog { Dog }
 import ./flags { Flag, flags_of, hits, is_deserved }
 import ./frame { Frame, frame_count, latest_frame, moment_of }
@@ -71,6 +71,16 @@ pub fn Run.new(plan: Plan) -> Run {
   claim if succeeds { flags_fast_legs(plan, result) }
   claim if succeeds { flags_lost_signals(plan, result) }
 
+  // A turn is flagged just when no fitting signal comes in time, and she's told the truth about it.
+  claim if succeeds {
+    are_rulings_of(plan, result.dog, result.stops, result.rulings)
+  }
+
+  claim if succeeds { flags_missed_turns(plan, result) }
+
+  // No turn is called good on a signal that's lost, or that comes with the dog at the bar or wing.
+  claim if succeeds { warns_the_dog(result) }
+
   // There's no moment at which she can find herself in the dog's way without a flag to say so.
   claim if succeeds and not result.flags.any(flag => flag is :hits_dog(_)) {
     never_collide(result.dog, result.stops)
@@ -82,7 +92,7 @@ pub fn Run.new(plan: Plan) -> Run {
   dog = Dog(plan.obstacles, plan.dog_speed)
   stops = stops_of(plan, dog)
   verdicts = verdicts_of(plan, dog, stops)
-  rulings = dog.roundings.map(rounding => rule_on(rounding, plan, dog, verdicts))
+  rulings = rulings_of(plan, dog, stops)
   frames = List.filled_by(frame_count(dog), i => frame_at(dog, stops, moment_of(i, dog)))
   sides = sides_of(frames)
   flags = flags_of(stops, verdicts, rulings, dog)
@@ -124,6 +134,11 @@ spec fn are_verdicts_of(plan: Plan, dog: Dog, stops: [Stop], verdicts: [Verdict?
     }
 }
 
+spec fn are_rulings_of(plan: Plan, dog: Dog, stops: [Stop], rulings: [Ruling]) -> Bool {
+  rulings.size == dog.roundings.size
+    and every i, rounding in dog.roundings { is_ruling_on(plan, dog, stops, rounding, rulings[i]) }
+}
+
 // A leg is flagged just when it's beyond her top speed.
 spec fn flags_fast_legs(plan: Plan, run: Run) -> Bool {
   opaque
@@ -143,6 +158,26 @@ spec fn flags_lost_signals(plan: Plan, run: Run) -> Bool {
   run.stops.size == plan.route.keyframes.size and every i, keyframe in plan.route.keyframes {
     run.flags.has(:lost_signal(i))
       == (keyframe.signal is not none and not signals.reaches_dog(run.stops[i], run.dog))
+  }
+}
+
+spec fn flags_missed_turns(plan: Plan, run: Run) -> Bool {
+  opaque
+
+  every i, rounding in run.dog.roundings {
+    run.flags.has(:missed_turn(i)) == not is_signaled_in_time(plan, run.dog, run.stops, rounding)
+  }
+}
+
+// For each turn without a flag, the dog sees a signal while it has more than 99 cm still to run.
+spec fn warns_the_dog(run: Run) -> Bool {
+  opaque
+
+  every i, rounding in run.dog.roundings {
+    run.flags.has(:missed_turn(i)) or any stop in run.stops {
+      signals.reaches_dog(stop, run.dog)
+        and run.dog.speed * stop.due < 1000 * (run.dog.turning_point(rounding) - 99)
+    }
   }
 }
 
@@ -176,6 +211,13 @@ fn verdicts_of(plan: Plan, dog: Dog, stops: [Stop]) -> List<Verdict?> {
 
   keyframes = plan.route.keyframes
   List.filled_by(keyframes.size, i => keyframes[i].signal.map(_ => signals.judge(stops[i], dog)))
+}
+
+fn rulings_of(plan: Plan, dog: Dog, stops: [Stop]) -> List<Ruling> {
+  require stops.size == plan.route.keyframes.size
+  claim are_rulings_of(plan, dog, stops, result)
+
+  dog.roundings.map(rounding => rule_on(rounding, plan, dog, stops))
 }
 
 fn frame_at(dog: Dog, stops: [Stop], time: Int) -> Frame {

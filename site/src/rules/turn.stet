@@ -31,18 +31,61 @@ pub fn choose_wing(edit jump: Obstacle, kind: TurnKind, wing: Side?) {
   }
 }
 
+// The turn is one of this course's, with its own jump's line and the wing that she chose for it.
+pub spec fn is_turn_of(obstacles: [Obstacle], turn: Turn) -> Bool {
+  jump = obstacles.get(turn.jump) else return false
+  jump.kind == :jump
+    and is_turn(obstacles, turn.jump, turn.kind)
+    and turn.line == line_of(jump)
+    and turn.chosen == (if turn.kind == :wrap { jump.wrap_wing } else { jump.backside_wing })
+}
+
+pub spec fn comes_before(first: Turn, second: Turn) -> Bool {
+  first.jump < second.jump
+    or (first.jump == second.jump and first.kind == :backside and second.kind == :wrap)
+}
+
+// These are all of the course's turns, each once, in the order that the dog makes them.
+pub spec fn are_turns_of(obstacles: [Obstacle], turns: [Turn]) -> Bool {
+  opaque
+
+  (every turn in turns { is_turn_of(obstacles, turn) })
+    and (every i in 1..turns.size { comes_before(turns[i - 1], turns[i]) })
+    and lists_turns_before(obstacles.size, obstacles, turns)
+}
+
+spec fn lists_turns_before(end: Int, obstacles: [Obstacle], turns: [Turn]) -> Bool {
+  every jump in 0..min(end, obstacles.size) {
+    every kind: TurnKind {
+      if is_turn(obstacles, jump, kind) {
+        any turn in turns { turn.jump == jump and turn.kind == kind }
+      }
+    }
+  }
+}
+
 pub fn turns_of(obstacles: [Obstacle]) -> List<Turn> {
+  claim are_turns_of(obstacles, result)
+
   var turns = List<Turn>()
   for jump in 0..obstacles.size {
-    for kind in TurnKind.all {
-      if turn_at(obstacles, jump, kind) is some(turn) { turns.push(turn) }
-    }
+    invariant every turn in turns { turn.jump < jump and is_turn_of(obstacles, turn) }
+    invariant every i in 1..turns.size { comes_before(turns[i - 1], turns[i]) }
+    invariant lists_turns_before(jump, obstacles, turns)
+
+    if turn_at(obstacles, jump, :backside) is some(backside) { turns.push(backside) }
+    if turn_at(obstacles, jump, :wrap) is some(wrap) { turns.push(wrap) }
   }
 
   turns
 }
 
 pub fn turn_at(obstacles: [Obstacle], jump: Size, kind: TurnKind) -> Turn? {
+  claim (result is not none) == is_turn(obstacles, jump, kind)
+  claim if result is some(turn) {
+    turn.jump == jump and turn.kind == kind and is_turn_of(obstacles, turn)
+  }
+
   if not is_turn(obstacles, jump, kind) { return none }
   Turn { jump, kind, line: line_of(obstacles[jump]), chosen: chosen_wing(obstacles[jump], kind) }
 }

@@ -43,7 +43,7 @@ proof fn distance_is_between_milestones(dog: Dog, progress: Size) {
   milestone_is_before_the_next(dog, progress / 100)
 }
 
-proof fn distances_keep_order(dog: Dog, earlier: Size, later: Size) {
+pub proof fn distances_keep_order(dog: Dog, earlier: Size, later: Size) {
   require earlier <= later
   claim 0
     <= dog.distance_of(earlier)
