@@ -55,8 +55,6 @@ pub fn flags_of(stops: [Stop], verdicts: [Verdict?], rulings: [Ruling], dog: Dog
         or collisions.has(flag)
         or turns.has(flag)
     }
-  } by {
-    cases flag
   }
 
   legs + signals + obstacles + collisions + turns

@@ -50,6 +50,7 @@ pub proof fn distances_keep_order(dog: Dog, earlier: Size, later: Size) {
     <= dog.distance_of(later)
     <= dog.track.length_before(dog.track.steps.size)
 
+  // The earlier one is short of its next milestone, and the later one is past its last.
   distance_is_between_milestones(dog, earlier)
   if earlier / 100 < later / 100 { milestones_keep_order(dog, earlier / 100 + 1, later / 100) }
 }
