@@ -19,13 +19,17 @@ It's written in Stet, whose pages are experimental, and it has been tried only i
 
 **The dog takes every obstacle once, in numbered order and from its marked side.** This is checked on every run. A pathfinder that isn't proved proposes a line, and it's proved that a line passes the check just when it goes in and out of each of the plan's obstacles once, in order and the right way, and touches no wing or tunnel wall. The line is unbroken, and "touches" means having any point in common. If the proposed line fails, the page names the obstacle and shows no run. The check allows any detour that's clean, so it's only tested that a line is found when obstacles stand apart, and that it never turns back on the way to one that's straight ahead.
 
-**The dog takes the shorter way round a wing.** This is only tested. Wraps and backsides at any heading have to pass the nearer wing, where one is plainly nearer. The search is compared with a slow one that tries every step. And on random courses, the dog's line between obstacles may be no longer than the best one that keeps the same leaps, strides and berth, round outlines that are worked out separately.
+**Unless she chooses a wing, the dog takes the shorter way round.** This is only tested. Wraps and backsides at any heading have to pass the nearer wing, where one is plainly nearer. The search is compared with a slow one that tries every step. And on random courses, the dog's line between obstacles may be no longer than the best one that keeps the same leaps, strides and berth, round outlines that are worked out separately.
+
+**The dog goes round the wing that she chose, or there's no run.** This is checked on every run. It's proved that each turn's wing is the side where the dog's line crosses the jump's, last before a backside or first after a wrap, and that in any run which is shown, that's the wing she chose. The check refuses only a line that crosses on the other side. These are only tested: which jumps are turns and where their lines lie, against a separate survey; that a way by either wing is found when obstacles stand apart; that it goes right round, and is no longer than the best one with the other wing hedged off; and that a choice stays with its jump, and changes nothing while that isn't a turn.
 
 **The obstacles are where the plan puts them.** This is only tested, since the prover can't follow sines. Every outline, at every heading and bend, is compared with one that's worked out separately, and its number is checked to stand on the marked side. The proofs about obstacles all stop at these outlines.
 
 **The dog runs that line at the plan's speed.** It's proved that its place at each moment is that far along the line, to within a centimeter across and down, with each step of the line measured to the nearest centimeter. It counts as in a tunnel just while it's on the line's way through one of the plan's tunnels. Each keyframe is due at the first millisecond by which the dog has made its progress, so they fall due in order, and within the run. That the way through a tunnel begins and ends at its mouths, and that a jump's progress falls at its bar, are only tested.
 
 **A signal counts only when the dog is outside a tunnel and has her in view.** It's proved that a signal counts just when those both hold and she's on time, that the view ends at exactly 120°, and that the reason given for a lost signal is true. Every signal that doesn't count is flagged, and no other keyframe is.
+
+**A turn is flagged just when no fitting signal comes in time.** This is proved for the turns that were found, and finding them is only tested. It's also proved that her earliest fitting signal is the one judged, that its shortfall is right to the centimeter before it's rounded up, and that before each turn with no flag, the dog sees a signal with over 99 cm still to run to the bar or the wing. The stretch that's marked on the timeline is only tested, by trying a signal at every progress.
 
 **Any leg beyond her top speed is flagged,** and no other leg is. This is proved, with no rounding beyond that of the times that the keyframes are due. It's also proved that she never arrives sooner than she could run there, that she's late only if she couldn't have come sooner, and that she's never late in a run with no flags.
 
@@ -40,12 +44,12 @@ The proofs say nothing about a call that panics. They end at the run and its lis
 ## Turns
 
 - A jump's line runs through its bar, without end. The jump is a *backside* if the obstacle before it is at least 1 m beyond that line, and a *wrap* if the one after it is at least 1 m behind. It can be both, and a tunnel is neither. That's measured to the nearest centimeter, from a jump's middle or from the tunnel mouth that the dog leaves or enters.
-- A backside's wing is the side where the dog last crosses the line before the jump, and a wrap's is where it first crosses after. Left and right are the dog's, as it takes the jump. For each turn she chooses "Shorter way", "Left wing" or "Right wing". The dog has to go right round a chosen wing, so dipping over the line there and coming back by the other doesn't do. If the wing is what leaves no clean way, the page names that jump.
-- A choice stays with its jump through every edit, and does nothing while the jump isn't that kind of turn.
+- A backside's wing is the side where the dog last crosses the line before the jump, and a wrap's is where it first crosses after. Left and right are the dog's, as it takes the jump. For each turn she chooses "Shorter way", "Left wing" or "Right wing". The dog has to go right round a chosen wing, so dipping over the line there and coming back by the other doesn't do. If the wing is what leaves no clean way, the page names that jump. The leap leans toward a chosen wing, so a choice can now and then be quicker than "Shorter way".
+- A choice stays with its jump through every edit, and does nothing while the jump isn't that kind of turn. Plans from before there were turns open with "Shorter way" and 2 m.
 - A signal *fits* a wrap if it's "Turn to me" or "Slow down", and a backside if it's "Send out". It also has to count, and to come after the previous obstacle's progress, up to and including the jump's own. The start belongs to jump 1.
 - The dog commits 1 to 4 m, as she sets it, before the bar for a wrap, and before it crosses the line for a backside. That's measured along its path, and exactly that far is in time. Her earliest fitting signal is judged. A turn with none in time has one flag, at the moment that the dog commits, or at the start if it's committed by then.
-- The timeline marks where a turn's signal is in time. After a tunnel, that begins at the exit, since no signal counts inside.
-- **If obstacles are so close that the dog commits before any signal could fit, the flag can't be cleared by a signal.** She has to move them apart, or shorten the distance. The same goes for a wrap at jump 1 whose run-up is cut short.
+- The timeline marks where a turn's signal is in time. After a tunnel, that begins at the exit, since no signal counts inside. It's outlined in red until it has a fitting signal.
+- **If obstacles are so close that the dog commits before any signal could fit, the flag can't be cleared by a signal.** She has to move them apart, or shorten the distance. The same goes for a wrap at jump 1, if its run-up of about 4 m is less than the distance.
 
 ## Decisions and limits
 
@@ -58,12 +62,13 @@ The proofs say nothing about a call that panics. They end at the run and its lis
 - A new side counts only if it goes on to hold for a full second, or until the finish. Otherwise the earlier side carries on through it, with no crossing at either end. The run's first side always counts. This is a rule of thumb, which goes by time alone. So a wrap that takes a second or more still gives two crossings, as a backside can for a dog that runs at about 3 m/s or less, and two real crossings that are under a second apart give none.
 - If she's waiting both in the frame where a crossing is made and in the one before, the sheet says "Stay put and change hands" in place of "Cross". She waits from her arrival at a keyframe until she reaches a next one at the same place, both moments included, and from her arrival at her last. If she stops between those two frames, the sheet says "Cross" with the leg that she ran, and not with the wait that follows.
 - A collision is coming within 70 cm of the dog, or running or standing within 25 cm of an obstacle, which includes being inside a tunnel. The dog is out of her reach in a tunnel. Touches that are within a quarter of a second of each other are one collision.
+- A crossing's label in the ring moves off keyframes and other labels if there's room nearby, and always off the obstacles' numbers.
 - A keyframe after the last obstacle belongs to the finish, so it moves on when an obstacle is added.
 - Tabs share one plan. If a tab has slept through another's save, it shows the newer plan in place of making her change, and says so.
 - Deleting an obstacle deletes the keyframes on the way to it. The page says so, and it can be undone.
 
 ## The code
 
-In site/src, rules/ has the rules and their claims, with no vars or views. Begin with run.stet. The longer proofs are in rules/proofs, and rules/survey.stet is what the outlines are tested against, as rules/slow_search.tests is for the dog's line. state/ has the open plan, the playhead and the gestures, and views/ draws them. words.stet, advice.stet and walk.stet put a run into words.
+In site/src, rules/ has the rules and their claims, with no vars or views. Begin with run.stet. Turns are found in turn.stet, steered by detour.stet, checked in wing.stet and judged in commitment.stet. The longer proofs are in rules/proofs, and rules/survey.stet is what the outlines are tested against, as rules/slow_search.tests is for the dog's line. state/ has the open plan, the playhead and the gestures, and views/ draws them. words.stet, advice.stet and walk.stet put a run into words.
 
 The page uses Stet's look, icons, tabs, menus, dialog, toasts, tooltips, shortcuts, data_table, sortable, zoomable and undo. It leaves out panes, since the ring has a fixed shape and gains nothing from a divider, and uploads, since a plan's file is read on the spot and sent nowhere.
