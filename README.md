@@ -6,7 +6,7 @@ A planner for a dog agility run. It plays the dog and its slower handler on one 
 - **Handling.** Set both speeds, and how far before a turn the dog commits. Scrub to a moment, and click where you want to be then. Drag that keyframe in the ring or on the timeline, and give it a hand signal. Keyframes are tied to the dog's progress, so their timing follows any change to the course.
 - **Walk.** Print a map, with directions in paces, for walking the course.
 
-The page opens on a sample with one mistake in it. Drag D a little to the left on the timeline, and its three flags go. The plan is saved in the browser, and the Plans menu keeps others in files.
+The page opens on a sample with one mistake in it, and one flag: leg D–E is too fast, which makes signals E and F late. Drag D a little to the left on the timeline, and the flag goes. The plan is saved in the browser, and the Plans menu keeps others in files.
 
 It's written in Stet, whose pages are experimental, and it has been tried only in Chromium. These need Node 22.15 or later:
 
@@ -41,11 +41,18 @@ It's written in Stet, whose pages are experimental, and it has been tried only i
 
 The proofs say nothing about a call that panics. They end at the run and its list of flags, so nothing that's drawn or put into words is proved. It's proved that the flags are listed in order of time, and only tested that each comes once. Page tests read back the ring, the timeline, the flags and the sheet against a course that was worked out by hand, and try interrupted drags, two tabs, full storage and a phone's screen.
 
+## While she's behind
+
+- She's *behind* from the start of a leg that's too fast until she next reaches a keyframe on time, or else until the finish. A too-fast leg that she begins late is part of the same stretch.
+- A late signal has no flag of its own. The flag for the leg that put her behind names each one in the stretch, in order: "Late as a result: signal B by 0.20 s, signal C by 0.10 s". A late keyframe with no signal isn't named, and if no signal is late, there's no such line. On the sheet, the flag and its line are in that leg's row.
+- A late signal still doesn't count, and is red in the ring and on the timeline. The counts beside "Flags" and in the sheet's heading are of the flags that are shown.
+- **Open question: should a stretch's other mistakes be hidden too?** The owner asked for one flag for the whole stretch. But any leg beyond her top speed, any collision and any missed turn must always be flagged, and that request didn't name those rules. So they keep their own flags while she's behind, since easing the first leg may cure none of them. A second too-fast leg has no line, as the first names all of the stretch's late signals.
+
 ## Turns
 
 - A jump's line runs through its bar, without end. The jump is a *backside* if the obstacle before it is at least 1 m beyond that line, and a *wrap* if the one after it is at least 1 m behind. It can be both, and a tunnel is neither. That's measured to the nearest centimeter, from a jump's middle or from the tunnel mouth that the dog leaves or enters.
-- A backside's wing is the side where the dog last crosses the line before the jump, and a wrap's is where it first crosses after. Left and right are the dog's, as it takes the jump. For each turn she chooses "Shorter way", "Left wing" or "Right wing". The dog has to go right round a chosen wing, so dipping over the line there and coming back by the other doesn't do. If the wing is what leaves no clean way, the page names that jump. The leap leans toward a chosen wing, so a choice can now and then be quicker than "Shorter way".
-- A choice stays with its jump through every edit, and does nothing while the jump isn't that kind of turn. Plans from before there were turns open with "Shorter way" and 2 m.
+- A backside's wing is the side where the dog last crosses the line before the jump, and a wrap's is where it first crosses after. Left and right are the dog's, as it takes the jump. For each turn she chooses "Dog's choice", "Left wing" or "Right wing". The dog has to go right round a chosen wing, so dipping over the line there and coming back by the other doesn't do. If the wing is what leaves no clean way, the page names that jump. The leap leans toward a chosen wing, so a choice can now and then be quicker than "Dog's choice".
+- A choice stays with its jump through every edit, and does nothing while the jump isn't that kind of turn. Plans from before there were turns open with "Dog's choice" and 2 m.
 - A signal *fits* a wrap if it's "Turn to me" or "Slow down", and a backside if it's "Send out". It also has to count, and to come after the previous obstacle's progress, up to and including the jump's own. The start belongs to jump 1.
 - The dog commits 1 to 4 m, as she sets it, before the bar for a wrap, and before it crosses the line for a backside. That's measured along its path, and exactly that far is in time. Her earliest fitting signal is judged. A turn with none in time has one flag, at the moment that the dog commits, or at the start if it's committed by then.
 - The timeline marks where a turn's signal is in time. After a tunnel, that begins at the exit, since no signal counts inside. It's outlined in red until it has a fitting signal.
