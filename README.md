@@ -19,7 +19,7 @@ It's written in Stet, whose pages are experimental, and it has been tried only i
 
 **The dog takes every obstacle once, in numbered order and from its marked side.** This is checked on every run. A pathfinder that isn't proved proposes a line, and it's proved that a line passes the check just when it goes in and out of each of the plan's obstacles once, in order and the right way, and touches no wing or tunnel wall. The line is unbroken, and "touches" means having any point in common. If the proposed line fails, the page names the obstacle and shows no run. The check allows any detour that's clean, so it's only tested that a line is found when obstacles stand apart, and that it never turns back on the way to one that's straight ahead.
 
-**Unless she chooses a wing, the dog takes the shorter way round.** This is only tested. Wraps and backsides at any heading have to pass the nearer wing, where one is plainly nearer. The search is compared with a slow one that tries every step. And on random courses, the dog's line between obstacles may be no longer than the best one that keeps the same leaps, strides and berth, round outlines that are worked out separately.
+**Unless she chooses a wing, it's the dog's choice.** It takes the way round that's shorter between its strides, which doesn't always make the whole run shorter. This is only tested. Wraps and backsides at any heading have to pass the nearer wing, where one is plainly nearer. The search is compared with a slow one that tries every step. And on random courses, the dog's line between obstacles may be no longer than the best one that keeps the same leaps, strides and berth, round outlines that are worked out separately.
 
 **The dog goes round the wing that she chose, or there's no run.** This is checked on every run. It's proved that each turn's wing is the side where the dog's line crosses the jump's, last before a backside or first after a wrap, and that in any run which is shown, that's the wing she chose. The check refuses only a line that crosses on the other side. These are only tested: which jumps are turns and where their lines lie, against a separate survey; that a way by either wing is found when obstacles stand apart; that it goes right round, and is no longer than the best one with the other wing hedged off; and that a choice stays with its jump, and changes nothing while that isn't a turn.
 
@@ -62,7 +62,7 @@ The proofs say nothing about a call that panics. They end at the run and its lis
 
 - The ring is 36 by 22 m, and holds up to 30 obstacles. A tunnel is 5 m long, and can bend to a half circle.
 - Obstacles that are under a meter apart may be called blocked, though a line could squeeze through, since the pathfinder keeps 30 cm from their sides. No real course is that tight.
-- The dog keeps one speed, and takes the shorter way round a wing unless she chooses one. That's measured from a stride after one obstacle to a stride before the next, by corners that stand 90 cm wide of a wing or tunnel, before the line is rounded into a curve. She runs straight between keyframes. Neither needs time to speed up or to turn, so a leg can pass that she couldn't run from a standstill. Leave a margin.
+- The dog keeps one speed, and the "Dog's choice" of wing is the shorter way round. That's measured from a stride after one obstacle to a stride before the next, by corners that stand 90 cm wide of a wing or tunnel, before the line is rounded into a curve. She runs straight between keyframes. Neither needs time to speed up or to turn, so a leg can pass that she couldn't run from a standstill. Leave a margin.
 - A signal is due when she says that it is, even with the dog already over the jump. It's late only if she can't reach its keyframe by the time that the dog reaches its progress. Lateness carries over until she catches up. Only at a turn does the page judge whether a signal is the right one, and early enough for the dog to act on. That flags the turn, and leaves the signal's own verdict alone.
 - The dog sees 120° to either side of its nose, at any distance. No obstacle hides her, since she's much taller than a tunnel. At the instant that it doubles back, it faces the way that it's running then.
 - The side is taken along the way that the dog is running. So a dog that wraps round a wing can change sides while she stands still, and that's listed as a crossing too. The side holds while the dog is in a tunnel, or while she's within both 11° and 2 m of the line through its nose and tail. A crossing is still named, labeled in the ring and printed where she last got over that line, even if the dog was in a tunnel then.

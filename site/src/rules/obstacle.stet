@@ -34,7 +34,7 @@ pub type Site = Point
     and fence_margin <= it.y <= ring_height - fence_margin
 
 // `heading` is the way that the dog goes through the middle. A jump ignores `bend`. The wings are
-// those that she has chosen for when it's that kind of turn, and none is the shorter way.
+// those that she has chosen for when it's that kind of turn, and none is the dog's choice.
 pub data Obstacle is Json {
   key id: Int,
   kind: Kind,

@@ -133,7 +133,7 @@ test "a choice of wing stays with its jump through every edit, and is saved" {
   expect json.try_decode<Plan>(json.encode(plan)) == plan
 }
 
-test "a plan from before there were turns opens with the shorter way and 2 m" {
+test "a plan from before there were turns opens with the dog's choice and 2 m" {
   saved = `{"name":"Old","dog_speed":550,"handler_speed":350,"obstacles":[`
     + `{"id":0,"kind":"jump","center":{"x":1800,"y":1000},"heading":0,"bend":0}],`
     + `"route":{"keyframes":[{"progress":0,"point":{"x":200,"y":2000}}]}}`

@@ -13,8 +13,7 @@ pub table TurnKind | label: Str {
   wrap             | "Wrap"
 }
 
-// `jump` is an index into the plan's obstacles. If no wing is `chosen`, the dog goes the shorter
-// way.
+// `jump` is an index into the plan's obstacles. If no wing is `chosen`, it's the dog's choice.
 pub data Turn { jump: Size, kind: TurnKind, line: Line, chosen: Side? = none }
 
 pub fn chosen_wing(jump: Obstacle, kind: TurnKind) -> Side? {

@@ -6,10 +6,10 @@ import ../state/document
 import ../state/obstacles
 import ../words
 
-table Choice | label: Str    | wing: Side? {
-  shorter    | "Shorter way" | none
-  left       | "Left wing"   | :left
-  right      | "Right wing"  | :right
+table Choice  | label: Str     | wing: Side? {
+  dogs_choice | "Dog's choice" | none
+  left        | "Left wing"    | :left
+  right       | "Right wing"   | :right
 }
 
 pub view WingChoosers(jump: Size) {

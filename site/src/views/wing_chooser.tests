@@ -1,6 +1,7 @@
 import test_tabs { BrowserTab, css }
 import ../helpers { open_plan, saved }
 import ../rules/fixtures { jumps_plan, pocket_plan, signal, wrap_plan }
+import ../samples
 
 with test_tabs
 
@@ -23,8 +24,8 @@ test "each wing shows the time that the run then takes, and a choice can be undo
   tab = open_plan(plan)
   select(tab, "Jump 1")
   expect tab.texts(css(".wing-chooser legend")) == ["Wrap"]
-  expect tab.texts(css(".for-wrap button span")) == ["Shorter way", "Left wing", "Right wing"]
-  expect tab.texts(css(".for-wrap [aria-pressed=true] span")) == ["Shorter way"]
+  expect tab.texts(css(".for-wrap button span")) == ["Dog's choice", "Left wing", "Right wing"]
+  expect tab.texts(css(".for-wrap [aria-pressed=true] span")) == ["Dog's choice"]
   times: List<Text> = ["3.18 s", "3.18 s", "3.62 s"]
   expect tab.texts(css(".for-wrap small")) == times
 
@@ -34,6 +35,14 @@ test "each wing shows the time that the run then takes, and a choice can be undo
   expect figures(tab) == ["3.62 s", "19.9 m"] and saved(tab).route == plan.route
   tab.click("Undo")
   expect figures(tab) == ["3.18 s", "17.5 m"]
+}
+
+test "the dog's choice isn't always the quickest" {
+  tab = open_plan(samples.all[2])
+  expect tab.count(css(".flag")) == 3
+  select(tab, "Jump 4")
+  expect tab.texts(css(".for-backside button"))
+    == ["Dog's choice 18.71 s", "Left wing 18.71 s", "Right wing 18.56 s"]
 }
 
 test "a jump that's both kinds of turn has a choice for each, and its times allow for the other" {
