@@ -1,4 +1,6 @@
 // What each flag means, in the handler's own terms.
+import fields
+import ./rules/behind { LateSignal }
 import ./rules/commitment { calls_for }
 import ./rules/flags { Flag, is_on }
 import ./rules/pace { leg_line, speed_needed }
@@ -6,7 +8,9 @@ import ./rules/route { Cue, letter }
 import ./rules/run { Run }
 import ./words
 
-pub data Advice { problem: Text, remedy: Text }
+pub data Advice { problem: Text, consequence: Text? = none, remedy: Text }
+
+pub Advice is fields.Fields
 
 pub fn advise(run: Run, flag: Flag) -> Advice {
   match flag {
@@ -15,9 +19,10 @@ pub fn advise(run: Run, flag: Flag) -> Advice {
         some(speed) => "{leg_name(leg)} needs {words.speed(speed)}"
         none => "{leg_name(leg)} has no time at all"
       },
+      consequence: late_as_a_result(run.late_signals(flag)),
       remedy: "That's beyond your top speed. Bring the two closer in the ring, or drag them apart on the timeline.",
     }
-    :lost_signal(keyframe) => advise_on_signal(run, keyframe)
+    :unseen_signal(keyframe) => advise_on_signal(run, keyframe)
     :hits_obstacle(leg, obstacle) => advise_on_obstacle(run, leg, obstacle)
     :hits_dog(_) => Advice {
       problem: "Collision with the dog {words.whereabouts(run.dog, run.time_of(flag))}",
@@ -25,6 +30,13 @@ pub fn advise(run: Run, flag: Flag) -> Advice {
     }
     :missed_turn(turn) => advise_on_turn(run, turn)
   }
+}
+
+fn late_as_a_result(signals: [LateSignal]) -> Text? {
+  if signals.is_empty() { return none }
+  named =
+    signals.map(late => "signal {letter(late.keyframe)} by {words.seconds(late.milliseconds)}")
+  "Late as a result: {named.join(", ")}"
 }
 
 fn advise_on_obstacle(run: Run, leg: Size, obstacle: Size) -> Advice {
@@ -48,11 +60,7 @@ fn advise_on_obstacle(run: Run, leg: Size, obstacle: Size) -> Advice {
 
 fn advise_on_signal(run: Run, keyframe: Size) -> Advice {
   name = "Signal {letter(keyframe)}"
-  match run.verdicts[keyframe] else panic("only a signal can be lost") {
-    :late(time) => Advice {
-      problem: "{name} is {words.seconds(time)} late",
-      remedy: "You can't get there in time. Ease the legs before it.",
-    }
+  match run.verdicts[keyframe] else panic("only a signal can be unseen") {
     :in_tunnel => Advice {
       problem: "{name} comes while the dog is in a tunnel",
       remedy: "Give it before the dog goes in, or once it's out.",
@@ -61,7 +69,7 @@ fn advise_on_signal(run: Run, keyframe: Size) -> Advice {
       problem: "{name} is out of the dog's view",
       remedy: "You're behind it. Get further ahead, or signal sooner.",
     }
-    :counts => panic("a signal that counts isn't flagged")
+    :counts | :late(_) => panic("only a signal that the dog can't see is flagged")
   }
 }
 

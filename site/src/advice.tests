@@ -92,8 +92,7 @@ test "of the samples, only Wraps to solve has turns, and they all keep their lin
   runs = samples.all.map(plan => Run(plan))
   expect runs.map(run => (run.dog.roundings.size, run.dog.length()))
     == [(0, 9409), (0, 5620), (3, 10287)]
-  expect runs[0].flags == [:too_fast(4), :lost_signal(4), :lost_signal(5)]
-    and runs[1].flags.is_empty()
+  expect runs[0].flags == [:too_fast(4)] and runs[1].flags.is_empty()
   expect problems(samples.all[2]) == [
     "The backside at jump 4 has no signal that counts",
     "The backside at jump 7 has no signal that counts",

@@ -10,9 +10,9 @@ test "the page opens on a sample that has both kinds of crossing" {
   expect tab.texts(css(".ring .crossing")) == ["in front", "behind"]
 }
 
-test "the sample's flags all go once she leaves for the crossing sooner" {
+test "the sample's flag goes once she leaves for the crossing sooner" {
   tab = open_tab("/")
-  expect tab.count(css(".flag")) == 3
+  expect tab.count(css(".flag")) == 1
   tab.click("Timing of D")
   tab.type("When", "530")
   expect tab.is_visible(css(".all-clear")) and tab.is_visible("6 of 6")

@@ -1,6 +1,6 @@
 // The route as directions, to follow on foot while walking the course without the dog.
 import fields
-import ./advice { advise }
+import ./advice { Advice, advise }
 import ./rules/flags { Flag }
 import ./rules/geometry { Point }
 import ./rules/obstacle { Obstacle }
@@ -23,7 +23,7 @@ pub data Direction {
   dog: Text,
   signal: Text,
   crossings: List<Text>,
-  warnings: List<Text>,
+  warnings: List<Advice>,
 }
 
 pub Direction is fields.Fields
@@ -42,7 +42,7 @@ pub fn directions(plan: Plan, run: Run) -> List<Direction> {
     crossings: crossings
       .filter(((leg, _)) => leg == i)
       .map(((_, crossing)) => describe(run, crossing)),
-    warnings: flags.filter(((leg, _)) => leg == i).map(((_, flag)) => advise(run, flag).problem),
+    warnings: flags.filter(((leg, _)) => leg == i).map(((_, flag)) => advise(run, flag)),
   })
 }
 
@@ -66,7 +66,7 @@ fn leg_at(run: Run, time: Int) -> Int {
 
 fn leg_of(run: Run, flag: Flag) -> Int {
   match flag {
-    :too_fast(i) | :lost_signal(i) | :hits_obstacle(i, _) => i
+    :too_fast(i) | :unseen_signal(i) | :hits_obstacle(i, _) => i
     :hits_dog(_) | :missed_turn(_) => leg_at(run, run.time_of(flag))
   }
 }

@@ -163,7 +163,7 @@ test "each turn is listed with the wing that the dog takes, and the signal that'
 
 test "a turn's flag is listed with the leg that she's on as the dog commits" {
   plan = with_cues(wrap_plan([]), [(30, :go_on), (60, :go_on), (90, :turn_in)])
-  expect directions(plan, Run(plan)).map(direction => direction.warnings)
+  expect directions(plan, Run(plan)).map(direction => direction.warnings.map(it => it.problem))
     == [[], [], ["Signal D is 1.6 m too late for the wrap at jump 1"], []]
 }
 

@@ -48,7 +48,7 @@
 .paper td { min-width: 0; padding-block: 0.3rem; vertical-align: top }
 .paper td:first-child, .cross-note, .flag-note { font-weight: 700 }
 .paper .cross-note + .cross-note { margin-block-start: 0.4em }
-.flag-note { color: #b3261e }
+.flag-note, .paper .consequence { color: #b3261e }
 .obstacle-name { white-space: nowrap }
 
 @media screen {

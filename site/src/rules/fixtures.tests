@@ -106,8 +106,10 @@ pub fn with_cues(take plan: Plan, cues: [(Int, Cue)]) -> Plan {
 pub fn behind_plan(keyframes: [Keyframe]) -> Plan {
   var plan = jumps_plan(
     [(800, 1000, 0), (1400, 1000, 0), (2000, 1000, 0), (2600, 1000, 0)],
-    [stand(0, 1000, 1300), signal(100, 1400, 1300), signal(200, 1840, 1300), signal(300, 2100, 1300)]
-      + keyframes,
+    [
+      stand(0, 1000, 1300), signal(100, 1400, 1300), signal(200, 1840, 1300),
+      signal(300, 2100, 1300),
+    ] + keyframes,
   )
   plan.dog_speed = 500
   plan.handler_speed = 400

@@ -12,10 +12,10 @@ const half_shoulders = 25
 
 // A leg is known by the index of the keyframe that it ends at. A route of just one keyframe has a
 // leg 0, on which she stands there for the whole run. A turn is known by its place among the
-// dog's roundings.
+// dog's roundings. A late signal has no flag, since it's named by the leg that put her behind.
 pub type Flag =
   | too_fast(leg: Size)
-  | lost_signal(keyframe: Size)
+  | unseen_signal(keyframe: Size)
   | hits_obstacle(leg: Size, obstacle: Size)
   | hits_dog(time: Int)
   | missed_turn(turn: Size)
@@ -30,8 +30,7 @@ pub spec fn is_deserved(
 ) -> Bool {
   match flag {
     :too_fast(leg) => leg < stops.size and stops[leg].is_too_fast
-    :lost_signal(i) =>
-      i < verdicts.size and verdicts[i] is some(:late(_) | :in_tunnel | :out_of_view)
+    :unseen_signal(i) => i < verdicts.size and verdicts[i] is some(:in_tunnel | :out_of_view)
     :hits_obstacle(leg, obstacle) => hits(stops, dog.track.shapes, leg, obstacle)
     :hits_dog(time) => 0 <= time <= dog.duration() and begins_at(dog, stops, time)
     :missed_turn(i) => i < rulings.size and rulings[i].timing is :too_late(_, _) | :no_signal
@@ -45,7 +44,7 @@ pub fn flags_of(stops: [Stop], verdicts: [Verdict?], rulings: [Ruling], dog: Dog
 
   claim if not result.any(flag => flag is :hits_dog(_)) { never_collide(dog, stops) }
 
-  (legs, signals, turns) = (fast_legs(stops), lost_signals(verdicts), missed_turns(rulings))
+  (legs, signals, turns) = (fast_legs(stops), unseen_signals(verdicts), missed_turns(rulings))
   (obstacles, collisions) = (blocked_legs(stops, dog.track.shapes), dog_collisions(stops, dog))
   prove every flag: Flag {
     if is_deserved(flag, stops, verdicts, rulings, dog) {
@@ -93,18 +92,20 @@ fn fast_legs(stops: [Stop]) -> List<Flag> {
 
 pub fn is_lost(verdict: Verdict?) -> Bool { verdict is not none and verdict != :counts }
 
-fn lost_signals(verdicts: [Verdict?]) -> List<Flag> {
+fn is_unseen(verdict: Verdict?) -> Bool { verdict is some(:in_tunnel | :out_of_view) }
+
+fn unseen_signals(verdicts: [Verdict?]) -> List<Flag> {
   claim every i, verdict in verdicts {
-    if is_lost(verdict) { result.has(:lost_signal(i)) }
+    if is_unseen(verdict) { result.has(:unseen_signal(i)) }
   }
 
   claim every flag in result {
-    flag is :lost_signal(i) and i < verdicts.size and is_lost(verdicts[i])
+    flag is :unseen_signal(i) and i < verdicts.size and is_unseen(verdicts[i])
   }
 
   var flags = List<Flag>()
   for i, verdict in verdicts {
-    if is_lost(verdict) { flags.push(:lost_signal(i)) }
+    if is_unseen(verdict) { flags.push(:unseen_signal(i)) }
   }
 
   flags

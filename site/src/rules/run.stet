@@ -1,4 +1,5 @@
 // A plan, played out. The page shows nothing about a run that doesn't come from here.
+import ./behind { LateSignal, late_signals_of }
 import ./collisions { never_collide }
 import ./commitment { Ruling, is_ruling_on, is_signaled_in_time, rule_on }
 import ./dog { Dog }
@@ -69,7 +70,7 @@ pub fn Run.new(plan: Plan) -> Run {
 
   // Every bad leg and signal is flagged, and no good one is.
   claim if succeeds { flags_fast_legs(plan, result) }
-  claim if succeeds { flags_lost_signals(plan, result) }
+  claim if succeeds { flags_unseen_signals(plan, result) }
 
   // A turn is flagged just when no fitting signal comes in time, and she's told the truth about it.
   claim if succeeds {
@@ -151,13 +152,15 @@ spec fn flags_fast_legs(plan: Plan, run: Run) -> Bool {
   }
 }
 
-// A keyframe is flagged just when it has a signal that can't reach the dog.
-spec fn flags_lost_signals(plan: Plan, run: Run) -> Bool {
+// A keyframe is flagged just when she's there on time with a signal that can't reach the dog.
+spec fn flags_unseen_signals(plan: Plan, run: Run) -> Bool {
   opaque
 
   run.stops.size == plan.route.keyframes.size and every i, keyframe in plan.route.keyframes {
-    run.flags.has(:lost_signal(i))
-      == (keyframe.signal is not none and not signals.reaches_dog(run.stops[i], run.dog))
+    run.flags.has(:unseen_signal(i))
+      == (keyframe.signal is not none
+        and run.stops[i].arrives <= run.stops[i].due
+        and not signals.reaches_dog(run.stops[i], run.dog))
   }
 }
 
@@ -247,7 +250,7 @@ pub fn Run.is_on_the_spot(self, crossing: Crossing) -> Bool {
 // The moment at which a flag is best seen.
 pub fn Run.time_of(self, flag: Flag) -> Int {
   match flag {
-    :too_fast(i) | :lost_signal(i) | :hits_obstacle(i, _) => @stops[i].due
+    :too_fast(i) | :unseen_signal(i) | :hits_obstacle(i, _) => @stops[i].due
     :hits_dog(time) => time
     :missed_turn(i) => @rulings[i].time(@dog)
   }
@@ -258,6 +261,11 @@ pub fn Run.flags_in_order(self) -> List<Flag> {
   claim every i in 1..result.size { @time_of(result[i - 1]) <= @time_of(result[i]) }
 
   @flags.sorted_by(flag => @time_of(flag))
+}
+
+// The late signals that a flag names.
+pub fn Run.late_signals(self, flag: Flag) -> List<LateSignal> {
+  if flag is :too_fast(leg) { late_signals_of(leg, @stops, @verdicts) } else { [] }
 }
 
 pub fn Run.handler_distance(self) -> Int {

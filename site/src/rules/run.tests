@@ -13,18 +13,19 @@ test "running beside the dog with a lead-out raises no flag" {
 test "a leg that's too fast makes a later signal late" {
   run = Run(straight_plan([stand(0, 300, 1300), stand(100, 900, 1300), signal(150, 1000, 1300)]))
   expect run.verdicts == [none, none, :late(450)]
-  expect run.flags_in_order() == [:too_fast(1), :lost_signal(2)]
+  expect run.flags_in_order() == [:too_fast(1)]
+  expect run.late_signals(:too_fast(1)) == [LateSignal { keyframe: 2, milliseconds: 450 }]
 }
 
 test "flags are put in the order that they happen, whatever their kinds" {
   run = Run(straight_plan([stand(0, 300, 1000), signal(150, 300, 1000), stand(160, 300, 1300)]))
-  expect run.flags_in_order() == [:hits_dog(262), :lost_signal(1), :too_fast(2)]
+  expect run.flags_in_order() == [:hits_dog(262), :unseen_signal(1), :too_fast(2)]
 }
 
 test "signals are lost behind the dog and during the tunnel" {
   run = Run(straight_plan([stand(0, 200, 1200), signal(150, 200, 1200), signal(220, 200, 1200)]))
   expect run.verdicts == [none, :out_of_view, :in_tunnel]
-  expect run.flags == [:lost_signal(1), :lost_signal(2)]
+  expect run.flags == [:unseen_signal(1), :unseen_signal(2)]
 }
 
 test "standing on the dog's line is one collision" {
@@ -143,8 +144,11 @@ test "any route's spells, crossings and flags agree with each other" (
     expect spells[i].side != crossing.side and spells[i + 1].side == crossing.side
   }
 
+  named = run.flags.flat_map(flag => run.late_signals(flag))
   for i, stop in run.stops {
     expect run.flags.has(:too_fast(i)) == stop.is_too_fast
-    expect run.flags.has(:lost_signal(i)) == is_lost(run.verdicts[i])
+    expect run.flags.has(:unseen_signal(i)) == (is_lost(run.verdicts[i]) and stop.late_by() == 0)
+    expect named.filter(late => late.keyframe == i).map(late => late.milliseconds)
+      == (if is_lost(run.verdicts[i]) and stop.late_by() > 0 { [stop.late_by()] } else { [] })
   }
 }

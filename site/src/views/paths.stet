@@ -40,7 +40,7 @@ view FlaggedLegs(run: Run) {
     match flag {
       :too_fast(leg) | :hits_obstacle(leg, _) => <FlaggedLeg line={leg_line(run.stops, leg)}/>
       :hits_dog(time) => <Collision point={run.at(time).handler}/>
-      :lost_signal(_) | :missed_turn(_) => {}
+      :unseen_signal(_) | :missed_turn(_) => {}
     }
   }
 }

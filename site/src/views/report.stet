@@ -78,7 +78,7 @@ pub view Figures(run: Run) {
 pub view Flags(run: Run) {
   fn show(flag: Flag) {
     match flag {
-      :too_fast(index) | :lost_signal(index) | :hits_obstacle(index, _) => keyframes.select(index)
+      :too_fast(index) | :unseen_signal(index) | :hits_obstacle(index, _) => keyframes.select(index)
       :hits_dog(_) | :missed_turn(_) => playback.seek(run.time_of(flag))
     }
   }
@@ -98,6 +98,7 @@ pub view Flags(run: Run) {
       <button class="plain flag" on.click={show(flag)}>
         <Icon name={icons.flag}/>
         <strong>{advice.problem}</strong>
+        if advice.consequence is some(line) { <span class="consequence">{line}</span> }
         <small>{advice.remedy}</small>
       </button>
     }

@@ -11,11 +11,11 @@ test "each kind of flag is listed in the order that it happens, and leads to its
   ])
   expect tab.texts(css(".flag strong")) == [
     "Leg A–B needs 7.5 m/s",
-    "Signal B is 0.70 s late",
     "Signal C comes while the dog is in a tunnel",
     "Signal D is out of the dog's view",
     "Leg C–D runs into tunnel 2",
   ]
+  expect tab.texts(css(".flag .consequence")) == ["Late as a result: signal B by 0.70 s"]
   expect tab.texts(css(".figures dd")) == ["4.60 s", "23.0 m", "13.2 m", "1 of 4"]
   tab.click(css(".flag", showing: "Signal C"))
   expect tab.texts(css(".clock")) == ["2.60 s"]
@@ -41,7 +41,8 @@ test "standing on an obstacle is listed, marked in the ring and printed" {
 test "a faster handler or a slower dog clears the flags, and the speeds are saved" {
   tab = open_straight([stand(0, 300, 1300), signal(100, 900, 1300)])
   tab.type("Your top speed", "740")
-  expect tab.texts(css(".flag strong")) == ["Leg A–B needs 7.5 m/s", "Signal B is 0.02 s late"]
+  expect tab.texts(css(".flag strong")) == ["Leg A–B needs 7.5 m/s"]
+  expect tab.texts(css(".flag .consequence")) == ["Late as a result: signal B by 0.02 s"]
   tab.type("Your top speed", "750")
   expect tab.is_visible(css(".all-clear"))
   tab.click("Undo")

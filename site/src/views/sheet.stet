@@ -89,7 +89,8 @@ view Directions(directions: List<Direction>) {
             <p class="cross-note"><Prose text={crossing}/></p>
           }
           for i, warning in direction.warnings key i {
-            <p class="flag-note"><Icon name={icons.flag}/>" "<Prose text={warning}/></p>
+            <p class="flag-note"><Icon name={icons.flag}/>" "<Prose text={warning.problem}/></p>
+            if warning.consequence is some(line) { <p class="consequence">{line}</p> }
           }
         }
       </div>
