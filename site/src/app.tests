@@ -89,6 +89,7 @@ test "the help explains the rules" {
   tab = open_tab("/")
   tab.click("Help")
   expect tab.has_text(css(".help"), "within 120° of its nose")
+  expect tab.has_text(css(".help"), "That leg's flag names the signals that are late as a result")
   expect tab.has_text(css(".help"), "a new side counts only if it holds for a full second")
   expect tab.has_text(css(".help"), "a backside if the dog comes from at least 1.0 m beyond")
   expect tab.has_text(css(".help"), "before the dog commits")

@@ -17,7 +17,7 @@ pub view Help(on.close) {
         </p>
         <p>
           <b>"You"</b>
-          " run straight from keyframe to keyframe, and never above your top speed. If a leg asks for more, you're late until you catch up, and a dashed circle shows where you meant to be."
+          " run straight from keyframe to keyframe, and never above your top speed. If a leg asks for more, you're behind until you next reach a keyframe on time, and a dashed circle shows where you meant to be. That leg's flag names the signals that are late as a result, and they have no flags of their own. Another leg that's too fast, a collision or a missed turn still has one."
         </p>
         <p>
           <b>"A signal"</b>
