@@ -34,7 +34,7 @@
 .flag { background: color-mix(in srgb, var(--flag) 9%, var(--card)) }
 .flag:hover { background: color-mix(in srgb, var(--flag) 16%, var(--card)) }
 .flag svg { color: var(--flag) }
-.flag .consequence { grid-column: 2 }
+.flag .consequence { grid-column: 2; margin-top: 0.2rem }
 .flag small { grid-column: 2; color: var(--muted-foreground) }
 .all-clear { background: color-mix(in srgb, var(--primary) 14%, var(--card)) }
 

@@ -98,8 +98,8 @@ pub view Flags(run: Run) {
       <button class="plain flag" on.click={show(flag)}>
         <Icon name={icons.flag}/>
         <strong>{advice.problem}</strong>
-        if advice.consequence is some(line) { <span class="consequence">{line}</span> }
         <small>{advice.remedy}</small>
+        if advice.consequence is some(line) { <span class="consequence">{line}</span> }
       </button>
     }
   </section>
