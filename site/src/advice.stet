@@ -19,7 +19,7 @@ pub fn advise(run: Run, flag: Flag) -> Advice {
         some(speed) => "{leg_name(leg)} needs {words.speed(speed)}"
         none => "{leg_name(leg)} has no time at all"
       },
-      consequence: late_as_a_result(run.late_signals(flag)),
+      consequence: late_as_a_result(run.late_signals(leg)),
       remedy: "That's beyond your top speed. Bring the two closer in the ring, or drag them apart on the timeline.",
     }
     :unseen_signal(keyframe) => advise_on_signal(run, keyframe)

@@ -9,6 +9,7 @@ pub data Mark { point: Point, due: Int }
 // `is_too_fast` is about the leg that ends here.
 pub data Stop { point: Point, due: Int, arrives: Int, is_too_fast: Bool = false }
 
+pub fn Stop.is_late(self) -> Bool { @arrives > @due }
 pub fn Stop.late_by(self) -> Int { @arrives - @due }
 
 // Distance is at most speed times time. Both sides are squared, so that nothing is rounded.
@@ -101,6 +102,20 @@ pub proof fn easy_legs_keep_her_on_time(stops: [Stop], top_speed: Speed) {
       top_speed,
     )
   }
+}
+
+// If she begins a leg on time and ends it late, it's too fast.
+pub proof fn falls_behind_on_a_fast_leg(from: Stop, to: Stop, top_speed: Speed) {
+  require is_paced(from, to, top_speed)
+  claim if from.arrives == from.due and to.arrives > to.due { to.is_too_fast }
+
+  more_time_is_no_harder(
+    from.point,
+    to.point,
+    to.due - from.due,
+    to.arrives - from.arrives - 1,
+    top_speed,
+  )
 }
 
 proof fn more_time_is_no_harder(from: Point, to: Point, time: Int, more: Int, speed: Speed) {

@@ -1,5 +1,5 @@
 // A plan, played out. The page shows nothing about a run that doesn't come from here.
-import ./behind { LateSignal, late_signals_of }
+import ./behind { LateSignal, are_late_signals_of, late_signals_of, puts_her_behind }
 import ./collisions { never_collide }
 import ./commitment { Ruling, is_ruling_on, is_signaled_in_time, rule_on }
 import ./dog { Dog }
@@ -28,6 +28,7 @@ pub type Run {
 }
   // She's on her first keyframe when the dog is released.
   claim @stops.size > 0 and @stops[0].arrives == 0
+  claim @verdicts.size == @stops.size
   // There's a frame every 20 ms and at the finish, and each shows where they both are then.
   claim 20 * (@frames.size - 2) < @dog.duration() <= 20 * (@frames.size - 1)
   claim every i, frame in @frames { shows(frame, @dog, @stops, min(20 * i, @dog.duration())) }
@@ -72,6 +73,9 @@ pub fn Run.new(plan: Plan) -> Run {
   claim if succeeds { flags_fast_legs(plan, result) }
   claim if succeeds { flags_unseen_signals(plan, result) }
 
+  // No late signal goes unmentioned, or is mentioned twice.
+  claim if succeeds { names_late_signals(plan, result) }
+
   // A turn is flagged just when no fitting signal comes in time, and she's told the truth about it.
   claim if succeeds {
     are_rulings_of(plan, result.dog, result.stops, result.rulings)
@@ -109,6 +113,7 @@ pub fn Run.new(plan: Plan) -> Run {
   }
 
   proof no_flags_is_safe(plan, run)
+  proof no_late_signal_is_lost(plan, run)
   run
 }
 
@@ -162,6 +167,28 @@ spec fn flags_unseen_signals(plan: Plan, run: Run) -> Bool {
         and run.stops[i].arrives <= run.stops[i].due
         and not signals.reaches_dog(run.stops[i], run.dog))
   }
+}
+
+// Each signal that she's late for is named by one flag and no other, with how late she really is.
+spec fn names_late_signals(plan: Plan, run: Run) -> Bool {
+  opaque
+
+  run.stops.size == plan.route.keyframes.size and every i, stop in run.stops {
+    if plan.route.keyframes[i].signal is not none and stop.arrives > stop.due {
+      any leg in 0..run.stops.size { names_alone(run, leg, i) }
+    }
+  }
+}
+
+spec fn names_alone(run: Run, leg: Size, keyframe: Int) -> Bool {
+  stop = run.stops[keyframe]
+  run.flags.has(:too_fast(leg))
+    and (any late in run.late_signals(leg) {
+      late.keyframe == keyframe and late.milliseconds == stop.arrives - stop.due
+    })
+    and every other in 0..run.stops.size {
+      other == leg or every late in run.late_signals(other) { late.keyframe != keyframe }
+    }
 }
 
 spec fn flags_missed_turns(plan: Plan, run: Run) -> Bool {
@@ -263,9 +290,13 @@ pub fn Run.flags_in_order(self) -> List<Flag> {
   @flags.sorted_by(flag => @time_of(flag))
 }
 
-// The late signals that a flag names.
-pub fn Run.late_signals(self, flag: Flag) -> List<LateSignal> {
-  if flag is :too_fast(leg) { late_signals_of(leg, @stops, @verdicts) } else { [] }
+// The late signals that a leg's flag names.
+pub fn Run.late_signals(self, leg: Size) -> List<LateSignal> {
+  require leg < @stops.size
+  claim are_late_signals_of(leg, @stops, @verdicts, result)
+  claim never panics
+
+  late_signals_of(leg, @stops, @verdicts)
 }
 
 pub fn Run.handler_distance(self) -> Int {

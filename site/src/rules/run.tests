@@ -14,7 +14,7 @@ test "a leg that's too fast makes a later signal late" {
   run = Run(straight_plan([stand(0, 300, 1300), stand(100, 900, 1300), signal(150, 1000, 1300)]))
   expect run.verdicts == [none, none, :late(450)]
   expect run.flags_in_order() == [:too_fast(1)]
-  expect run.late_signals(:too_fast(1)) == [LateSignal { keyframe: 2, milliseconds: 450 }]
+  expect run.late_signals(1) == [LateSignal { keyframe: 2, milliseconds: 450 }]
 }
 
 test "flags are put in the order that they happen, whatever their kinds" {
@@ -144,7 +144,8 @@ test "any route's spells, crossings and flags agree with each other" (
     expect spells[i].side != crossing.side and spells[i + 1].side == crossing.side
   }
 
-  named = run.flags.flat_map(flag => run.late_signals(flag))
+  named =
+    run.flags.flat_map(flag => if flag is :too_fast(leg) { run.late_signals(leg) } else { [] })
   for i, stop in run.stops {
     expect run.flags.has(:too_fast(i)) == stop.is_too_fast
     expect run.flags.has(:unseen_signal(i)) == (is_lost(run.verdicts[i]) and stop.late_by() == 0)
