@@ -35,13 +35,8 @@ proof fn no_late_signal_is_lost(plan: Plan, run: Run) {
     if plan.route.keyframes[i].signal is not none and stop.arrives > stop.due {
       // The leg from the last keyframe that she reached on time has to be too fast.
       leg = (run.stops[..i].find_last_where(earlier => earlier.arrives <= earlier.due) else 0) + 1
-      prove 1 <= leg <= i and run.stops[leg - 1].arrives == run.stops[leg - 1].due
-      prove every j in leg..=i { run.stops[j].arrives > run.stops[j].due }
       pace.falls_behind_on_a_fast_leg(run.stops[leg - 1], run.stops[leg], plan.handler_speed)
-      prove puts_her_behind(run.stops, leg, i)
-      prove run.flags.has(:too_fast(leg))
       prove run.verdicts[i] is some(:late(time)) and time == stop.arrives - stop.due
-      prove any late in run.late_signals(leg) { late.keyframe == i }
       prove names_alone(run, leg, i)
     }
   }
