@@ -27,7 +27,9 @@ It's written in Stet, whose pages are experimental, and it has been tried only i
 
 **The dog runs that line at the plan's speed.** It's proved that its place at each moment is that far along the line, to within a centimeter across and down, with each step of the line measured to the nearest centimeter. It counts as in a tunnel just while it's on the line's way through one of the plan's tunnels. Each keyframe is due at the first millisecond by which the dog has made its progress, so they fall due in order, and within the run. That the way through a tunnel begins and ends at its mouths, and that a jump's progress falls at its bar, are only tested.
 
-**A signal counts only when the dog is outside a tunnel and has her in view.** It's proved that a signal counts just when those both hold and she's on time, that the view ends at exactly 120°, and that the reason given for a lost signal is true. Every signal that doesn't count is flagged, and no other keyframe is.
+**A signal counts only when the dog is outside a tunnel and has her in view.** It's proved that a signal counts just when those both hold and she's on time, that the view ends at exactly 120°, and that the reason given for a lost signal is true. A keyframe is flagged just when she's there on time with a signal that doesn't count.
+
+**Every late signal is named once, with how late it is.** It's proved that each is put down to exactly one leg, which is flagged and is the one that put her behind, with the right figure to the millisecond. A leg names nothing else, and its signals are in order. That the page and the sheet put this into words, and that their counts are of the flags that they show, are only tested.
 
 **A turn is flagged just when no fitting signal comes in time.** This is proved for the turns that were found, and finding them is only tested. It's also proved that her earliest fitting signal is the one judged, that its shortfall is right to the centimeter before it's rounded up, and that before each turn with no flag, the dog sees a signal with over 99 cm still to run to the bar or the wing. The stretch that's marked on the timeline is only tested, by trying a signal at every progress.
 
@@ -39,7 +41,7 @@ It's written in Stet, whose pages are experimental, and it has been tried only i
 
 **A plan stays sound.** It's proved that no edit leaves the keyframes out of order, without a start or past the finish, or gives an obstacle two numbers. That keyframes follow their obstacles, or the finish, as others are added, deleted and renumbered, and that a damaged file is refused, are only tested.
 
-The proofs say nothing about a call that panics. They end at the run and its list of flags, so nothing that's drawn or put into words is proved. It's proved that the flags are listed in order of time, and only tested that each comes once. Page tests read back the ring, the timeline, the flags and the sheet against a course that was worked out by hand, and try interrupted drags, two tabs, full storage and a phone's screen.
+The proofs say nothing about a call that panics. They end at the run, its list of flags and each leg's late signals, so nothing that's drawn or put into words is proved. It's proved that the flags are listed in order of time, and only tested that each comes once. Page tests read back the ring, the timeline, the flags and the sheet against a course that was worked out by hand, and try interrupted drags, two tabs, full storage and a phone's screen.
 
 ## While she's behind
 
@@ -76,6 +78,6 @@ The proofs say nothing about a call that panics. They end at the run and its lis
 
 ## The code
 
-In site/src, rules/ has the rules and their claims, with no vars or views. Begin with run.stet. Turns are found in turn.stet, steered by detour.stet, checked in wing.stet and judged in commitment.stet. The longer proofs are in rules/proofs, and rules/survey.stet is what the outlines are tested against, as rules/slow_search.tests is for the dog's line. state/ has the open plan, the playhead and the gestures, and views/ draws them. words.stet, advice.stet and walk.stet put a run into words.
+In site/src, rules/ has the rules and their claims, with no vars or views. Begin with run.stet. Turns are found in turn.stet, steered by detour.stet, checked in wing.stet and judged in commitment.stet. behind.stet finds each leg's late signals. The longer proofs are in rules/proofs, and rules/survey.stet is what the outlines are tested against, as rules/slow_search.tests is for the dog's line. state/ has the open plan, the playhead and the gestures, and views/ draws them. words.stet, advice.stet and walk.stet put a run into words.
 
 The page uses Stet's look, icons, tabs, menus, dialog, toasts, tooltips, shortcuts, data_table, sortable, zoomable and undo. It leaves out panes, since the ring has a fixed shape and gains nothing from a divider, and uploads, since a plan's file is read on the spot and sent nowhere.
