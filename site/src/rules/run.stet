@@ -1,5 +1,5 @@
 // A plan, played out. The page shows nothing about a run that doesn't come from here.
-import ./behind { LateSignal, are_late_signals_of, late_signals_of, puts_her_behind }
+import ./behind { LateSignal, are_late_signals_of, late_signals_of }
 import ./collisions { never_collide }
 import ./commitment { Ruling, is_ruling_on, is_signaled_in_time, rule_on }
 import ./dog { Dog }
