@@ -17,31 +17,58 @@ It's written in Stet, whose pages are experimental, and it has been tried only i
 
 ## The rules, and how they're kept
 
-**The dog takes every obstacle once, in numbered order and from its marked side.** This is checked on every run. A pathfinder that isn't proved proposes a line, and it's proved that a line passes the check just when it goes in and out of each of the plan's obstacles once, in order and the right way, and touches no wing or tunnel wall. The line is unbroken, and "touches" means having any point in common. If the proposed line fails, the page names the obstacle and shows no run. The check allows any detour that's clean, so it's only tested that a line is found when obstacles stand apart, and that it never turns back on the way to one that's straight ahead.
+*Proved* means for every plan, and *tested* means for the plans that the tests try. The sections after this one define the terms. Three gaps apply to all of the rules:
 
-**Unless she chooses a wing, it's the dog's choice.** It takes the way round that's shorter between its strides, which doesn't always make the whole run shorter. This is only tested. Wraps and backsides at any heading have to pass the nearer wing, where one is plainly nearer. The search is compared with a slow one that tries every step. And on random courses, the dog's line between obstacles may be no longer than the best one that keeps the same leaps, strides and berth, round outlines that are worked out separately.
+- **Nothing that's drawn, worded or printed is proved.** The proofs end at the worked-out run, with its flags and late signals. Page tests read back the ring, the timeline, the flags and the sheet against a course that was worked out by hand. They also try interrupted drags, two tabs, full storage and a phone's screen.
+- **It isn't proved that a plan gets a run.** The proofs say nothing if the code panics, and the search for the dog's line may miss one that exists. It's tested that a line is found, by either wing, when the obstacles' middles are at least 5 m apart.
+- **The obstacles' outlines are only tested,** since the prover can't follow sines. At every heading and bend, each is compared with one that's worked out separately, and its number has to stand on the marked side. The proofs take these outlines as given.
 
-**The dog goes round the wing that she chose, or there's no run.** This is checked on every run. It's proved that each turn's wing is the side where the dog's line crosses the jump's, last before a backside or first after a wrap, and that in any run which is shown, that's the wing she chose. The check refuses only a line that crosses on the other side. These are only tested: which jumps are turns and where their lines lie, against a separate survey; that a way by either wing is found when obstacles stand apart; that it goes right round, and is no longer than the best one with the other wing hedged off; and that a choice stays with its jump, and changes nothing while that isn't a turn.
+[REVIEWS.md](REVIEWS.md) has the bugs that a review found.
 
-**The obstacles are where the plan puts them.** This is only tested, since the prover can't follow sines. Every outline, at every heading and bend, is compared with one that's worked out separately, and its number is checked to stand on the marked side. The proofs about obstacles all stop at these outlines.
+**The dog takes every obstacle once, in numbered order and from its marked side.** This is checked on every run. If the line that was found fails the check, the page names the obstacle and shows no run.
+- Proved: a line passes just when it's unbroken, goes in and out of each obstacle once, in order and the right way, and touches no wing or tunnel wall.
+- Only tested: the dog never turns back on the way to an obstacle that's straight ahead. The check allows any detour that's clean.
 
-**The dog runs that line at the plan's speed.** It's proved that its place at each moment is that far along the line, to within a centimeter across and down, with each step of the line measured to the nearest centimeter. It counts as in a tunnel just while it's on the line's way through one of the plan's tunnels. Each keyframe is due at the first millisecond by which the dog has made its progress, so they fall due in order, and within the run. That the way through a tunnel begins and ends at its mouths, and that a jump's progress falls at its bar, are only tested.
+**The dog goes round the wing that she chose, or there's no run.** This is checked on every run.
+- Proved: the wing that's reported for a turn is the one that the dog's line goes round, and it's the one that she chose. The check refuses only a line that goes round the other.
+- Only tested: which jumps are turns, and where their lines lie. The dog goes right round the wing, with no needless detour. A choice stays with its jump, and does nothing while that isn't a turn.
 
-**A signal counts only when the dog is outside a tunnel and has her in view.** It's proved that a signal counts just when those both hold and she's on time, that the view ends at exactly 120°, and that the reason given for a lost signal is true. A keyframe is flagged just when she's there on time with a signal that doesn't count.
+**Unless she chooses a wing, it's the dog's choice.** It takes the shorter way from one obstacle to the next, which doesn't always make the whole run shorter.
+- Only tested: it passes the nearer wing, where one is plainly nearer. Its way is no longer than a slow search finds, with the same leaps and the same room round obstacles.
 
-**Every late signal is named once, with how late it is.** It's proved that each is put down to exactly one leg, which is flagged and is the one that put her behind, with the right figure to the millisecond. A leg names nothing else, and its signals are in order. That the page and the sheet put this into words, and that their counts are of the flags that they show, are only tested.
+**The dog runs its line at the plan's speed.**
+- Proved: at each moment it's that far along the line, to within a centimeter across and down. It counts as in a tunnel just while it's on the line's way through one. Each keyframe is due at the first millisecond when the dog has made that progress, so they fall due in order, and within the run.
+- Only tested: the way through a tunnel begins and ends at its mouths, and a jump's progress falls at its bar.
 
-**A turn is flagged just when no fitting signal comes in time.** This is proved for the turns that were found, and finding them is only tested. It's also proved that her earliest fitting signal is the one judged, that its shortfall is right to the centimeter before it's rounded up, and that before each turn with no flag, the dog sees a signal with over 99 cm still to run to the bar or the wing. The stretch that's marked on the timeline is only tested, by trying a signal at every progress.
+**A signal counts only when the dog is outside a tunnel and has her in view.**
+- Proved: it counts just when both of those hold and she's on time. The view ends at exactly 120°, and the reason that a signal is lost is true. A signal has its own flag just when she's on time and it doesn't count.
 
-**Any leg beyond her top speed is flagged,** and no other leg is. This is proved, with no rounding beyond that of the times that the keyframes are due. It's also proved that she never arrives sooner than she could run there, that she's late only if she couldn't have come sooner, and that she's never late in a run with no flags.
+**Every late signal is named once, with how late it is.**
+- Proved: each is put down to exactly one leg, which is flagged and is the one that put her behind. The figure is right to the millisecond. A leg names nothing else, and its signals are in order.
+- Only tested: the counts on the page and the sheet are of the flags that they show.
 
-**Each change of side is a crossing in front or behind.** A run has a frame every 20 ms, and one at the finish. It's proved that each frame has the two where they are at that moment, and that its side is the last one that was clear and that counts, as defined below. It's also proved that no side lasts under a second, unless it's the run's first or last, that every change from one frame to the next is listed once and nothing else is, and that it's "in front" just when she's ahead of the dog in the frame where she gets over its line. Joining the frames into the timeline's bands of color is only tested. So is that the sheet lists each crossing once, and never says "Cross" while she's waiting.
+**A turn is flagged just when no fitting signal comes in time.**
+- Proved, for the turns that were found: that rule, and that her earliest fitting signal is the one judged. Its shortfall is right to the centimeter, before it's rounded up.
+- Only tested: the stretch that's marked on the timeline.
 
-**Collisions are flagged.** It's proved that a collision with the dog is flagged at the millisecond when it begins, and at no other, so a run with no such flag has none at any moment that she can scrub to. It's proved that a leg is flagged for an obstacle just when some place on it is within 25 cm of the lines of that obstacle's outline, and likewise her place if she has only one keyframe. That those lines leave no room to stand inside a tunnel is only tested.
+**Any leg beyond her top speed is flagged, and no other is flagged as too fast.**
+- Proved: that rule, with no rounding beyond the millisecond at which each keyframe is due. She never arrives sooner than she could run there, and is late only if she couldn't have come sooner. In a run with no flags, she's never late.
 
-**A plan stays sound.** It's proved that no edit leaves the keyframes out of order, without a start or past the finish, or gives an obstacle two numbers. That keyframes follow their obstacles, or the finish, as others are added, deleted and renumbered, and that a damaged file is refused, are only tested.
+**Each change of side is a crossing in front or behind.** The side is judged in *frames*, one every 20 ms and one at the finish.
+- Proved: each frame has the two where they are then, and its side follows the rules under "Decisions and limits". No side lasts under a second, unless it's the run's first or last. Every change of side is listed once, and nothing else is. It's "in front" just when she's ahead of the dog as she gets over its line.
+- Only tested: the timeline's bands of color. The sheet lists each crossing once, and never says "Cross" while she's waiting.
 
-The proofs say nothing about a call that panics. They end at the run, its list of flags and each leg's late signals, so nothing that's drawn or put into words is proved. It's proved that the flags are listed in order of time, and only tested that each comes once. Page tests read back the ring, the timeline, the flags and the sheet against a course that was worked out by hand, and try interrupted drags, two tabs, full storage and a phone's screen.
+**Collisions are flagged.**
+- Proved: a collision with the dog is flagged at the millisecond when it begins, and at no other. So a run with no such flag has none, at any moment that she can scrub to. A leg is flagged for an obstacle just when it comes within 25 cm of that obstacle's outline, and so is her place if she has only one keyframe.
+- Only tested: she's flagged wherever she stands inside a tunnel.
+
+**The flags are listed in order of time.**
+- Proved: the list has all of the run's flags, sorted by the moment that each is given.
+- Only tested: each is given the right moment, and comes once.
+
+**A plan stays sound.**
+- Proved: no edit leaves the keyframes out of order, without a start or past the finish, or gives an obstacle two numbers.
+- Only tested: keyframes follow their obstacles, or the finish, as others are added, deleted and renumbered. A damaged file is refused.
 
 ## While she's behind
 
