@@ -49,3 +49,36 @@ Each of these follows a rule in README.md, but could hurt a handler.
 - The flags' order is proved only against `Run.time_of`, which has no claim. README.md now says so.
 - `warns_the_dog` is met by any early keyframe that the dog can see, even one with no signal, so it adds nothing to `flags_missed_turns`. README.md no longer gives it as a separate result.
 - The tests that a line is found keep the obstacles' middles at least 5 m apart, which "stand apart" didn't say. README.md now does.
+
+## 2027-01-09, second review, at a9ce40c
+
+I read the code, and used the built page in Chromium where the first review hadn't. I tried two fingers, a phone held sideways, where labels and numbers are drawn, keys behind the help and in the name field, Delete and Undo during a reorder, storage that's full or denied, dark mode, and five odd course names saved to a file and opened again. Touches were sent through Chromium, and not on a real phone.
+
+About 1,700 random steps by mouse and keys, some with a key pressed in mid-drag, gave no panic, and each session ended showing what a reload shows. With 30 obstacles and chosen wings, the slowest step of a drag took 0.2 s with 3 tunnels, and 1 s with 29. I found no wrong flag, late signal or figure. The first review's bugs are still open, and places are given as they are there.
+
+### Bugs, worst first
+
+**1. With two fingers on two pieces, one piece jumps across the ring to the other, and that's saved.**
+- *Input:* open "Club night" on a phone's screen, 390 by 844. Put a finger on keyframe B, then another on G, and pinch them together by about 20 pixels each.
+- *Right:* the ring zooms, as it does for a pinch on the grass, or B follows its own finger. G shouldn't go anywhere that its finger didn't.
+- *Seen:* B stays, and G goes from (15.6, 6.6) to (18, 16.1), under the first finger. The plan has 4 flags in place of 1, also after a reload. On the Course tab, spreading two fingers from jumps 2 and 12 moves jump 12 from (23.5, 5.2) to (10.7, 19). It also happens if a second finger just rests on a piece during a drag. Undo puts it back, if she notices.
+
+**2. A crossing's label can be meters from the crossing, beside the wrong leg, in the ring and on the sheet's map.**
+- *Input:* open the page, on "Club night".
+- *Right:* "in front" is at or next to (20.9, 10.6), halfway along leg D–E. README.md says that a crossing is labeled where she got over the dog's line, and lets the label move to room that's nearby. There's room half a meter up that leg, where the label goes once D is moved 0.25 of progress earlier.
+- *Seen:* it's at (20.9, 14), 3.5 m away and on the far side of D, between legs B–C and C–D. Nothing joins it to the crossing. So the map has her crossing before D, and the table has it after. In "Wraps to solve" she never leaves (10, 14), but one "behind" stands by itself at (10, 8.5), across the dog's line.
+
+**3. On a phone held sideways, a swipe doesn't scroll to the timeline or the flags.**
+- *Input:* open the page on a touch screen of 844 by 390, or 667 by 375, and swipe up on the grass without zooming in.
+- *Right:* the page scrolls. The ring is taller than the screen, and Play, the timeline, the speeds and the flags are all below it.
+- *Seen:* nothing moves, and a swipe that begins on a keyframe drags it. Only the top bar scrolls the page, and my best swipe from there went 65 pixels, where Play needs over 200. With the bar scrolled off, the ring fills the screen, and no swipe on the grass goes up or down. She has to turn the phone upright.
+
+**4. A tunnel's number is cut in half at the fence, so 12 reads as 2.**
+- *Input:* make obstacle 12 a straight tunnel at 0°, and drag it left until it stops, at (3, 4).
+- *Right:* "12", whole. The numbers are all that give the order and the side on the map.
+- *Seen:* the number's middle is on the ring's edge. The sheet's map shows half a disc with "2" in it, so it has two 2s and no 12.
+
+### For the owner to decide
+
+- **A double-click on the grass moves a keyframe, and doesn't zoom.** Stet's zoomable says that a double-click zooms, as it does on most maps. In "Club night", click E on the timeline, and double-click at (26, 9) to look closer. E moves there, and that's saved.
+- **A blocked course may not name the obstacle that's in the way.** In "Club night", drop jump 12 at (12.5, 18.5), just past jump 2. The page says that there's no clean way to take obstacle 3, and to give it and the one before it more room. It doesn't mention 12.
