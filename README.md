@@ -75,7 +75,7 @@ It's written in Stet, whose pages are experimental, and it has been tried only i
 - She's *behind* from the start of a leg that's too fast until she next reaches a keyframe on time, or else until the finish. A too-fast leg that she begins late is part of the same stretch.
 - A late signal has no flag of its own. The flag for the leg that put her behind names each one in the stretch, in order: "Late as a result: signal B by 0.20 s, signal C by 0.10 s". A late keyframe with no signal isn't named, and if no signal is late, there's no such line. On the sheet, the flag and its line are in that leg's row.
 - A late signal still doesn't count, and is red in the ring and on the timeline. The counts beside "Flags" and in the sheet's heading are of the flags that are shown.
-- **Open question: should a stretch's other mistakes be hidden too?** The owner asked for one flag for the whole stretch. But any leg beyond her top speed, any collision and any missed turn must always be flagged, and that request didn't name those rules. So they keep their own flags while she's behind, since easing the first leg may cure none of them. A second too-fast leg has no line, as the first names all of the stretch's late signals.
+- A stretch's other mistakes keep their own flags, since easing the first leg may cure none of them. Those are any other leg beyond her top speed, any collision and any missed turn. A second too-fast leg has no line, as the first names all of the stretch's late signals.
 
 ## Turns
 
