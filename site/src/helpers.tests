@@ -2,9 +2,10 @@
 import json
 import test_tabs { BrowserTab, css, open_blank_tab }
 import ./rules/fixtures { straight_plan }
-import ./rules/geometry { Point }
+import ./rules/geometry { Point, ring_width }
 import ./rules/plan { Plan }
 import ./rules/route { Keyframe }
+import ./rules/vector { Vector }
 
 // Opens the page on the straight course that rules/fixtures.tests describes.
 pub fn open_straight(keyframes: [Keyframe]) -> BrowserTab { open_plan(straight_plan(keyframes)) }
@@ -20,6 +21,15 @@ pub fn open_plan(plan: Plan) -> BrowserTab {
 pub fn drawn_at(tab: BrowserTab, selector: Str) -> Text {
   transform = tab.attribute(css(selector), "transform") else panic("it has no transform")
   (transform.strip_prefix("translate(") else panic("it isn't placed")).cut(')').0
+}
+
+// Where the middle of each match is in the ring or on the map, as measured on the screen.
+pub fn middles(tab: BrowserTab, selector: Str) -> List<Point> {
+  grass = tab.bounding_box(css(".grass"))
+  tab.bounding_boxes(css(selector)).map(box => {
+    middle = Vector { x: box.x + box.width / 2.0 - grass.x, y: box.y + box.height / 2.0 - grass.y }
+    (middle * (F64(ring_width) / grass.width)).point()
+  })
 }
 
 pub const ring = css("#ring")

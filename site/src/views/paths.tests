@@ -1,6 +1,16 @@
 import test_tabs { css }
-import ../helpers { open_plan }
+import ../helpers { middles, open_plan }
 import ../samples
+
+test "in Club night, the crossing in front is labeled halfway along leg D–E" with test_tabs {
+  tab = open_plan(samples.club_night)
+  tab.resize(each(1280, 390), 844)
+  tab.click(each("Handling", "Walk"))
+  expect tab.texts(css(".crossing")) == ["in front", "behind"]
+  expect middles(tab, ".crossing rect")[0].distance(Point { x: 2090, y: 1060 }) <= 100
+  label = tab.bounding_boxes(css(".crossing rect"))[0]
+  expect not label.overlaps(tab.bounding_boxes(css(".cone circle"))[6])
+}
 
 test "on Wraps to solve, no crossing's label touches a number, on any screen" with test_tabs {
   tab = open_plan(samples.all[2])
