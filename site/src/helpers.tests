@@ -1,6 +1,6 @@
 // Steps that the page tests share.
 import json
-import test_tabs { BrowserTab, css, open_blank_tab }
+import test_tabs { BoundingBox, BrowserTab, css, open_blank_tab }
 import ./rules/fixtures { straight_plan }
 import ./rules/geometry { Point, ring_width }
 import ./rules/plan { Plan }
@@ -23,13 +23,22 @@ pub fn drawn_at(tab: BrowserTab, selector: Str) -> Text {
   (transform.strip_prefix("translate(") else panic("it isn't placed")).cut(')').0
 }
 
-// Where the middle of each match is in the ring or on the map, as measured on the screen.
-pub fn middles(tab: BrowserTab, selector: Str) -> List<Point> {
+// The ground that each match covers in the ring or on the map, in centimeters, as measured on the
+// screen.
+pub fn ground(tab: BrowserTab, selector: Str) -> List<BoundingBox> {
+  if tab.count(css(selector)) == 0 { return [] }
   grass = tab.bounding_box(css(".grass"))
-  tab.bounding_boxes(css(selector)).map(box => {
-    middle = Vector { x: box.x + box.width / 2.0 - grass.x, y: box.y + box.height / 2.0 - grass.y }
-    (middle * (F64(ring_width) / grass.width)).point()
+  scale = F64(ring_width) / grass.width
+  tab.bounding_boxes(css(selector)).map(box => BoundingBox {
+    x: (box.x - grass.x) * scale,
+    y: (box.y - grass.y) * scale,
+    width: box.width * scale,
+    height: box.height * scale,
   })
+}
+
+pub fn middle(box: BoundingBox) -> Point {
+  Vector { x: box.x + box.width / 2.0, y: box.y + box.height / 2.0 }.point()
 }
 
 pub const ring = css("#ring")
