@@ -46,6 +46,7 @@
 .ring .trail { stroke: var(--side); stroke-width: 18 }
 .ring .flagged-leg { stroke: var(--flag); stroke-width: 54; stroke-linecap: round }
 .ring .collision { fill: var(--flag); stroke: var(--chalk); stroke-width: 7 }
+.ring .crossing-line { stroke: var(--chalk); stroke-width: 6 }
 .ring .crossing rect { fill: var(--ink); stroke: var(--side); stroke-width: 7 }
 .ring .crossing text { fill: #fff; font-size: 46px }
 
@@ -88,6 +89,7 @@
 .ring .dial { fill: #fff; stroke: var(--ink); stroke-width: 8 }
 .ring .blocked .halo { stroke: var(--flag) }
 
+/* state/screen.stet has the same query, and rules/labels.stet has the sizes that this gives. */
 @media screen and (width < 40rem) {
   .ring :is(.cone, .keyframe, .dial, .crossing) > * { scale: 1.6 }
 }

@@ -2,12 +2,18 @@
 import ../rules/dog { Dog }
 import ../rules/flags { is_lost }
 import ../rules/geometry { Offset, Point, Segment, ring_height, ring_width }
+import ../rules/labels { label_places }
 import ../rules/pace { leg_line }
 import ../rules/plan { Plan }
+import ../rules/room { Mark }
 import ../rules/route { Keyframe, Route, letter }
 import ../rules/run { Run }
 import ../rules/signals { Verdict }
+import ../state/screen
 import ./svg { placed, polyline }
+
+// A label that's more than this many centimeters from its crossing is joined to it by a line.
+const stray_distance = 100
 
 pub view DogLine(dog: Dog) {
   live points = [dog.track.steps[0].from] + dog.track.steps.map(step => step.to)
@@ -32,7 +38,7 @@ pub view HandlerLine(plan: Plan, run: Run) {
   for i, spell in run.spells() key i {
     <polyline class="trail dog-{spell.side.name}" points={polyline(run.trail(spell))}/>
   }
-  <Crossings run={run} numbers={plan.obstacles.map(obstacle => obstacle.marker())}/>
+  <Crossings plan={plan} run={run}/>
 }
 
 view FlaggedLegs(run: Run) {
@@ -62,53 +68,27 @@ view Collision(point: Point) {
   />
 }
 
-view Crossings(run: Run, numbers: List<Point>) {
-  for i, place in label_places(run, numbers) key i {
+view Crossings(plan: Plan, run: Run) {
+  live points = run.crossings.map(crossing => run.frames[crossing.made].handler)
+  live places = label_places(
+    @points,
+    plan.obstacles.map(obstacle => obstacle.marker()),
+    run.stops.map(stop => Mark { middle: stop.point, reach: screen.scale.pin }),
+    screen.scale,
+  )
+
+  for i, place in @places key i {
+    if place.squared_distance(@points[i]) > stray_distance * stray_distance {
+      <polyline class="crossing-line" points={polyline([@points[i], place])}/>
+    }
+  }
+  for i, place in @places key i {
     crossing = run.crossings[i]
     <g class="crossing dog-{crossing.side.name}" transform={placed(place)}>
       <rect x="-105" y="-34" width="210" height="68" rx="34"/>
       <text>{crossing.kind.label}</text>
     </g>
   }
-}
-
-// A crossing's label goes where she is at the time, or as near as it can without covering a
-// keyframe, another label or an obstacle's number. If there's no room, it still keeps off the
-// numbers.
-fn label_places(run: Run, numbers: [Point]) -> List<Point> {
-  var taken = run.stops.map(stop => stop.point)
-  for crossing in run.crossings {
-    var place = readable(run.frames[crossing.made].handler)
-    inward = Offset { x: 0, y: if place.y < ring_height / 2 { 15 } else { -15 } }
-    for _ in 0..50 {
-      is_free =
-        taken.all(other => (other.x - place.x).abs() > 150 or (other.y - place.y).abs() > 80)
-      if is_free and is_off(numbers, place) { break }
-      place = place.moved(inward)
-    }
-
-    taken.push(if is_off(numbers, place) { place } else { nearest_off(numbers, place) })
-  }
-
-  taken[run.stops.size..]
-}
-
-// A label has round ends. This leaves room for a phone, where it and the numbers are drawn larger.
-fn is_off(numbers: [Point], label: Point) -> Bool {
-  numbers.all(number => {
-    (across, down) = (max((number.x - label.x).abs() - 115, 0), number.y - label.y)
-    across * across + down * down > 130 * 130
-  })
-}
-
-fn nearest_off(numbers: [Point], label: Point) -> Point {
-  var places = List<Point>()
-  for x in 0..=ring_width by 100 {
-    for y in 0..=ring_height by 100 { places.push(readable(Point { x, y })) }
-  }
-
-  places.filter(place => is_off(numbers, place)).min_by(place => place.squared_distance(label))
-    else panic("thirty numbers can't cover the ring")
 }
 
 // The nearest place where the fence doesn't cut a label off.

@@ -2,6 +2,7 @@ import random
 import test_tabs { BoundingBox, BrowserTab, css }
 import ../helpers { ground, middle, open_plan }
 import ../rules/fixtures { signal, stand }
+import ../rules/labels { Scale }
 import ../samples
 
 test "in Club night, the crossing in front is labeled halfway along leg D–E" with test_tabs {
@@ -33,7 +34,8 @@ test "on Wraps to solve, no crossing's label touches a number, on any screen" wi
 test "labels keep off the numbers, even a column of them with no gap" (others: [Point; 15]) {
   // She stands at x = 1000 for all four crossings.
   numbers = List.filled_by(15, i => Point { x: 1000, y: 150 * i }) + others
-  labels = label_places(Run(samples.all[2]), numbers)
+  spot = Point { x: 1000, y: 1400 }
+  labels = label_places([spot; 4], numbers, [Mark { middle: spot, reach: Scale.usual.pin }], :usual)
   expect labels.size == 4
   for label in labels {
     // A label is 210 by 68 cm, and a number is 88 cm across.
@@ -43,63 +45,79 @@ test "labels keep off the numbers, even a column of them with no gap" (others: [
   }
 }
 
-// Tries every 20 cm of the ring, for the nearest place where a label would fit with room to spare.
-fn distance_to_room(crossing: Point, label: BoundingBox, taken: [BoundingBox]) -> Int {
-  spare = 0.7 * label.height
+fn is_in_ring(box: BoundingBox) -> Bool {
+  0.0 <= box.x <= F64(ring_width) - box.width and 0.0 <= box.y <= F64(ring_height) - box.height
+}
+
+// Tries every 20 cm round the crossing, for a place where the label would fit with room to spare.
+fn has_nearer_room(crossing: Point, label: BoundingBox, taken: [BoundingBox]) -> Bool {
+  (distance, spare) = (middle(label).distance(crossing), 0.7 * label.height)
   (width, height) = (label.width + spare, label.height + spare)
-  var least = 2 * ring_width
-  for x in 0..ring_width - width.to_int_clamped(0, ring_width) by 20 {
-    for y in 0..ring_height - height.to_int_clamped(0, ring_height) by 20 {
-      tried = BoundingBox { x: F64(x), y: F64(y), width, height }
-      distance = middle(tried).distance(crossing)
-      if distance < least and not taken.any(box => box.overlaps(tried)) { least = distance }
+  for across in -distance..distance by 20 {
+    for down in -distance..distance by 20 {
+      if across * across + down * down >= distance * distance { continue }
+      (x, y) = (F64(crossing.x + across) - width / 2.0, F64(crossing.y + down) - height / 2.0)
+      tried = BoundingBox { x, y, width, height }
+      if is_in_ring(tried) and not taken.any(box => box.overlaps(tried)) { return true }
     }
   }
 
-  least
+  false
 }
 
-fn expect_labels_at_crossings(tab: BrowserTab, run: Run) {
-  labels = ground(tab, ".crossing rect")
-  expect labels.size == run.crossings.size
-  var taken = ground(tab, ".cone circle, .pin"), far = List<(Point, Point)>()
-  for i, label in labels {
-    crossing = run.frames[run.crossings[i].made].handler
-    distance = middle(label).distance(crossing)
-    expect not taken.any(box => box.overlaps(label))
-    expect label.x >= 0.0 and label.x + label.width <= F64(ring_width)
-    expect label.y >= 0.0 and label.y + label.height <= F64(ring_height)
-    expect distance <= distance_to_room(crossing, label, taken)
-    if distance > 100 { far.push((crossing, middle(label))) }
+data Drawing { labels: List<BoundingBox>, marks: List<BoundingBox>, lines: List<Text?> }
+
+fn measure(tab: BrowserTab) -> Drawing {
+  Drawing {
+    labels: ground(tab, ".crossing rect"),
+    marks: ground(tab, ".cone circle, .pin"),
+    lines: List.filled_by(
+      tab.count(css(".crossing-line")),
+      i => tab.attribute(css(":nth-child({i + 1} of .crossing-line)"), "points"),
+    ),
+  }
+}
+
+fn expect_labels_at_crossings(drawing: Drawing, crossings: [Point]) {
+  expect drawing.labels.size == crossings.size and not crossings.is_empty()
+  var taken = copy drawing.marks, lines = List<Text?>()
+  for i, label in drawing.labels {
+    crossing = crossings[i]
+    expect is_in_ring(label) and not taken.any(box => box.overlaps(label))
+    expect not has_nearer_room(crossing, label, taken)
+    if middle(label).squared_distance(crossing) > 100 * 100 {
+      lines.push(polyline([crossing, middle(label)]))
+    }
+
     taken.push(label)
   }
 
-  expect tab.count(css(".crossing-line")) == far.size
-  for (crossing, label) in far {
-    expect tab.count(css(".crossing-line[points='{polyline([crossing, label])}']")) == 1
-  }
+  expect drawing.lines == lines
 }
 
 test "on any route, a label is in the nearest room, and has a line if that's far" with test_tabs {
   set_time_limit(120s)
 
-  // The first route is the sample's own, which makes all four crossings from one spot.
-  seed = each(0..10)
-  var plan = samples.all[2 - seed % 3], dice = random.new(seed)
-  for _ in 0..2 * seed {
+  // The first is Wraps to solve as it comes, where she makes all four crossings from one spot.
+  seed = each(0..8)
+  var plan = samples.all[if seed % 2 == 0 { 2 } else { 0 }], dice = random.new(seed)
+  for _ in 0..4 * seed {
     (progress, x, y) = (dice.below(plan.finish()), dice.below(ring_width), dice.below(ring_height))
     plan.put_keyframe(if x % 2 == 0 { signal(progress, x, y) } else { stand(progress, x, y) })
   }
 
   plan.handler_speed = 900
-  run = Run(plan)
-  expect not run.crossings.is_empty()
   tab = open_plan(plan)
+  var drawings = List<Drawing>()
   for step in ["Handling", "Walk"] {
     tab.click(step)
     for width in [1280, 390] {
       tab.resize(width, 844)
-      expect_labels_at_crossings(tab, run)
+      drawings.push(measure(tab))
     }
   }
+
+  run = Run(plan)
+  crossings = run.crossings.map(crossing => run.frames[crossing.made].handler)
+  for drawing in drawings { expect_labels_at_crossings(drawing, crossings) }
 }

@@ -59,7 +59,7 @@ test "the lanes show the tunnel, each leg's pace and how late she is" {
 
 test "a crossing is labeled in the ring where she makes it, clear of her keyframe" {
   // She crosses y = 1000 while the dog is in the tunnel. From 1050, that's too near B for a label.
-  for (from, label) in [(1100, "1700 996"), (1050, "1700 1134")] {
+  for (from, label) in [(1100, "1700 996"), (1050, "1700 948")] {
     tab = open_straight([stand(0, 1700, 1300), stand(200, 1700, from), stand(249, 1700, 800)])
     expect tab.texts(css(".crossing")) == ["in front"] and drawn_at(tab, ".crossing") == label
   }
