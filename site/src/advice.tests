@@ -1,5 +1,8 @@
-import ./rules/fixtures { jumps_plan, send_out_plan, stand, straight_plan, with_cues, wrap_plan }
+import ./rules/fixtures {
+  jumps_plan, send_out_plan, stand, straight_plan, with_cues, with_wing, wrap_plan,
+}
 import ./rules/plan { Plan }
+import ./rules/route { Side }
 import ./samples
 
 fn advice_on_obstacles(run: Run) -> List<Advice> {
@@ -98,4 +101,37 @@ test "of the samples, only Wraps to solve has turns, and they all keep their lin
     "The backside at jump 7 has no signal that counts",
     "The wrap at jump 10 has no signal that counts",
   ]
+}
+
+// Jump 1 is taken downward and jump 2 upward, and she stands below them.
+fn u_turn(second: (Int, Int), her_y: Int) -> Plan {
+  var plan = jumps_plan([(1000, 1000, 90), (second.0, second.1, 270)], [stand(0, 1500, her_y)])
+  (plan.dog_speed, plan.handler_speed) = (500, 400)
+  plan
+}
+
+test "a plain U-turn is no turn, and a wing that was chosen for it does nothing" {
+  for wing in [none, some(Side.left), some(Side.right)] {
+    run = Run(with_wing(u_turn((2000, 1110), 1500), 2, :backside, wing))
+    expect run.rulings.is_empty() and run.flags.is_empty()
+    expect words.seconds(run.dog.duration()) == "3.94 s"
+  }
+}
+
+test "from 2.5 m beyond the line it's a backside, which a signal can clear" {
+  expect problems(u_turn((1600, 1250), 1800))
+    == ["The backside at jump 2 has no signal that counts"]
+  expect problems(with_cues(u_turn((1600, 1250), 1800), [(110, :send_out)])).is_empty()
+  shallower = Run(u_turn((1600, 1249), 1800))
+  expect shallower.rulings.is_empty() and shallower.flags.is_empty()
+}
+
+test "if the dog commits too soon for any signal, she's told to shorten that distance" {
+  var plan = with_cues(u_turn((1600, 1250), 1800), [(110, :send_out)])
+  plan.commit_distance = 400
+  run = Run(plan)
+  [advice] = run.flags.map(flag => advise(run, flag)) else panic("there's one flag")
+  expect advice.problem.ends_with("too late for the backside at jump 2")
+  expect advice.remedy
+    == "The dog commits before there's room for a signal. Give it a longer approach to the jump, or shorten “Dog commits at”."
 }
