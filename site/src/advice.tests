@@ -135,3 +135,28 @@ test "if the dog commits too soon for any signal, she's told to shorten that dis
   expect advice.remedy
     == "The dog commits before there's room for a signal. Give it a longer approach to the jump, or shorten “Dog commits at”."
 }
+
+test "at the usual 2 m, every backside leaves room for a signal" {
+  // Jump 1 is near or far, facing any way, and up to 4 m beyond jump 2's line.
+  (aside, heading) = (each(600, 2300), 45 * each(0..8))
+  for beyond in 0..=400 by 25 {
+    run = Run(jumps_plan([(1000, 1000, heading), (1000 + aside, 1000 + beyond, 270)], []))
+    for i, rounding in run.dog.roundings {
+      if rounding.turn.kind == :backside {
+        expect run.rulings[i].window(rounding.turn, run.dog) is not none
+      }
+    }
+  }
+}
+
+test "she's told to shorten the distance just when there's no room, and it can be shortened" {
+  // Jump 2 is a wrap. The dog runs 0.9, 1.7, 3.3 or 5.4 m to it from jump 1.
+  (x, y, approach) = each((1725, 1030, 90), (1650, 1000, 170), (1500, 1000, 330), (1300, 1000, 540))
+  for distance in [100, 110, 200, 400] {
+    var plan = jumps_plan([(x, y, 0), (1800, 1000, 0), (1200, 400, 180)], [])
+    plan.commit_distance = distance
+    remedy = advise(Run(plan), :missed_turn(0)).remedy
+    expect remedy.contains("before there's room") == (distance > approach)
+    expect remedy.contains("shorten “Dog commits at”") == (distance > approach and distance > 100)
+  }
+}
