@@ -79,13 +79,14 @@ It's written in Stet, whose pages are experimental, and it has been tried only i
 
 ## Turns
 
-- A jump's line runs through its bar, without end. The jump is a *backside* if the obstacle before it is at least 1 m beyond that line, and a *wrap* if the one after it is at least 1 m behind. It can be both, and a tunnel is neither. That's measured to the nearest centimeter, from a jump's middle or from the tunnel mouth that the dog leaves or enters.
+- A jump's line runs through its bar, without end. The jump is a *backside* if the obstacle before it is at least 2.5 m beyond that line, and a *wrap* if the one after it is at least 1 m behind. It can be both, and a tunnel is neither. That's measured to the nearest centimeter, from a jump's middle or from the tunnel mouth that the dog leaves or enters.
+- **A shallower backside isn't noticed.** It has no wing to choose, and no flag if she gives no signal. That's the price of leaving a plain U-turn alone.
 - A backside's wing is the side where the dog last crosses the line before the jump, and a wrap's is where it first crosses after. Left and right are the dog's, as it takes the jump. For each turn she chooses "Dog's choice", "Left wing" or "Right wing". The dog has to go right round a chosen wing, so dipping over the line there and coming back by the other doesn't do. If the wing is what leaves no clean way, the page names that jump. The leap leans toward a chosen wing, so a choice can now and then be quicker than "Dog's choice".
 - A choice stays with its jump through every edit, and does nothing while the jump isn't that kind of turn. Plans from before there were turns open with "Dog's choice" and 2 m.
 - A signal *fits* a wrap if it's "Turn to me" or "Slow down", and a backside if it's "Send out". It also has to count, and to come after the previous obstacle's progress, up to and including the jump's own. The start belongs to jump 1.
 - The dog commits 1 to 4 m, as she sets it, before the bar for a wrap, and before it crosses the line for a backside. That's measured along its path, and exactly that far is in time. Her earliest fitting signal is judged. A turn with none in time has one flag, at the moment that the dog commits, or at the start if it's committed by then.
 - The timeline marks where a turn's signal is in time. After a tunnel, that begins at the exit, since no signal counts inside. It's outlined in red until it has a fitting signal.
-- **If obstacles are so close that the dog commits before any signal could fit, the flag can't be cleared by a signal.** She has to move them apart, or shorten the distance. The same goes for a wrap at jump 1, if its run-up of about 4 m is less than the distance.
+- **If obstacles are so close that the dog commits before any signal could fit, the flag can't be cleared by a signal.** The flag tells her to lengthen the approach, or to shorten the distance unless that's already 1 m. The same goes for a wrap at jump 1, if its run-up of about 4 m is less than the distance.
 
 ## Decisions and limits
 

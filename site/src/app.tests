@@ -91,7 +91,8 @@ test "the help explains the rules" {
   expect tab.has_text(css(".help"), "within 120° of its nose")
   expect tab.has_text(css(".help"), "That leg's flag names the signals that are late as a result")
   expect tab.has_text(css(".help"), "a new side counts only if it holds for a full second")
-  expect tab.has_text(css(".help"), "a backside if the dog comes from at least 1.0 m beyond")
+  expect tab.has_text(css(".help"), "a backside if the dog comes from at least 2.5 m beyond")
+  expect tab.has_text(css(".help"), "a wrap if it goes next to at least 1.0 m behind")
   expect tab.has_text(css(".help"), "before the dog commits")
   tab.click("Close")
   expect tab.count(css(".help")) == 0

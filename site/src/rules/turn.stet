@@ -4,13 +4,11 @@ import ./obstacle { Obstacle }
 import ./route { Side }
 import ./vector { Vector }
 
-// The other obstacle has to be at least this many centimeters over a jump's line.
-pub const least_overshoot = 100
-
-// These are in the order that the dog makes them.
-pub table TurnKind | label: Str {
-  backside         | "Backside"
-  wrap             | "Wrap"
+// These are in the order that the dog makes them. The other obstacle has to be at least
+// `least_overshoot` centimeters over the jump's line.
+pub table TurnKind | label: Str | least_overshoot: Int {
+  backside         | "Backside" | 250
+  wrap             | "Wrap"     | 100
 }
 
 // `jump` is an index into the plan's obstacles. If no wing is `chosen`, it's the dog's choice.
@@ -92,18 +90,19 @@ pub fn turn_at(obstacles: [Obstacle], jump: Size, kind: TurnKind) -> Turn? {
 pub fn is_turn(obstacles: [Obstacle], i: Size, kind: TurnKind) -> Bool {
   jump = obstacles[i]
   if jump.kind != :jump { return false }
+  least = F64(kind.least_overshoot)
   match kind {
-    :backside => i > 0 and is_over_line(jump, obstacles[i - 1], 1.0)
-    :wrap => i + 1 < obstacles.size and is_over_line(jump, obstacles[i + 1], -1.0)
+    :backside => i > 0 and overshoot(jump, obstacles[i - 1], 1.0) >= least
+    :wrap => i + 1 < obstacles.size and overshoot(jump, obstacles[i + 1], -1.0) >= least
   }
 }
 
-// With a `sign` of 1, this asks whether the dog leaves `other` beyond the jump's line. With -1, it
-// asks whether the dog enters it behind the line.
-fn is_over_line(jump: Obstacle, other: Obstacle, sign: F64) -> Bool {
+// With a `sign` of 1, this is how far beyond the jump's line the dog leaves `other`. With -1, it's
+// how far behind the line the dog enters it.
+fn overshoot(jump: Obstacle, other: Obstacle, sign: F64) -> F64 {
   end = other.place_at(if other.kind == :tunnel { sign * other.reach() } else { 0.0 })
   (way, forward) = (end - Vector.at(jump.center), Vector.facing(F64(jump.heading)))
 
   // The cosine of 60° comes out a hair off a half, but half a centimeter always rounds up.
-  (sign * (way.x * forward.x + way.y * forward.y)).round_to(6).round() >= F64(least_overshoot)
+  (sign * (way.x * forward.x + way.y * forward.y)).round_to(6).round()
 }

@@ -21,11 +21,11 @@ test "a jump can be a wrap, a backside, both or neither" {
     == ["backside 2", "wrap 2"]
 }
 
-test "a meter over the line makes a turn, and a centimeter less doesn't" {
+test "a meter over the line makes a wrap and 2.5 m a backside, and a centimeter less doesn't" {
   expect turns_among([(1800, 1000, 0), (1700, 400, 270)]) == ["wrap 1"]
   expect turns_among([(1800, 1000, 0), (1701, 400, 270)]).is_empty()
-  expect turns_among([(1900, 400, 90), (1800, 1000, 0)]) == ["backside 2"]
-  expect turns_among([(1899, 400, 90), (1800, 1000, 0)]).is_empty()
+  expect turns_among([(2050, 400, 90), (1800, 1000, 0)]) == ["backside 2"]
+  expect turns_among([(2049, 400, 90), (1800, 1000, 0)]).is_empty()
 }
 
 test "99.5 cm is a meter to the nearest centimeter, whichever way the jump faces" {
@@ -61,5 +61,5 @@ test "at any heading, the turns are those that a surveyor would find" (
   }) else panic("it has two ends")
 
   expect named([jump, other]).has("wrap 1") == (entry < -99.4999999)
-  expect named([other, jump]).has("backside 2") == (exit > 99.4999999)
+  expect named([other, jump]).has("backside 2") == (exit > 249.4999999)
 }

@@ -2,7 +2,7 @@ import widgets/dialog { Dialog }
 import widgets/shortcuts
 import ../rules/collisions { safe_gap }
 import ../rules/signals { half_view }
-import ../rules/turn { least_overshoot }
+import ../rules/turn { TurnKind }
 import ../state/commands
 import ../words
 
@@ -35,7 +35,7 @@ pub view Help(on.close) {
       <div class="stack">
         <p>
           <b>"A turn"</b>
-          " is a backside if the dog comes from at least {words.meters(least_overshoot)} beyond the line of the jump's bar, and a wrap if it goes next to as far behind that line. Select the jump on the Course tab to choose its wing. Left and right are the dog's, as it jumps."
+          " is a backside if the dog comes from at least {words.meters(TurnKind.backside.least_overshoot)} beyond the line of the jump's bar, and a wrap if it goes next to at least {words.meters(TurnKind.wrap.least_overshoot)} behind that line. Select the jump on the Course tab to choose its wing. Left and right are the dog's, as it jumps."
         </p>
         <p>
           <b>"A turn's signal"</b>
