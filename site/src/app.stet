@@ -5,13 +5,14 @@ import widgets/toasts
 import widgets/tooltips
 import ./state/commands
 import ./state/document
+import ./state/fingers
 import ./state/mode
 import ./views/sheet { Sheet }
 import ./views/top_bar { TopBar }
 import ./views/workbench { NoRun, Workbench }
 
 view Page() {
-  <div class="app" on.keydown={commands.press(event)}>
+  <div class="app" on.mount={fingers.watch()} on.keydown={commands.press(event)}>
     <TopBar/>
     <main>
       <tabs.Panel id="modes">

@@ -5,6 +5,7 @@ import widgets/toasts
 import ../rules/plan { Plan }
 import ../rules/run { Run }
 import ../samples
+import ./fingers
 
 pub type Outcome = no_course | blocked(number: Int) | played(Run)
 
@@ -30,7 +31,9 @@ fn play_out(open: Plan) -> Outcome {
 }
 
 // Shows a change without saving it. `keep` then makes all that was previewed one step to undo.
+// Every edit begins here, so this is where two fingers are refused.
 pub fn preview(make_change: fn(edit Plan)) {
+  if fingers.are_several { return }
   var changed = @plan
   make_change(edit changed)
   @draft = changed

@@ -6,6 +6,7 @@ import ../rules/geometry { Point, ring_width }
 import ../rules/obstacle { Obstacle, heading_near, site_near }
 import ../rules/vector { Vector, bearing }
 import ./document
+import ./fingers
 import ./keyframes
 import ./obstacles
 
@@ -15,6 +16,9 @@ pub type Piece = keyframe(Point) | handler(Point) | timing | obstacle(Point) | d
 var held = Piece.timing
 var pressed_at = Vector {}
 
+live selection = (keyframes.selected, obstacles.selected)
+var held_selection: (Size?, Size?) = (none, none)
+
 live drag = dragging.drag<Piece>(
   on.lift: lift(value),
   on.follow: follow(),
@@ -23,10 +27,13 @@ live drag = dragging.drag<Piece>(
 )
 
 pub fn press(piece: Piece, event: PointerEvent) {
+  if fingers.are_several { return }
+
   // The same press would otherwise pan the ring.
   event.stop_propagation()
   if @drag.begin(piece, event.handle, on_handle: true) {
     @pressed_at = in_ring(event.client_x, event.client_y)
+    @held_selection = @selection
   }
 }
 
@@ -43,11 +50,17 @@ pub fn in_ring(x: F64, y: F64) -> Vector {
 
 fn lift(piece: Piece) {
   @held = piece
-  if piece is :handler(_) { keyframes.open_at_playhead() }
+  if piece is :handler(_) {
+    keyframes.open_at_playhead()
+    @held_selection = @selection
+  }
+
   follow()
 }
 
 fn follow() {
+  // A key or another pointer has selected something else, which mustn't jump to this pointer.
+  if @selection != @held_selection { return cancel() }
   match @held {
     :keyframe(from) | :handler(from) =>
       keyframes.preview(keyframe => keyframe.point = carried(from))

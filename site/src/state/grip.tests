@@ -161,3 +161,48 @@ test "a drag never passes to another piece, however that gets selected" {
   expect saved(tab).route.keyframes[6] == samples.club_night.route.keyframes[6]
   expect saved(tab).obstacles[11] == samples.club_night.obstacles[11]
 }
+
+test "two fingers that only tap add nothing, and the keys work once they've lifted" {
+  tab = open_phone()
+  tab.tap(each("Course", "Handling"))
+  tab.finger_down(ring, 2600.0, 900.0)
+  tab.finger_down(ring, 2900.0, 900.0, finger: 2)
+  last = each(1, 2)
+  tab.finger_up(finger: 3 - last)
+  tab.finger_up(finger: last)
+  expect tab.is_disabled("Undo")
+  tab.focus(css("#ring > .piece[role=button]:nth-child(1 of [role=button])"))
+  tab.press("left")
+  expect tab.is_enabled("Undo")
+}
+
+test "a second finger on the ring stops a drag in the running order" {
+  tab = open_phone()
+  tab.resize(390, 1400)
+  tab.tap("Course")
+  (x, y) = pixel_on(tab, ".order li:first-child button:not(.plain)")
+  has_second = each(false, true)
+  tab.finger_down(app, x, y)
+  tab.finger_move(app, x, y + 80.0)
+  if has_second {
+    tab.finger_down(ring, 2600.0, 900.0, finger: 2)
+    tab.finger_up(finger: 2)
+  }
+
+  tab.finger_up()
+  wait(1s)
+  expect tab.is_disabled("Undo") == has_second
+}
+
+test "a slider that two fingers have stopped shows the speed that the plan has" {
+  tab = open_phone()
+  (x, y) = pixel_on(tab, "[aria-label='Your top speed']")
+  tab.finger_down(app, x, y)
+  tab.finger_move(app, x + 30.0, y)
+  expect tab.value("Your top speed") != "350"
+  tab.finger_down(ring, 2600.0, 900.0, finger: 2)
+  tab.finger_up(finger: 2)
+  tab.finger_move(app, x + 60.0, y)
+  tab.finger_up()
+  expect tab.value("Your top speed") == "350" and tab.is_disabled("Undo")
+}

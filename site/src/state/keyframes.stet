@@ -40,7 +40,7 @@ pub fn open_at_playhead() {
   progress = run.dog.progress_at(playback.time)
   point = pace.planned_place_at(run.stops, run.dog.time_of(progress))
   document.preview(plan => plan.put_keyframe(Keyframe { progress, point }))
-  select(document.plan.route.find(progress) else panic("it has just been added"))
+  if document.plan.route.find(progress) is some(index) { select(index) }
 }
 
 pub fn add_at_playhead() {
