@@ -1,6 +1,8 @@
-import test_tabs { css, open_tab, wait }
-import ../helpers { click_grass, drawn_at, is_near, open_plan, open_straight, pull, ring, saved }
-import ../rules/fixtures { signal, stand, straight_plan }
+import test_tabs { BrowserTab, css, open_tab, wait }
+import ../helpers {
+  click_grass, drawn_at, ground, is_near, open_plan, open_straight, pull, ring, saved,
+}
+import ../rules/fixtures { row_plan, signal, stand, straight_plan }
 
 with test_tabs
 
@@ -70,4 +72,32 @@ test "the dog's view is drawn to 120°, with a line to her just while it sees he
     tab.type("Playhead", time)
     expect tab.count(css(".sight-line")) == lines
   }
+}
+
+// She's 0.2 s late for signal B, and then gives signal C on time.
+fn open_wait(c_down: Int) -> BrowserTab {
+  open_plan(row_plan([stand(0, 1000, 1300), signal(100, 1400, 1300), signal(200, 1400, c_down)]))
+}
+
+test "a late signal still shows when she gives another from the same spot" {
+  tab = open_wait(each(1300, 1301))
+  expect tab.texts(css(".flag strong, .flag .consequence"))
+    == ["Leg A–B needs 5.0 m/s", "Late as a result: signal B by 0.20 s"]
+  for step in ["Handling", "Walk"] {
+    tab.click(step)
+    expect tab.texts(css(".keyframe text")) == ["A", "B", "C"]
+    expect tab.texts(css(".keyframe.lost text")) == ["B"]
+    pins = ground(tab, ".pin")
+    expect not pins[1].overlaps(pins[2])
+  }
+}
+
+test "a drag from a shared spot moves the keyframe that the flag selected" {
+  tab = open_wait(1300)
+  tab.click(css(".flag"))
+  pull(tab, (1400.0, 1300.0), (1300.0, 1300.0))
+  tab.pointer_up()
+  keyframes = saved(tab).route.keyframes
+  expect is_near(keyframes[1].point, 1300, 1300) and keyframes[2] == signal(200, 1400, 1300)
+  expect tab.count(css(".flag")) == 0
 }
