@@ -1,7 +1,10 @@
+import random
 import test_tabs { BrowserTab, css, open_tab, wait }
 import ../helpers {
-  click_grass, drawn_at, ground, is_near, open_plan, open_straight, pull, ring, saved,
+  click_grass, drawn_at, ground, is_near, middle, open_plan, open_straight, pull, ring, saved,
 }
+import ../rules/geometry { Point }
+import ../rules/route { Keyframe }
 import ../rules/fixtures { row_plan, signal, stand, straight_plan }
 
 with test_tabs
@@ -100,4 +103,74 @@ test "a drag from a shared spot moves the keyframe that the flag selected" {
   keyframes = saved(tab).route.keyframes
   expect is_near(keyframes[1].point, 1300, 1300) and keyframes[2] == signal(200, 1400, 1300)
   expect tab.count(css(".flag")) == 0
+}
+
+// The spots are in the open, in a corner, on jump 2's number, and behind the dog.
+const spots = [(2900, 1300), (3590, 2190), (1330, 880), (300, 1500)]
+
+// She's late for the first of these, which has a signal. Each is within 30 cm of the others.
+fn gathered(spot: (Int, Int), count: Int, seed: Int) -> List<Keyframe> {
+  var dice = random.new(seed)
+  List.filled_by(count, i => {
+    (progress, x, y) = (100 + 50 * i, spot.0 - 3 * i, spot.1 - dice.below(20))
+    if i == 0 or dice.below(2) == 0 { signal(progress, x, y) } else { stand(progress, x, y) }
+  })
+}
+
+fn expect_every_letter(tab: BrowserTab, count: Int, lost: [Text]) {
+  expect tab.texts(css(".keyframe text")).sorted() == List.filled_by(count, letter)
+  expect tab.texts(css(".keyframe.lost text")).sorted() == lost
+  (marks, whole) = (ground(tab, ".pin, .cone circle, .crossing rect"), ground(tab, ".grass")[0])
+  for text in ground(tab, ".keyframe text") {
+    // The one is its own pin.
+    expect marks.count(mark => mark.overlaps(text)) == 1
+    expect 0.0 <= text.x <= whole.width - text.width and 0.0 <= text.y <= whole.height - text.height
+  }
+}
+
+fn expect_red_on_top(tab: BrowserTab, point: Point) {
+  shapes = ".keyframe > :not(.halo, text)"
+  top = ground(tab, shapes).last_where(box => middle(box).distance(point) < 10)
+  expect top is some(box) and ground(tab, ".lost{shapes}").has(box)
+}
+
+test "four letters can be read at any spot, and a lost signal shows among any number" {
+  set_time_limit(120s)
+  seed = each(0..12)
+  (spot, count) = (spots[seed % 4], [2, 3, 4, 4, 5, 8][seed % 6])
+  keyframes = [stand(0, spot.0 - 290, 1900)] + gathered(spot, count, seed)
+  var plan = row_plan(keyframes)
+  plan.handler_speed = 300
+  tab = open_plan(plan)
+  lost = tab.texts(css(".key.lost"))
+  expect lost.has("B")
+  for (step, width) in [("Handling", 1280), ("Handling", 390), ("Walk", 390), ("Walk", 1280)] {
+    tab.resize(width, 844)
+    tab.click(step)
+    if count <= 4 { expect_every_letter(tab, keyframes.size, lost) }
+    expect_red_on_top(tab, keyframes[1].point)
+  }
+}
+
+test "a drag from a spot moves the selected keyframe if that's there, and otherwise the last" {
+  set_time_limit(120s)
+  count = each(2, 4, 6)
+  plan = row_plan([stand(0, 2600, 1900)] + gathered(spots[0], count, count))
+  tab = open_plan(plan)
+  for selected in [none] + List.filled_by(count + 1, i => some(i)) {
+    if selected is some(index) { tab.click("Timing of {letter(index)}") }
+    moved = if selected is some(index) and index > 0 { index } else { count }
+    pull(tab, (2900.0, 1300.0), (2500.0, 1500.0))
+    tab.pointer_up()
+    for i, keyframe in saved(tab).route.keyframes {
+      before = plan.route.keyframes[i].point
+      expect if i == moved {
+        is_near(keyframe.point, before.x - 400, before.y + 200)
+      } else {
+        keyframe.point == before
+      }
+    }
+
+    tab.click("Undo")
+  }
 }
