@@ -100,6 +100,9 @@ It's written in Stet, whose pages are experimental, and it has been tried only i
 - If she's waiting both in the frame where a crossing is made and in the one before, the sheet says "Stay put and change hands" in place of "Cross". She waits from her arrival at a keyframe until she reaches a next one at the same place, both moments included, and from her arrival at her last. If she stops between those two frames, the sheet says "Cross" with the leg that she ran, and not with the wait that follows.
 - A collision is coming within 70 cm of the dog, or running or standing within 25 cm of an obstacle, which includes being inside a tunnel. The dog is out of her reach in a tunnel. Touches that are within a quarter of a second of each other are one collision.
 - In the ring and on the map, a crossing's label goes in the nearest room to its crossing, in any direction. If its middle is over 1 m away, a thin line joins the two. It keeps off keyframes and other labels if the ring has any room, and always off the obstacles' numbers. Earlier crossings get their room first, and labels need more of it on a phone, where they're drawn larger.
+- Where keyframes would cover each other in the ring or on the map, each is drawn as a dot, with a thin line to its letter in the nearest room. A letter is red just when its signal doesn't count, and the dot is red if any signal there doesn't.
+- **Only four letters can be read at one spot.** Five or more keyframes within about 45 cm of one of them, or 75 cm on a phone, stay in a pile, as do any for which the ring has no room. If any of their signals doesn't count, a red one is on top. The timeline doesn't set letters aside.
+- A drag from a shared spot or one of its letters moves the selected keyframe, if that's one of them. Otherwise a letter that's set aside moves its own keyframe, and the spot moves the last one there. A click on a letter selects it.
 - Two fingers never edit the plan. When a second one lands anywhere on the page, any drag goes back, and nothing is moved or added until both have lifted. A pinch on the grass still zooms. A drag also stops if a key or another pointer selects a different piece.
 - A keyframe after the last obstacle belongs to the finish, so it moves on when an obstacle is added.
 - Tabs share one plan. If a tab has slept through another's save, it shows the newer plan in place of making her change, and says so.

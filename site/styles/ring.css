@@ -46,13 +46,13 @@
 .ring .trail { stroke: var(--side); stroke-width: 18 }
 .ring .flagged-leg { stroke: var(--flag); stroke-width: 54; stroke-linecap: round }
 .ring .collision { fill: var(--flag); stroke: var(--chalk); stroke-width: 7 }
-.ring .crossing-line { stroke: var(--chalk); stroke-width: 6 }
+.ring :is(.crossing-line, .letter-line) { stroke: var(--chalk); stroke-width: 6 }
 .ring .crossing rect { fill: var(--ink); stroke: var(--side); stroke-width: 7 }
 .ring .crossing text { fill: #fff; font-size: 46px }
 
-.ring .pin { fill: #fff; stroke: var(--ink); stroke-width: 7 }
+.ring :is(.pin, .dot) { fill: #fff; stroke: var(--ink); stroke-width: 7 }
 .ring .keyframe text { fill: var(--ink) }
-.ring .lost .pin { fill: var(--flag); stroke: var(--chalk) }
+.ring .lost :is(.pin, .dot) { fill: var(--flag); stroke: var(--chalk) }
 .ring .lost text { fill: #fff }
 
 .ring .runners { pointer-events: none }
@@ -84,12 +84,13 @@
 #ring > .ground { pointer-events: auto; cursor: crosshair }
 #ring > .piece { pointer-events: auto; cursor: grab; outline: none }
 .piece:is(:hover, :focus-visible) .halo { stroke: #ffffff38 }
-.piece[aria-pressed="true"] .halo { stroke: #ffffff60 }
-.ring .keyframe .halo { fill: transparent; stroke-width: 40 }
+.piece:is([aria-pressed="true"], .selected) .halo { stroke: #ffffff60 }
+.ring :is(.keyframe, .spot) .halo { fill: transparent; stroke-width: 40 }
+.ring .aside .halo { pointer-events: none }
 .ring .dial { fill: #fff; stroke: var(--ink); stroke-width: 8 }
 .ring .blocked .halo { stroke: var(--flag) }
 
 /* state/screen.stet has the same query, and rules/labels.stet has the sizes that this gives. */
 @media screen and (width < 40rem) {
-  .ring :is(.cone, .keyframe, .dial, .crossing) > * { scale: 1.6 }
+  .ring :is(.cone, .keyframe, .spot, .dial, .crossing) > * { scale: 1.6 }
 }

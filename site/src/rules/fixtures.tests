@@ -104,7 +104,8 @@ pub fn with_cues(take plan: Plan, cues: [(Int, Cue)]) -> Plan {
 // Four jumps in a row, which the dog is over at 800, 2000, 3200 and 4400 ms. It finishes at 5200.
 // Her top speed is 4 m/s.
 pub fn row_plan(keyframes: [Keyframe]) -> Plan {
-  var plan = jumps_plan([(800, 1000, 0), (1400, 1000, 0), (2000, 1000, 0), (2600, 1000, 0)], keyframes)
+  var plan =
+    jumps_plan([(800, 1000, 0), (1400, 1000, 0), (2000, 1000, 0), (2600, 1000, 0)], keyframes)
   plan.dog_speed = 500
   plan.handler_speed = 400
   plan
@@ -112,7 +113,10 @@ pub fn row_plan(keyframes: [Keyframe]) -> Plan {
 
 // In that row, leg A–B leaves her 200 ms late at B and 100 at C. She's on time at D.
 pub fn behind_plan(keyframes: [Keyframe]) -> Plan {
-  row_plan([
-    stand(0, 1000, 1300), signal(100, 1400, 1300), signal(200, 1840, 1300), signal(300, 2100, 1300),
-  ] + keyframes)
+  row_plan(
+    [
+      stand(0, 1000, 1300), signal(100, 1400, 1300), signal(200, 1840, 1300),
+      signal(300, 2100, 1300),
+    ] + keyframes
+  )
 }

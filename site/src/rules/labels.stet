@@ -1,11 +1,58 @@
-// Where the labels go in the ring and on the map. The sizes are those that views/ draws.
+// Where the keyframes' letters and the crossings' labels go, in the ring and on the map.
 import ./geometry { Point }
 import ./room { Mark, Reach, Room, is_inside_fence, overlap }
 
-// styles/ring.css draws numbers, keyframes and labels larger on a phone.
-pub table Scale | number: Reach          | pin: Reach               | label: Reach {
-  usual         | Reach { x: 45, y: 45 } | Reach { x: 64, y: 64 }   | Reach { x: 109, y: 38 }
-  phone         | Reach { x: 72, y: 72 } | Reach { x: 103, y: 103 } | Reach { x: 175, y: 61 }
+// These are the sizes that views/ draws, which styles/ring.css enlarges on a phone. A keyframe's
+// `pin` is as wide as its `cover`, but reaches further when it's turned to make a diamond.
+pub table Scale | cover: Int | pin: Reach      | dot: Reach    | number: Reach | label: Reach {
+  usual         | 92         | Reach(64, 64)   | Reach(28, 28) | Reach(45, 45) | Reach(109, 38)
+  phone         | 148        | Reach(103, 103) | Reach(45, 45) | Reach(72, 72) | Reach(175, 61)
+}
+
+// More keyframes than this at one spot are left in a pile.
+const most_set_aside = 4
+
+// If a letter is set aside, its keyframe is drawn as a dot.
+pub type Lettering = alone | aside(Point) | piled
+
+pub fn would_cover(a: Point, b: Point, scale: Scale) -> Bool {
+  a.squared_distance(b) < scale.cover * scale.cover
+}
+
+// Keyframes that would cover each other have their letters in the nearest room.
+pub fn letterings(keyframes: [Point], numbers: [Point], scale: Scale) -> List<Lettering> {
+  var letters = keyframes.map(point => lettering_among(keyframes, point, scale))
+  var room = Room(scale.pin)
+  for middle in numbers { room.keep_off(Mark { middle, reach: scale.number }) }
+  for i, middle in keyframes {
+    room.keep_off(Mark {
+      middle,
+      reach: if letters[i] is :aside(_) { scale.dot } else { scale.pin },
+    })
+  }
+
+  for edit letter in letters {
+    :aside(point) = copy letter else continue
+    letter = :piled
+    middle = room.nearest(point) else continue
+    room.keep_off(Mark { middle, reach: scale.pin })
+    letter = :aside(middle)
+  }
+
+  letters
+}
+
+// Those that are within half of the distance all cover each other, and not just this one.
+fn lettering_among(keyframes: [Point], point: Point, scale: Scale) -> Lettering {
+  near = keyframes.filter(other => would_cover(point, other, scale))
+  at_spot = near.count(other => 4 * point.squared_distance(other) < scale.cover * scale.cover)
+  if near.size == 1 { :alone } else if at_spot > most_set_aside { :piled } else { :aside(point) }
+}
+
+// All that's drawn for a keyframe.
+pub fn Lettering.marks(self, keyframe: Point, scale: Scale) -> List<Mark> {
+  :aside(middle) = self else return [Mark { middle: keyframe, reach: scale.pin }]
+  [Mark { middle: keyframe, reach: scale.dot }, Mark { middle, reach: scale.pin }]
 }
 
 spec fn is_off_numbers(middle: Point, numbers: [Point], scale: Scale) -> Bool {

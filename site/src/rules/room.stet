@@ -4,6 +4,8 @@ import ./geometry { Point, ring_height, ring_width }
 // How far something is drawn from its middle, across and down.
 pub data Reach { x: Int, y: Int } where 0 < x <= 500 and 0 < y <= 500
 
+pub fn Reach.new(x: Int, y: Int) -> Reach { Reach { x, y } }
+
 pub data Mark { middle: Point, reach: Reach }
 
 pub spec fn overlap(a: Mark, b: Mark) -> Bool {
@@ -59,15 +61,16 @@ pub fn Room.keep_off(edit self, mark: Mark) {
   @patches = @patches.flat_map(patch => patch.without(hole))
 }
 
-// What's left is beside the hole, above it and below it.
+// Above and below the hole come first, so they win a tie. Her route more often runs across the
+// ring.
 fn Patch.without(self, hole: Patch) -> List<Patch> {
   (top, bottom) = (max(@top, hole.top), min(@bottom, hole.bottom))
   if top > bottom or hole.right < @left or @right < hole.left { return [self] }
   [
-    Patch { left: @left, top, right: hole.left - 1, bottom },
-    Patch { left: hole.right + 1, top, right: @right, bottom },
     Patch { ..self, bottom: top - 1 },
     Patch { ..self, top: bottom + 1 },
+    Patch { left: @left, top, right: hole.left - 1, bottom },
+    Patch { left: hole.right + 1, top, right: @right, bottom },
   ].filter(piece => not piece.is_empty())
 }
 

@@ -1,15 +1,13 @@
 // The lines that the dog and the handler run, and the marks along them.
 import ../rules/dog { Dog }
-import ../rules/flags { is_lost }
 import ../rules/geometry { Offset, Point, Segment, ring_height, ring_width }
 import ../rules/labels { label_places }
 import ../rules/pace { leg_line }
 import ../rules/plan { Plan }
-import ../rules/room { Mark }
-import ../rules/route { Keyframe, Route, letter }
+import ../rules/route { Route }
 import ../rules/run { Run }
-import ../rules/signals { Verdict }
 import ../state/screen
+import ./pins { Pin }
 import ./svg { placed, polyline }
 
 // A label that's more than this many centimeters from its crossing is joined to it by a line.
@@ -32,13 +30,13 @@ pub view BareRoute(route: Route) {
 }
 
 // Her route, in the color of the side that the dog is on.
-pub view HandlerLine(plan: Plan, run: Run) {
+pub view HandlerLine(plan: Plan, run: Run, pins: List<Pin>) {
   <FlaggedLegs run={run}/>
   <BareRoute route={plan.route}/>
   for i, spell in run.spells() key i {
     <polyline class="trail dog-{spell.side.name}" points={polyline(run.trail(spell))}/>
   }
-  <Crossings plan={plan} run={run}/>
+  <Crossings plan={plan} run={run} pins={pins}/>
 }
 
 view FlaggedLegs(run: Run) {
@@ -68,12 +66,12 @@ view Collision(point: Point) {
   />
 }
 
-view Crossings(plan: Plan, run: Run) {
+view Crossings(plan: Plan, run: Run, pins: List<Pin>) {
   live points = run.crossings.map(crossing => run.frames[crossing.made].handler)
   live places = label_places(
     @points,
     plan.obstacles.map(obstacle => obstacle.marker()),
-    run.stops.map(stop => Mark { middle: stop.point, reach: screen.scale.pin }),
+    pins.flat_map(pin => pin.lettering.marks(pin.keyframe.point, screen.scale)),
     screen.scale,
   )
 
@@ -94,21 +92,4 @@ view Crossings(plan: Plan, run: Run) {
 // The nearest place where the fence doesn't cut a label off.
 fn readable(point: Point) -> Point {
   Point { x: point.x.clamp(110, ring_width - 110), y: point.y.clamp(40, ring_height - 40) }
-}
-
-pub view KeyframeDrawing(keyframe: Keyframe, index: Size, verdict: Verdict?) {
-  <g
-    class="keyframe"
-    class.has-signal={keyframe.signal is not none}
-    class.lost={is_lost(verdict)}
-    transform={placed(keyframe.point)}
-  >
-    <circle class="halo" r="66"/>
-    if keyframe.signal is none {
-      <circle class="pin" r="42"/>
-    } else {
-      <rect class="pin" x="-42" y="-42" width="84" height="84" rx="14" transform="rotate(45)"/>
-    }
-    <text>{letter(index)}</text>
-  </g>
 }

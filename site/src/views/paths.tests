@@ -3,6 +3,7 @@ import test_tabs { BoundingBox, BrowserTab, css }
 import ../helpers { ground, middle, open_plan }
 import ../rules/fixtures { signal, stand }
 import ../rules/labels { Scale }
+import ../rules/room { Mark }
 import ../samples
 
 test "in Club night, the crossing in front is labeled halfway along leg D–E" with test_tabs {
@@ -70,7 +71,7 @@ data Drawing { labels: List<BoundingBox>, marks: List<BoundingBox>, lines: List<
 fn measure(tab: BrowserTab) -> Drawing {
   Drawing {
     labels: ground(tab, ".crossing rect"),
-    marks: ground(tab, ".cone circle, .pin"),
+    marks: ground(tab, ".cone circle, .pin, .dot"),
     lines: List.filled_by(
       tab.count(css(".crossing-line")),
       i => tab.attribute(css(":nth-child({i + 1} of .crossing-line)"), "points"),

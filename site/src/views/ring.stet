@@ -1,6 +1,7 @@
 // The ring, where the run is shown and its pieces are moved.
 import extra/zoomable { Zoomable }
 import ../rules/geometry { Offset, ring_height, ring_width }
+import ../rules/labels { would_cover }
 import ../rules/obstacle { site_near }
 import ../rules/route { letter }
 import ../state/document
@@ -9,10 +10,14 @@ import ../state/keyframes
 import ../state/mode
 import ../state/obstacles
 import ../state/playback
-import ./paths { BareRoute, DogLine, HandlerLine, KeyframeDrawing }
+import ../state/screen
+import ./paths { BareRoute, DogLine, HandlerLine }
+import ./pins { KeyframeDrawing, LetterAside, LostOnTop, Tethers, pins_of }
 import ./runners { Runners }
 import ./scenery { Grass, ObstacleDrawing }
 import ./svg { placed }
+
+live route_pins = pins_of(document.plan, document.run)
 
 pub view Ring() {
   <div class="ringside">
@@ -32,8 +37,9 @@ view Picture() {
     if document.run is some(run) { <DogLine dog={run.dog}/> }
     if mode.current == :course { <CoursePieces/> } else { <RoutePieces/> }
     if document.run is some(run) {
-      <Runners run={run} route={document.plan.route} time={playback.time}/>
+      <Runners run={run} pins={@route_pins} time={playback.time}/>
     }
+    if mode.current != :course { <LettersAside/> }
   </svg>
 }
 
@@ -86,7 +92,7 @@ view RoutePieces() {
   }
   if document.run is none { <BareRoute route={document.plan.route}/> }
   if document.run is some(run) {
-    <HandlerLine plan={document.plan} run={run}/>
+    <HandlerLine plan={document.plan} run={run} pins={@route_pins}/>
     here = run.at(playback.time).handler
     <circle
       class="piece"
@@ -96,30 +102,57 @@ view RoutePieces() {
       on.pointerdown={grip.press(:handler(here), event)}
     />
   }
-  for i, keyframe in document.plan.route.keyframes key i {
+  <Tethers pins={@route_pins}/>
+  for i, pin in @route_pins key i {
     <g
       class="piece"
       role="button"
       tabindex="0"
       aria-label="Keyframe {letter(i)}"
       aria-pressed={keyframes.selected == i}
-      on.pointerdown={
-        keyframes.select(i)
-        grip.press(:keyframe(keyframe.point), event)
-      }
+      on.pointerdown={press_keyframe(i, event)}
+      on.click={keyframes.select(i)}
       on.keydown={
         offset = nudge(event) else return
         keyframes.select(i)
         keyframes.change(it => it.point = it.point.moved(offset))
       }
     >
-      <KeyframeDrawing
-        keyframe={keyframe}
-        index={i}
-        verdict={if document.run is some(run) { run.verdicts[i] } else { none }}
-      />
+      <KeyframeDrawing pin={pin}/>
     </g>
   }
+  <LostOnTop pins={@route_pins}/>
+}
+
+// These go over the handler, who is often right beside them. The keys reach their keyframes.
+view LettersAside() {
+  for i, pin in @route_pins key i {
+    if pin.lettering is :aside(_) {
+      <g
+        class="piece"
+        class.selected={keyframes.selected == i}
+        role="presentation"
+        on.pointerdown={press_keyframe(i, event)}
+        on.click={keyframes.select(i)}
+      >
+        <LetterAside pin={pin}/>
+      </g>
+    }
+  }
+}
+
+// If the selected keyframe shares the spot, that's the one to drag. Only a click takes another.
+fn press_keyframe(pressed: Size, event: PointerEvent) {
+  route = document.plan.route.keyframes
+  index = if keyframes.selected is some(chosen)
+      and would_cover(route[chosen].point, route[pressed].point, screen.scale) {
+    chosen
+  } else {
+    pressed
+  }
+
+  keyframes.select(index)
+  grip.press(:keyframe(route[index].point), event)
 }
 
 // How far a key moves the piece that has the focus. Enter only selects it.

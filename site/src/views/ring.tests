@@ -95,6 +95,14 @@ test "a late signal still shows when she gives another from the same spot" {
   }
 }
 
+test "her call doesn't run into the letters at a shared spot" {
+  tab = open_wait(1300)
+  tab.resize(each(1280, 390), 844)
+  tab.click("Timing of C")
+  [call] = ground(tab, ".call") else panic("she's giving signal C")
+  expect not ground(tab, ".pin").any(pin => pin.overlaps(call))
+}
+
 test "a drag from a shared spot moves the keyframe that the flag selected" {
   tab = open_wait(1300)
   tab.click(css(".flag"))
@@ -102,11 +110,11 @@ test "a drag from a shared spot moves the keyframe that the flag selected" {
   tab.pointer_up()
   keyframes = saved(tab).route.keyframes
   expect is_near(keyframes[1].point, 1300, 1300) and keyframes[2] == signal(200, 1400, 1300)
-  expect tab.count(css(".flag")) == 0
+  expect tab.count(css(".flag")) == 0 and tab.has_text(css(".editor h2"), "Keyframe B")
 }
 
 // The spots are in the open, in a corner, on jump 2's number, and behind the dog.
-const spots = [(2900, 1300), (3590, 2190), (1330, 880), (300, 1500)]
+const spots = [(2900, 1300), (3590, 2190), (1330, 880), (400, 1500)]
 
 // She's late for the first of these, which has a signal. Each is within 30 cm of the others.
 fn gathered(spot: (Int, Int), count: Int, seed: Int) -> List<Keyframe> {
@@ -129,9 +137,8 @@ fn expect_every_letter(tab: BrowserTab, count: Int, lost: [Text]) {
 }
 
 fn expect_red_on_top(tab: BrowserTab, point: Point) {
-  shapes = ".keyframe > :not(.halo, text)"
-  top = ground(tab, shapes).last_where(box => middle(box).distance(point) < 10)
-  expect top is some(box) and ground(tab, ".lost{shapes}").has(box)
+  top = ground(tab, ".pin, .dot").last_where(box => middle(box).distance(point) < 10)
+  expect top is some(box) and ground(tab, ".lost :is(.pin, .dot)").has(box)
 }
 
 test "four letters can be read at any spot, and a lost signal shows among any number" {
@@ -173,4 +180,22 @@ test "a drag from a spot moves the selected keyframe if that's there, and otherw
 
     tab.click("Undo")
   }
+}
+
+test "a click on a letter selects it, and a finger can drag it away from the others" {
+  tab = open_wait(1300)
+  [b, c] = ground(tab, ".aside .pin").map(middle) else panic("two letters are set aside")
+  for (place, name) in [(b, "B"), (c, "C"), (b, "B")] {
+    click_grass(tab, F64(place.x), F64(place.y))
+    expect tab.has_text(css(".editor h2"), "Keyframe {name}")
+    expect tab.texts(css(".ring .selected")) == [name]
+  }
+
+  tab.press("escape")
+  tab.finger_down(ring, F64(b.x), F64(b.y))
+  tab.finger_move(ring, F64(b.x), F64(b.y + 400))
+  tab.finger_up()
+  keyframes = saved(tab).route.keyframes
+  expect is_near(keyframes[1].point, 1400, 1700) and keyframes[2] == signal(200, 1400, 1300)
+  expect tab.count(css(".aside")) == 0
 }

@@ -1,10 +1,12 @@
 // The dog and the handler, seen from above at one moment. Both are drawn a little larger than life.
 import ../rules/dog { Pose }
 import ../rules/pace
-import ../rules/route { Route, Signal }
+import ../rules/route { Signal }
 import ../rules/run { Run }
 import ../rules/signals { half_view, has_in_view }
 import ../rules/vector { Vector, bearing }
+import ../state/screen
+import ./pins { Pin }
 import ./svg { placed, polyline, posed }
 
 const view_reach = 520.0
@@ -12,15 +14,18 @@ const view_reach = 520.0
 // A signal is drawn for this many milliseconds after she gives it.
 const signal_shown_for = 600
 
-pub view Runners(run: Run, route: Route, time: Int) {
+pub view Runners(run: Run, pins: List<Pin>, time: Int) {
   live now = run.at(time)
   live planned = pace.planned_place_at(run.stops, time)
   live last = run.stops.find_last_where(stop => stop.arrives <= time) else 0
   live signal: Signal? = if time - run.stops[@last].arrives < signal_shown_for {
-    route.keyframes[@last].signal
+    pins[@last].keyframe.signal
   } else {
     none
   }
+
+  // Her call keeps clear of any letters that are set round her.
+  live call_gap = if pins[@last].lettering is :aside(_) { 130 + screen.scale.cover } else { 130 }
 
   <g class="runners">
     if not @now.dog.is_in_tunnel {
@@ -40,7 +45,7 @@ pub view Runners(run: Run, route: Route, time: Int) {
       <text
         class="call"
         class.unheard={run.verdicts[@last] != :counts}
-        y={if @now.handler.y < 200 { 140 } else { -130 }}
+        y={if @now.handler.y < @call_gap + 70 { @call_gap + 10 } else { -@call_gap }}
         transform={placed(@now.handler)}
       >
         {given.cue.label}

@@ -6,7 +6,8 @@ import ../rules/plan { Plan }
 import ../rules/run { Run }
 import ../walk { Direction }
 import ../words
-import ./paths { DogLine, HandlerLine, KeyframeDrawing }
+import ./paths { DogLine, HandlerLine }
+import ./pins { KeyframeDrawing, LetterAside, LostOnTop, Tethers, pins_of }
 import ./scenery { Grass, ObstacleDrawing }
 
 pub view Sheet(plan: Plan, run: Run) {
@@ -35,6 +36,8 @@ pub view Sheet(plan: Plan, run: Run) {
 }
 
 view CourseMap(plan: Plan, run: Run) {
+  live all_pins = pins_of(plan, run)
+
   <svg
     class="ring"
     viewBox="0 0 {ring_width} {ring_height}"
@@ -44,10 +47,11 @@ view CourseMap(plan: Plan, run: Run) {
     <Grass/>
     <DogLine dog={run.dog}/>
     for i, obstacle in plan.obstacles { <ObstacleDrawing obstacle={obstacle} number={i + 1}/> }
-    <HandlerLine plan={plan} run={run}/>
-    for i, keyframe in plan.route.keyframes key i {
-      <KeyframeDrawing keyframe={keyframe} index={i} verdict={run.verdicts[i]}/>
-    }
+    <HandlerLine plan={plan} run={run} pins={@all_pins}/>
+    <Tethers pins={@all_pins}/>
+    for pin in @all_pins key pin.index { <KeyframeDrawing pin={pin}/> }
+    <LostOnTop pins={@all_pins}/>
+    for pin in @all_pins key pin.index { <LetterAside pin={pin}/> }
   </svg>
 }
 
