@@ -4,7 +4,7 @@ import ./rules/behind { LateSignal }
 import ./rules/commitment { calls_for }
 import ./rules/flags { Flag, is_on }
 import ./rules/pace { leg_line, speed_needed }
-import ./rules/plan { least_commit_distance }
+import ./rules/plan { CommitDistance }
 import ./rules/route { Cue, letter }
 import ./rules/run { Run }
 import ./words
@@ -91,12 +91,8 @@ fn advise_on_turn(run: Run, index: Size) -> Advice {
 
   if ruling.window(turn, run.dog) is not none { return Advice { problem, remedy } }
   commit_distance = run.dog.distance_to_turn(run.dog.roundings[index]) - ruling.commits_at
-  or_else = if commit_distance > least_commit_distance {
-    ", or shorten “Dog commits at”"
-  } else {
-    ""
-  }
-
+  can_shorten = CommitDistance.of(commit_distance - 10) is not none
+  or_else = if can_shorten { ", or shorten “Dog commits at”" } else { "" }
   Advice {
     problem,
     remedy: "The dog commits before there's room for a signal. Give it a longer approach to the jump{or_else}.",

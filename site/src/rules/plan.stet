@@ -12,9 +12,7 @@ pub const max_obstacles = 30
 pub type Speed = Int where 100 <= it <= 900
 
 // How many centimeters before a turn the dog commits to it, in tenths of a meter.
-pub type CommitDistance = Int where least_commit_distance <= it <= 400 and it % 10 == 0
-
-pub const least_commit_distance = 100
+pub type CommitDistance = Int where 100 <= it <= 400 and it % 10 == 0
 
 pub type Plan {
   pub name: Text,
