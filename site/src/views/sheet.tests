@@ -1,6 +1,8 @@
 import test_tabs { css }
 import ../helpers { open_plan, open_straight }
-import ../rules/fixtures { send_out_plan, signal, stand, with_cues }
+import ../rules/fixtures { row_plan, send_out_plan, signal, stand, with_cues }
+import ../rules/plan { Plan }
+import ../rules/route { letter }
 import ../samples
 
 with test_tabs
@@ -99,4 +101,24 @@ test "whatever is open, the sheet is all that's printed" {
   for step in steps { tab.click(step) }
   tab.set_printing(true)
   expect tab.texts(css("body")) == sheet
+}
+
+// She edges along the row, and only her last leg is too fast.
+fn long_route(count: Int) -> Plan {
+  step = 450 / count
+  row_plan(
+    List.filled_by(
+      count,
+      i => stand(i * step, if i + 1 < count { 300 + 2 * i * step } else { 3000 }, 1300),
+    )
+  )
+}
+
+test "a route of 90 keyframes is printed to its last row and its flag, from each tab" {
+  tab = open_plan(long_route(90))
+  tab.click(each("Course", "Handling", "Walk"))
+  tab.set_printing(true)
+  expect tab.texts(css("tbody td:first-child")) == List.filled_by(90, letter)
+  expect tab.texts(css(".flag-note")) == ["Leg CK–CL needs 455.0 m/s"]
+  expect tab.count(css("tbody tr:last-child .flag-note")) == 1
 }
