@@ -122,3 +122,18 @@ test "a route of 90 keyframes is printed to its last row and its flag, from each
   expect tab.texts(css(".flag-note")) == ["Leg CK–CL needs 455.0 m/s"]
   expect tab.count(css("tbody tr:last-child .flag-note")) == 1
 }
+
+test "however long the route and small the window, every row and flag is printed" {
+  set_time_limit(120s)
+  (count, width, height) = each((2, 1280, 800), (84, 390, 844), (150, 1280, 300), (450, 800, 1400))
+  tab = open_plan(long_route(count))
+  tab.resize(width, height)
+  flags = tab.texts(css(".flag strong"))
+  for step in ["Course", "Handling", "Walk"] {
+    tab.click(step)
+    tab.set_printing(true)
+    expect tab.texts(css("tbody td:first-child")) == List.filled_by(count, letter)
+    expect tab.texts(css(".flag-note")) == flags and not flags.is_empty()
+    tab.set_printing(false)
+  }
+}
