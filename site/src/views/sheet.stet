@@ -85,21 +85,32 @@ view Directions(directions: List<Direction>) {
     data_table.table(directions, direction => direction.letter, @columns, is_paged: false)
 
   <data_table.Table table={@table} label="Directions">
-    view cell(direction, field) {
-      <div>
-        <Prose text={@table.cell_text(direction, field)}/>
-        if field == "way" {
-          for i, crossing in direction.crossings key i {
-            <p class="cross-note"><Prose text={crossing}/></p>
+    // The table's own body draws only the rows that are in view, and paper needs them all.
+    view body() {
+      for index, row in @table.page key row.id {
+        <data_table.TableRow table={@table} index={index} row={row}>
+          view cell(direction, field) {
+            <Cell direction={direction} field={field} text={@table.cell_text(direction, field)}/>
           }
-          for i, warning in direction.warnings key i {
-            <p class="flag-note"><Icon name={icons.flag}/>" "<Prose text={warning.problem}/></p>
-            if warning.consequence is some(line) { <p class="consequence">{line}</p> }
-          }
-        }
-      </div>
+        </data_table.TableRow>
+      }
     }
   </data_table.Table>
+}
+
+view Cell(direction: Direction, field: Str, text: Str) {
+  <div>
+    <Prose text={text}/>
+    if field == "way" {
+      for i, crossing in direction.crossings key i {
+        <p class="cross-note"><Prose text={crossing}/></p>
+      }
+      for i, warning in direction.warnings key i {
+        <p class="flag-note"><Icon name={icons.flag}/>" "<Prose text={warning.problem}/></p>
+        if warning.consequence is some(line) { <p class="consequence">{line}</p> }
+      }
+    }
+  </div>
 }
 
 // An obstacle's name and its number are kept on one line.
