@@ -69,4 +69,5 @@
   .paper .ring { width: 88%; margin: auto }
   .paper :is(table, .turns ol) { font-size: 0.7rem }
   .paper tr { break-inside: avoid }
+  .app :focus-visible { outline: none }
 }
