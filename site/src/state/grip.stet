@@ -16,6 +16,9 @@ pub type Piece = keyframe(Point) | handler(Point) | timing | obstacle(Point) | d
 var held = Piece.timing
 var pressed_at = Vector {}
 
+// The browser sends a click after a drag too, if that ends on the piece where it began.
+pub var was_drag = false
+
 live selection = (keyframes.selected, obstacles.selected)
 var held_selection: (Size?, Size?) = (none, none)
 
@@ -34,6 +37,7 @@ pub fn press(piece: Piece, event: PointerEvent) {
   if @drag.begin(piece, event.handle, on_handle: true) {
     @pressed_at = in_ring(event.client_x, event.client_y)
     @held_selection = @selection
+    @was_drag = false
   }
 }
 
@@ -50,6 +54,7 @@ pub fn in_ring(x: F64, y: F64) -> Vector {
 
 fn lift(piece: Piece) {
   @held = piece
+  @was_drag = true
   if piece is :handler(_) {
     keyframes.open_at_playhead()
     @held_selection = @selection

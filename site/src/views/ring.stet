@@ -1,6 +1,6 @@
 // The ring, where the run is shown and its pieces are moved.
 import extra/zoomable { Zoomable }
-import ../rules/geometry { Offset, ring_height, ring_width }
+import ../rules/geometry { Offset, Point, ring_height, ring_width }
 import ../rules/labels { would_cover }
 import ../rules/obstacle { site_near }
 import ../rules/route { letter }
@@ -12,7 +12,7 @@ import ../state/obstacles
 import ../state/playback
 import ../state/screen
 import ./paths { BareRoute, DogLine, HandlerLine }
-import ./pins { KeyframeDrawing, LetterAside, LostOnTop, Tethers, pins_of }
+import ./pins { KeyframeDrawing, LetterAside, LostOnTop, Pin, Tethers, pins_of }
 import ./runners { Runners }
 import ./scenery { Grass, ObstacleDrawing }
 import ./svg { placed }
@@ -111,7 +111,7 @@ view RoutePieces() {
       aria-label="Keyframe {letter(i)}"
       aria-pressed={keyframes.selected == i}
       on.pointerdown={press_keyframe(i, event)}
-      on.click={keyframes.select(i)}
+      on.click={click_keyframe(i)}
       on.keydown={
         offset = nudge(event) else return
         keyframes.select(i)
@@ -133,7 +133,7 @@ view LettersAside() {
         class.selected={keyframes.selected == i}
         role="presentation"
         on.pointerdown={press_keyframe(i, event)}
-        on.click={keyframes.select(i)}
+        on.click={click_keyframe(i)}
       >
         <LetterAside pin={pin}/>
       </g>
@@ -143,16 +143,27 @@ view LettersAside() {
 
 // If the selected keyframe shares the spot, that's the one to drag. Only a click takes another.
 fn press_keyframe(pressed: Size, event: PointerEvent) {
-  route = document.plan.route.keyframes
-  index = if keyframes.selected is some(chosen)
-      and would_cover(route[chosen].point, route[pressed].point, screen.scale) {
-    chosen
-  } else {
-    pressed
+  pointer = grip.in_ring(event.client_x, event.client_y).point()
+  var pin = @route_pins[pressed]
+  if keyframes.selected is some(index) and shares_spot(@route_pins[index], pin, pointer) {
+    pin = @route_pins[index]
   }
 
-  keyframes.select(index)
-  grip.press(:keyframe(route[index].point), event)
+  keyframes.select(pin.index)
+  grip.press(:keyframe(pin.keyframe.point), event)
+}
+
+fn click_keyframe(index: Size) {
+  if not grip.was_drag { keyframes.select(index) }
+}
+
+// In a crowd, a press on one keyframe's dot can land on the halo of one that's further off.
+fn shares_spot(pin: Pin, pressed: Pin, pointer: Point) -> Bool {
+  pin.lettering != :alone
+    and pressed.lettering != :alone
+    and [pressed.keyframe.point, pointer].any(
+      point => would_cover(pin.keyframe.point, point, screen.scale)
+    )
 }
 
 // How far a key moves the piece that has the focus. Enter only selects it.

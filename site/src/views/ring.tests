@@ -199,3 +199,17 @@ test "a click on a letter selects it, and a finger can drag it away from the oth
   expect is_near(keyframes[1].point, 1400, 1700) and keyframes[2] == signal(200, 1400, 1300)
   expect tab.count(css(".aside")) == 0
 }
+
+test "the selected keyframe is dragged from its own dot, and stays selected after a short drag" {
+  // D's halo reaches over B's dot, though the two wouldn't cover each other.
+  others = [signal(200, 1450, 1300), signal(250, 1495, 1300)]
+  tab = open_plan(row_plan([stand(0, 1000, 1300), signal(100, 1400, 1300)] + others))
+  tab.click("Timing of B")
+  for _ in 0..2 {
+    from = saved(tab).route.keyframes[1].point
+    pull(tab, (F64(from.x + 14), 1300.0), (F64(from.x + 44), 1300.0))
+    tab.pointer_up()
+    expect is_near(saved(tab).route.keyframes[1].point, from.x + 30, 1300)
+    expect saved(tab).route.keyframes[2..] == others
+  }
+}
