@@ -21,32 +21,32 @@ pub fn would_cover(a: Point, b: Point, scale: Scale) -> Bool {
 
 // Keyframes that would cover each other have their letters in the nearest room.
 pub fn letterings(keyframes: [Point], numbers: [Point], scale: Scale) -> List<Lettering> {
-  var letters = keyframes.map(point => lettering_among(keyframes, point, scale))
-  var room = Room(scale.pin)
+  crowds = keyframes.map(point => crowd_at(point, keyframes, scale))
+  var room = Room(scale.pin), letters = List<Lettering>()
   for middle in numbers { room.keep_off(Mark { middle, reach: scale.number }) }
   for i, middle in keyframes {
-    room.keep_off(Mark {
-      middle,
-      reach: if letters[i] is :aside(_) { scale.dot } else { scale.pin },
-    })
+    room.keep_off(Mark { middle, reach: if crowds[i] == :few { scale.dot } else { scale.pin } })
   }
 
-  for edit letter in letters {
-    :aside(point) = copy letter else continue
-    letter = :piled
-    middle = room.nearest(point) else continue
-    room.keep_off(Mark { middle, reach: scale.pin })
-    letter = :aside(middle)
+  for i, point in keyframes {
+    if crowds[i] == :few and room.nearest(point) is some(middle) {
+      room.keep_off(Mark { middle, reach: scale.pin })
+      letters.push(:aside(middle))
+    } else {
+      letters.push(if crowds[i] == :one { :alone } else { :piled })
+    }
   }
 
   letters
 }
 
+type Crowd = one | few | many
+
 // Those that are within half of the distance all cover each other, and not just this one.
-fn lettering_among(keyframes: [Point], point: Point, scale: Scale) -> Lettering {
+fn crowd_at(point: Point, keyframes: [Point], scale: Scale) -> Crowd {
   near = keyframes.filter(other => would_cover(point, other, scale))
   at_spot = near.count(other => 4 * point.squared_distance(other) < scale.cover * scale.cover)
-  if near.size == 1 { :alone } else if at_spot > most_set_aside { :piled } else { :aside(point) }
+  if near.size == 1 { :one } else if at_spot <= most_set_aside { :few } else { :many }
 }
 
 // All that's drawn for a keyframe.

@@ -61,8 +61,8 @@ pub fn Room.keep_off(edit self, mark: Mark) {
   @patches = @patches.flat_map(patch => patch.without(hole))
 }
 
-// Above and below the hole come first, so they win a tie. Her route more often runs across the
-// ring.
+// The pieces above and below the hole come first, so they win a tie for the nearest. That keeps
+// more letters off her route, which tends to run across the ring.
 fn Patch.without(self, hole: Patch) -> List<Patch> {
   (top, bottom) = (max(@top, hole.top), min(@bottom, hole.bottom))
   if top > bottom or hole.right < @left or @right < hole.left { return [self] }

@@ -19,6 +19,7 @@ var pressed_at = Vector {}
 // The browser sends a click after a drag too, if that ends on the piece where it began.
 pub var was_drag = false
 
+// A drag lasts only while the selection is what it was at the press.
 live selection = (keyframes.selected, obstacles.selected)
 var held_selection: (Size?, Size?) = (none, none)
 
