@@ -105,18 +105,10 @@ pub fn label_places(
   claim result.size == crossings.size and are_placed(result, crossings, numbers, keyframes, scale)
 
   var off_numbers = Room(scale.label)
-  for i, middle in numbers {
-    invariant off_numbers.reach == scale.label
-    invariant every place: Point {
-      off_numbers.has(place) == is_off_numbers(place, numbers[..i], scale)
-    }
-
-    off_numbers.keep_off(Mark { middle, reach: scale.number })
-  }
+  for middle in numbers { off_numbers.keep_off(Mark { middle, reach: scale.number }) }
 
   var room = copy off_numbers, places = List<Point>()
   for i, mark in keyframes {
-    invariant room.reach == scale.label
     invariant every place: Point {
       room.has(place) == is_room(place, numbers, keyframes[..i], places, scale)
     }
@@ -129,8 +121,6 @@ pub fn label_places(
     invariant every place: Point {
       room.has(place) == is_room(place, numbers, keyframes, places, scale)
     }
-
-    invariant are_placed(places, crossings, numbers, keyframes, scale)
 
     middle = room.nearest(crossing)
       else off_numbers.nearest(crossing)
