@@ -19,11 +19,11 @@ It's written in Stet, whose pages are experimental, and it has been tried only i
 
 *Proved* means for every plan, and *tested* means for the plans that the tests try. The sections after this one define the terms. Three gaps apply to all of the rules:
 
-- **Nothing that's drawn, worded or printed is proved.** The proofs end at the worked-out run, with its flags and late signals. Page tests read back the ring, the timeline, the flags and the sheet against a course that was worked out by hand. They also try interrupted drags, two tabs, full storage and a phone's screen.
+- **Nothing that's drawn, worded or printed is proved.** The proofs end at the worked-out run, with its flags and late signals, and at the places for its crossings' labels. Page tests read back the ring, the timeline, the flags and the sheet against a course that was worked out by hand. They also try interrupted drags, two fingers, two tabs, full storage and a phone's screen.
 - **It isn't proved that a plan gets a run.** The proofs say nothing if the code panics, and the search for the dog's line may miss one that exists. It's tested that a line is found, by either wing, when the obstacles' middles are at least 5 m apart.
 - **The obstacles' outlines are only tested,** since the prover can't follow sines. At every heading and bend, each is compared with one that's worked out separately, and its number has to stand on the marked side. The proofs take these outlines as given.
 
-[REVIEWS.md](REVIEWS.md) has the bugs that a review found.
+[REVIEWS.md](REVIEWS.md) has the bugs that reviews found, and says which are still open.
 
 **The dog takes every obstacle once, in numbered order and from its marked side.** This is checked on every run. If the line that was found fails the check, the page names the obstacle and shows no run.
 - Proved: a line passes just when it's unbroken, goes in and out of each obstacle once, in order and the right way, and touches no wing or tunnel wall.
@@ -49,7 +49,7 @@ It's written in Stet, whose pages are experimental, and it has been tried only i
 
 **A turn is flagged just when no fitting signal comes in time.**
 - Proved, for the turns that were found: that rule, and that her earliest fitting signal is the one judged. Its shortfall is right to the centimeter, before it's rounded up.
-- Only tested: the stretch that's marked on the timeline.
+- Only tested: the stretch that's marked on the timeline, and the remedy. At the usual 2 m, a backside that follows a jump leaves room for a signal.
 
 **Any leg beyond her top speed is flagged, and no other is flagged as too fast.**
 - Proved: that rule, with no rounding beyond the millisecond at which each keyframe is due. She never arrives sooner than she could run there, and is late only if she couldn't have come sooner. In a run with no flags, she's never late.
@@ -65,6 +65,16 @@ It's written in Stet, whose pages are experimental, and it has been tried only i
 **The flags are listed in order of time.**
 - Proved: the list has all of the run's flags, sorted by the moment that each is given.
 - Only tested: each is given the right moment, and comes once.
+
+**The map shows where each crossing is made, and where each signal is lost.**
+- Proved, taking everything as a rectangle of a given size: each crossing's label is inside the fence and off the numbers. If there's any room that's also off the keyframes and the earlier labels, it gets the nearest.
+- Only tested: the rectangles match what's drawn, on a wide screen and on a phone. A far label has its line. Up to four letters at a spot can be read, and a lost signal shows red among any number.
+
+**A piece goes only where she drags it.**
+- Only tested: two fingers change nothing, on any pair of things that can be dragged. A drag never passes to another piece, and one from a shared spot takes the right keyframe. The touches are simulated in Chromium.
+
+**What she prints is the whole sheet and nothing else, from any tab.**
+- Only tested: every row and flag is there, for routes of up to 450 keyframes, and no control, menu or dialog is. That the focus outline isn't printed was checked by eye.
 
 **A plan stays sound.**
 - Proved: no edit leaves the keyframes out of order, without a start or past the finish, or gives an obstacle two numbers.
@@ -101,7 +111,7 @@ It's written in Stet, whose pages are experimental, and it has been tried only i
 - A collision is coming within 70 cm of the dog, or running or standing within 25 cm of an obstacle, which includes being inside a tunnel. The dog is out of her reach in a tunnel. Touches that are within a quarter of a second of each other are one collision.
 - In the ring and on the map, a crossing's label goes in the nearest room to its crossing, in any direction. If its middle is over 1 m away, a thin line joins the two. It keeps off keyframes and other labels if the ring has any room, and always off the obstacles' numbers. Earlier crossings get their room first, and labels need more of it on a phone, where they're drawn larger.
 - Where keyframes would cover each other in the ring or on the map, each is drawn as a dot, with a thin line to its letter in the nearest room. A letter is red just when its signal doesn't count, and the dot is red if any signal there doesn't.
-- **Only four letters can be read at one spot.** Five or more keyframes within about 45 cm of one of them, or 75 cm on a phone, stay in a pile, as do any for which the ring has no room. If any of their signals doesn't count, a red one is on top. The timeline doesn't set letters aside.
+- **No more than four letters are sure to be readable at one spot.** Five or more keyframes within about 45 cm of one of them, or 75 cm on a phone, stay in a pile, as do any for which the ring has no room. If any of their signals doesn't count, a red one is on top. The timeline doesn't set letters aside.
 - A drag from a shared spot or one of its letters moves the selected keyframe, if that's one of them. Otherwise a letter that's set aside moves its own keyframe, and the spot moves the last one there. A click on a letter selects it.
 - Two fingers never edit the plan. When a second one lands anywhere on the page, any drag goes back, and nothing is moved or added until both have lifted. A pinch on the grass still zooms. A drag also stops if a key or another pointer selects a different piece.
 - A keyframe after the last obstacle belongs to the finish, so it moves on when an obstacle is added.
@@ -110,6 +120,6 @@ It's written in Stet, whose pages are experimental, and it has been tried only i
 
 ## The code
 
-In site/src, rules/ has the rules and their claims, with no vars or views. Begin with run.stet. Turns are found in turn.stet, steered by detour.stet, checked in wing.stet and judged in commitment.stet. behind.stet finds each leg's late signals. The longer proofs are in rules/proofs, and rules/survey.stet is what the outlines are tested against, as rules/slow_search.tests is for the dog's line. state/ has the open plan, the playhead and the gestures, and views/ draws them. words.stet, advice.stet and walk.stet put a run into words.
+In site/src, rules/ has the rules and their claims, with no vars or views. Begin with run.stet. Turns are found in turn.stet, steered by detour.stet, checked in wing.stet and judged in commitment.stet. behind.stet finds each leg's late signals. labels.stet places letters and labels, in the free ground that room.stet keeps. The longer proofs are in rules/proofs, and rules/survey.stet is what the outlines are tested against, as rules/slow_search.tests is for the dog's line. state/ has the open plan, the playhead and the gestures, and views/ draws them. words.stet, advice.stet and walk.stet put a run into words.
 
 The page uses Stet's look, icons, tabs, menus, dialog, toasts, tooltips, shortcuts, data_table, sortable, zoomable and undo. It leaves out panes, since the ring has a fixed shape and gains nothing from a divider, and uploads, since a plan's file is read on the spot and sent nowhere.

@@ -1,5 +1,7 @@
 # Reviews
 
+Bugs 3 and 4 of each review are still open, and the others have been fixed. The owner has answered the questions: a backside now needs 2.5 m, and the rest stay as built.
+
 ## 2027-01-09, at 580d964
 
 I read the code and its claims, and used the built page in Chromium by mouse, keys and touch. I tried interrupted drags, undo, reordering, zoom, two tabs, damaged files, replacing a plan and getting it back, and printing to PDF from each tab. With 30 obstacles and 3,101 keyframes, the page opens in about 5 s and takes an edit in 2 s. Some 200,000 random plans went through the rules and the sheet's directions, with no panic. I found no wrong flag, late signal or figure.
