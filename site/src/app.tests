@@ -1,6 +1,6 @@
-import test_tabs { css, open_tab }
-import ./helpers { open_straight, pull, ring, saved }
-import ./rules/fixtures { stand }
+import test_tabs { BrowserTab, css, open_tab }
+import ./helpers { open_plan, open_straight, pull, ring, saved }
+import ./rules/fixtures { row_plan, stand }
 
 with test_tabs
 
@@ -69,6 +69,23 @@ test "whatever a field shows is saved at once, and one Undo takes it back" {
   tab.click(step)
   tab.click(piece)
   expect tab.value(field) == shown
+}
+
+fn range_of(tab: BrowserTab, slider: Str) -> Text {
+  ["min", "max", "step"].map(name => tab.attribute(slider, name) else "none").join(" ")
+}
+
+test "each slider has its own range and step" {
+  tab = open_plan(row_plan([]))
+  expect ["Dog's speed", "Your top speed", "Dog commits at"].map(slider => range_of(tab, slider))
+    == ["100 900 10", "100 900 10", "100 400 10"]
+  for (speed, shown, time) in [("100", "1.0 m/s", "26.00 s"), ("900", "9.0 m/s", "2.89 s")] {
+    tab.type("Dog's speed", speed)
+    expect tab.texts(css(".speeds b"))[0] == shown and tab.texts(css(".figures dd"))[0] == time
+  }
+
+  for step in ["Course", "Jump 2", "Make tunnel"] { tab.click(step) }
+  expect range_of(tab, "Angle") == "0 355 5" and range_of(tab, "Bend") == "-180 180 10"
 }
 
 test "a drag from any control that's disabled changes nothing" {

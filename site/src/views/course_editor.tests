@@ -1,6 +1,6 @@
 import test_tabs { BrowserTab, css }
-import ../helpers { click_grass, drawn_at, is_near, open_straight, pull, saved }
-import ../rules/fixtures { stand }
+import ../helpers { click_grass, drawn_at, is_near, open_plan, open_straight, pull, saved }
+import ../rules/fixtures { jumps_plan, row_plan, signal, stand }
 
 with test_tabs
 
@@ -47,6 +47,28 @@ test "no run is shown while obstacles lie on each other" {
   expect tab.count(css(".dog-line")) == 0
   tab.click("Undo")
   expect tab.count(css(".dog-line")) == 1
+}
+
+test "every tab names the obstacle that's blocked, and leads to the course, where it's marked" {
+  tab = open_plan(jumps_plan([(800, 1000, 0), (1400, 1000, 0), (1400, 1000, 90)], []))
+  message: List<Text> = [
+    "The dog has no clean way to take obstacle 2",
+    "Give it, and the one before it, more room.",
+  ]
+  tab.click(each("Handling", "Walk"))
+  expect tab.texts(css(".no-run > *")) == message + ["Edit the course"]
+  tab.click("Edit the course")
+  expect tab.texts(css(".no-run > *")) == message and tab.texts(css(".blocked .cone")) == ["2"]
+}
+
+test "a jump that's made a tunnel hides the signal that's given there, until that's undone" {
+  tab = open_plan(row_plan([stand(0, 2200, 1300), signal(220, 2200, 1300)]))
+  expect tab.is_visible(css(".all-clear"))
+  for step in ["Course", "Jump 2", "Make tunnel", "Handling"] { tab.click(step) }
+  expect tab.texts(css(".figures dd"))[0] == "5.20 s"
+  expect tab.texts(css(".flag strong")) == ["Signal B comes while the dog is in a tunnel"]
+  tab.click("Undo")
+  expect tab.is_visible(css(".all-clear"))
 }
 
 test "deleting an obstacle renumbers the rest, and says what went with it" {
@@ -96,4 +118,12 @@ test "typing after an undo is a new step, and spaces round the name are left off
   expect tab.downloads()[0].name == "Saturday.json"
   tab.click("Undo")
   expect saved(tab).name == "Straight line" and tab.is_disabled("Undo")
+}
+
+test "a course whose name is only spaces is untitled, on the sheet and in its file" {
+  tab = open_course()
+  tab.type("Course name", "   ")
+  for step in ["Walk", "Plans", "Save to a file"] { tab.click(step) }
+  expect tab.texts(css(".paper h2")) == ["Untitled course"]
+  expect tab.downloads()[0].name == "Untitled course.json"
 }

@@ -42,6 +42,16 @@ test "Club night has one flag for its one mistake, and its late signals still do
   expect rows_with(tab, ".flag-note") == ["E"] and rows_with(tab, ".consequence") == ["E"]
 }
 
+test "in Club night, the fourth press of the left arrow on D clears the flag" {
+  tab = open_tab("/")
+  tab.click("Timing of D")
+  for _ in 0..3 { tab.press("left") }
+  expect flags_shown(tab) == ["Leg D–E needs 3.6 m/s", "Late as a result: signal E by 0.04 s"]
+  expect good_signals(tab) == "5 of 6"
+  tab.press_in("Timing of D", "left")
+  expect flags_shown(tab).is_empty() and good_signals(tab) == "6 of 6"
+}
+
 test "the flag keeps its remedy, and a click on it selects the leg's end" {
   tab = open_plan(behind_plan([]))
   expect flags_shown(tab) == first_flag and good_signals(tab) == "1 of 3"

@@ -1,7 +1,7 @@
 import json
 import test_tabs { css, open_blank_tab, open_tab, role }
 import ../helpers { open_plan, open_straight, saved }
-import ../rules/fixtures { signal, stand, straight_plan, with_cues, wrap_plan }
+import ../rules/fixtures { row_plan, signal, stand, straight_plan, with_cues, wrap_plan }
 
 with test_tabs
 
@@ -26,6 +26,25 @@ test "a collision is listed, and marked in the ring and on the timeline" {
   expect tab.texts(css(".flag strong")) == ["Collision with the dog 2.7 m before jump 3"]
   expect tab.attribute(css(".collision"), "transform") == "translate(1800 1000)"
   expect tab.count(css(".crash")) == 1
+}
+
+test "a collision's flag selects nothing, and a leg's flag selects the keyframe that it ends at" {
+  tab = open_plan(row_plan([stand(0, 1400, 700), stand(300, 1400, 1300)]))
+  flags: List<Text> = ["Collision with the dog over jump 2", "Leg A–B runs into jump 2"]
+  expect tab.texts(css(".flag strong")) == flags
+  expect tab.texts(css(".flag small")) == [
+    "Get off its line sooner, or wait until it has passed.",
+    "Add a keyframe that takes you round it.",
+  ]
+
+  tab.click(css(".flag", showing: "Collision"))
+  expect tab.texts(css(".clock")) == ["1.94 s"] and tab.texts(css(".editor h2")) == ["Your route"]
+  tab.click(css(".flag", showing: "Leg A–B"))
+  expect tab.texts(css(".clock")) == ["3.20 s"] and tab.has_text(css(".editor h2"), "Keyframe B")
+
+  tab.click("Walk")
+  way = "Set off, 8 paces (1.9 m/s) Cross in front, with the dog 1.9 m before jump 2"
+  expect tab.texts(css("tbody td:nth-child(2)")) == ["Start here", "{way} {flags.join(" ")}"]
 }
 
 test "standing on an obstacle is listed, marked in the ring and printed" {

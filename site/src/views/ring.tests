@@ -159,6 +159,22 @@ test "four letters can be read at any spot, and a lost signal shows among any nu
   }
 }
 
+test "four letters at a spot are set aside, and a fifth keyframe leaves them all in a pile" {
+  four = [
+    stand(0, 1000, 1300), signal(100, 1400, 1300), stand(150, 1400, 1300), signal(200, 1400, 1300),
+    signal(300, 1400, 1300),
+  ]
+  tab = open_plan(row_plan(four))
+  expect tab.texts(css(".flag strong"))
+    == ["Leg A–B needs 5.0 m/s", "Signal E is out of the dog's view"]
+  expect tab.texts(css(".aside")) == ["B", "C", "D", "E"]
+  expect tab.texts(css(".aside.lost")) == ["B", "E"]
+
+  piled = open_plan(row_plan(four + [stand(400, 1400, 1300)]))
+  expect piled.count(css(".aside")) == 0
+  expect_red_on_top(piled, Point { x: 1400, y: 1300 })
+}
+
 test "a drag from a spot moves the selected keyframe if that's there, and otherwise the last" {
   set_time_limit(120s)
   count = each(2, 4, 6)

@@ -1,6 +1,6 @@
 import test_tabs { css, wait }
-import ../helpers { drawn_at, open_straight }
-import ../rules/fixtures { signal, stand }
+import ../helpers { drawn_at, open_plan, open_straight }
+import ../rules/fixtures { row_plan, signal, stand }
 
 with test_tabs
 
@@ -19,6 +19,18 @@ test "stepping through the obstacles shows the pair at each one" {
   expect tab.texts(readout) == ["Dog over jump 3", "On your left", "Can't see you"]
   tab.click("Previous obstacle")
   expect tab.texts(css(".clock")) == ["1.80 s"]
+}
+
+test "if she stays straight ahead of the dog, it sees her and there's no side anywhere" {
+  tab = open_plan(row_plan([stand(0, 3300, 1000)]))
+  for time in ["0", "5200"] {
+    tab.type("Playhead", time)
+    expect tab.texts(css(".readout .tag")) == ["No side yet", "Sees you"]
+  }
+
+  expect tab.count(css(".spell")) == 0 and tab.is_visible(css(".all-clear"))
+  tab.click("Walk")
+  expect tab.texts(css("tbody tr:has(td div)")) == ["A Start here 7.0 m past jump 4 at the start"]
 }
 
 test "a late handler is drawn where she can be, behind a ghost of where she should be" {
