@@ -7,6 +7,7 @@ import ./state/commands
 import ./state/document
 import ./state/fingers
 import ./state/mode
+import ./state/screen
 import ./views/sheet { Sheet }
 import ./views/top_bar { TopBar }
 import ./views/workbench { NoRun, Workbench }
@@ -19,7 +20,7 @@ view Page() {
         if mode.current != :walk {
           <Workbench/>
         } else if document.run is some(run) {
-          <Sheet plan={document.plan} run={run}/>
+          <Sheet plan={document.plan} run={run} layout={screen.layout}/>
         } else {
           <NoRun/>
         }

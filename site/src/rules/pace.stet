@@ -164,6 +164,11 @@ pub fn place_at(stops: [Stop], time: Int) -> Point {
   follow(stops, time, stop => stop.arrives)
 }
 
+// The index of the last stop that she has reached.
+pub fn last_reached(stops: [Stop], time: Int) -> Size {
+  stops.find_last_where(stop => stop.arrives <= time) else 0
+}
+
 // She waits from her arrival at a stop until she reaches a next one at the same place, both moments
 // included, and from her arrival at the last.
 pub fn is_waiting(stops: [Stop], time: Int) -> Bool {

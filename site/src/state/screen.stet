@@ -1,7 +1,10 @@
-// How large the ring's marks are drawn on this screen.
+// How the open plan is laid out on this screen.
 import ../rules/labels { Scale }
+import ../rules/layout { Layout }
+import ./document
 
 pub var scale = current_scale()
+pub live layout = Layout(document.plan, document.run, @scale)
 
 // styles/ring.css has the same query.
 fn current_scale() -> Scale {

@@ -1,13 +1,10 @@
 // The lines that the dog and the handler run, and the marks along them.
 import ../rules/dog { Dog }
 import ../rules/geometry { Offset, Point, Segment, ring_height, ring_width }
-import ../rules/labels { label_places }
+import ../rules/layout { Layout }
 import ../rules/pace { leg_line }
-import ../rules/plan { Plan }
 import ../rules/route { Route }
 import ../rules/run { Run }
-import ../state/screen
-import ./pins { Pin }
 import ./svg { placed, polyline }
 
 // A label that's more than this many centimeters from its crossing is joined to it by a line.
@@ -30,13 +27,13 @@ pub view BareRoute(route: Route) {
 }
 
 // Her route, in the color of the side that the dog is on.
-pub view HandlerLine(plan: Plan, run: Run, pins: List<Pin>) {
+pub view HandlerLine(route: Route, run: Run, layout: Layout) {
   <FlaggedLegs run={run}/>
-  <BareRoute route={plan.route}/>
+  <BareRoute route={route}/>
   for i, spell in run.spells() key i {
     <polyline class="trail dog-{spell.side.name}" points={polyline(run.trail(spell))}/>
   }
-  <Crossings plan={plan} run={run} pins={pins}/>
+  <Crossings run={run} layout={layout}/>
 }
 
 view FlaggedLegs(run: Run) {
@@ -66,14 +63,9 @@ view Collision(point: Point) {
   />
 }
 
-view Crossings(plan: Plan, run: Run, pins: List<Pin>) {
+view Crossings(run: Run, layout: Layout) {
   live points = run.crossings.map(crossing => run.frames[crossing.made].handler)
-  live places = label_places(
-    @points,
-    plan.obstacles.map(obstacle => obstacle.marker()),
-    pins.flat_map(pin => pin.lettering.marks(pin.keyframe.point, screen.scale)),
-    screen.scale,
-  )
+  live places = layout.labels_for(@points)
 
   for i, place in @places key i {
     if place.squared_distance(@points[i]) > stray_distance * stray_distance {

@@ -2,7 +2,7 @@ import random
 import test_tabs { BoundingBox, BrowserTab, css }
 import ../helpers { ground, middle, open_plan }
 import ../rules/fixtures { signal, stand }
-import ../rules/labels { Scale }
+import ../rules/labels { Scale, label_places }
 import ../rules/room { Mark }
 import ../samples
 

@@ -1,32 +1,39 @@
 // The keyframes, in the ring and on the map.
-import ../rules/flags { is_lost }
-import ../rules/labels { Lettering, letterings }
-import ../rules/plan { Plan }
-import ../rules/route { Keyframe, letter }
-import ../rules/run { Run }
-import ../state/screen
+import ../rules/layout { Pin }
+import ../rules/route { letter }
 import ./svg { placed, polyline }
 
-pub data Pin { index: Size, keyframe: Keyframe, lettering: Lettering, is_lost: Bool }
+// Draws the pins in layers, from the bottom up. To make them take the pointer or the keys, pass an
+// `at_spot` and an `aside` that wrap the usual ones.
+pub view Pins(
+  pins: List<Pin>,
+  at_spot: view(Pin) = PinAtSpot,
+  aside: view(Pin) = LetterAside,
+  children: view(),
+) {
+  for pin in pins key pin.index {
+    if pin.lettering is :aside(place) {
+      <polyline class="letter-line" points={polyline([pin.keyframe.point, place])}/>
+    }
+  }
+  for pin in pins key pin.index { at_spot(pin) }
 
-// With no run, no signal is lost.
-pub fn pins_of(plan: Plan, run: Run?) -> List<Pin> {
-  keyframes = plan.route.keyframes
-  letters = letterings(
-    keyframes.map(keyframe => keyframe.point),
-    plan.obstacles.map(obstacle => obstacle.marker()),
-    screen.scale,
-  )
-  List.filled_by(keyframes.size, index => Pin {
-    index,
-    keyframe: keyframes[index],
-    lettering: letters[index],
-    is_lost: run is some(played) and is_lost(played.verdicts[index]),
-  })
+  // A lost signal is drawn again, over any keyframes that would hide it.
+  <g aria-hidden="true">
+    for pin in pins key pin.index {
+      if pin.is_lost and pin.lettering != :alone { <PinAtSpot pin={pin}/> }
+    }
+  </g>
+
+  // The runners go here, since she's often right beside the letters and mustn't hide them.
+  children()
+  for pin in pins key pin.index {
+    if pin.lettering is :aside(_) { aside(pin) }
+  }
 }
 
 // What's drawn at the keyframe's own place.
-pub view KeyframeDrawing(pin: Pin) {
+pub view PinAtSpot(pin: Pin) {
   live is_dot = pin.lettering is :aside(_)
 
   <g
@@ -37,24 +44,6 @@ pub view KeyframeDrawing(pin: Pin) {
     <circle class="halo" r="66"/>
     if @is_dot { <circle class="dot" r="17"/> } else { <Face pin={pin}/> }
   </g>
-}
-
-// A lost signal is drawn again, over any keyframes that would hide it.
-pub view LostOnTop(pins: List<Pin>) {
-  <g aria-hidden="true">
-    for pin in pins key pin.index {
-      if pin.is_lost and pin.lettering != :alone { <KeyframeDrawing pin={pin}/> }
-    }
-  </g>
-}
-
-// These join each letter that's set aside to its keyframe.
-pub view Tethers(pins: List<Pin>) {
-  for pin in pins key pin.index {
-    if pin.lettering is :aside(place) {
-      <polyline class="letter-line" points={polyline([pin.keyframe.point, place])}/>
-    }
-  }
 }
 
 pub view LetterAside(pin: Pin) {

@@ -1,8 +1,8 @@
 // The ring, where the run is shown and its pieces are moved.
 import extra/zoomable { Zoomable }
-import ../rules/geometry { Offset, Point, ring_height, ring_width }
-import ../rules/labels { would_cover }
+import ../rules/geometry { Offset, ring_height, ring_width }
 import ../rules/obstacle { site_near }
+import ../rules/pace
 import ../rules/route { letter }
 import ../state/document
 import ../state/grip
@@ -12,12 +12,10 @@ import ../state/obstacles
 import ../state/playback
 import ../state/screen
 import ./paths { BareRoute, DogLine, HandlerLine }
-import ./pins { KeyframeDrawing, LetterAside, LostOnTop, Pin, Tethers, pins_of }
+import ./pins { LetterAside, PinAtSpot, Pins }
 import ./runners { Runners }
 import ./scenery { Grass, ObstacleDrawing }
 import ./svg { placed }
-
-live route_pins = pins_of(document.plan, document.run)
 
 pub view Ring() {
   <div class="ringside">
@@ -36,10 +34,6 @@ view Picture() {
     <g class="ground" role="presentation" on.click={handle_click(event)}><Grass/></g>
     if document.run is some(run) { <DogLine dog={run.dog}/> }
     if mode.current == :course { <CoursePieces/> } else { <RoutePieces/> }
-    if document.run is some(run) {
-      <Runners run={run} pins={@route_pins} time={playback.time}/>
-    }
-    if mode.current != :course { <LettersAside/> }
   </svg>
 }
 
@@ -84,6 +78,7 @@ view CoursePieces() {
       <path d="M19 9A21 21 0 1 1 17 -12M20 -27V-9H2" fill="none"/>
     </g>
   }
+  <RunnersAtPlayhead/>
 }
 
 view RoutePieces() {
@@ -92,7 +87,7 @@ view RoutePieces() {
   }
   if document.run is none { <BareRoute route={document.plan.route}/> }
   if document.run is some(run) {
-    <HandlerLine plan={document.plan} run={run} pins={@route_pins}/>
+    <HandlerLine route={document.plan.route} run={run} layout={screen.layout}/>
     here = run.at(playback.time).handler
     <circle
       class="piece"
@@ -102,68 +97,58 @@ view RoutePieces() {
       on.pointerdown={grip.press(:handler(here), event)}
     />
   }
-  <Tethers pins={@route_pins}/>
-  for i, pin in @route_pins key i {
-    <g
-      class="piece"
-      role="button"
-      tabindex="0"
-      aria-label="Keyframe {letter(i)}"
-      aria-pressed={keyframes.selected == i}
-      on.pointerdown={press_keyframe(i, event)}
-      on.click={click_keyframe(i)}
-      on.keydown={
-        offset = nudge(event) else return
-        keyframes.select(i)
-        keyframes.change(it => it.point = it.point.moved(offset))
-      }
-    >
-      <KeyframeDrawing pin={pin}/>
-    </g>
-  }
-  <LostOnTop pins={@route_pins}/>
-}
-
-// These go over the handler, who is often right beside them. The keys reach their keyframes.
-view LettersAside() {
-  for i, pin in @route_pins key i {
-    if pin.lettering is :aside(_) {
+  <Pins pins={screen.layout.pins}>
+    view at_spot(pin) {
       <g
         class="piece"
-        class.selected={keyframes.selected == i}
+        role="button"
+        tabindex="0"
+        aria-label="Keyframe {letter(pin.index)}"
+        aria-pressed={keyframes.selected == pin.index}
+        on.pointerdown={press_keyframe(pin.index, event)}
+        on.click={click_keyframe(pin.index)}
+        on.keydown={
+          offset = nudge(event) else return
+          keyframes.select(pin.index)
+          keyframes.change(it => it.point = it.point.moved(offset))
+        }
+      >
+        <PinAtSpot pin={pin}/>
+      </g>
+    }
+
+    // This takes only the pointer, since the keys reach a keyframe at its spot.
+    view aside(pin) {
+      <g
+        class="piece"
+        class.selected={keyframes.selected == pin.index}
         role="presentation"
-        on.pointerdown={press_keyframe(i, event)}
-        on.click={click_keyframe(i)}
+        on.pointerdown={press_keyframe(pin.index, event)}
+        on.click={click_keyframe(pin.index)}
       >
         <LetterAside pin={pin}/>
       </g>
     }
-  }
+    <RunnersAtPlayhead/>
+  </Pins>
 }
 
-// If the selected keyframe shares the spot, that's the one to drag. Only a click takes another.
+view RunnersAtPlayhead() {
+  run = document.run else return
+  last = pace.last_reached(run.stops, playback.time)
+
+  <Runners run={run} time={playback.time} last={screen.layout.pins[last]}/>
+}
+
 fn press_keyframe(pressed: Size, event: PointerEvent) {
   pointer = grip.in_ring(event.client_x, event.client_y).point()
-  var pin = @route_pins[pressed]
-  if keyframes.selected is some(index) and shares_spot(@route_pins[index], pin, pointer) {
-    pin = @route_pins[index]
-  }
-
+  pin = screen.layout.taken_by_press(pressed, pointer, keyframes.selected)
   keyframes.select(pin.index)
   grip.press(:keyframe(pin.keyframe.point), event)
 }
 
 fn click_keyframe(index: Size) {
   if not grip.was_drag { keyframes.select(index) }
-}
-
-// In a crowd, a press on one keyframe's dot can land on the halo of one that's further off.
-fn shares_spot(pin: Pin, pressed: Pin, pointer: Point) -> Bool {
-  pin.lettering != :alone
-    and pressed.lettering != :alone
-    and [pressed.keyframe.point, pointer].any(
-      point => would_cover(pin.keyframe.point, point, screen.scale)
-    )
 }
 
 // How far a key moves the piece that has the focus. Enter only selects it.

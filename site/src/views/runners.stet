@@ -1,12 +1,13 @@
 // The dog and the handler, seen from above at one moment. Both are drawn a little larger than life.
 import ../rules/dog { Pose }
+import ../rules/geometry { Point }
+import ../rules/layout { Pin }
 import ../rules/pace
-import ../rules/route { Signal }
+import ../rules/route { Cue, Signal }
 import ../rules/run { Run }
 import ../rules/signals { half_view, has_in_view }
 import ../rules/vector { Vector, bearing }
 import ../state/screen
-import ./pins { Pin }
 import ./svg { placed, polyline, posed }
 
 const view_reach = 520.0
@@ -14,18 +15,21 @@ const view_reach = 520.0
 // A signal is drawn for this many milliseconds after she gives it.
 const signal_shown_for = 600
 
-pub view Runners(run: Run, pins: List<Pin>, time: Int) {
+// The middle of her call is this many centimeters above her. It goes below her instead if that
+// would leave less than the headroom to the top fence.
+const call_above = 130
+const call_below = 140
+const call_headroom = 70
+
+// `last` is the last keyframe that she has reached.
+pub view Runners(run: Run, time: Int, last: Pin) {
   live now = run.at(time)
   live planned = pace.planned_place_at(run.stops, time)
-  live last = run.stops.find_last_where(stop => stop.arrives <= time) else 0
-  live signal: Signal? = if time - run.stops[@last].arrives < signal_shown_for {
-    pins[@last].keyframe.signal
+  live signal: Signal? = if time - run.stops[last.index].arrives < signal_shown_for {
+    last.keyframe.signal
   } else {
     none
   }
-
-  // Her call keeps clear of any letters that are set round her.
-  live call_gap = if pins[@last].lettering is :aside(_) { 130 + screen.scale.cover } else { 130 }
 
   <g class="runners">
     if not @now.dog.is_in_tunnel {
@@ -37,21 +41,29 @@ pub view Runners(run: Run, pins: List<Pin>, time: Int) {
     if @planned.distance(@now.handler) > 10 {
       <circle class="ghost-handler" r="52" transform={placed(@planned)}/>
     }
-    <g class="handler" transform={posed(@now.handler, facing(run, @last))}>
+    <g class="handler" transform={posed(@now.handler, facing(run, last.index))}>
       <Handler signal={@signal}/>
     </g>
     <DogFigure pose={@now.dog} stride={F64(run.dog.distance_at(time)) / 28.0}/>
     if @signal is some(given) {
-      <text
-        class="call"
-        class.unheard={run.verdicts[@last] != :counts}
-        y={if @now.handler.y < @call_gap + 70 { @call_gap + 10 } else { -@call_gap }}
-        transform={placed(@now.handler)}
-      >
-        {given.cue.label}
-      </text>
+      <Call cue={given.cue} handler={@now.handler} pin={last}/>
     }
   </g>
+}
+
+view Call(cue: Cue, handler: Point, pin: Pin) {
+  // It keeps clear of any letters that are set round her.
+  letters = if pin.lettering is :aside(_) { screen.scale.cover } else { 0 }
+  (above, below) = (call_above + letters, call_below + letters)
+
+  <text
+    class="call"
+    class.unheard={pin.is_lost}
+    y={if handler.y - above < call_headroom { below } else { -above }}
+    transform={placed(handler)}
+  >
+    {cue.label}
+  </text>
 }
 
 // She faces the way that she last ran, and until she has moved she watches the dog's start.

@@ -2,15 +2,16 @@
 import icons { Icon }
 import extra/data_table { column }
 import ../rules/geometry { ring_height, ring_width }
+import ../rules/layout { Layout }
 import ../rules/plan { Plan }
 import ../rules/run { Run }
 import ../walk { Direction }
 import ../words
 import ./paths { DogLine, HandlerLine }
-import ./pins { KeyframeDrawing, LetterAside, LostOnTop, Tethers, pins_of }
+import ./pins { Pins }
 import ./scenery { Grass, ObstacleDrawing }
 
-pub view Sheet(plan: Plan, run: Run) {
+pub view Sheet(plan: Plan, run: Run, layout: Layout) {
   <div class="desk">
     <article class="paper light">
       <header>
@@ -24,7 +25,7 @@ pub view Sheet(plan: Plan, run: Run) {
           <Icon name={icons.printer}/>"Print"
         </button>
       </header>
-      <CourseMap plan={plan} run={run}/>
+      <CourseMap plan={plan} run={run} layout={layout}/>
       <Legend/>
       if not run.rulings.is_empty() { <Turns lines={walk.turns(run)}/> }
       <Directions directions={walk.directions(plan, run)}/>
@@ -35,9 +36,7 @@ pub view Sheet(plan: Plan, run: Run) {
   </div>
 }
 
-view CourseMap(plan: Plan, run: Run) {
-  live all_pins = pins_of(plan, run)
-
+view CourseMap(plan: Plan, run: Run, layout: Layout) {
   <svg
     class="ring"
     viewBox="0 0 {ring_width} {ring_height}"
@@ -47,11 +46,8 @@ view CourseMap(plan: Plan, run: Run) {
     <Grass/>
     <DogLine dog={run.dog}/>
     for i, obstacle in plan.obstacles { <ObstacleDrawing obstacle={obstacle} number={i + 1}/> }
-    <HandlerLine plan={plan} run={run} pins={@all_pins}/>
-    <Tethers pins={@all_pins}/>
-    for pin in @all_pins key pin.index { <KeyframeDrawing pin={pin}/> }
-    <LostOnTop pins={@all_pins}/>
-    for pin in @all_pins key pin.index { <LetterAside pin={pin}/> }
+    <HandlerLine route={plan.route} run={run} layout={layout}/>
+    <Pins pins={layout.pins}/>
   </svg>
 }
 
