@@ -5,7 +5,7 @@ import widgets/toasts
 import widgets/tooltips
 import ./state/commands
 import ./state/document
-import ./state/fingers
+import ./state/grip
 import ./state/mode
 import ./state/screen
 import ./views/sheet { Sheet }
@@ -13,7 +13,7 @@ import ./views/top_bar { TopBar }
 import ./views/workbench { NoRun, Workbench }
 
 view Page() {
-  <div class="app" on.mount={fingers.watch()} on.keydown={commands.press(event)}>
+  <div class="app" on.mount={grip.watch_fingers()} on.keydown={commands.press(event)}>
     <TopBar/>
     <main>
       <tabs.Panel id="modes">

@@ -5,7 +5,6 @@ import widgets/toasts
 import ../rules/plan { Plan }
 import ../rules/run { Run }
 import ../samples
-import ./fingers
 
 pub type Outcome = no_course | blocked(number: Int) | played(Run)
 
@@ -17,6 +16,9 @@ var is_renaming = false
 
 // While something is being dragged, the page shows this in place of what's saved.
 var draft: Plan? = none
+
+// Every edit begins with `preview`, which does nothing while this is set.
+pub var is_locked = false
 
 pub live plan: Plan = @draft else @saved.value
 pub live outcome = play_out(@plan)
@@ -30,10 +32,11 @@ fn play_out(open: Plan) -> Outcome {
   :played(Run(open) catch blocked { return :blocked(blocked.number) })
 }
 
+pub fn set_locked(is_locked: Bool) { @is_locked = is_locked }
+
 // Shows a change without saving it. `keep` then makes all that was previewed one step to undo.
-// Every edit begins here, so this is where two fingers are refused.
 pub fn preview(make_change: fn(edit Plan)) {
-  if fingers.are_several { return }
+  if @is_locked { return }
   var changed = @plan
   make_change(edit changed)
   @draft = changed

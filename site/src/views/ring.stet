@@ -39,7 +39,7 @@ view Picture() {
 
 fn handle_click(event: PointerEvent) {
   if event.click_count > 1 { return }
-  point = grip.in_ring(event.client_x, event.client_y).point()
+  point = screen.in_ring(event.client_x, event.client_y).point()
   if mode.current == :course { obstacles.add_at(:jump, point) } else { keyframes.stand_at(point) }
 }
 
@@ -53,10 +53,7 @@ view CoursePieces() {
       tabindex="0"
       aria-label="Obstacle {i + 1}"
       aria-pressed={obstacles.selected == i}
-      on.pointerdown={
-        obstacles.select(obstacle.id)
-        grip.press(:obstacle(obstacle.center), event)
-      }
+      on.pointerdown={grip.press_obstacle(obstacle, event)}
       on.keydown={
         offset = nudge(event) else return
         obstacles.select(obstacle.id)
@@ -72,7 +69,7 @@ view CoursePieces() {
     <g
       class="piece dial"
       transform={placed(handle)}
-      on.pointerdown={grip.press(:dial(handle, chosen), event)}
+      on.pointerdown={grip.press_dial(handle, chosen, event)}
     >
       <circle r="42"/>
       <path d="M19 9A21 21 0 1 1 17 -12M20 -27V-9H2" fill="none"/>
@@ -94,7 +91,7 @@ view RoutePieces() {
       r="70"
       fill="transparent"
       transform={placed(here)}
-      on.pointerdown={grip.press(:handler(here), event)}
+      on.pointerdown={grip.press_handler(here, event)}
     />
   }
   <Pins pins={screen.layout.pins}>
@@ -105,8 +102,8 @@ view RoutePieces() {
         tabindex="0"
         aria-label="Keyframe {letter(pin.index)}"
         aria-pressed={keyframes.selected == pin.index}
-        on.pointerdown={press_keyframe(pin.index, event)}
-        on.click={click_keyframe(pin.index)}
+        on.pointerdown={grip.press_keyframe(pin.index, event)}
+        on.click={grip.click_keyframe(pin.index)}
         on.keydown={
           offset = nudge(event) else return
           keyframes.select(pin.index)
@@ -123,8 +120,8 @@ view RoutePieces() {
         class="piece"
         class.selected={keyframes.selected == pin.index}
         role="presentation"
-        on.pointerdown={press_keyframe(pin.index, event)}
-        on.click={click_keyframe(pin.index)}
+        on.pointerdown={grip.press_keyframe(pin.index, event)}
+        on.click={grip.click_keyframe(pin.index)}
       >
         <LetterAside pin={pin}/>
       </g>
@@ -138,17 +135,6 @@ view RunnersAtPlayhead() {
   last = pace.last_reached(run.stops, playback.time)
 
   <Runners run={run} time={playback.time} last={screen.layout.pins[last]}/>
-}
-
-fn press_keyframe(pressed: Size, event: PointerEvent) {
-  pointer = grip.in_ring(event.client_x, event.client_y).point()
-  pin = screen.layout.taken_by_press(pressed, pointer, keyframes.selected)
-  keyframes.select(pin.index)
-  grip.press(:keyframe(pin.keyframe.point), event)
-}
-
-fn click_keyframe(index: Size) {
-  if not grip.was_drag { keyframes.select(index) }
 }
 
 // How far a key moves the piece that has the focus. Enter only selects it.

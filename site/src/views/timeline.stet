@@ -163,10 +163,7 @@ view KeyframeLane(run: Run) {
         disabled={mode.current != :handling}
         aria-pressed={keyframes.selected == i}
         on.click={keyframes.select(i)}
-        on.pointerdown={
-          keyframes.select(i)
-          grip.press(:timing, event)
-        }
+        on.pointerdown={grip.press_timing(i, event)}
         on.keydown.left.prevent={shift(i, -5)}
         on.keydown.right.prevent={shift(i, 5)}
       >
