@@ -4,6 +4,7 @@ import ./rules/fixtures {
 }
 import ./rules/plan { Speed }
 import ./rules/route { Keyframe }
+import ./rules/spells { spells_of }
 import ./samples
 
 // The crossings that the sheet lists with each keyframe.
@@ -32,7 +33,7 @@ test "a crossing that she makes while the dog is in a tunnel is listed with the 
 
 test "a dog that wraps to the back of a jump stays on her left, with no crossing" {
   run = Run(backside_plan())
-  expect run.spells().map(spell => (spell.side, spell.to)) == [(:left, run.dog.duration())]
+  expect spells_of(run).map(spell => (spell.side, spell.to)) == [(:left, run.dog.duration())]
   expect crossings_listed(backside_plan()) == [[], [], []]
 }
 
@@ -44,7 +45,7 @@ test "a side that holds for 0.96 s has no crossing at either end" {
 
 test "a side that holds for just a second has a crossing at each end" {
   plan = weaving_plan([(100, 1300), (120, 700), (125, 700), (145, 1300)])
-  expect Run(plan).spells().map(spell => spell.from) == [0, 1480, 2480]
+  expect spells_of(Run(plan)).map(spell => spell.from) == [0, 1480, 2480]
   expect crossings_listed(plan) == [
     [],
     [],
@@ -58,12 +59,12 @@ test "of three changes of side that come 0.8 s apart, only the last is a crossin
   plan = weaving_plan([(100, 1300), (120, 700), (140, 1300), (160, 700)])
   expect crossings_listed(plan)
     == [[], [], [], [], ["Cross in front, with the dog 9.9 m before jump 2"]]
-  expect Run(plan).spells().map(spell => (spell.side, spell.from)) == [(:left, 0), (:right, 3080)]
+  expect spells_of(Run(plan)).map(spell => (spell.side, spell.from)) == [(:left, 0), (:right, 3080)]
 }
 
 test "a side that holds until the finish counts, however soon that comes" {
   plan = weaving_plan([(200, 1300), (300, 700)])
-  expect Run(plan).spells().map(spell => spell.from) == [0, 5320]
+  expect spells_of(Run(plan)).map(spell => spell.from) == [0, 5320]
   expect crossings_listed(plan) == [[], [], ["Cross in front, with the dog running out"]]
 }
 

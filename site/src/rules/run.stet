@@ -5,14 +5,13 @@ import ./commitment { Ruling, is_ruling_on, is_signaled_in_time, rule_on }
 import ./dog { Dog }
 import ./flags { Flag, flags_of, hits, is_deserved }
 import ./frame { Frame, frame_count, latest_frame, moment_of }
-import ./geometry { Point }
 import ./pace { Mark, Stop }
 import ./plan { Plan }
 import ./route { Side }
 import ./sides { Crossing, are_crossings_of, are_sides_of, changes_at, crossings_of, sides_of }
 import ./signals { Verdict }
 
-part proofs/flagging
+part run_spec, proofs/flagging
 
 // `stops` and `verdicts` have an item for each keyframe, `rulings` has one for each of the dog's
 // roundings, and `sides` has one for each frame.
@@ -47,14 +46,6 @@ pub type Run {
   claim every flag: Flag {
     @flags.has(flag) == is_deserved(flag, @stops, @verdicts, @rulings, @dog)
   }
-
-spec fn shows(frame: Frame, dog: Dog, stops: [Stop], time: Int) -> Bool {
-  opaque
-
-  frame.time == time
-    and dog.has_pose(time, frame.dog)
-    and pace.is_her_place(stops, time, frame.handler)
-}
 
 // Fails if the dog has no clean way round the course.
 pub fn Run.new(plan: Plan) -> Run {
@@ -115,112 +106,6 @@ pub fn Run.new(plan: Plan) -> Run {
   proof no_flags_is_safe(plan, run)
   proof no_late_signal_is_lost(plan, run)
   run
-}
-
-spec fn follows(plan: Plan, dog: Dog, stops: [Stop]) -> Bool {
-  stops.size == plan.route.keyframes.size
-    and every i, keyframe in plan.route.keyframes {
-      stops[i].point == keyframe.point and dog.gets_to(keyframe.progress, stops[i].due)
-    }
-    and stops[0].arrives == stops[0].due
-    and not stops[0].is_too_fast
-    and every i in 1..stops.size { pace.is_paced(stops[i - 1], stops[i], plan.handler_speed) }
-}
-
-spec fn are_verdicts_of(plan: Plan, dog: Dog, stops: [Stop], verdicts: [Verdict?]) -> Bool {
-  verdicts.size == plan.route.keyframes.size
-    and stops.size == verdicts.size
-    and every i, keyframe in plan.route.keyframes {
-      if keyframe.signal is none {
-        verdicts[i] is none
-      } else {
-        verdicts[i] == signals.judge(stops[i], dog)
-          and (verdicts[i] == :counts) == signals.reaches_dog(stops[i], dog)
-      }
-    }
-}
-
-spec fn are_rulings_of(plan: Plan, dog: Dog, stops: [Stop], rulings: [Ruling]) -> Bool {
-  rulings.size == dog.roundings.size
-    and every i, rounding in dog.roundings { is_ruling_on(plan, dog, stops, rounding, rulings[i]) }
-}
-
-// A leg is flagged just when it's beyond her top speed.
-spec fn flags_fast_legs(plan: Plan, run: Run) -> Bool {
-  opaque
-
-  keyframes = plan.route.keyframes
-  run.stops.size == keyframes.size and every leg in 1..keyframes.size {
-    time = run.stops[leg].due - run.stops[leg - 1].due
-    run.flags.has(:too_fast(leg))
-      == not pace.can_run(keyframes[leg - 1].point, keyframes[leg].point, time, plan.handler_speed)
-  }
-}
-
-// A keyframe is flagged just when she's there on time with a signal that can't reach the dog.
-spec fn flags_unseen_signals(plan: Plan, run: Run) -> Bool {
-  opaque
-
-  run.stops.size == plan.route.keyframes.size and every i, keyframe in plan.route.keyframes {
-    run.flags.has(:unseen_signal(i))
-      == (keyframe.signal is not none
-        and run.stops[i].arrives <= run.stops[i].due
-        and not signals.reaches_dog(run.stops[i], run.dog))
-  }
-}
-
-// Each signal that she's late for is named by one flag and no other, with how late she really is.
-spec fn names_late_signals(plan: Plan, run: Run) -> Bool {
-  opaque
-
-  run.stops.size == plan.route.keyframes.size and every i, stop in run.stops {
-    if plan.route.keyframes[i].signal is not none and stop.arrives > stop.due {
-      any leg in 0..run.stops.size { names_alone(run, leg, i) }
-    }
-  }
-}
-
-spec fn names_alone(run: Run, leg: Size, keyframe: Int) -> Bool {
-  stop = run.stops[keyframe]
-  run.flags.has(:too_fast(leg))
-    and (any late in run.late_signals(leg) {
-      late.keyframe == keyframe and late.milliseconds == stop.arrives - stop.due
-    })
-    and every other in 0..run.stops.size {
-      other == leg or every late in run.late_signals(other) { late.keyframe != keyframe }
-    }
-}
-
-spec fn flags_missed_turns(plan: Plan, run: Run) -> Bool {
-  opaque
-
-  every i, rounding in run.dog.roundings {
-    run.flags.has(:missed_turn(i)) == not is_signaled_in_time(plan, run.dog, run.stops, rounding)
-  }
-}
-
-// For each turn without a flag, the dog sees a signal while it has more than 99 cm still to run.
-spec fn warns_the_dog(run: Run) -> Bool {
-  opaque
-
-  every i, rounding in run.dog.roundings {
-    run.flags.has(:missed_turn(i)) or any stop in run.stops {
-      signals.reaches_dog(stop, run.dog)
-        and run.dog.speed * stop.due < 1000 * (run.dog.turning_point(rounding) - 99)
-    }
-  }
-}
-
-spec fn is_safe(run: Run) -> Bool {
-  opaque
-
-  (every stop in run.stops { stop.arrives == stop.due })
-    and never_collide(run.dog, run.stops)
-    and (every leg in 0..run.stops.size {
-      every obstacle in 0..run.dog.track.shapes.size {
-        not hits(run.stops, run.dog.track.shapes, leg, obstacle)
-      }
-    })
 }
 
 fn stops_of(plan: Plan, dog: Dog) -> List<Stop> {
@@ -303,25 +188,4 @@ pub fn Run.handler_distance(self) -> Int {
   var total = 0
   for i in 1..@stops.size { total += @stops[i - 1].point.distance(@stops[i].point) }
   total
-}
-
-// A length of time for which the dog stays on one side.
-pub data Spell { side: Side, from: Int, to: Int }
-
-pub fn Run.spells(self) -> List<Spell> {
-  var spells = List<Spell>()
-  for i, known in @sides {
-    side = known else continue
-    if i > 0 and @sides[i - 1] == known { continue }
-    if edit spells.last() is some(last) { last.to = moment_of(i, @dog) }
-    spells.push(Spell { side, from: moment_of(i, @dog), to: @dog.duration() })
-  }
-
-  spells
-}
-
-// The line that she runs during a spell.
-pub fn Run.trail(self, spell: Spell) -> List<Point> {
-  corners = @stops.filter(stop => spell.from < stop.arrives < spell.to).map(stop => stop.point)
-  [pace.place_at(@stops, spell.from)] + corners + [pace.place_at(@stops, spell.to)]
 }

@@ -1,6 +1,8 @@
 import ./fixtures { signal, stand, straight_plan }
 import ./flags { is_lost }
 import ./obstacle { Obstacle }
+import ./geometry { Point }
+import ./spells { spells_of }
 
 test "running beside the dog with a lead-out raises no flag" {
   run = Run(straight_plan([signal(0, 700, 1300), signal(100, 900, 1300), stand(400, 2300, 1300)]))
@@ -137,7 +139,7 @@ test "any route's spells, crossings and flags agree with each other" (
     if is_signal { signal(progress, at.x, at.y) } else { stand(progress, at.x, at.y) }
   })))
 
-  spells = run.spells()
+  spells = spells_of(run)
   expect run.crossings.size == max(spells.size - 1, 0)
   for i, crossing in run.crossings {
     expect spells[i].to == spells[i + 1].from and spells[i + 1].from == crossing.frame * 20

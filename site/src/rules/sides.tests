@@ -2,7 +2,8 @@ import ./dog { Pose }
 import ./fixtures { weaving_plan }
 import ./geometry { Offset, Point }
 import ./plan { Speed }
-import ./run { Run, Spell }
+import ./run { Run }
+import ./spells { Spell, spells_of }
 
 // The dog faces right, so a handler who's further down the page has it on her left.
 fn handler_at(ahead: Int, below: Int, is_in_tunnel: Bool = false) -> Frame {
@@ -102,5 +103,5 @@ test "however she weaves, she's shown just the sides that count" (
   var plan = weaving_plan(moves)
   plan.dog_speed = dog_speed
   run = Run(plan)
-  expect run.spells() == spells_that_count(run)
+  expect spells_of(run) == spells_that_count(run)
 }

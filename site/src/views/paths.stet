@@ -5,6 +5,7 @@ import ../rules/layout { Layout }
 import ../rules/pace { leg_line }
 import ../rules/route { Route }
 import ../rules/run { Run }
+import ../rules/spells { spells_of }
 import ./svg { placed, polyline }
 
 // A label that's more than this many centimeters from its crossing is joined to it by a line.
@@ -30,8 +31,8 @@ pub view BareRoute(route: Route) {
 pub view HandlerLine(route: Route, run: Run, layout: Layout) {
   <FlaggedLegs run={run}/>
   <BareRoute route={route}/>
-  for i, spell in run.spells() key i {
-    <polyline class="trail dog-{spell.side.name}" points={polyline(run.trail(spell))}/>
+  for i, spell in spells_of(run) key i {
+    <polyline class="trail dog-{spell.side.name}" points={polyline(spell.trail(run))}/>
   }
   <Crossings run={run} layout={layout}/>
 }

@@ -6,6 +6,7 @@ import ../rules/plan { Speed }
 import ../rules/route { letter, per_obstacle }
 import ../rules/run { Run }
 import ../rules/sides { CrossingKind }
+import ../rules/spells { spells_of }
 import ../state/document
 import ../state/grip
 import ../state/keyframes
@@ -78,7 +79,7 @@ view DogLane(run: Run) {
 
 view SideLane(run: Run) {
   <div class="lane">
-    for i, spell in run.spells() key i {
+    for i, spell in spells_of(run) key i {
       <span
         class="spell dog-{spell.side.name}"
         style.left="{percent(run, spell.from)}%"
