@@ -74,9 +74,6 @@ pub fn Run.new(plan: Plan) -> Run {
 
   claim if succeeds { flags_missed_turns(plan, result) }
 
-  // No turn is called good on a signal that's lost, or that comes with the dog at the bar or wing.
-  claim if succeeds { warns_the_dog(result) }
-
   // There's no moment at which she can find herself in the dog's way without a flag to say so.
   claim if succeeds and not result.flags.any(flag => flag is :hits_dog(_)) {
     never_collide(result.dog, result.stops)

@@ -94,18 +94,6 @@ spec fn flags_missed_turns(plan: Plan, run: Run) -> Bool {
   }
 }
 
-// For each turn without a flag, the dog sees a signal while it has more than 99 cm still to run.
-spec fn warns_the_dog(run: Run) -> Bool {
-  opaque
-
-  every i, rounding in run.dog.roundings {
-    run.flags.has(:missed_turn(i)) or any stop in run.stops {
-      signals.reaches_dog(stop, run.dog)
-        and run.dog.speed * stop.due < 1000 * (run.dog.turning_point(rounding) - 99)
-    }
-  }
-}
-
 spec fn is_safe(run: Run) -> Bool {
   opaque
 

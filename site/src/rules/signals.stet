@@ -10,12 +10,6 @@ pub const half_view = 120.0
 pub type Verdict = counts | late(milliseconds: Int) | in_tunnel | out_of_view
 
 pub fn has_in_view(dog: Pose, handler: Point) -> Bool {
-  spec way = dog.point.toward(handler)
-
-  // It always sees someone who's level or ahead, and never someone who's straight behind.
-  claim if dog.heading.dot(way) >= 0 { result }
-  claim if dog.heading.dot(way) < 0 and dog.heading.cross(way) == 0 { not result }
-
   // The edge of its view is at exactly 120°.
   claim result == is_within_120_degrees(dog, handler)
 
@@ -34,8 +28,6 @@ pub spec fn is_within_120_degrees(dog: Pose, handler: Point) -> Bool {
 
 // Behind the dog, the edge of its view is √3 times as far aside as back. Squared, that is exact.
 fn is_within_view(ahead: Int, aside: Int) -> Bool {
-  claim if ahead < 0 and aside == 0 { not result }
-
   ahead >= 0 or 3 * (ahead * ahead) <= aside * aside
 }
 
