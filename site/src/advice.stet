@@ -1,10 +1,11 @@
 // What each flag means, in the handler's own terms.
 import fields
 import ./rules/behind { LateSignal }
-import ./rules/commitment { calls_for }
+import ./rules/commitment { Ruling, calls_for }
+import ./rules/dog { Dog }
 import ./rules/flags { Flag, is_on }
 import ./rules/pace { leg_line, speed_needed }
-import ./rules/plan { CommitDistance }
+import ./rules/plan { least_commit_distance }
 import ./rules/route { Cue, letter }
 import ./rules/run { Run }
 import ./words
@@ -29,7 +30,7 @@ pub fn advise(run: Run, flag: Flag) -> Advice {
       problem: "Collision with the dog {words.whereabouts(run.dog, run.time_of(flag))}",
       remedy: "Get off its line sooner, or wait until it has passed.",
     }
-    :missed_turn(turn) => advise_on_turn(run, turn)
+    :missed_turn(turn) => advise_on_turn(run.rulings[turn], run.dog)
   }
 }
 
@@ -74,8 +75,8 @@ fn advise_on_signal(run: Run, keyframe: Size) -> Advice {
   }
 }
 
-fn advise_on_turn(run: Run, index: Size) -> Advice {
-  (turn, ruling) = (run.dog.roundings[index].turn, run.rulings[index])
+fn advise_on_turn(ruling: Ruling, dog: Dog) -> Advice {
+  turn = ruling.turn
   cues = Cue.all.filter(cue => calls_for(turn.kind, cue)).map(cue => "“{cue.label}”").join(" or ")
   (problem, remedy) = match ruling.timing {
     :too_late(keyframe, shortfall) => (
@@ -89,9 +90,8 @@ fn advise_on_turn(run: Run, index: Size) -> Advice {
     :in_time(_) => panic("a turn that's signaled in time isn't flagged")
   }
 
-  if ruling.window(turn, run.dog) is not none { return Advice { problem, remedy } }
-  commit_distance = run.dog.distance_to_turn(run.dog.roundings[index]) - ruling.commits_at
-  can_shorten = CommitDistance.of(commit_distance - 10) is not none
+  if ruling.window(dog) is not none { return Advice { problem, remedy } }
+  can_shorten = ruling.commit_distance > least_commit_distance
   or_else = if can_shorten { ", or shorten “Dog commits at”" } else { "" }
   Advice {
     problem,

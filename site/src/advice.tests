@@ -141,10 +141,8 @@ test "at the usual 2 m, every backside leaves room for a signal" {
   (aside, heading) = (each(600, 2300), 45 * each(0..8))
   for beyond in 0..=400 by 25 {
     run = Run(jumps_plan([(1000, 1000, heading), (1000 + aside, 1000 + beyond, 270)], []))
-    for i, rounding in run.dog.roundings {
-      if rounding.turn.kind == :backside {
-        expect run.rulings[i].window(rounding.turn, run.dog) is not none
-      }
+    for ruling in run.rulings {
+      if ruling.turn.kind == :backside { expect ruling.window(run.dog) is not none }
     }
   }
 }

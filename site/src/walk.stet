@@ -10,7 +10,6 @@ import ./rules/route { letter }
 import ./rules/run { Run }
 import ./rules/sides { Crossing }
 import ./rules/vector { Vector, bearing, turn_between }
-import ./rules/wing { Rounding }
 import ./words
 
 pub const pace_length = 75
@@ -48,9 +47,9 @@ pub fn directions(plan: Plan, run: Run) -> List<Direction> {
 
 // There's a line for each turn, with the wing that the dog really takes.
 pub fn turns(run: Run) -> List<Text> {
-  List.filled_by(run.rulings.size, i => {
-    Rounding { turn, wing, .. } = run.dog.roundings[i]
-    signal = match run.rulings[i].timing {
+  run.rulings.map(ruling => {
+    (turn, wing) = (ruling.turn, ruling.wing)
+    signal = match ruling.timing {
       :in_time(keyframe) => "on signal {letter(keyframe)}"
       :too_late(_, _) | :no_signal => "with no signal in time"
     }

@@ -2,8 +2,8 @@
 // dog's track.
 import ./dog { Dog, distances_keep_order }
 import ./pace { Stop }
-import ./plan { Plan }
-import ./route { Cue, Keyframe, per_obstacle }
+import ./plan { CommitDistance, Plan }
+import ./route { Cue, Keyframe, Side, per_obstacle }
 import ./signals { judge, reaches_dog }
 import ./turn { Turn, TurnKind }
 import ./wing { Rounding }
@@ -11,8 +11,15 @@ import ./wing { Rounding }
 // This is about her earliest signal that fits.
 pub type Timing = in_time(keyframe: Size) | too_late(keyframe: Size, shortfall: Int) | no_signal
 
-// `commits_at` is negative if the dog is committed before it's released.
-pub data Ruling { commits_at: Int, timing: Timing }
+// How she does at one turn, which the dog takes by `wing`. It commits `commit_distance` before the
+// turn, at `commits_at`. That's negative if it's committed before it's released.
+pub data Ruling {
+  turn: Turn,
+  wing: Side,
+  commit_distance: CommitDistance,
+  commits_at: Int,
+  timing: Timing,
+}
 
 pub table calls_for(kind: TurnKind, cue: Cue) -> Bool {
   :wrap     | :turn_in or :slow_down => true
@@ -65,6 +72,9 @@ pub spec fn is_ruling_on(
 
   stops.size == keyframes.size
     and judged <= keyframes.size
+    and ruling.turn == rounding.turn
+    and ruling.wing == rounding.wing
+    and ruling.commit_distance == plan.commit_distance
     and ruling.commits_at == dog.turning_point(rounding) - plan.commit_distance
     and (every i in 0..judged { not fits(keyframes[i], stops[i], dog, rounding.turn) })
     and (ruling.timing is :in_time(_)) == is_signaled_in_time(plan, dog, stops, rounding)
@@ -79,8 +89,9 @@ pub fn rule_on(rounding: Rounding, plan: Plan, dog: Dog, stops: [Stop]) -> Rulin
   require stops.size == plan.route.keyframes.size
   claim is_ruling_on(plan, dog, stops, rounding, result)
 
-  (keyframes, turn) = (plan.route.keyframes, rounding.turn)
-  commits_at = dog.distance_to_turn(rounding) - plan.commit_distance
+  (keyframes, turn, commit_distance) = (plan.route.keyframes, rounding.turn, plan.commit_distance)
+  commits_at = dog.distance_to_turn(rounding) - commit_distance
+  unsignaled = Ruling { turn, wing: rounding.wing, commit_distance, commits_at, timing: :no_signal }
   for i, keyframe in keyframes {
     if is_meant_for(keyframe, turn) and judge(stops[i], dog) == :counts {
       // No later signal could give the dog more notice.
@@ -92,13 +103,13 @@ pub fn rule_on(rounding: Rounding, plan: Plan, dog: Dog, stops: [Stop]) -> Rulin
 
       shortfall = dog.distance_for(keyframe.progress) - commits_at
       return Ruling {
-        commits_at,
+        ..unsignaled,
         timing: if shortfall > 0 { :too_late(i, shortfall) } else { :in_time(i) },
       }
     }
   }
 
-  Ruling { commits_at, timing: :no_signal }
+  unsignaled
 }
 
 fn is_meant_for(keyframe: Keyframe, turn: Turn) -> Bool {
@@ -122,8 +133,8 @@ pub fn Ruling.time(self, dog: Dog) -> Int {
 
 // The first and last moments at which a signal for this turn could be in time. It's none if there's
 // no room for one.
-pub fn Ruling.window(self, turn: Turn, dog: Dog) -> (Int, Int)? {
-  for progress in first_progress(turn)..=(turn.jump + 1) * per_obstacle {
+pub fn Ruling.window(self, dog: Dog) -> (Int, Int)? {
+  for progress in first_progress(@turn)..=(@turn.jump + 1) * per_obstacle {
     if dog.distance_for(progress) > @commits_at { break }
     time = dog.time_of(progress)
     if dog.tunnel_at(time) is none { return (time, @time(dog)) }

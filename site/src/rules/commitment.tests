@@ -85,7 +85,7 @@ test "a turn's window holds just the progress at which a signal is in time" (
   plan = plan_for(course, has_tunnel, 10 * tenths, speed)
   run = Run(plan)
   for i, ruling in run.rulings {
-    window = ruling.window(run.dog.roundings[i].turn, run.dog)
+    window = ruling.window(run.dog)
     inside = List
       .filled_by(plan.finish() + 1, progress => progress)
       .filter(progress => window is some((from, to)) and from <= run.dog.time_of(progress) <= to)

@@ -12,7 +12,7 @@ const half_shoulders = 25
 
 // A leg is known by the index of the keyframe that it ends at. A route of just one keyframe has a
 // leg 0, on which she stands there for the whole run. A turn is known by its place among the
-// dog's roundings. A late signal has no flag, since it's named by the leg that put her behind.
+// run's rulings. A late signal has no flag, since it's named by the leg that put her behind.
 pub type Flag =
   | too_fast(leg: Size)
   | unseen_signal(keyframe: Size)

@@ -14,6 +14,11 @@ pub type Speed = Int where 100 <= it <= 900
 // How many centimeters before a turn the dog commits to it, in tenths of a meter.
 pub type CommitDistance = Int where 100 <= it <= 400 and it % 10 == 0
 
+// The type spells this out too, since naming it there would count as a change to what's saved.
+pub const least_commit_distance: CommitDistance = 100
+
+claim every distance: CommitDistance { distance >= least_commit_distance }
+
 pub type Plan {
   pub name: Text,
   pub dog_speed: Speed = 550,

@@ -124,8 +124,8 @@ view PaceLane(run: Run, top_speed: Speed) {
 // Each turn's signal is in time if its keyframe is on one of these.
 view TurnWindows(run: Run) {
   for i, ruling in run.rulings key i {
-    turn = run.dog.roundings[i].turn
-    (from, to) = ruling.window(turn, run.dog) else continue
+    turn = ruling.turn
+    (from, to) = ruling.window(run.dog) else continue
     <span
       class="turn-window for-{turn.kind.name}"
       class.missed={ruling.is_missed()}
