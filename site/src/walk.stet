@@ -73,7 +73,7 @@ fn leg_of(run: Run, flag: Flag) -> Int {
 // She may have stopped by the frame that shows a crossing which she ran. That one is listed with
 // the leg that brought her there, and not with her wait.
 fn leg_of_crossing(run: Run, crossing: Crossing) -> Int {
-  leg = leg_at(run, run.frames[crossing.made].time)
+  leg = leg_at(run, crossing.time)
   if run.is_on_the_spot(crossing) { return leg }
   run.stops[..leg].find_last_where(stop => stop.point != run.stops[leg].point).map(i => i + 1)
     else 0
@@ -86,7 +86,7 @@ fn describe(run: Run, crossing: Crossing) -> Text {
     "Cross {crossing.kind.label}"
   }
 
-  "{order}, with the dog {words.whereabouts(run.dog, run.frames[crossing.made].time)}"
+  "{order}, with the dog {words.whereabouts(run.dog, crossing.time)}"
 }
 
 fn dog_at(run: Run, time: Int) -> Text {

@@ -1,6 +1,7 @@
 // Sides are found by looking at the pair fifty times a second, and at the finish.
 import ./dog { Dog, Pose }
 import ./geometry { Point }
+import ./signals { has_in_view, is_within_120_degrees }
 
 const frame_time = 20
 
@@ -19,6 +20,12 @@ pub fn latest_frame(time: Int, dog: Dog) -> Int {
 }
 
 pub data Frame { time: Int, dog: Pose, handler: Point }
+
+pub fn Frame.dog_sees_her(self) -> Bool {
+  claim result == (not @dog.is_in_tunnel and is_within_120_degrees(@dog, @handler))
+
+  not @dog.is_in_tunnel and has_in_view(@dog, @handler)
+}
 
 // These are positive when she's ahead of the dog, and to its right. They have the same scale.
 pub fn Frame.ahead(self) -> Int {

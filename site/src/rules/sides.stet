@@ -1,6 +1,6 @@
 // Which side of the handler the dog is on, as they both face the way that it's running.
 import ./frame { Frame }
-import ./geometry { square }
+import ./geometry { Point, square }
 import ./route { Side }
 
 // Nobody changes hands twice in fewer milliseconds than this.
@@ -12,8 +12,15 @@ pub table CrossingKind | label: Str {
 }
 
 // From `frame` on, the dog is on `side`. She got over its line in the frame `made`, which is
-// earlier if the side wasn't clear at once.
-pub data Crossing { made: Size, frame: Size, kind: CrossingKind, side: Side }
+// earlier if the side wasn't clear at once. `time` and `place` are when and where that was.
+pub data Crossing {
+  made: Size,
+  frame: Size,
+  kind: CrossingKind,
+  side: Side,
+  time: Int,
+  place: Point,
+}
 
 // She's within about 11° of the dog's nose or tail, and within two meters of that line. This margin
 // keeps a wobble in its line from counting as two crossings.
@@ -124,6 +131,8 @@ pub fn crossings_of(frames: [Frame], sides: [Side?]) -> List<Crossing> {
         frame: i,
         kind: if frames[made].ahead() > 0 { :in_front } else { :behind },
         side,
+        time: frames[made].time,
+        place: frames[made].handler,
       })
     }
   }
@@ -156,6 +165,8 @@ spec fn is_named_rightly(crossing: Crossing, frames: [Frame], sides: [Side?]) ->
     and sides[crossing.frame] == crossing.side
     and gets_over_at(crossing.made, crossing.side, frames[..crossing.frame])
     and (crossing.kind == :in_front) == (frames[crossing.made].ahead() > 0)
+    and crossing.time == frames[crossing.made].time
+    and crossing.place == frames[crossing.made].handler
 }
 
 // The dog is on this side from that frame on, however narrowly and even in a tunnel, and it wasn't

@@ -24,9 +24,10 @@ fn sides_at(moments: [(Int, Int)]) -> List<Side?> {
 
 test "passing the dog's nose is a crossing in front, and passing its tail is one behind" {
   frames = [(300, 200), (300, 0), (300, -200), (-300, -200), (-300, 0), (-300, 200)]
+  (first, second) = (Point { x: 1300, y: 800 }, Point { x: 700, y: 1200 })
   expect crossings(frames.map(((ahead, below)) => handler_at(ahead, below))) == [
-    Crossing { made: 2, frame: 2, kind: :in_front, side: :right },
-    Crossing { made: 5, frame: 5, kind: :behind, side: :left },
+    Crossing { made: 2, frame: 2, kind: :in_front, side: :right, time: 2000, place: first },
+    Crossing { made: 5, frame: 5, kind: :behind, side: :left, time: 5000, place: second },
   ]
 }
 
@@ -41,7 +42,9 @@ test "someone who starts straight ahead has no side until she picks one" {
 
 test "a change of side during a tunnel shows when the dog comes out, and is named where she made it" {
   frames = [handler_at(0, 200), handler_at(-300, -200, is_in_tunnel: true), handler_at(300, -200)]
-  expect crossings(frames) == [Crossing { made: 1, frame: 2, kind: :behind, side: :right }]
+  place = Point { x: 700, y: 800 }
+  expect crossings(frames)
+    == [Crossing { made: 1, frame: 2, kind: :behind, side: :right, time: 1000, place }]
 }
 
 test "a long lead-out has a side, if she's well off the dog's line" {

@@ -65,7 +65,7 @@ view Collision(point: Point) {
 }
 
 view Crossings(run: Run, layout: Layout) {
-  live points = run.crossings.map(crossing => run.frames[crossing.made].handler)
+  live points = run.crossings.map(crossing => crossing.place)
   live places = layout.labels_for(@points)
 
   for i, place in @places key i {

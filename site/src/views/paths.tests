@@ -119,6 +119,6 @@ test "on any route, a label is in the nearest room, and has a line if that's far
   }
 
   run = Run(plan)
-  crossings = run.crossings.map(crossing => run.frames[crossing.made].handler)
+  crossings = run.crossings.map(crossing => crossing.place)
   for drawing in drawings { expect_labels_at_crossings(drawing, crossings) }
 }

@@ -5,7 +5,7 @@ import ../rules/layout { Pin }
 import ../rules/pace
 import ../rules/route { Cue, Signal }
 import ../rules/run { Run }
-import ../rules/signals { half_view, has_in_view }
+import ../rules/signals { half_view }
 import ../rules/vector { Vector, bearing }
 import ../state/screen
 import ./svg { placed, polyline, posed }
@@ -32,11 +32,9 @@ pub view Runners(run: Run, time: Int, last: Pin) {
   }
 
   <g class="runners">
-    if not @now.dog.is_in_tunnel {
-      <FieldOfView pose={@now.dog}/>
-      if has_in_view(@now.dog, @now.handler) {
-        <polyline class="sight-line" points={polyline([@now.dog.point, @now.handler])}/>
-      }
+    if not @now.dog.is_in_tunnel { <FieldOfView pose={@now.dog}/> }
+    if @now.dog_sees_her() {
+      <polyline class="sight-line" points={polyline([@now.dog.point, @now.handler])}/>
     }
     if @planned.distance(@now.handler) > 10 {
       <circle class="ghost-handler" r="52" transform={placed(@planned)}/>

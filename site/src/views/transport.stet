@@ -1,7 +1,6 @@
 // The buttons that play the run, and what's true at the playhead.
 import icons { Icon }
 import ../rules/run { Run }
-import ../rules/signals { has_in_view }
 import ../state/playback
 import ../words
 
@@ -47,8 +46,6 @@ pub view Transport(run: Run) {
 }
 
 view Readout(run: Run, time: Int) {
-  live now = run.at(time)
-
   <ul class="readout" aria-label="At this moment">
     <li>"Dog {words.whereabouts(run.dog, time)}"</li>
     if run.side_at(time) is some(side) {
@@ -56,7 +53,7 @@ view Readout(run: Run, time: Int) {
     } else {
       <li class="tag">"No side yet"</li>
     }
-    if not @now.dog.is_in_tunnel and has_in_view(@now.dog, @now.handler) {
+    if run.at(time).dog_sees_her() {
       <li class="tag"><Icon name={icons.eye}/>"Sees you"</li>
     } else {
       <li class="tag"><Icon name={icons.eye_off}/>"Can't see you"</li>
