@@ -42,7 +42,7 @@ fn late_as_a_result(signals: [LateSignal]) -> Text? {
 }
 
 fn advise_on_obstacle(run: Run, leg: Size, obstacle: Size) -> Advice {
-  name = "{run.dog.stretches[obstacle].kind.name} {obstacle + 1}"
+  name = "{run.dog.sections[obstacle].kind.name} {obstacle + 1}"
   line = leg_line(run.stops, leg)
   if line.from == line.to {
     return Advice { problem: "Keyframe {letter(leg)} is on {name}", remedy: "Move it clear." }

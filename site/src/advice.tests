@@ -71,7 +71,7 @@ test "a backside's signal is measured to the jump's line, and not to its bar" {
   // It's 140 cm on the rounded line, which is within the 0.1 m allowed of the owner's 1.5 m.
   expect problems(plan) == ["Signal B is 1.4 m too late for the backside at jump 2"]
   dog = Run(plan).dog
-  expect words.meters(dog.distance_for(200) - dog.distance_for(160)) == "3.8 m"
+  expect words.meters(dog.distance_to_progress(200) - dog.distance_to_progress(160)) == "3.8 m"
 
   expect problems(send_out_plan(2500)) == [
     "The backside at jump 2 has no signal that counts",

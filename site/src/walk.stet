@@ -105,10 +105,10 @@ fn way_to(stops: [Stop], i: Size) -> Text {
   turn = earlier.map(
     before => turn_between(bearing(before.point, from.point), bearing(from.point, to.point))
   )
-  "{turn.map(turn_name) else "Set off"}, {paces.with_noun("pace")}{speed}"
+  "{turn.map(steering) else "Set off"}, {paces.with_noun("pace")}{speed}"
 }
 
-fn turn_name(degrees: F64) -> Text {
+fn steering(degrees: F64) -> Text {
   side = if degrees > 0.0 { "right" } else { "left" }
   if degrees.abs() < 15.0 { return "Straight on" }
   if degrees.abs() < 60.0 { return "Bear {side}" }

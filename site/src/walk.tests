@@ -168,5 +168,5 @@ test "a turn's flag is listed with the leg that she's on as the dog commits" {
     == [[], [], ["Signal D is 1.6 m too late for the wrap at jump 1"], []]
 }
 
-expect [5.0, -30.0, 90.0, -170.0].map(turn_name)
+expect [5.0, -30.0, 90.0, -170.0].map(steering)
   == ["Straight on", "Bear left", "Turn right", "Turn back left"]

@@ -25,18 +25,18 @@ pub fn turn_name(turn: Turn) -> Text { "{turn.kind.name} at jump {turn.jump + 1}
 
 // Finishes a sentence that begins "The dog is".
 pub fn whereabouts(dog: Dog, time: Int) -> Text {
-  distance = dog.distance_at(time)
+  distance = dog.distance_at_time(time)
   if distance == 0 { return "at the start" }
   if distance >= dog.length() { return "at the finish" }
 
-  index = dog.stretches.find_where(stretch => distance <= stretch.to) else return "running out"
-  stretch = dog.stretches[index]
-  name = "{stretch.kind.name} {index + 1}"
-  if distance < stretch.from {
-    return "{meters(max(dog.distance_to(index + 1) - distance, 10))} before {name}"
+  index = dog.sections.find_where(section => distance <= section.to) else return "running out"
+  section = dog.sections[index]
+  name = "{section.kind.name} {index + 1}"
+  if distance < section.from {
+    return "{meters(max(dog.distance_to_obstacle(index + 1) - distance, 10))} before {name}"
   }
 
-  if stretch.kind == :tunnel { "in {name}" } else { "over {name}" }
+  if section.kind == :tunnel { "in {name}" } else { "over {name}" }
 }
 
 // Cuts a text into pieces, of which every second one is an obstacle's name, such as "jump 2".

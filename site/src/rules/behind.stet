@@ -1,5 +1,5 @@
 // She's behind from the start of a leg that's too fast until she next reaches a keyframe on time,
-// or else until the finish. Every signal that's late in that stretch is put down to that leg.
+// or else until the finish. Every signal that's late in that time is put down to that leg.
 import ./pace { Stop }
 import ./signals { Verdict }
 

@@ -17,7 +17,7 @@ test "late signals are put down to the leg that put her behind, and other keyfra
   expect late_by_leg(behind_plan([stand(100, 1400, 1300)])) == [[], [(2, 100)], [], []]
 }
 
-test "she has caught up if she's on time to the millisecond, and otherwise it's one stretch" {
+test "she has caught up if she's on time to the millisecond, and otherwise she's still behind" {
   // Leg C–D is too fast in both. With C at 18.00 m she's there just as she's due.
   expect late_by_leg(behind_plan([signal(200, 1800, 1300), signal(300, 2400, 1300)]))
     == [[], [(1, 200)], [], [(3, 300)]]
@@ -25,7 +25,7 @@ test "she has caught up if she's on time to the millisecond, and otherwise it's 
     == [[], [(1, 200), (2, 3), (3, 303)], [], []]
 }
 
-test "a stretch can last until the finish, though she gets there after the dog" {
+test "she can be behind until the finish, and get there after the dog" {
   expect late_by_leg(behind_plan([signal(400, 2700, 1300), signal(500, 3000, 1300)]))
     == [[], [(1, 200), (2, 100)], [], [], [(4, 300), (5, 250)], []]
 }

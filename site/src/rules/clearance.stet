@@ -26,10 +26,10 @@ pub fn Clearance.new(obstacles: [Obstacle]) -> Clearance {
 fn outline(obstacle: Obstacle, beyond: F64, beside: F64) -> List<Point> {
   half_width = beside + (if obstacle.kind == :tunnel { tunnel_radius } else { wing_reach })
   pieces = if obstacle.kind == :tunnel and obstacle.bend != 0 { 6 } else { 1 }
-  marks =
+  distances =
     List.filled_by(pieces + 1, i => (obstacle.reach() + beyond) * (F64(2 * i) / F64(pieces) - 1.0))
-  marks.map(along => obstacle.point_at(along, -half_width))
-    + marks.reversed().map(along => obstacle.point_at(along, half_width))
+  distances.map(along => obstacle.point_at(along, -half_width))
+    + distances.reversed().map(along => obstacle.point_at(along, half_width))
 }
 
 pub fn Clearance.allows(self, from: Point, to: Point) -> Bool {
@@ -45,13 +45,13 @@ pub fn Clearance.shortest_way(
   to: Point,
   detours: [Detour] = [],
 ) -> List<Point>? {
-  var nearest = Reach { point: from, stages: detours.map(detour => detour.first), length: 0 }
-  goal = Reach { point: to, stages: detours.map(detour => detour.last) }
+  var nearest = Node { point: from, stages: detours.map(detour => detour.first), length: 0 }
+  goal = Node { point: to, stages: detours.map(detour => detour.last) }
   if @leads(nearest, goal, detours) { return [from, to] }
 
-  var open = List<Reach>()
+  var open = List<Node>()
   for point in @waypoints {
-    for stages in stages_at(point, detours) { open.push(Reach { point, stages }) }
+    for stages in stages_at(point, detours) { open.push(Node { point, stages }) }
   }
 
   loop {
@@ -66,13 +66,13 @@ pub fn Clearance.shortest_way(
       }
     }
 
-    open.sort_by(reach => -reach.length - reach.point.distance(to))
+    open.sort_by(node => -node.length - node.point.distance(to))
     nearest = try open.pop()
     if nearest.length == unreached { return none }
   }
 }
 
-fn Clearance.leads(self, from: Reach, to: Reach, detours: [Detour]) -> Bool {
+fn Clearance.leads(self, from: Node, to: Node, detours: [Detour]) -> Bool {
   step = Segment { from: from.point, to: to.point }
   for i, detour in detours {
     if detour.after(from.stages[i], step) != to.stages[i] { return false }
@@ -84,7 +84,7 @@ fn Clearance.leads(self, from: Reach, to: Reach, detours: [Detour]) -> Bool {
 const unreached = 1_000_000_000
 
 // The best way to a waypoint that the search has found so far.
-type Reach { point: Point, stages: List<Stage>, length: Int = unreached, way: List<Point> = [] }
+type Node { point: Point, stages: List<Stage>, length: Int = unreached, way: List<Point> = [] }
 
 // Rounds a line into a curve with the same two ends, as far as there's room to.
 pub fn Clearance.smoothed(self, corners: [Point]) -> List<Point> {

@@ -43,7 +43,7 @@ pub spec fn fits(keyframe: Keyframe, stop: Stop, dog: Dog, turn: Turn) -> Bool {
 
 // How far the dog still has to run at this keyframe, to a wrap's bar or a backside's crossing.
 pub spec fn notice(keyframe: Keyframe, dog: Dog, rounding: Rounding) -> Int {
-  dog.turning_point(rounding) - dog.distance_of(keyframe.progress)
+  dog.turning_point(rounding) - dog.length_to_progress(keyframe.progress)
 }
 
 pub spec fn is_signaled_in_time(plan: Plan, dog: Dog, stops: [Stop], rounding: Rounding) -> Bool {
@@ -96,12 +96,13 @@ pub fn rule_on(rounding: Rounding, plan: Plan, dog: Dog, stops: [Stop]) -> Rulin
     if is_meant_for(keyframe, turn) and judge(stops[i], dog) == :counts {
       // No later signal could give the dog more notice.
       prove every later in i..keyframes.size {
-        dog.distance_of(keyframe.progress) <= dog.distance_of(keyframes[later].progress)
+        dog.length_to_progress(keyframe.progress)
+          <= dog.length_to_progress(keyframes[later].progress)
       } by {
         distances_keep_order(dog, keyframe.progress, keyframes[later].progress)
       }
 
-      shortfall = dog.distance_for(keyframe.progress) - commits_at
+      shortfall = dog.distance_to_progress(keyframe.progress) - commits_at
       return Ruling {
         ..unsignaled,
         timing: if shortfall > 0 { :too_late(i, shortfall) } else { :in_time(i) },
@@ -131,11 +132,11 @@ pub fn Ruling.time(self, dog: Dog) -> Int {
   dog.time_to_run(max(@commits_at, 0))
 }
 
-// The first and last moments at which a signal for this turn could be in time. It's none if there's
-// no room for one.
+// The first and last moments at which a signal for this turn could be in time. The page calls it
+// the stretch that's marked on the timeline. It's none if there's no room for a signal.
 pub fn Ruling.window(self, dog: Dog) -> (Int, Int)? {
   for progress in first_progress(@turn)..=(@turn.jump + 1) * per_obstacle {
-    if dog.distance_for(progress) > @commits_at { break }
+    if dog.distance_to_progress(progress) > @commits_at { break }
     time = dog.time_of(progress)
     if dog.tunnel_at(time) is none { return (time, @time(dog)) }
   }

@@ -15,7 +15,7 @@ test "exactly the distance is in time, and a centimeter less is too late" {
     var plan = jumps_plan([(1800, 1000, heading), (1000, 600, 180)], [stand(0, 2300, 1000)])
     plan.commit_distance = 400
     run = Run(with_cues(plan, [(0, :slow_down)]))
-    expect run.dog.distance_to(1) == run_up and run.rulings[0].timing == timing
+    expect run.dog.distance_to_obstacle(1) == run_up and run.rulings[0].timing == timing
     expect run.rulings[0].time(run.dog) == 0
   }
 }
@@ -93,13 +93,13 @@ test "a turn's window holds just the progress at which a signal is in time" (
   }
 }
 
-// The dog is on the jump's line at the `mark`, and isn't beyond it again before the bar. Its place
+// The dog is on the jump's line at `crossing`, and isn't beyond it again before the bar. Its place
 // is rounded across and down, which can move it by 2 cm.
-fn expect_last_crossing(dog: Dog, jump: Obstacle, mark: Int, bar: Int) {
-  expect bar - mark > 120
-  for distance in mark..bar {
+fn expect_last_crossing(dog: Dog, jump: Obstacle, crossing: Int, bar: Int) {
+  expect bar - crossing > 120
+  for distance in crossing..bar {
     ahead = station(jump, 0.0).locate(dog.pose_at(dog.time_to_run(distance)).point).0
-    expect ahead < 2.5 and (distance > mark or ahead > -2.5)
+    expect ahead < 2.5 and (distance > crossing or ahead > -2.5)
   }
 }
 
@@ -118,7 +118,7 @@ test "on any course, a turn is flagged as the rule's own words say" (
   run = Run(plan)
   for i, rounding in run.dog.roundings {
     (number, is_wrap) = (rounding.turn.jump + 1, rounding.turn.kind == :wrap)
-    bar = run.dog.distance_at(run.dog.time_of(100 * number))
+    bar = run.dog.distance_at_time(run.dog.time_of(100 * number))
     commits_at = run.rulings[i].commits_at
     if is_wrap {
       expect commits_at + 10 * tenths == bar
@@ -133,11 +133,11 @@ test "on any course, a turn is flagged as the rule's own words say" (
       if is_its_own
           and run.verdicts[k] == :counts
           and labels.has(keyframe.signal?.cue.label else "") {
-        if run.dog.distance_at(run.stops[k].due) <= commits_at { is_in_time = true }
+        if run.dog.distance_at_time(run.stops[k].due) <= commits_at { is_in_time = true }
       }
     }
 
     expect run.flags.count(flag => flag == :missed_turn(i)) == (if is_in_time { 0 } else { 1 })
-    expect run.dog.distance_at(run.time_of(:missed_turn(i))) == max(commits_at, 0)
+    expect run.dog.distance_at_time(run.time_of(:missed_turn(i))) == max(commits_at, 0)
   }
 }

@@ -14,14 +14,14 @@ part proofs/progress
 const half_body = 30
 
 // The part of the track that an obstacle takes up.
-pub data Stretch { kind: Kind, from: Int, to: Int }
+pub data Section { kind: Kind, from: Int, to: Int }
 
 pub data Pose { point: Point, heading: Offset, is_in_tunnel: Bool }
 
 pub type Dog {
   pub readonly track: Track,
   pub readonly speed: Speed,
-  pub readonly stretches: List<Stretch>,
+  pub readonly sections: List<Section>,
   // There's one of these for each turn, in order.
   pub readonly roundings: List<Rounding>,
   // The distance to the start of each step, and then to the end of the last.
@@ -29,12 +29,12 @@ pub type Dog {
 }
   claim @distances.size == @track.steps.size + 1
   claim every i, distance in @distances { distance == @track.length_before(i) }
-  // Each stretch is the track's own passage, from the start of the step that goes in to the end of
+  // Each section is the track's own passage, from the start of the step that goes in to the end of
   // the one that comes out.
-  claim @stretches.size == @track.passages.size
+  claim @sections.size == @track.passages.size
   claim every i, passage in @track.passages {
-    @stretches[i].from == @track.length_before(passage.enter)
-      and @stretches[i].to == @track.length_before(passage.leave + 1)
+    @sections[i].from == @track.length_before(passage.enter)
+      and @sections[i].to == @track.length_before(passage.leave + 1)
   }
   // It really goes round each of these wings, and never round one that she didn't choose.
   claim every rounding in @roundings {
@@ -47,8 +47,8 @@ pub spec fn Dog.runs(self, obstacles: [Obstacle], speed: Speed) -> Bool {
   @speed == speed
     and @track.shapes == obstacles.map(obstacle => obstacle.shape())
     and are_turns_of(obstacles, @roundings.map(rounding => rounding.turn))
-    and @stretches.size == obstacles.size
-    and every i, obstacle in obstacles { @stretches[i].kind == obstacle.kind }
+    and @sections.size == obstacles.size
+    and every i, obstacle in obstacles { @sections[i].kind == obstacle.kind }
 }
 
 // Fails if there's no clean way round the course, by the wings that she chose.
@@ -60,14 +60,14 @@ pub fn Dog.new(obstacles: [Obstacle], speed: Speed) -> Dog {
   var distances: List<Int> = [0]
   for i, step in track.steps { distances.push(distances[i] + step.from.distance(step.to)) }
 
-  var stretches = List<Stretch>()
+  var sections = List<Section>()
   for i, passage in track.passages {
     (from, to) = (distances[passage.enter], distances[passage.leave + 1])
-    stretches.push(Stretch { kind: obstacles[i].kind, from, to })
+    sections.push(Section { kind: obstacles[i].kind, from, to })
   }
 
   roundings = turns_of(obstacles).map(turn => rounding_of(track, turn))
-  Dog { track, speed, stretches, roundings, distances }
+  Dog { track, speed, sections, roundings, distances }
 }
 
 pub fn Dog.length(self) -> Int {
@@ -93,7 +93,7 @@ pub fn Dog.time_to_run(self, distance: Int) -> Int {
   (distance * 1000).ceil_div(@speed)
 }
 
-pub fn Dog.distance_at(self, time: Int) -> Int {
+pub fn Dog.distance_at_time(self, time: Int) -> Int {
   claim if time >= 0 { 1000 * result <= @speed * time < 1000 * (result + 1) }
 
   // No centimeter is lost by turning a distance into a time and back.
@@ -111,39 +111,40 @@ pub spec fn Dog.milestone(self, number: Int) -> Int {
   if number > @track.passages.size { return @track.length_before(@track.steps.size) }
   passage = @track.passages[number - 1]
   (way_in, way_out) = (@track.length_before(passage.enter), @track.length_before(passage.leave + 1))
-  if @stretches[number - 1].kind == :jump { (way_in + way_out) / 2 } else { way_in }
+  if @sections[number - 1].kind == :jump { (way_in + way_out) / 2 } else { way_in }
 }
 
 // The dog gets to this progress at this time. Progress is in hundredths of the way between
 // milestones.
 pub spec fn Dog.gets_to(self, progress: Int, time: Int) -> Bool {
-  @covers(@distance_of(progress), time)
+  @covers(@length_to_progress(progress), time)
 }
 
-pub spec fn Dog.distance_of(self, progress: Int) -> Int {
+// How far it is along the track to this progress.
+pub spec fn Dog.length_to_progress(self, progress: Int) -> Int {
   (last, next) = (@milestone(progress / 100), @milestone(progress / 100 + 1))
   last + (next - last) * (progress % 100) / 100
 }
 
-pub fn Dog.distance_to(self, number: Int) -> Int {
+pub fn Dog.distance_to_obstacle(self, number: Int) -> Int {
   claim if number >= 0 { result == @milestone(number) }
 
   if number == 0 { return 0 }
-  stretch = @stretches.get(number - 1) else return @length()
-  if stretch.kind == :tunnel { stretch.from } else { (stretch.from + stretch.to) / 2 }
+  section = @sections.get(number - 1) else return @length()
+  if section.kind == :tunnel { section.from } else { (section.from + section.to) / 2 }
 }
 
 pub fn Dog.time_of(self, progress: Int) -> Int {
   claim if progress >= 0 { @gets_to(progress, result) }
 
-  @time_to_run(@distance_for(progress))
+  @time_to_run(@distance_to_progress(progress))
 }
 
-pub fn Dog.distance_for(self, progress: Int) -> Int {
-  claim if progress >= 0 { result == @distance_of(progress) }
+pub fn Dog.distance_to_progress(self, progress: Int) -> Int {
+  claim if progress >= 0 { result == @length_to_progress(progress) }
 
   passed = progress / per_obstacle
-  (from, to) = (@distance_to(passed), @distance_to(passed + 1))
+  (from, to) = (@distance_to_obstacle(passed), @distance_to_obstacle(passed + 1))
   from + (to - from) * (progress % per_obstacle) / per_obstacle
 }
 
@@ -158,7 +159,7 @@ pub fn Dog.distance_to_turn(self, rounding: Rounding) -> Int {
   claim result == @turning_point(rounding)
 
   match rounding.turn.kind {
-    :wrap => @distance_to(rounding.turn.jump + 1)
+    :wrap => @distance_to_obstacle(rounding.turn.jump + 1)
     :backside =>
       @distances[rounding.step] + rounding.turn.line.distance_along(@track.steps[rounding.step])
   }
@@ -182,22 +183,22 @@ pub proof fn progress_keeps_order(
 
 // The furthest progress that the dog has made by this time.
 pub fn Dog.progress_at(self, time: Int) -> Int {
-  finish = (@stretches.size + 1) * per_obstacle
+  finish = (@sections.size + 1) * per_obstacle
   finish.partition_point(progress => @time_of(progress + 1) <= time)
 }
 
 // The index of the tunnel that the dog is in. Both mouths count as inside.
 pub fn Dog.tunnel_at(self, time: Int) -> Size? {
-  distance = @distance_at(time)
-  @stretches.find_where(
-    stretch => stretch.kind == :tunnel and stretch.from <= distance <= stretch.to
+  distance = @distance_at_time(time)
+  @sections.find_where(
+    section => section.kind == :tunnel and section.from <= distance <= section.to
   )
 }
 
 // The dog is on the track's way through a tunnel, when it has run at its speed for this long.
 pub spec fn Dog.is_underground(self, time: Int) -> Bool {
   any i, passage in @track.passages {
-    @stretches[i].kind == :tunnel
+    @sections[i].kind == :tunnel
       and @track.length_before(passage.enter)
         <= @speed * time / 1000
         <= @track.length_before(passage.leave + 1)
@@ -238,9 +239,9 @@ pub fn Dog.pose_at(self, time: Int) -> Pose {
   claim @has_pose(time, result)
 
   // A dog that faced no way at all would see a signal from anywhere.
-  claim if 0 <= @distance_at(time) < @length() { result.heading != Offset { x: 0, y: 0 } }
+  claim if 0 <= @distance_at_time(time) < @length() { result.heading != Offset { x: 0, y: 0 } }
 
-  distance = min(@distance_at(time), @length())
+  distance = min(@distance_at_time(time), @length())
   Pose {
     point: @point_after(distance),
     heading: @heading_after(distance),

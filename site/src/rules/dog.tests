@@ -53,7 +53,7 @@ test "the dog faces one way or the other, even at the instant that it doubles ba
   dog = Dog {
     track: Track([jump.shape()], steps, [Passage { enter: 0, leave: 0 }]),
     speed: 500,
-    stretches: [Stretch { kind: :jump, from: 0, to: 600 }],
+    sections: [Section { kind: :jump, from: 0, to: 600 }],
     roundings: [],
     distances: [0, 600, 700],
   }

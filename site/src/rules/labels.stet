@@ -1,6 +1,6 @@
 // Where the keyframes' letters and the crossings' labels go, in the ring and on the map.
 import ./geometry { Point }
-import ./room { Mark, Reach, Room, is_inside_fence, overlap }
+import ./room { Footprint, Reach, Room, is_inside_fence, overlap }
 
 // These are the sizes that views/ draws, which styles/ring.css enlarges on a phone. A keyframe's
 // `pin` is as wide as its `cover`, but reaches further when it's turned to make a diamond.
@@ -23,14 +23,17 @@ pub fn would_cover(a: Point, b: Point, scale: Scale) -> Bool {
 pub fn letterings(keyframes: [Point], numbers: [Point], scale: Scale) -> List<Lettering> {
   crowds = keyframes.map(point => crowd_at(point, keyframes, scale))
   var room = Room(scale.pin), letters = List<Lettering>()
-  for middle in numbers { room.keep_off(Mark { middle, reach: scale.number }) }
+  for middle in numbers { room.keep_off(Footprint { middle, reach: scale.number }) }
   for i, middle in keyframes {
-    room.keep_off(Mark { middle, reach: if crowds[i] == :few { scale.dot } else { scale.pin } })
+    room.keep_off(Footprint {
+      middle,
+      reach: if crowds[i] == :few { scale.dot } else { scale.pin },
+    })
   }
 
   for i, point in keyframes {
     if crowds[i] == :few and room.nearest(point) is some(middle) {
-      room.keep_off(Mark { middle, reach: scale.pin })
+      room.keep_off(Footprint { middle, reach: scale.pin })
       letters.push(:aside(middle))
     } else {
       letters.push(if crowds[i] == :one { :alone } else { :piled })
@@ -50,30 +53,30 @@ fn crowd_at(point: Point, keyframes: [Point], scale: Scale) -> Crowd {
 }
 
 // All that's drawn for a keyframe.
-pub fn Lettering.marks(self, keyframe: Point, scale: Scale) -> List<Mark> {
-  :aside(middle) = self else return [Mark { middle: keyframe, reach: scale.pin }]
-  [Mark { middle: keyframe, reach: scale.dot }, Mark { middle, reach: scale.pin }]
+pub fn Lettering.footprints(self, keyframe: Point, scale: Scale) -> List<Footprint> {
+  :aside(middle) = self else return [Footprint { middle: keyframe, reach: scale.pin }]
+  [Footprint { middle: keyframe, reach: scale.dot }, Footprint { middle, reach: scale.pin }]
 }
 
 spec fn is_off_numbers(middle: Point, numbers: [Point], scale: Scale) -> Bool {
-  label = Mark { middle, reach: scale.label }
+  label = Footprint { middle, reach: scale.label }
   is_inside_fence(label) and every number in numbers {
-    not overlap(label, Mark { middle: number, reach: scale.number })
+    not overlap(label, Footprint { middle: number, reach: scale.number })
   }
 }
 
 spec fn is_room(
   middle: Point,
   numbers: [Point],
-  keyframes: [Mark],
+  keyframes: [Footprint],
   labels: [Point],
   scale: Scale,
 ) -> Bool {
-  label = Mark { middle, reach: scale.label }
+  label = Footprint { middle, reach: scale.label }
   is_off_numbers(middle, numbers, scale)
     and (every keyframe in keyframes { not overlap(label, keyframe) })
     and every other in labels {
-      not overlap(label, Mark { middle: other, reach: scale.label })
+      not overlap(label, Footprint { middle: other, reach: scale.label })
     }
 }
 
@@ -81,7 +84,7 @@ spec fn are_placed(
   places: [Point],
   crossings: [Point],
   numbers: [Point],
-  keyframes: [Mark],
+  keyframes: [Footprint],
   scale: Scale,
 ) -> Bool {
   places.size <= crossings.size and every i, place in places {
@@ -99,21 +102,23 @@ spec fn are_placed(
 pub fn label_places(
   crossings: [Point],
   numbers: [Point],
-  keyframes: [Mark],
+  keyframes: [Footprint],
   scale: Scale,
 ) -> List<Point> {
   claim result.size == crossings.size and are_placed(result, crossings, numbers, keyframes, scale)
 
   var off_numbers = Room(scale.label)
-  for middle in numbers { off_numbers.keep_off(Mark { middle, reach: scale.number }) }
+  for middle in numbers {
+    off_numbers.keep_off(Footprint { middle, reach: scale.number })
+  }
 
   var room = copy off_numbers, places = List<Point>()
-  for i, mark in keyframes {
+  for i, footprint in keyframes {
     invariant every place: Point {
       room.has(place) == is_room(place, numbers, keyframes[..i], places, scale)
     }
 
-    room.keep_off(mark)
+    room.keep_off(footprint)
   }
 
   for i, crossing in crossings {
@@ -125,7 +130,7 @@ pub fn label_places(
     middle = room.nearest(crossing)
       else off_numbers.nearest(crossing)
       else panic("thirty numbers can't cover the ring")
-    room.keep_off(Mark { middle, reach: scale.label })
+    room.keep_off(Footprint { middle, reach: scale.label })
     places.push(middle)
   }
 

@@ -30,7 +30,7 @@ pub fn Layout.new(plan: Plan, run: Run?, scale: Scale) -> Layout {
 
 // Where the label goes for a crossing at each of these points.
 pub fn Layout.labels_for(self, crossings: [Point]) -> List<Point> {
-  keyframes = @pins.flat_map(pin => pin.lettering.marks(pin.keyframe.point, @scale))
+  keyframes = @pins.flat_map(pin => pin.lettering.footprints(pin.keyframe.point, @scale))
   label_places(crossings, @numbers, keyframes, @scale)
 }
 

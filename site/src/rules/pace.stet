@@ -4,7 +4,7 @@ import ./geometry { Point, Segment, is_part_way }
 import ./plan { Speed }
 
 // A place, and the time in milliseconds at which she's due there.
-pub data Mark { point: Point, due: Int }
+pub data Target { point: Point, due: Int }
 
 // `is_too_fast` is about the leg that ends here.
 pub data Stop { point: Point, due: Int, arrives: Int, is_too_fast: Bool = false }
@@ -44,9 +44,12 @@ fn fine_distance(from: Point, to: Point) -> Int {
   if root * root == square { root } else { root + 1 }
 }
 
-pub fn schedule(marks: [Mark], top_speed: Speed) -> List<Stop> {
-  claim result.size == marks.size
-  claim every i, stop in result { stop.point == marks[i].point and stop.due == marks[i].due }
+pub fn schedule(targets: [Target], top_speed: Speed) -> List<Stop> {
+  claim result.size == targets.size
+  claim every i, stop in result {
+    stop.point == targets[i].point and stop.due == targets[i].due
+  }
+
   claim if result.size > 0 {
     result[0].arrives == result[0].due and not result[0].is_too_fast
   }
@@ -54,12 +57,12 @@ pub fn schedule(marks: [Mark], top_speed: Speed) -> List<Stop> {
   claim every i in 1..result.size { is_paced(result[i - 1], result[i], top_speed) }
 
   var stops = List<Stop>()
-  for mark in marks {
+  for target in targets {
     stops.push(
       if stops.last() is some(last) {
-        run_to(mark, last, top_speed)
+        run_to(target, last, top_speed)
       } else {
-        Stop { point: mark.point, due: mark.due, arrives: mark.due }
+        Stop { point: target.point, due: target.due, arrives: target.due }
       }
     )
   }
@@ -122,15 +125,15 @@ proof fn more_time_is_no_harder(from: Point, to: Point, time: Int, more: Int, sp
   claim if can_run(from, to, time, speed) and time <= more { can_run(from, to, more, speed) }
 }
 
-fn run_to(mark: Mark, from: Stop, top_speed: Speed) -> Stop {
+fn run_to(target: Target, from: Stop, top_speed: Speed) -> Stop {
   claim is_paced(from, result, top_speed)
 
-  time = least_time(from.point, mark.point, top_speed)
+  time = least_time(from.point, target.point, top_speed)
   Stop {
-    point: mark.point,
-    due: mark.due,
-    arrives: max(mark.due, from.arrives + time),
-    is_too_fast: from.due + time > mark.due,
+    point: target.point,
+    due: target.due,
+    arrives: max(target.due, from.arrives + time),
+    is_too_fast: from.due + time > target.due,
   }
 }
 

@@ -6,16 +6,17 @@ pub data Reach { x: Int, y: Int } where 0 < x <= 500 and 0 < y <= 500
 
 pub fn Reach.new(x: Int, y: Int) -> Reach { Reach { x, y } }
 
-pub data Mark { middle: Point, reach: Reach }
+// The rectangle of ground that something covers.
+pub data Footprint { middle: Point, reach: Reach }
 
-pub spec fn overlap(a: Mark, b: Mark) -> Bool {
+pub spec fn overlap(a: Footprint, b: Footprint) -> Bool {
   (a.middle.x - b.middle.x).abs() < a.reach.x + b.reach.x
     and (a.middle.y - b.middle.y).abs() < a.reach.y + b.reach.y
 }
 
-pub spec fn is_inside_fence(mark: Mark) -> Bool {
-  mark.reach.x <= mark.middle.x <= ring_width - mark.reach.x
-    and mark.reach.y <= mark.middle.y <= ring_height - mark.reach.y
+pub spec fn is_inside_fence(footprint: Footprint) -> Bool {
+  footprint.reach.x <= footprint.middle.x <= ring_width - footprint.reach.x
+    and footprint.reach.y <= footprint.middle.y <= ring_height - footprint.reach.y
 }
 
 // A rectangle, which includes its edges.
@@ -42,21 +43,22 @@ pub spec fn Room.has(self, place: Point) -> Bool {
 pub fn Room.new(reach: Reach) -> Room {
   claim result.reach == reach
   claim every middle: Point {
-    result.has(middle) == is_inside_fence(Mark { middle, reach })
+    result.has(middle) == is_inside_fence(Footprint { middle, reach })
   }
 
   (right, bottom) = (ring_width - reach.x, ring_height - reach.y)
   Room { reach, patches: [Patch { left: reach.x, top: reach.y, right, bottom }] }
 }
 
-pub fn Room.keep_off(edit self, mark: Mark) {
+pub fn Room.keep_off(edit self, footprint: Footprint) {
   claim @reach == old @reach
   claim every middle: Point {
-    @has(middle) == ((old self).has(middle) and not overlap(Mark { middle, reach: @reach }, mark))
+    @has(middle)
+      == ((old self).has(middle) and not overlap(Footprint { middle, reach: @reach }, footprint))
   }
 
-  (across, down) = (mark.reach.x + @reach.x - 1, mark.reach.y + @reach.y - 1)
-  (x, y) = (mark.middle.x, mark.middle.y)
+  (across, down) = (footprint.reach.x + @reach.x - 1, footprint.reach.y + @reach.y - 1)
+  (x, y) = (footprint.middle.x, footprint.middle.y)
   hole = Patch { left: x - across, top: y - down, right: x + across, bottom: y + down }
   @patches = @patches.flat_map(patch => patch.without(hole))
 }

@@ -5,7 +5,7 @@ import ./commitment { Ruling, is_ruling_on, is_signaled_in_time, rule_on }
 import ./dog { Dog }
 import ./flags { Flag, flags_of, hits, is_deserved }
 import ./frame { Frame, frame_count, latest_frame, moment_of }
-import ./pace { Mark, Stop }
+import ./pace { Target, Stop }
 import ./plan { Plan }
 import ./route { Side }
 import ./sides { Crossing, are_crossings_of, are_sides_of, changes_at, crossings_of, sides_of }
@@ -109,12 +109,12 @@ fn stops_of(plan: Plan, dog: Dog) -> List<Stop> {
   claim follows(plan, dog, result)
   claim result[0].arrives == 0
 
-  marks = plan.route.keyframes.map(keyframe => Mark {
+  targets = plan.route.keyframes.map(keyframe => Target {
     point: keyframe.point,
     due: dog.time_of(keyframe.progress),
   })
 
-  pace.schedule(marks, plan.handler_speed)
+  pace.schedule(targets, plan.handler_speed)
 }
 
 fn verdicts_of(plan: Plan, dog: Dog, stops: [Stop]) -> List<Verdict?> {

@@ -50,8 +50,8 @@ pub fn judge(stop: Stop, dog: Dog) -> Verdict {
   claim if stop.arrives > stop.due { result == :late(stop.arrives - stop.due) }
 
   // She's never left to rely on a signal while the dog is between the two mouths of a tunnel.
-  claim every stretch in dog.stretches {
-    if stretch.kind == :tunnel and stretch.from <= dog.distance_at(stop.due) <= stretch.to {
+  claim every section in dog.sections {
+    if section.kind == :tunnel and section.from <= dog.distance_at_time(stop.due) <= section.to {
       result != :counts
     }
   }

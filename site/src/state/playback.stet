@@ -42,7 +42,7 @@ pub fn go_to_previous_obstacle() {
 
 fn milestones() -> List<Int> {
   run = document.run else return []
-  List.filled_by(run.dog.stretches.size, i => run.dog.time_of((i + 1) * per_obstacle))
+  List.filled_by(run.dog.sections.size, i => run.dog.time_of((i + 1) * per_obstacle))
 }
 
 task play {

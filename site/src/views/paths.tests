@@ -3,7 +3,7 @@ import test_tabs { BoundingBox, BrowserTab, css }
 import ../helpers { ground, middle, open_plan }
 import ../rules/fixtures { signal, stand }
 import ../rules/labels { Scale, label_places }
-import ../rules/room { Mark }
+import ../rules/room { Footprint }
 import ../samples
 
 test "in Club night, the crossing in front is labeled halfway along leg D–E" with test_tabs {
@@ -36,7 +36,8 @@ test "labels keep off the numbers, even a column of them with no gap" (others: [
   // She stands at x = 1000 for all four crossings.
   numbers = List.filled_by(15, i => Point { x: 1000, y: 150 * i }) + others
   spot = Point { x: 1000, y: 1400 }
-  labels = label_places([spot; 4], numbers, [Mark { middle: spot, reach: Scale.usual.pin }], :usual)
+  labels =
+    label_places([spot; 4], numbers, [Footprint { middle: spot, reach: Scale.usual.pin }], :usual)
   expect labels.size == 4
   for label in labels {
     // A label is 210 by 68 cm, and a number is 88 cm across.

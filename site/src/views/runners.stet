@@ -42,7 +42,7 @@ pub view Runners(run: Run, time: Int, last: Pin) {
     <g class="handler" transform={posed(@now.handler, facing(run, last.index))}>
       <Handler signal={@signal}/>
     </g>
-    <DogFigure pose={@now.dog} stride={F64(run.dog.distance_at(time)) / 28.0}/>
+    <DogFigure pose={@now.dog} stride={F64(run.dog.distance_at_time(time)) / 28.0}/>
     if @signal is some(given) {
       <Call cue={given.cue} handler={@now.handler} pin={last}/>
     }

@@ -51,13 +51,13 @@ fn percent(run: Run, time: Int) -> F64 { (F64(100 * time) / F64(run.dog.duration
 
 view DogLane(run: Run) {
   <div class="lane dog-lane">
-    for i, stretch in run.dog.stretches key i {
+    for i, section in run.dog.sections key i {
       start = run.dog.time_of((i + 1) * per_obstacle)
-      if stretch.kind == :tunnel {
+      if section.kind == :tunnel {
         <span
           class="in-tunnel"
           style.left="{percent(run, start)}%"
-          style.width="{percent(run, run.dog.time_to_run(stretch.to) - start)}%"
+          style.width="{percent(run, run.dog.time_to_run(section.to) - start)}%"
         ></span>
       }
       <span class="milestone" style.left="{percent(run, start)}%">"{i + 1}"</span>

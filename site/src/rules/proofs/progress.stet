@@ -36,7 +36,7 @@ proof fn milestones_keep_order(dog: Dog, earlier: Int, later: Int) {
 proof fn distance_is_between_milestones(dog: Dog, progress: Size) {
   claim 0
     <= dog.milestone(progress / 100)
-    <= dog.distance_of(progress)
+    <= dog.length_to_progress(progress)
     <= dog.milestone(progress / 100 + 1)
     <= dog.track.length_before(dog.track.steps.size)
 
@@ -46,8 +46,8 @@ proof fn distance_is_between_milestones(dog: Dog, progress: Size) {
 pub proof fn distances_keep_order(dog: Dog, earlier: Size, later: Size) {
   require earlier <= later
   claim 0
-    <= dog.distance_of(earlier)
-    <= dog.distance_of(later)
+    <= dog.length_to_progress(earlier)
+    <= dog.length_to_progress(later)
     <= dog.track.length_before(dog.track.steps.size)
 
   // The earlier one is short of its next milestone, and the later one is past its last.
