@@ -5,6 +5,7 @@ import ../rules/obstacle { Kind, Obstacle }
 import ../state/document
 import ../state/obstacles
 import ../words
+import ./slider { Slider }
 import ./wing_chooser { WingChoosers }
 
 pub view CourseEditor() {
@@ -48,27 +49,23 @@ view Fields(obstacle: Obstacle, number: Int) {
   <h2>"{obstacle.kind.label} {number}"</h2>
   <label class="setting">
     <span>"Angle"</span>
-    <input
-      type="range"
+    <Slider
       min="0"
       max="355"
       step="5"
       value={obstacle.heading}
       on.input={obstacles.preview(it => it.heading = value)}
-      on.change={document.keep()}
     />
   </label>
   if obstacle.kind == :tunnel {
     <label class="setting">
       <span>"Bend"</span>
-      <input
-        type="range"
+      <Slider
         min="-180"
         max="180"
         step="10"
         value={obstacle.bend}
         on.input={obstacles.preview(it => it.bend = value)}
-        on.change={document.keep()}
       />
     </label>
   }

@@ -5,6 +5,7 @@ import ../rules/run { Run }
 import ../state/document
 import ../state/keyframes
 import ../words
+import ./slider { Slider }
 
 pub view KeyframeEditor(run: Run) {
   <section class="editor" aria-label="Keyframe">
@@ -41,8 +42,7 @@ view Fields(run: Run, index: Size, keyframe: Keyframe) {
   <h2>"Keyframe {letter(index)} " <small>{@moment}</small></h2>
   <label class="setting">
     <span>"When"</span>
-    <input
-      type="range"
+    <Slider
       key={index}
       aria-valuetext={@moment}
       disabled={index == 0}
@@ -50,7 +50,6 @@ view Fields(run: Run, index: Size, keyframe: Keyframe) {
       max={@leeway.1}
       value={keyframe.progress}
       on.input={keyframes.preview(it => it.progress = value)}
-      on.change={document.keep()}
     />
   </label>
   <div class="setting">

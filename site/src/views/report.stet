@@ -2,62 +2,46 @@
 import icons { Icon }
 import ../advice { advise }
 import ../rules/flags { Flag }
-import ../rules/plan { CommitDistance, Speed }
 import ../rules/run { Run }
 import ../state/document
 import ../state/keyframes
 import ../state/playback
 import ../words
+import ./slider { Slider }
 
 pub view Speeds() {
   <section class="speeds" aria-label="Speeds">
-    <SpeedSlider
+    <Setting
       label="Dog's speed"
-      speed={document.plan.dog_speed}
-      on.slide={document.preview(plan => plan.dog_speed = value)}
+      reading={words.speed(document.plan.dog_speed)}
+      max="900"
+      value={document.plan.dog_speed}
+      on.input={document.preview(plan => plan.dog_speed = value)}
     />
-    <SpeedSlider
+    <Setting
       label="Your top speed"
-      speed={document.plan.handler_speed}
-      on.slide={document.preview(plan => plan.handler_speed = value)}
+      reading={words.speed(document.plan.handler_speed)}
+      max="900"
+      value={document.plan.handler_speed}
+      on.input={document.preview(plan => plan.handler_speed = value)}
     />
-    <CommitSlider distance={document.plan.commit_distance}/>
+    <Setting
+      label="Dog commits at"
+      tip="How far before a turn the dog commits to it"
+      reading={words.meters(document.plan.commit_distance)}
+      max="400"
+      value={document.plan.commit_distance}
+      on.input={document.preview(plan => plan.commit_distance = value)}
+    />
   </section>
 }
 
-view SpeedSlider(label: Str, speed: Speed, on.slide: Speed) {
-  <label class="slider">
+// Each of these goes up in tenths, from one meter or one meter a second.
+view Setting(label: Str, reading: Str, tip: Str? = none, ...Slider) {
+  <label class="slider" data-tip={tip}>
     <span>{label}</span>
-    <input
-      type="range"
-      aria-label={label}
-      aria-valuetext={words.speed(speed)}
-      min="100"
-      max="900"
-      step="10"
-      value={speed}
-      on.input={on.slide(value)}
-      on.change={document.keep()}
-    />
-    <b>{words.speed(speed)}</b>
-  </label>
-}
-
-view CommitSlider(distance: CommitDistance) {
-  <label class="slider" data-tip="How far before a turn the dog commits to it">
-    <span>"Dog commits at"</span>
-    <input
-      type="range"
-      aria-label="Dog commits at"
-      aria-valuetext={words.meters(distance)}
-      min="100"
-      max="400"
-      step="10"
-      value={distance}
-      on.input={document.preview(plan => plan.commit_distance = value)}
-      on.change={document.keep()}
-    />
-    <b>{words.meters(distance)}</b>
+    <Slider aria-label={label} aria-valuetext={reading} min="100" step="10" .../>
+    <b>{reading}</b>
   </label>
 }
 
