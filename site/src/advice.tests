@@ -11,10 +11,10 @@ fn advice_on_obstacles(run: Run) -> List<Advice> {
 
 test "if a keyframe is on a wing, she's told to move it and not to go round" {
   run = Run(straight_plan([stand(0, 300, 1400), stand(200, 500, 1110), stand(400, 700, 1400)]))
-  expect advice_on_obstacles(run) == [
-    Advice { problem: "Leg A–B runs into jump 1", remedy: "Move B clear of it." },
-    Advice { problem: "Leg B–C runs into jump 1", remedy: "Move B clear of it." },
-  ]
+  expect advice_on_obstacles(run) == ["Leg A–B", "Leg B–C"].map(leg => Advice {
+    problem: Phrase { before: "{leg} runs into ", name: "jump 1" },
+    remedy: "Move B clear of it.",
+  })
 }
 
 type Nearby = Int where -300 <= it <= 300
@@ -38,7 +38,7 @@ test "the advice for a leg names just the ends that she couldn't stand on" (
 
 fn problems(plan: Plan) -> List<Text> {
   run = Run(plan)
-  run.flags_in_order().map(flag => advise(run, flag).problem)
+  run.flags_in_order().map(flag => advise(run, flag).problem.text())
 }
 
 const unsignaled_wrap = "The wrap at jump 1 has no signal that counts"
@@ -131,7 +131,7 @@ test "if the dog commits too soon for any signal, she's told to shorten that dis
   plan.commit_distance = 400
   run = Run(plan)
   [advice] = run.flags.map(flag => advise(run, flag)) else panic("there's one flag")
-  expect advice.problem.ends_with("too late for the backside at jump 2")
+  expect advice.problem.text().ends_with("too late for the backside at jump 2")
   expect advice.remedy
     == "The dog commits before there's room for a signal. Give it a longer approach to the jump, or shorten “Dog commits at”."
 }

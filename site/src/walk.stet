@@ -1,6 +1,7 @@
 // The route as directions, to follow on foot while walking the course without the dog.
 import fields
 import ./advice { Advice, advise }
+import ./phrase { Phrase, naming }
 import ./rules/flags { Flag }
 import ./rules/geometry { Point }
 import ./rules/obstacle { Obstacle }
@@ -18,10 +19,10 @@ pub const pace_length = 75
 pub data Direction {
   letter: Text,
   way: Text,
-  place: Text,
-  dog: Text,
+  place: Phrase,
+  dog: Phrase,
   signal: Text,
-  crossings: List<Text>,
+  crossings: List<Phrase>,
   warnings: List<Advice>,
 }
 
@@ -46,7 +47,7 @@ pub fn directions(plan: Plan, run: Run) -> List<Direction> {
 }
 
 // There's a line for each turn, with the wing that the dog really takes.
-pub fn turns(run: Run) -> List<Text> {
+pub fn turns(run: Run) -> List<Phrase> {
   run.rulings.map(ruling => {
     (turn, wing) = (ruling.turn, ruling.wing)
     signal = match ruling.timing {
@@ -54,7 +55,8 @@ pub fn turns(run: Run) -> List<Text> {
       :too_late(_, _) | :no_signal => "with no signal in time"
     }
 
-    "Jump {turn.jump + 1}: {turn.kind.name} by the {wing.name} wing, {signal}"
+    naming("Jump", turn.jump + 1)
+      .followed_by(": {turn.kind.name} by the {wing.name} wing, {signal}")
   })
 }
 
@@ -79,19 +81,20 @@ fn leg_of_crossing(run: Run, crossing: Crossing) -> Int {
     else 0
 }
 
-fn describe(run: Run, crossing: Crossing) -> Text {
+fn describe(run: Run, crossing: Crossing) -> Phrase {
   order = if run.is_on_the_spot(crossing) {
     "Stay put and change hands (crossing {crossing.kind.label})"
   } else {
     "Cross {crossing.kind.label}"
   }
 
-  "{order}, with the dog {words.whereabouts(run.dog, crossing.time)}"
+  words.whereabouts(run.dog, crossing.time).led_by("{order}, with the dog ")
 }
 
-fn dog_at(run: Run, time: Int) -> Text {
-  words.whereabouts(run.dog, time)
-    + (run.side_at(time).map(side => ", on your {side.name}") else "")
+fn dog_at(run: Run, time: Int) -> Phrase {
+  whereabouts = words.whereabouts(run.dog, time)
+  side = run.side_at(time) else return whereabouts
+  whereabouts.followed_by(", on your {side.name}")
 }
 
 fn way_to(stops: [Stop], i: Size) -> Text {
@@ -116,22 +119,23 @@ fn steering(degrees: F64) -> Text {
 }
 
 // A jump or one end of a tunnel, and the way that the dog goes through it.
-type Landmark { name: Text, point: Point, heading: F64 }
+type Landmark { name: Phrase, point: Point, heading: F64 }
 
 fn landmarks(obstacles: [Obstacle]) -> List<Landmark> {
   var found = List<Landmark>()
   for i, obstacle in obstacles {
-    parts: List<(Text, F64)> = match obstacle.kind {
-      :jump => [("jump {i + 1}", 0.0)]
+    name = naming(obstacle.kind.name, i + 1)
+    parts: List<(Phrase, F64)> = match obstacle.kind {
+      :jump => [(name, 0.0)]
       :tunnel => [
-        ("tunnel {i + 1}'s entry", -obstacle.reach()),
-        ("tunnel {i + 1}'s exit", obstacle.reach()),
+        (name.followed_by("'s entry"), -obstacle.reach()),
+        (name.followed_by("'s exit"), obstacle.reach()),
       ]
     }
 
-    for (name, along) in parts {
+    for (part, along) in parts {
       found.push(Landmark {
-        name,
+        name: part,
         point: obstacle.point_at(along),
         heading: obstacle.heading_at(along),
       })
@@ -142,7 +146,7 @@ fn landmarks(obstacles: [Obstacle]) -> List<Landmark> {
 }
 
 // Left and right are the dog's, as it takes the nearest obstacle.
-fn place_of(point: Point, obstacles: [Obstacle]) -> Text {
+fn place_of(point: Point, obstacles: [Obstacle]) -> Phrase {
   nearest = landmarks(obstacles).min_by(landmark => landmark.point.distance(point))
     else panic("a run has an obstacle")
   offset = Vector.facing(bearing(nearest.point, point) - nearest.heading)
@@ -151,7 +155,7 @@ fn place_of(point: Point, obstacles: [Obstacle]) -> Text {
     measure(offset.x, "past", "before"),
     measure(offset.y, "right of", "left of"),
   ].filter_map(part => part)
-  "{if parts.is_empty() { "at" } else { parts.join(" and ") }} {nearest.name}"
+  nearest.name.led_by(if parts.is_empty() { "at " } else { "{parts.join(" and ")} " })
 }
 
 // Nobody can pace out less than this many centimeters, so it's left unsaid.

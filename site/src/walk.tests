@@ -9,13 +9,14 @@ import ./samples
 
 // The crossings that the sheet lists with each keyframe.
 fn crossings_listed(plan: Plan) -> List<List<Text>> {
-  directions(plan, Run(plan)).map(direction => direction.crossings)
+  directions(plan, Run(plan)).map(direction => direction.crossings.map(note => note.text()))
 }
 
 test "left and right are the dog's, whichever way the jump faces" {
   jump = Obstacle { id: 0, kind: :jump, center: Point { x: 1000, y: 1000 }, heading: 90 }
-  expect place_of(Point { x: 700, y: 900 }, [jump]) == "1.0 m before and 3.0 m right of jump 1"
-  expect place_of(Point { x: 1200, y: 1010 }, [jump]) == "2.0 m left of jump 1"
+  expect place_of(Point { x: 700, y: 900 }, [jump]).text()
+    == "1.0 m before and 3.0 m right of jump 1"
+  expect place_of(Point { x: 1200, y: 1010 }, [jump]).text() == "2.0 m left of jump 1"
 }
 
 test "a crossing is listed with the leg that she's really on, even when she's late" {
@@ -27,8 +28,7 @@ test "a crossing that she makes while the dog is in a tunnel is listed with the 
   plan = straight_plan([
     stand(0, 1700, 1300), stand(200, 1700, 1100), stand(240, 1700, 800), stand(400, 1700, 800),
   ])
-  expect directions(plan, Run(plan)).map(direction => direction.crossings)
-    == [[], [], ["Cross in front, with the dog in tunnel 2"], []]
+  expect crossings_listed(plan) == [[], [], ["Cross in front, with the dog in tunnel 2"], []]
 }
 
 test "a dog that wraps to the back of a jump stays on her left, with no crossing" {
@@ -112,7 +112,7 @@ fn expect_no_cross_while_waiting(plan: Plan) {
   }
 
   rows = directions(plan, run)
-  notes = rows.flat_map(row => row.crossings)
+  notes = rows.flat_map(row => row.crossings).map(note => note.text())
   expect notes.size == run.crossings.size
   for i, crossing in run.crossings {
     frames = run.frames[crossing.made - 1..=crossing.made]
@@ -124,7 +124,7 @@ fn expect_no_cross_while_waiting(plan: Plan) {
   }
 
   for row in rows.filter(row => row.way == "Start here" or row.way == "Stay where you are") {
-    expect not row.crossings.any(note => note.starts_with("Cross"))
+    expect not row.crossings.any(note => note.text().starts_with("Cross"))
   }
 }
 
@@ -152,19 +152,22 @@ test "nor is she if a wait begins or ends on the crossing's frame, or just besid
   }
 }
 
+fn turns_listed(plan: Plan) -> List<Text> { turns(Run(plan)).map(line => line.text()) }
+
 test "each turn is listed with the wing that the dog takes, and the signal that's in time" {
-  expect turns(Run(wrap_plan([]))) == ["Jump 1: wrap by the left wing, with no signal in time"]
-  expect turns(Run(with_cues(wrap_plan([]), [(45, :turn_in)])))
+  expect turns_listed(wrap_plan([])) == ["Jump 1: wrap by the left wing, with no signal in time"]
+  expect turns_listed(with_cues(wrap_plan([]), [(45, :turn_in)]))
     == ["Jump 1: wrap by the left wing, on signal B"]
-  expect turns(Run(with_cues(with_wing(wrap_plan([]), 1, :wrap, :right), [(70, :turn_in)])))
+  expect turns_listed(with_cues(with_wing(wrap_plan([]), 1, :wrap, :right), [(70, :turn_in)]))
     == ["Jump 1: wrap by the right wing, with no signal in time"]
-  expect turns(Run(with_cues(send_out_plan(2490), [(120, :send_out)])))
+  expect turns_listed(with_cues(send_out_plan(2490), [(120, :send_out)]))
     == ["Jump 2: backside by the right wing, on signal B"]
 }
 
 test "a turn's flag is listed with the leg that she's on as the dog commits" {
   plan = with_cues(wrap_plan([]), [(30, :go_on), (60, :go_on), (90, :turn_in)])
-  expect directions(plan, Run(plan)).map(direction => direction.warnings.map(it => it.problem))
+  expect directions(plan, Run(plan))
+      .map(direction => direction.warnings.map(it => it.problem.text()))
     == [[], [], ["Signal D is 1.6 m too late for the wrap at jump 1"], []]
 }
 

@@ -1,6 +1,6 @@
 // How the page words its measurements.
+import ./phrase { Phrase, naming, plain }
 import ./rules/dog { Dog }
-import ./rules/obstacle { Kind }
 import ./rules/turn { Turn }
 
 pub fn meters(centimeters: Int) -> Text { "{tenths((centimeters + 5) / 10)} m" }
@@ -21,44 +21,23 @@ pub fn speed(centimeters_a_second: Int) -> Text {
 
 fn tenths(count: Int) -> Text { "{count / 10}.{count % 10}" }
 
-pub fn turn_name(turn: Turn) -> Text { "{turn.kind.name} at jump {turn.jump + 1}" }
+pub fn turn_name(turn: Turn) -> Phrase { naming("jump", turn.jump + 1).led_by("{turn.kind.name} at ") }
 
 // Finishes a sentence that begins "The dog is".
-pub fn whereabouts(dog: Dog, time: Int) -> Text {
+pub fn whereabouts(dog: Dog, time: Int) -> Phrase {
   distance = dog.distance_at_time(time)
-  if distance == 0 { return "at the start" }
-  if distance >= dog.length() { return "at the finish" }
+  if distance == 0 { return plain("at the start") }
+  if distance >= dog.length() { return plain("at the finish") }
 
-  index = dog.sections.find_where(section => distance <= section.to) else return "running out"
+  index = dog.sections.find_where(section => distance <= section.to) else return plain("running out")
   section = dog.sections[index]
-  name = "{section.kind.name} {index + 1}"
+  name = naming(section.kind.name, index + 1)
   if distance < section.from {
-    return "{meters(max(dog.distance_to_obstacle(index + 1) - distance, 10))} before {name}"
+    return name.led_by("{meters(max(dog.distance_to_obstacle(index + 1) - distance, 10))} before ")
   }
 
-  if section.kind == :tunnel { "in {name}" } else { "over {name}" }
+  name.led_by(if section.kind == :tunnel { "in " } else { "over " })
 }
-
-// Cuts a text into pieces, of which every second one is an obstacle's name, such as "jump 2".
-pub fn split_at_names(text: Str) -> List<Text> {
-  var pieces = List<Text>(), done = 0, at = 0
-  parts = text.split(' ').list()
-  for i in 1..parts.size {
-    (word, next) = (parts[i - 1], parts[i])
-    if Kind.from_name(word.lower_ascii()) is not none and next.bytes.first() is some('0'..='9') {
-      pieces += [text[done..at], "{word} {next}"]
-      done = at + word.size + 1 + next.size
-    }
-
-    at += word.size + 1
-  }
-
-  pieces.push(text[done..])
-  pieces
-}
-
-expect split_at_names("Jump 2: 1.0 m past tunnel 12's exit, by a jump or a 5 m tunnel")
-  == ["", "Jump 2:", " 1.0 m past ", "tunnel 12's", " exit, by a jump or a 5 m tunnel"]
 
 expect [meters(0), meters(244), meters(245)] == ["0.0 m", "2.4 m", "2.5 m"]
 expect [seconds(0), seconds(1), seconds(12_050)] == ["0.00 s", "0.01 s", "12.05 s"]

@@ -36,7 +36,7 @@ pub view KeyframeEditor(run: Run) {
 
 view Fields(run: Run, index: Size, keyframe: Keyframe) {
   live leeway = document.plan.route.leeway(index, document.plan.finish())
-  live moment = "dog {words.whereabouts(run.dog, run.dog.time_of(keyframe.progress))}"
+  live moment = "dog {words.whereabouts(run.dog, run.dog.time_of(keyframe.progress)).text()}"
   live cue: Cue? = keyframe.signal?.cue
 
   <h2>"Keyframe {letter(index)} " <small>{@moment}</small></h2>

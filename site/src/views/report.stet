@@ -81,7 +81,7 @@ pub view Flags(run: Run) {
       advice = advise(run, flag)
       <button class="plain flag" on.click={show(flag)}>
         <Icon name={icons.flag}/>
-        <strong>{advice.problem}</strong>
+        <strong>{advice.problem.text()}</strong>
         <small>{advice.remedy}</small>
         if advice.consequence is some(line) { <span class="consequence">{line}</span> }
       </button>

@@ -1,6 +1,7 @@
 // The sheet to print and take into the ring.
 import icons { Icon }
 import extra/data_table { column }
+import ../phrase { Phrase }
 import ../rules/geometry { ring_height, ring_width }
 import ../rules/layout { Layout }
 import ../rules/plan { Plan }
@@ -60,21 +61,22 @@ view Legend() {
   </ul>
 }
 
-view Turns(lines: List<Text>) {
+view Turns(lines: List<Phrase>) {
   <section class="turns">
     <h3>"Turns"</h3>
     <ol>
-      for i, line in lines key i { <li><Prose text={line}/></li> }
+      for i, line in lines key i { <li><Prose phrase={line}/></li> }
     </ol>
   </section>
 }
 
 view Directions(directions: List<Direction>) {
+  // The table can't read a Phrase, so those columns say that they have no data.
   live columns = [
     column("letter", "At", sortable: false, width: 48),
     column("way", "Get there", sortable: false, width: 240, cell_class: "wrap"),
-    column("place", "Stand", sortable: false, cell_class: "wrap"),
-    column("dog", "The dog is", sortable: false, cell_class: "wrap"),
+    column("place", "Stand", sortable: false, cell_class: "wrap", has_data: false),
+    column("dog", "The dog is", sortable: false, cell_class: "wrap", has_data: false),
     column("signal", "Signal", sortable: false, width: 96, cell_class: "wrap"),
   ]
   live table =
@@ -86,7 +88,14 @@ view Directions(directions: List<Direction>) {
       for index, row in @table.page key row.id {
         <data_table.TableRow table={@table} index={index} row={row}>
           view cell(direction, field) {
-            <Cell direction={direction} field={field} text={@table.cell_text(direction, field)}/>
+            <div>
+              match field {
+                "way" => <Way direction={direction}/>
+                "place" => <Prose phrase={direction.place}/>
+                "dog" => <Prose phrase={direction.dog}/>
+                else => "{@table.cell_text(direction, field)}"
+              }
+            </div>
           }
         </data_table.TableRow>
       }
@@ -94,24 +103,21 @@ view Directions(directions: List<Direction>) {
   </data_table.Table>
 }
 
-view Cell(direction: Direction, field: Str, text: Str) {
-  <div>
-    <Prose text={text}/>
-    if field == "way" {
-      for i, crossing in direction.crossings key i {
-        <p class="cross-note"><Prose text={crossing}/></p>
-      }
-      for i, warning in direction.warnings key i {
-        <p class="flag-note"><Icon name={icons.flag}/>" "<Prose text={warning.problem}/></p>
-        if warning.consequence is some(line) { <p class="consequence">{line}</p> }
-      }
-    }
-  </div>
+// How to get to a keyframe, with the crossings and flags on the way.
+view Way(direction: Direction) {
+  {direction.way}
+  for i, crossing in direction.crossings key i {
+    <p class="cross-note"><Prose phrase={crossing}/></p>
+  }
+  for i, warning in direction.warnings key i {
+    <p class="flag-note"><Icon name={icons.flag}/>" "<Prose phrase={warning.problem}/></p>
+    if warning.consequence is some(line) { <p class="consequence">{line}</p> }
+  }
 }
 
 // An obstacle's name and its number are kept on one line.
-view Prose(text: Str) {
-  for i, piece in words.split_at_names(text) key i {
-    if i % 2 == 1 { <span class="obstacle-name">{piece}</span> } else { {piece} }
-  }
+view Prose(phrase: Phrase) {
+  {phrase.before}
+  if not phrase.name.is_empty() { <span class="obstacle-name">{phrase.name}</span> }
+  {phrase.after}
 }

@@ -130,7 +130,7 @@ view TurnWindows(run: Run) {
       class="turn-window for-{turn.kind.name}"
       class.missed={ruling.is_missed()}
       role="img"
-      aria-label="In time for the {words.turn_name(turn)}"
+      aria-label="In time for the {words.turn_name(turn).text()}"
       style.left="{percent(run, from)}%"
       style.width="{percent(run, to - from)}%"
     >

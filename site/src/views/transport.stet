@@ -47,7 +47,7 @@ pub view Transport(run: Run) {
 
 view Readout(run: Run, time: Int) {
   <ul class="readout" aria-label="At this moment">
-    <li>"Dog {words.whereabouts(run.dog, time)}"</li>
+    <li>"Dog {words.whereabouts(run.dog, time).text()}"</li>
     if run.side_at(time) is some(side) {
       <li class="tag dog-{side.name}">"On your {side.name}"</li>
     } else {
