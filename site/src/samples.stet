@@ -63,11 +63,11 @@ fn sample(name: Str, obstacles: [Obstacle], keyframes: [Keyframe]) -> Plan {
 }
 
 fn jump(x: Int, y: Int, heading: Heading) -> Obstacle {
-  Obstacle { id: 0, kind: :jump, center: Point { x, y }, heading }
+  Obstacle(:jump, Point { x, y }, heading)
 }
 
 fn tunnel(x: Int, y: Int, heading: Heading, bend: Bend) -> Obstacle {
-  Obstacle { id: 0, kind: :tunnel, center: Point { x, y }, heading, bend }
+  Obstacle(:tunnel, Point { x, y }, heading, bend)
 }
 
 fn stand(progress: Int, x: Int, y: Int) -> Keyframe { Keyframe { progress, point: Point { x, y } } }

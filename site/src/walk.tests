@@ -1,5 +1,5 @@
 import ./rules/fixtures {
-  backside_plan, jumps_plan, send_out_plan, stand, straight_plan, weaving_plan, with_cues,
+  backside_plan, jump_at, jumps_plan, send_out_plan, stand, straight_plan, weaving_plan, with_cues,
   with_wing, wrap_plan,
 }
 import ./rules/plan { Speed }
@@ -13,7 +13,7 @@ fn crossings_listed(plan: Plan) -> List<List<Text>> {
 }
 
 test "left and right are the dog's, whichever way the jump faces" {
-  jump = Obstacle { id: 0, kind: :jump, center: Point { x: 1000, y: 1000 }, heading: 90 }
+  jump = jump_at(1000, 1000, 90)
   expect place_of(Point { x: 700, y: 900 }, [jump]).text()
     == "1.0 m before and 3.0 m right of jump 1"
   expect place_of(Point { x: 1200, y: 1010 }, [jump]).text() == "2.0 m left of jump 1"

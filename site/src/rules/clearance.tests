@@ -10,7 +10,7 @@ test "the search finds a clear way if there's one, and no way by the waypoints i
   // The obstacles stand in a loose row between the two ends, so they're usually in the way.
   clearance = Clearance(List.filled_by(row.size, i => {
     (kind, heading, bend, nudge) = row[i]
-    Obstacle { id: i, kind, center: Point { x: 1200 + 500 * i, y: 1100 + nudge }, heading, bend }
+    Obstacle(kind, Point { x: 1200 + 500 * i, y: 1100 + nudge }, heading, bend)
   }))
 
   (from, to) = (Point { x: 900, y: 1100 + ends.0 }, Point { x: 2500, y: 1100 + ends.1 })

@@ -63,12 +63,9 @@ fn plan_for(course: Course, has_tunnel: Bool, distance: CommitDistance, speed: S
   var sites = List.filled_by(6, i => Point { x: 300 + i % 3 * 500, y: 300 + i / 3 * 500 })
   for i, (pick, heading) in course {
     center = sites.remove(Int(pick) % sites.size)
-    plan.add_obstacle(Obstacle {
-      id: 0,
-      kind: if has_tunnel and i == 0 { :tunnel } else { :jump },
-      center,
-      heading,
-    })
+    plan.add_obstacle(
+      Obstacle(if has_tunnel and i == 0 { :tunnel } else { :jump }, center, heading)
+    )
   }
 
   plan

@@ -1,4 +1,4 @@
-import ./fixtures { straight_plan }
+import ./fixtures { jump_at, straight_plan, tunnel_at }
 import ./geometry { joined }
 import ./obstacle { Bend, Heading }
 import ./track { Passage }
@@ -35,7 +35,7 @@ test "however a tunnel lies, the dog is hidden just while it's between the mouth
   heading: Heading,
   bend: Bend,
 ) {
-  tunnel = Obstacle { id: 0, kind: :tunnel, center: Point { x: 1500, y: 1100 }, heading, bend }
+  tunnel = tunnel_at(1500, 1100, heading, bend)
   dog = Dog([tunnel], 500)
   poses = List.filled_by(dog.duration() / 10, i => dog.pose_at(i * 10))
   hidden = poses.filter(pose => pose.is_in_tunnel)
@@ -48,7 +48,7 @@ test "however a tunnel lies, the dog is hidden just while it's between the mouth
 
 test "the dog faces one way or the other, even at the instant that it doubles back" {
   // It runs six meters, over a jump, and then turns on the spot.
-  jump = Obstacle { id: 0, kind: :jump, center: Point { x: 600, y: 1000 }, heading: 0 }
+  jump = jump_at(600, 1000, 0)
   steps = joined([200, 800, 700].map(x => Point { x, y: 1000 }))
   dog = Dog {
     track: Track([jump.shape()], steps, [Passage { enter: 0, leave: 0 }]),

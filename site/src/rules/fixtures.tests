@@ -1,9 +1,17 @@
 // Courses that are simple enough to work out by hand.
 import ./geometry { Point }
-import ./obstacle { Heading, Kind, Obstacle }
+import ./obstacle { Bend, Heading, Obstacle }
 import ./plan { Plan }
 import ./route { Cue, Keyframe, Side, Signal }
 import ./turn { TurnKind, choose_wing }
+
+pub fn jump_at(x: Int, y: Int, heading: Heading) -> Obstacle {
+  Obstacle(:jump, Point { x, y }, heading)
+}
+
+pub fn tunnel_at(x: Int, y: Int, heading: Heading, bend: Bend = 0) -> Obstacle {
+  Obstacle(:tunnel, Point { x, y }, heading, bend)
+}
 
 // The dog runs to the right along y = 1000, at 5 m/s, and the handler's top speed is 4 m/s.
 //
@@ -14,8 +22,8 @@ pub fn straight_plan(keyframes: [Keyframe]) -> Plan {
   var plan = Plan("Straight line")
   plan.dog_speed = 500
   plan.handler_speed = 400
-  for (kind, x) in [(Kind.jump, 500), (Kind.tunnel, 1250), (Kind.jump, 2000)] {
-    plan.add_obstacle(Obstacle { id: 0, kind, center: Point { x, y: 1000 }, heading: 0 })
+  for obstacle in [jump_at(500, 1000, 0), tunnel_at(1250, 1000, 0), jump_at(2000, 1000, 0)] {
+    plan.add_obstacle(obstacle)
   }
 
   for keyframe in keyframes { plan.put_keyframe(keyframe) }
@@ -33,9 +41,7 @@ pub fn signal(progress: Int, x: Int, y: Int) -> Keyframe {
 // A course of jumps alone, each given by its place and its heading.
 pub fn jumps_plan(jumps: [(Int, Int, Heading)], keyframes: [Keyframe]) -> Plan {
   var plan = Plan("Jumps")
-  for (x, y, heading) in jumps {
-    plan.add_obstacle(Obstacle { id: 0, kind: :jump, center: Point { x, y }, heading })
-  }
+  for (x, y, heading) in jumps { plan.add_obstacle(jump_at(x, y, heading)) }
 
   for keyframe in keyframes { plan.put_keyframe(keyframe) }
   plan
@@ -76,12 +82,7 @@ pub fn with_wing(take plan: Plan, number: Int, kind: TurnKind, wing: Side?) -> P
 // its left wing, which is the upper one.
 pub fn pocket_plan() -> Plan {
   var plan = jumps_plan([(1800, 1000, 0), (1000, 600, 180), (1940, 660, 90), (1950, 1160, 90)], [])
-  plan.add_obstacle(Obstacle {
-    id: 0,
-    kind: :tunnel,
-    center: Point { x: 2150, y: 900 },
-    heading: 270,
-  })
+  plan.add_obstacle(tunnel_at(2150, 900, 270))
 
   plan
 }

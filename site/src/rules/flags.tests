@@ -1,3 +1,4 @@
+import ./fixtures { tunnel_at }
 import ./geometry { Offset, Point }
 import ./obstacle { Bend, Heading, Obstacle }
 import ./survey { distance_from_tunnel }
@@ -10,7 +11,7 @@ test "she's flagged anywhere in a tunnel or within 25 cm of it, and nowhere else
   heading: Heading,
   bend: Bend,
 ) {
-  tunnel = Obstacle { id: 0, kind: :tunnel, center: Point { x: 1000, y: 1000 }, heading, bend }
+  tunnel = tunnel_at(1000, 1000, heading, bend)
 
   // A bent tunnel is ten straight pieces with rounded corners, which is up to 3.2 cm off its arc.
   for along in [-276, -271, -250, -200, -25, 0, 130, 250, 271, 276] {
@@ -24,7 +25,7 @@ test "she's flagged anywhere in a tunnel or within 25 cm of it, and nowhere else
 
 test "the gap is exactly 25 cm, all across a straight tunnel's mouths and sides" {
   middle = Point { x: 1000, y: 1000 }
-  tunnel = Obstacle { id: 0, kind: :tunnel, center: middle, heading: 0 }
+  tunnel = Obstacle(:tunnel, middle, 0)
   for x in [-275, -274, -260, 0, 260, 274, 275] {
     for y in -61..=61 {
       (past, beside) = (max(x.abs() - 250, 0), max(y.abs() - 35, 0))

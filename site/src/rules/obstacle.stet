@@ -45,6 +45,11 @@ pub data Obstacle is Json {
   wrap_wing: Side? = none,
 }
 
+// It gets an id of its own when it's added to a plan.
+pub fn Obstacle.new(kind: Kind, center: Site, heading: Heading, bend: Bend = 0) -> Obstacle {
+  Obstacle { id: 0, kind, center, heading, bend }
+}
+
 // The dog goes in by `entry` and out by `exit`, and nobody can go through a wall. Each gate runs
 // from the dog's left to its right, so the side to take it from is on the gate's own right.
 // A tunnel is wide enough for her to stand clear of both walls, so it has a `floor` too. That's its

@@ -1,15 +1,12 @@
+import ./fixtures { jump_at, tunnel_at }
 import ./geometry { Segment }
 import ./obstacle { Bend, Heading, Kind, site_near }
 import ./route { Side }
 import ./slow_search { least_length, length_of }
 import ./survey { station }
 
-fn place(kind: Kind, x: Int, y: Int, heading: Heading, bend: Bend = 0) -> Obstacle {
-  Obstacle { id: 0, kind, center: Point { x, y }, heading, bend }
-}
-
 test "the dog runs straight down a straight course" {
-  track = find_track([place(:jump, 500, 1000, 0), place(:tunnel, 1500, 1000, 0)])
+  track = find_track([jump_at(500, 1000, 0), tunnel_at(1500, 1000, 0)])
   expect track.steps.all(step => step.to.y == 1000 and step.to.x > step.from.x)
   expect track.steps[0].from == Point { x: 100, y: 1000 }
 }
@@ -26,7 +23,7 @@ test "the dog never turns back on its way to an obstacle that's ahead of it, how
   // The first one's exit and the second one's entry are `spacing` apart, about the ring's middle.
   (middle, forward) = (Vector { x: 1800.0, y: 1100.0 }, Vector.facing(F64(direction)))
   obstacles = [(kinds.0, skews.0, -1.0), (kinds.1, skews.1, 1.0)].map(((kind, skew, sign)) => {
-    obstacle = place(kind, 1800, 1100, (direction + skew).floor_mod(360))
+    obstacle = Obstacle(kind, middle.point(), (direction + skew).floor_mod(360))
     offset = forward * F64(spacing) * 0.5 + Vector.facing(F64(obstacle.heading)) * obstacle.reach()
     Obstacle { ..obstacle, center: (middle + offset * sign).point() }
   })
@@ -37,20 +34,18 @@ test "the dog never turns back on its way to an obstacle that's ahead of it, how
 }
 
 test "the dog goes round a wing to reach the back of a jump" {
-  track = find_track([place(:jump, 500, 1000, 0), place(:jump, 1500, 1000, 180)])
+  track = find_track([jump_at(500, 1000, 0), jump_at(1500, 1000, 180)])
   leap = track.steps[track.passages[1].enter]
   expect leap.from.x > 1500 > leap.to.x
 }
 
 test "the dog goes round an obstacle that isn't next" {
-  track = find_track([
-    place(:jump, 500, 1000, 0), place(:jump, 2500, 1000, 0), place(:tunnel, 1500, 1000, 90),
-  ])
+  track = find_track([jump_at(500, 1000, 0), jump_at(2500, 1000, 0), tunnel_at(1500, 1000, 90)])
   expect track.steps[..track.passages[1].enter].any(step => (step.to.y - 1000).abs() > 250)
 }
 
 test "the dog comes back past the nearer wing" {
-  track = find_track([place(:jump, 1800, 1000, 0), place(:jump, 1200, 600, 0)])
+  track = find_track([jump_at(1800, 1000, 0), jump_at(1200, 600, 0)])
   expect track.steps.filter(step => step.from.x > 1800 >= step.to.x).map(step => step.to.y < 1000)
     == [true]
   expect (track.steps.sum(step => step.from.distance(step.to)) + 5) / 10 == 207
@@ -67,11 +62,11 @@ test "a wrap or a backside goes round the wing that's nearer the other jump" (
   is_backside: Bool,
 ) {
   // For a wrap the next jump is behind this one, and for a backside the last one is beyond it.
-  jump = place(:jump, 1800, 1100, headings.0)
+  jump = jump_at(1800, 1100, headings.0)
   (beyond, sign) =
     (if is_backside { setback } else { -setback }, if is_to_the_right { 1.0 } else { -1.0 })
   at = surveyed(jump, 0.0, F64(beyond), sign * F64(sidestep))
-  other = place(:jump, at.x, at.y, headings.1)
+  other = jump_at(at.x, at.y, headings.1)
   track = find_track(if is_backside { [other, jump] } else { [jump, other] })
   between = track.steps[track.passages[0].leave + 1..track.passages[1].enter]
 
@@ -137,7 +132,7 @@ fn laid_out(choices: OpenCourse) -> List<Obstacle> {
   var obstacles = List<Obstacle>()
   for (pick, kind, heading, bend, across, down) in choices {
     (x, y) = sites.remove(Int(pick) % sites.size)
-    obstacles.push(place(kind, x + across, y + down, heading, bend))
+    obstacles.push(Obstacle(kind, Point { x: x + across, y: y + down }, heading, bend))
   }
 
   obstacles
@@ -185,9 +180,7 @@ fn expect_no_longer_than_plodder(obstacles: [Obstacle]) {
 }
 
 test "a jump that stands across a tunnel blocks the course" {
-  expect find_track([place(:tunnel, 1000, 1000, 0), place(:jump, 1000, 1000, 0)]) fails Blocked {
-    ..,
-  }
+  expect find_track([tunnel_at(1000, 1000, 0), jump_at(1000, 1000, 0)]) fails Blocked { .. }
 }
 
 test "any course whose obstacles stand apart can be run" (
@@ -198,7 +191,7 @@ test "any course whose obstacles stand apart can be run" (
   for (pick, kind, heading, bend) in choices {
     if sites.is_empty() { break }
     (x, y) = sites.remove(Int(pick) % sites.size)
-    obstacles.push(place(kind, x, y, heading, bend))
+    obstacles.push(Obstacle(kind, Point { x, y }, heading, bend))
   }
 
   if obstacles.is_empty() { return }
@@ -208,13 +201,7 @@ test "any course whose obstacles stand apart can be run" (
 test "a heap of obstacles is either run or blocked at one of them" (
   heap: [(Point, Kind, Heading, Bend); 4],
 ) {
-  obstacles = heap.map(((at, kind, heading, bend)) => Obstacle {
-    id: 0,
-    kind,
-    center: site_near(at),
-    heading,
-    bend,
-  })
+  obstacles = heap.map(((at, kind, heading, bend)) => Obstacle(kind, site_near(at), heading, bend))
 
   _ = find_track(obstacles) catch blocked { expect 1 <= blocked.number <= 4 }
 }

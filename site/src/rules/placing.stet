@@ -9,7 +9,7 @@ const usual_gap = 600
 pub fn next_obstacle(obstacles: [Obstacle], kind: Kind, point: Point) -> Obstacle {
   center = site_near(point)
   degrees = obstacles.last().map(last => bearing(last.point_at(last.reach()), center)) else 0.0
-  Obstacle { id: 0, kind, center, heading: heading_near(degrees) }
+  Obstacle(kind, center, heading_near(degrees))
 }
 
 // The roomy place that's nearest to straight on from the last obstacle.

@@ -1,3 +1,4 @@
+import ./fixtures { jump_at }
 import ./geometry { Across }
 import ./obstacle { Kind }
 import ./route { Side }
@@ -5,9 +6,7 @@ import ./route { Side }
 // Three jumps, and keyframes whose x tells them apart by the progress that they began with.
 fn three_jumps() -> Plan {
   var plan = Plan("Three jumps")
-  for x in [500, 1000, 1500] {
-    plan.add_obstacle(Obstacle { id: 0, kind: :jump, center: Point { x, y: 500 }, heading: 0 })
-  }
+  for x in [500, 1000, 1500] { plan.add_obstacle(jump_at(x, 500, 0)) }
 
   for progress in [350, 100, 150, 200, 280] {
     plan.put_keyframe(Keyframe { progress, point: Point { x: progress, y: 0 } })
@@ -36,14 +35,14 @@ test "keyframes follow an obstacle to its new number" {
 
 test "an obstacle that's put into the middle of the course doesn't take her finish with it" {
   var plan = three_jumps()
-  plan.add_obstacle(Obstacle { id: 0, kind: :jump, center: Point { x: 750, y: 900 }, heading: 0 })
+  plan.add_obstacle(jump_at(750, 900, 0))
   plan.renumber(3, 1)
   expect moves(plan) == [(100, 100), (150, 250), (200, 300), (280, 380), (350, 450)]
 }
 
 test "adding an obstacle and deleting it again loses nothing" {
   var plan = three_jumps()
-  plan.add_obstacle(Obstacle { id: 0, kind: :jump, center: Point { x: 750, y: 900 }, heading: 0 })
+  plan.add_obstacle(jump_at(750, 900, 0))
   plan.remove_obstacle(3)
   expect plan == three_jumps()
 }
@@ -76,9 +75,8 @@ test "through any edits to the course, a keyframe keeps its goal for as long as 
   before = goals(plan)
   for i, change in edits {
     size = plan.obstacles.size
-    center = Point { x: 2000 + i, y: 500 }
     match change {
-      :add => plan.add_obstacle(Obstacle { id: 0, kind: :jump, center, heading: 0 })
+      :add => plan.add_obstacle(jump_at(2000 + i, 500, 0))
       :remove(index) => if size > 0 { plan.remove_obstacle(Int(index) % size) }
       :renumber(from, to) => if size > 0 { plan.renumber(Int(from) % size, Int(to) % size) }
     }
@@ -125,7 +123,7 @@ test "a choice of wing stays with its jump through every edit, and is saved" {
 
   plan.renumber(1, 2)
   plan.remove_obstacle(0)
-  plan.add_obstacle(Obstacle { id: 0, kind: :jump, center: Point { x: 750, y: 900 }, heading: 0 })
+  plan.add_obstacle(jump_at(750, 900, 0))
   for kind in [Kind.tunnel, Kind.jump] { plan.change_obstacle(1, jump => jump.kind = kind) }
   plan.change_obstacle(1, jump => jump.flip())
   wings: List<(Side?, Side?)> = [(none, none), (:left, :right), (none, none)]

@@ -1,6 +1,5 @@
-import ./fixtures { signal, stand, straight_plan }
+import ./fixtures { jump_at, signal, stand, straight_plan, tunnel_at }
 import ./flags { is_lost }
-import ./obstacle { Obstacle }
 import ./geometry { Point }
 import ./spells { spells_of }
 
@@ -111,8 +110,7 @@ test "a crossing is judged by where she can really be" {
 test "crossing behind a dog that's in a curved tunnel isn't in front, though it comes out at her" {
   // The dog goes in to the right along y = 841, and comes back to the left along y = 1159.
   var plan = Plan("Curved tunnel")
-  center = Point { x: 2000, y: 1000 }
-  plan.add_obstacle(Obstacle { id: 0, kind: :tunnel, center, heading: 90, bend: 180 })
+  plan.add_obstacle(tunnel_at(2000, 1000, 90, 180))
   for keyframe in [stand(0, 1500, 700), stand(100, 1700, 740), stand(150, 1650, 1000)] {
     plan.put_keyframe(keyframe)
   }
@@ -122,9 +120,7 @@ test "crossing behind a dog that's in a curved tunnel isn't in front, though it 
 
 test "standing beside two jumps that are three meters apart, she has no crossing and is in view" {
   var plan = Plan("Short row")
-  for x in [800, 1100] {
-    plan.add_obstacle(Obstacle { id: 0, kind: :jump, center: Point { x, y: 1000 }, heading: 0 })
-  }
+  for x in [800, 1100] { plan.add_obstacle(jump_at(x, 1000, 0)) }
 
   for progress in [0, 140, 150, 160] { plan.put_keyframe(signal(progress, 2000, 1400)) }
   run = Run(plan)

@@ -1,11 +1,8 @@
+import ./fixtures { jump_at }
 import ./geometry { Across, Down, Point, joined }
-import ./obstacle { Obstacle }
 
 // Two jumps in a row, to be taken from left to right.
-const shapes = [
-  Obstacle { id: 0, kind: :jump, center: Point { x: 1000, y: 1000 }, heading: 0 }.shape(),
-  Obstacle { id: 1, kind: :jump, center: Point { x: 2000, y: 1000 }, heading: 0 }.shape(),
-]
+const shapes = [jump_at(1000, 1000, 0).shape(), jump_at(2000, 1000, 0).shape()]
 
 // Proposes a line that takes the jumps on the steps `first` and `second`.
 fn propose(corners: [(Across, Down)], first: Size, second: Size) -> Track {

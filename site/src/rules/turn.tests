@@ -1,4 +1,4 @@
-import ./fixtures { jumps_plan }
+import ./fixtures { jump_at, jumps_plan, tunnel_at }
 import ./geometry { Point }
 import ./obstacle { Bend, Heading, Kind }
 import ./survey { station }
@@ -36,8 +36,8 @@ test "99.5 cm is a meter to the nearest centimeter, whichever way the jump faces
 }
 
 test "a tunnel is measured at the mouth that the dog uses, and is never a turn itself" {
-  jump = Obstacle { id: 0, kind: :jump, center: Point { x: 1800, y: 1000 }, heading: 0 }
-  tunnel = Obstacle { id: 1, kind: :tunnel, center: Point { x: 1800, y: 400 }, heading: 0 }
+  jump = jump_at(1800, 1000, 0)
+  tunnel = tunnel_at(1800, 400, 0)
   expect named([jump, tunnel]) == ["wrap 1"] and named([tunnel, jump]) == ["backside 2"]
 
   turned = Obstacle { ..tunnel, heading: 180 }
@@ -52,9 +52,9 @@ test "at any heading, the turns are those that a surveyor would find" (
   bend: Bend,
   offset: (Nearby, Nearby),
 ) {
-  jump = Obstacle { id: 0, kind: :jump, center: Point { x: 1800, y: 1100 }, heading: headings.0 }
+  jump = jump_at(1800, 1100, headings.0)
   center = Point { x: 1800 + offset.0, y: 1100 + offset.1 }
-  other = Obstacle { id: 1, kind, center, heading: headings.1, bend }
+  other = Obstacle(kind, center, headings.1, bend)
   [entry, exit] = [-250.0, 250.0].map(along => {
     (end, bar) = (station(other, if kind == :tunnel { along } else { 0.0 }), station(jump, 0.0))
     (end.x - bar.x) * bar.angle.cos() + (end.y - bar.y) * bar.angle.sin()

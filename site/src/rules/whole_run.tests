@@ -17,7 +17,7 @@ fn plan_for(course: Course, dog_speed: Speed) -> Plan {
   var sites = List.filled_by(6, i => Point { x: 300 + i % 3 * 750, y: 300 + i / 3 * 800 })
   for (pick, kind, heading, bend) in course {
     center = sites.remove(Int(pick) % sites.size)
-    plan.add_obstacle(Obstacle { id: 0, kind, center, heading, bend })
+    plan.add_obstacle(Obstacle(kind, center, heading, bend))
   }
 
   plan

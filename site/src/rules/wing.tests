@@ -1,5 +1,5 @@
 import ./dog { Dog }
-import ./fixtures { jumps_plan, pocket_plan, with_wing, wrap_plan }
+import ./fixtures { jump_at, jumps_plan, pocket_plan, with_wing, wrap_plan }
 import ./geometry { Point, Segment, joined }
 import ./line { line_of }
 import ./obstacle { Bend, Heading, Kind, Obstacle }
@@ -27,7 +27,7 @@ test "left and right are the dog's, as it takes the jump" {
 test "of all the crossings, a backside has the last before the jump, and a wrap the first after" {
   // The dog crosses x = 1800 above, above and below, then jumps, and crosses above, below and
   // below.
-  jump = Obstacle { id: 0, kind: :jump, center: Point { x: 1800, y: 1000 }, heading: 0 }
+  jump = jump_at(1800, 1000, 0)
   corners = [
     (2000, 300), (1600, 400), (2100, 500), (2100, 1300), (1600, 1300), (1600, 1000), (2000, 1000),
     (2000, 700), (1500, 700), (1500, 1500), (2000, 1600), (1500, 1700),
@@ -43,7 +43,7 @@ test "at any heading, a step crosses the line where a surveyor says that it does
   heading: Heading,
   step: Segment,
 ) {
-  jump = Obstacle { id: 0, kind: :jump, center: Point { x: 1800, y: 1100 }, heading }
+  jump = jump_at(1800, 1100, heading)
   (from, to) = (station(jump, 0.0).locate(step.from), station(jump, 0.0).locate(step.to))
   if min(from.0.abs(), to.0.abs()) < 1.0 { return }
   side = line_of(jump).side_crossed(step)

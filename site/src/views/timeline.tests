@@ -1,9 +1,7 @@
 import test_tabs { BrowserTab, css }
 import ../helpers { drawn_at, open_plan, open_straight, saved }
-import ../rules/geometry { Point }
-import ../rules/obstacle { Obstacle }
 import ../rules/run { Run }
-import ../rules/fixtures { backside_plan, signal, stand, straight_plan, with_cues }
+import ../rules/fixtures { backside_plan, jump_at, signal, stand, straight_plan, with_cues }
 
 with test_tabs
 
@@ -97,12 +95,7 @@ test "a turn's window runs from a tunnel's exit until the dog commits, and shows
   // A fourth jump makes jump 3 a wrap. The dog is out of the tunnel at 2.8 s, and swings wide to be
   // at the bar at 3.9 s. It runs a meter in 0.2 s.
   var plan = straight_plan([stand(0, 2600, 1300)])
-  plan.add_obstacle(Obstacle {
-    id: 0,
-    kind: :jump,
-    center: Point { x: 1400, y: 400 },
-    heading: 180,
-  })
+  plan.add_obstacle(jump_at(1400, 400, 180))
 
   dog = Run(plan).dog
   expect (dog.time_of(300) + 50) / 100 == 39
