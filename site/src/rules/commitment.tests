@@ -1,8 +1,9 @@
-import ./fixtures { jumps_plan, send_out_plan, stand, with_cues, wrap_plan }
+import ./fixtures { jumps_plan, plan_with, send_out_plan, stand, with_cues, wrap_plan }
 import ./geometry { Point }
 import ./obstacle { Heading, Obstacle }
 import ./plan { CommitDistance, Speed }
 import ./run { Run }
+import ./scatter { Grid, Pick }
 import ./survey { station }
 
 fn timings(plan: Plan) -> List<Timing> { Run(plan).rulings.map(ruling => ruling.timing) }
@@ -56,18 +57,15 @@ fn room_by_trial(plan: Plan, run: Run, index: Int) -> List<Int> {
 
 type Course = [(u8, Heading); 3]
 
-// The first obstacle may be a tunnel. They stand apart, so there's always a way round.
-fn plan_for(course: Course, has_tunnel: Bool, distance: CommitDistance, speed: Speed) -> Plan {
-  var plan = Plan("Random")
-  (plan.commit_distance, plan.dog_speed) = (distance, speed)
-  var sites = List.filled_by(6, i => Point { x: 300 + i % 3 * 500, y: 300 + i / 3 * 500 })
-  for i, (pick, heading) in course {
-    center = sites.remove(Int(pick) % sites.size)
-    plan.add_obstacle(
-      Obstacle(if has_tunnel and i == 0 { :tunnel } else { :jump }, center, heading)
-    )
-  }
+// The obstacles stand apart, so there's always a way round.
+const grid = Grid { columns: 3, rows: 2, corner: Point { x: 300, y: 300 }, across: 500, down: 500 }
 
+// The first obstacle may be a straight tunnel.
+fn plan_for(course: Course, has_tunnel: Bool, distance: CommitDistance, speed: Speed) -> Plan {
+  var picks = course.map(((site, heading)) => Pick { site, kind: :jump, heading, bend: 0 })
+  if has_tunnel { picks[0].kind = :tunnel }
+  var plan = plan_with(grid.scatter(picks), [])
+  (plan.commit_distance, plan.dog_speed) = (distance, speed)
   plan
 }
 

@@ -19,14 +19,10 @@ pub fn tunnel_at(x: Int, y: Int, heading: Heading, bend: Bend = 0) -> Obstacle {
 //     x      100     500      1000 to 1500   2000     2400
 //     time   0       800      1800 to 2800   3800     4600
 pub fn straight_plan(keyframes: [Keyframe]) -> Plan {
-  var plan = Plan("Straight line")
+  var plan = plan_with([jump_at(500, 1000, 0), tunnel_at(1250, 1000, 0), jump_at(2000, 1000, 0)], keyframes)
+  plan.name = "Straight line"
   plan.dog_speed = 500
   plan.handler_speed = 400
-  for obstacle in [jump_at(500, 1000, 0), tunnel_at(1250, 1000, 0), jump_at(2000, 1000, 0)] {
-    plan.add_obstacle(obstacle)
-  }
-
-  for keyframe in keyframes { plan.put_keyframe(keyframe) }
   plan
 }
 
@@ -38,13 +34,16 @@ pub fn signal(progress: Int, x: Int, y: Int) -> Keyframe {
   Keyframe { progress, point: Point { x, y }, signal: Signal { cue: :go_on, hand: :left } }
 }
 
-// A course of jumps alone, each given by its place and its heading.
-pub fn jumps_plan(jumps: [(Int, Int, Heading)], keyframes: [Keyframe]) -> Plan {
-  var plan = Plan("Jumps")
-  for (x, y, heading) in jumps { plan.add_obstacle(jump_at(x, y, heading)) }
-
+pub fn plan_with(obstacles: [Obstacle], keyframes: [Keyframe]) -> Plan {
+  var plan = Plan("Test course")
+  for obstacle in obstacles { plan.add_obstacle(obstacle) }
   for keyframe in keyframes { plan.put_keyframe(keyframe) }
   plan
+}
+
+// A course of jumps alone, each given by its place and its heading.
+pub fn jumps_plan(jumps: [(Int, Int, Heading)], keyframes: [Keyframe]) -> Plan {
+  plan_with(jumps.map(((x, y, heading)) => jump_at(x, y, heading)), keyframes)
 }
 
 // She jogs down one side of the dog's line, while it wraps round to the back of jump 2.

@@ -2,8 +2,9 @@ import ./fixtures { jump_at, tunnel_at }
 import ./geometry { Segment }
 import ./obstacle { Bend, Heading, Kind, site_near }
 import ./route { Side }
+import ./scatter { Grid, Nudge, Pick, nudged, with_wings }
 import ./slow_search { least_length, length_of }
-import ./survey { station }
+import ./survey { crossings_surveyed, station }
 
 test "the dog runs straight down a straight course" {
   track = find_track([jump_at(500, 1000, 0), tunnel_at(1500, 1000, 0)])
@@ -71,12 +72,7 @@ test "a wrap or a backside goes round the wing that's nearer the other jump" (
   between = track.steps[track.passages[0].leave + 1..track.passages[1].enter]
 
   // These are how far toward the other jump's side the dog is, each time that it comes level.
-  asides = between.filter_map(step => {
-    (from, to) = (station(jump, 0.0).locate(step.from), station(jump, 0.0).locate(step.to))
-    if (from.0 < 0.0) == (to.0 < 0.0) { return none }
-    sign * (from.1 + (to.1 - from.1) * from.0 / (from.0 - to.0))
-  })
-
+  asides = crossings_surveyed(jump, between).map(aside => sign * aside)
   expect asides.size == 1 and asides[0] > 120.0
 }
 
@@ -105,37 +101,27 @@ fn onward(from: Point, to: Point, length: F64) -> Point {
   (Vector.at(to) + way * (length / way.length())).point()
 }
 
-type Nudge = Int where -100 <= it <= 100
-
-type OpenCourse = [(u8, Kind, Heading, Bend, Nudge, Nudge); 4]
+const open_grid = Grid {
+  columns: 3,
+  rows: 2,
+  corner: Point { x: 800, y: 600 },
+  across: 1000,
+  down: 1000,
+}
 
 test "on any open course, the dog's way to each obstacle is no longer than a plodder's" (
-  choices: OpenCourse,
+  picks: [Pick; 4],
+  nudges: [(Nudge, Nudge); 4],
 ) {
-  expect_no_longer_than_plodder(laid_out(choices))
+  expect_no_longer_than_plodder(nudged(open_grid.scatter(picks), nudges))
 }
 
 test "nor is its way by the wings that she chose" (
-  choices: OpenCourse,
+  picks: [Pick; 4],
+  nudges: [(Nudge, Nudge); 4],
   wings: [(Side?, Side?); 4],
 ) {
-  var obstacles = laid_out(choices)
-  for i, (backside_wing, wrap_wing) in wings {
-    obstacles[i] = Obstacle { ..obstacles[i], backside_wing, wrap_wing }
-  }
-
-  expect_no_longer_than_plodder(obstacles)
-}
-
-fn laid_out(choices: OpenCourse) -> List<Obstacle> {
-  var sites = List.filled_by(6, i => (800 + i % 3 * 1000, 600 + i / 3 * 1000))
-  var obstacles = List<Obstacle>()
-  for (pick, kind, heading, bend, across, down) in choices {
-    (x, y) = sites.remove(Int(pick) % sites.size)
-    obstacles.push(Obstacle(kind, Point { x: x + across, y: y + down }, heading, bend))
-  }
-
-  obstacles
+  expect_no_longer_than_plodder(with_wings(nudged(open_grid.scatter(picks), nudges), wings))
 }
 
 // This runs from the middle of the jump to the edge of the ring, away from the chosen wing.
@@ -183,17 +169,9 @@ test "a jump that stands across a tunnel blocks the course" {
   expect find_track([tunnel_at(1000, 1000, 0), jump_at(1000, 1000, 0)]) fails Blocked { .. }
 }
 
-test "any course whose obstacles stand apart can be run" (
-  choices: List<(u8, Kind, Heading, Bend)>,
-) {
-  var sites = List.filled_by(15, i => (300 + i % 5 * 750, 300 + i / 5 * 800))
-  var obstacles = List<Obstacle>()
-  for (pick, kind, heading, bend) in choices {
-    if sites.is_empty() { break }
-    (x, y) = sites.remove(Int(pick) % sites.size)
-    obstacles.push(Obstacle(kind, Point { x, y }, heading, bend))
-  }
-
+test "any course whose obstacles stand apart can be run" (picks: List<Pick>) {
+  grid = Grid { columns: 5, rows: 3, corner: Point { x: 300, y: 300 }, across: 750, down: 800 }
+  obstacles = grid.scatter(picks)
   if obstacles.is_empty() { return }
   expect find_track(obstacles).passages.size == obstacles.size
 }

@@ -29,6 +29,15 @@ pub fn Station.locate(self, point: Point) -> (F64, F64) {
   (x * @angle.cos() + y * @angle.sin(), y * @angle.cos() - x * @angle.sin())
 }
 
+// These are how far to the jump's right the dog is, each time that the steps cross its line.
+pub fn crossings_surveyed(jump: Obstacle, steps: [Segment]) -> List<F64> {
+  steps.filter_map(step => {
+    (from, to) = (station(jump, 0.0).locate(step.from), station(jump, 0.0).locate(step.to))
+    if (from.0 > 0.0) == (to.0 > 0.0) { return none }
+    from.1 + (to.1 - from.1) * from.0 / (from.0 - to.0)
+  })
+}
+
 // A tunnel is 70 cm wide. This is 0 for a point that's inside it.
 pub fn distance_from_tunnel(tunnel: Obstacle, point: Point) -> F64 {
   var nearest = 10_000.0

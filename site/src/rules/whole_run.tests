@@ -1,25 +1,22 @@
 // Random plans, played out and measured against the true ground. The claims stop at the track that
 // the pathfinder proposes, and at the outlines, so these look beyond both.
-import ./fixtures { stand }
+import ./fixtures { plan_with, stand }
 import ./frame { Frame }
 import ./geometry { Point }
-import ./obstacle { Bend, Heading, Kind, Obstacle }
+import ./obstacle { Obstacle }
 import ./plan { Plan, Speed }
 import ./run { Run }
+import ./scatter { Grid, Pick }
 import ./survey { distance_from_tunnel, station }
 
-type Course = [(u8, Kind, Heading, Bend); 3]
+type Course = [Pick; 3]
 
 // The obstacles stand apart, so there's always a way round.
-fn plan_for(course: Course, dog_speed: Speed) -> Plan {
-  var plan = Plan("Random")
-  plan.dog_speed = dog_speed
-  var sites = List.filled_by(6, i => Point { x: 300 + i % 3 * 750, y: 300 + i / 3 * 800 })
-  for (pick, kind, heading, bend) in course {
-    center = sites.remove(Int(pick) % sites.size)
-    plan.add_obstacle(Obstacle(kind, center, heading, bend))
-  }
+const grid = Grid { columns: 3, rows: 2, corner: Point { x: 300, y: 300 }, across: 750, down: 800 }
 
+fn plan_for(course: Course, dog_speed: Speed) -> Plan {
+  var plan = plan_with(grid.scatter(course), [])
+  plan.dog_speed = dog_speed
   plan
 }
 

@@ -2,9 +2,10 @@ import ./dog { Dog }
 import ./fixtures { jump_at, jumps_plan, pocket_plan, with_wing, wrap_plan }
 import ./geometry { Point, Segment, joined }
 import ./line { line_of }
-import ./obstacle { Bend, Heading, Kind, Obstacle }
+import ./obstacle { Heading, Obstacle }
 import ./plan { Plan }
-import ./survey { station }
+import ./scatter { Grid, Nudge, Pick, nudged, with_wings }
+import ./survey { crossings_surveyed, station }
 import ./track { Passage }
 
 fn dog_for(plan: Plan) -> Dog { Dog(plan.obstacles, plan.dog_speed) }
@@ -47,12 +48,11 @@ test "at any heading, a step crosses the line where a surveyor says that it does
   (from, to) = (station(jump, 0.0).locate(step.from), station(jump, 0.0).locate(step.to))
   if min(from.0.abs(), to.0.abs()) < 1.0 { return }
   side = line_of(jump).side_crossed(step)
-  if (from.0 > 0.0) == (to.0 > 0.0) {
+  [aside] = crossings_surveyed(jump, [step]) else {
     expect side is none
     return
   }
 
-  aside = from.1 + (to.1 - from.1) * from.0 / (from.0 - to.0)
   if aside.abs() > 1.0 {
     expect side == (if aside > 0.0 { Side.right } else { Side.left })
   }
@@ -118,32 +118,17 @@ test "a track that goes round the other wing is refused" {
   expect rounding_of(dog.track, turn) fails Blocked { number: 1 }
 }
 
-type Nudge = Int where -100 <= it <= 100
-
-// These are how far to the jump's right the dog is, each time that the steps cross its line.
-fn crossings_surveyed(jump: Obstacle, steps: [Segment]) -> List<F64> {
-  steps.filter_map(step => {
-    (from, to) = (station(jump, 0.0).locate(step.from), station(jump, 0.0).locate(step.to))
-    if (from.0 > 0.0) == (to.0 > 0.0) { return none }
-    from.1 + (to.1 - from.1) * from.0 / (from.0 - to.0)
-  })
-}
-
 test "on any open course, every choice has a run that goes round its wing, or has no effect" (
-  choices: [(u8, Bool, Heading, Bend, Nudge, Nudge, Side?, Side?); 4],
+  picks: [Pick; 4],
+  nudges: [(Nudge, Nudge); 4],
+  wings: [(Side?, Side?); 4],
 ) {
-  var sites = List.filled_by(12, i => (600 + i % 4 * 800, 400 + i / 4 * 700))
-  var obstacles = List<Obstacle>()
-  for (pick, is_tunnel, heading, bend, across, down, backside_wing, wrap_wing) in choices {
-    (x, y) = sites.remove(Int(pick) % sites.size)
-    kind = if is_tunnel and obstacles.all(other => other.kind == :jump) {
-      Kind.tunnel
-    } else {
-      Kind.jump
-    }
+  grid = Grid { columns: 4, rows: 3, corner: Point { x: 600, y: 400 }, across: 800, down: 700 }
+  var obstacles = with_wings(nudged(grid.scatter(picks), nudges), wings)
 
-    center = Point { x: x + across, y: y + down }
-    obstacles.push(Obstacle { id: 0, kind, center, heading, bend, backside_wing, wrap_wing })
+  // The course has one tunnel at most.
+  for i in 1..obstacles.size {
+    if obstacles[..i].any(earlier => earlier.kind == :tunnel) { obstacles[i].kind = :jump }
   }
 
   dog = Dog(obstacles, 550)
