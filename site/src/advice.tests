@@ -68,7 +68,7 @@ test "a backside's signal is measured to the jump's line, and not to its bar" {
   expect problems(with_cues(send_out_plan(2490), [(120, :send_out)])).is_empty()
   plan = with_cues(send_out_plan(2490), [(160, :send_out)])
 
-  // It's 140 cm on the rounded line, which is within the 0.1 m allowed of the owner's 1.5 m.
+  // The dog is 3.8 m from the bar by then, but only 0.6 m from the line, where it needs 2 m.
   expect problems(plan) == ["Signal B is 1.4 m too late for the backside at jump 2"]
   dog = Run(plan).dog
   expect words.meters(dog.distance_to_progress(200) - dog.distance_to_progress(160)) == "3.8 m"

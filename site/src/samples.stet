@@ -62,9 +62,7 @@ fn sample(name: Str, obstacles: [Obstacle], keyframes: [Keyframe]) -> Plan {
   plan
 }
 
-fn jump(x: Int, y: Int, heading: Heading) -> Obstacle {
-  Obstacle(:jump, Point { x, y }, heading)
-}
+fn jump(x: Int, y: Int, heading: Heading) -> Obstacle { Obstacle(:jump, Point { x, y }, heading) }
 
 fn tunnel(x: Int, y: Int, heading: Heading, bend: Bend) -> Obstacle {
   Obstacle(:tunnel, Point { x, y }, heading, bend)

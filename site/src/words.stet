@@ -21,7 +21,9 @@ pub fn speed(centimeters_a_second: Int) -> Text {
 
 fn tenths(count: Int) -> Text { "{count / 10}.{count % 10}" }
 
-pub fn turn_name(turn: Turn) -> Phrase { naming("jump", turn.jump + 1).led_by("{turn.kind.name} at ") }
+pub fn turn_name(turn: Turn) -> Phrase {
+  naming("jump", turn.jump + 1).led_by("{turn.kind.name} at ")
+}
 
 // Finishes a sentence that begins "The dog is".
 pub fn whereabouts(dog: Dog, time: Int) -> Phrase {
@@ -29,7 +31,8 @@ pub fn whereabouts(dog: Dog, time: Int) -> Phrase {
   if distance == 0 { return plain("at the start") }
   if distance >= dog.length() { return plain("at the finish") }
 
-  index = dog.sections.find_where(section => distance <= section.to) else return plain("running out")
+  index =
+    dog.sections.find_where(section => distance <= section.to) else return plain("running out")
   section = dog.sections[index]
   name = naming(section.kind.name, index + 1)
   if distance < section.from {

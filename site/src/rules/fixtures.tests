@@ -19,7 +19,8 @@ pub fn tunnel_at(x: Int, y: Int, heading: Heading, bend: Bend = 0) -> Obstacle {
 //     x      100     500      1000 to 1500   2000     2400
 //     time   0       800      1800 to 2800   3800     4600
 pub fn straight_plan(keyframes: [Keyframe]) -> Plan {
-  var plan = plan_with([jump_at(500, 1000, 0), tunnel_at(1250, 1000, 0), jump_at(2000, 1000, 0)], keyframes)
+  var plan =
+    plan_with([jump_at(500, 1000, 0), tunnel_at(1250, 1000, 0), jump_at(2000, 1000, 0)], keyframes)
   plan.name = "Straight line"
   plan.dog_speed = 500
   plan.handler_speed = 400

@@ -27,3 +27,18 @@ test "however keyframes are strewn, a letter is only covered where five cover ea
     if points.count(other => other.distance(point) <= width + 2) == 1 { expect places[i] == point }
   }
 }
+
+test "labels keep off the numbers, even a column of them with no gap" (others: [Point; 15]) {
+  // She stands at x = 1000 for all four crossings.
+  numbers = List.filled_by(15, i => Point { x: 1000, y: 150 * i }) + others
+  spot = Point { x: 1000, y: 1400 }
+  labels =
+    label_places([spot; 4], numbers, [Footprint { middle: spot, reach: Scale.usual.pin }], :usual)
+  expect labels.size == 4
+  for label in labels {
+    // A label is 210 by 68 cm, and a number is 88 cm across.
+    expect numbers.all(
+      number => (number.x - label.x).abs() > 149 or (number.y - label.y).abs() > 78
+    )
+  }
+}

@@ -31,7 +31,10 @@ pub type Nudge = Int where -100 <= it <= 100
 
 // Moves each obstacle off its site, across and down.
 pub fn nudged(take obstacles: List<Obstacle>, nudges: [(Nudge, Nudge)]) -> List<Obstacle> {
-  for i, (x, y) in nudges { obstacles[i].center = obstacles[i].center.moved(Offset { x, y }) }
+  for i, (x, y) in nudges {
+    obstacles[i].center = obstacles[i].center.moved(Offset { x, y })
+  }
+
   obstacles
 }
 

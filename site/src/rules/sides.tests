@@ -63,9 +63,9 @@ test "a side that ends in the last frame is timed to the finish, which may come 
   expect sides_at([(0, 200), (20, -200), (1000, -200), (1019, 200)]).all(side => side == :left)
 }
 
-// The rule in the owner's words. First find each spell of the side that was last clear. Then keep
-// the first, the last and those of a full second, and let the earlier side carry on through the
-// rest.
+// A slow model of the rule that a side has to hold for a second. First find each spell of the side
+// that was last clear. Then keep the first, the last and those of a full second, and let the
+// earlier side carry on through the rest.
 fn spells_that_count(run: Run) -> List<Spell> {
   finish = run.dog.duration()
   var found = List<Spell>()

@@ -1,12 +1,12 @@
 import random
 import test_tabs { BoundingBox, BrowserTab, css }
-import ../helpers { ground, middle, open_plan }
+import ../helpers { drawn_at, ground, middle, open_plan, open_straight }
 import ../rules/fixtures { signal, stand }
-import ../rules/labels { Scale, label_places }
-import ../rules/room { Footprint }
 import ../samples
 
-test "in Club night, the crossing in front is labeled halfway along leg D–E" with test_tabs {
+with test_tabs
+
+test "in Club night, the crossing in front is labeled halfway along leg D–E" {
   tab = open_plan(samples.club_night)
   tab.resize(each(1280, 390), 844)
   tab.click(each("Handling", "Walk"))
@@ -16,34 +16,32 @@ test "in Club night, the crossing in front is labeled halfway along leg D–E" w
   expect not label.overlaps(ground(tab, ".cone circle")[6])
 }
 
-test "on Wraps to solve, no crossing's label touches a number, on any screen" with test_tabs {
+// Boxes that only touch don't overlap, so this adds a hair all round.
+fn widened(box: BoundingBox) -> BoundingBox {
+  BoundingBox {
+    x: box.x - 0.01,
+    y: box.y - 0.01,
+    width: box.width + 0.02,
+    height: box.height + 0.02,
+  }
+}
+
+test "on Wraps to solve, no crossing's label touches a number, on any screen" {
   tab = open_plan(samples.all[2])
   tab.resize(each(1280, 360), 800)
   tab.click(each("Handling", "Walk"))
   labels = tab.bounding_boxes(css(".crossing rect"))
   expect labels.size == 4
   for number in tab.bounding_boxes(css(".cone circle")) {
-    expect labels.all(
-      label => label.x > number.x + number.width
-        or number.x > label.x + label.width
-        or label.y > number.y + number.height
-        or number.y > label.y + label.height
-    )
+    expect not labels.any(label => label.overlaps(widened(number)))
   }
 }
 
-test "labels keep off the numbers, even a column of them with no gap" (others: [Point; 15]) {
-  // She stands at x = 1000 for all four crossings.
-  numbers = List.filled_by(15, i => Point { x: 1000, y: 150 * i }) + others
-  spot = Point { x: 1000, y: 1400 }
-  labels =
-    label_places([spot; 4], numbers, [Footprint { middle: spot, reach: Scale.usual.pin }], :usual)
-  expect labels.size == 4
-  for label in labels {
-    // A label is 210 by 68 cm, and a number is 88 cm across.
-    expect numbers.all(
-      number => (number.x - label.x).abs() > 149 or (number.y - label.y).abs() > 78
-    )
+test "a crossing is labeled in the ring where she makes it, clear of her keyframe" {
+  // She crosses y = 1000 while the dog is in the tunnel. From 1050, that's too near B for a label.
+  for (from, label) in [(1100, "1700 996"), (1050, "1700 948")] {
+    tab = open_straight([stand(0, 1700, 1300), stand(200, 1700, from), stand(249, 1700, 800)])
+    expect tab.texts(css(".crossing")) == ["in front"] and drawn_at(tab, ".crossing") == label
   }
 }
 
@@ -97,7 +95,7 @@ fn expect_labels_at_crossings(drawing: Drawing, crossings: [Point]) {
   expect drawing.lines == lines
 }
 
-test "on any route, a label is in the nearest room, and has a line if that's far" with test_tabs {
+test "on any route, a label is in the nearest room, and has a line if that's far" {
   set_time_limit(120s)
 
   // The first is Wraps to solve as it comes, where she makes all four crossings from one spot.

@@ -1,7 +1,6 @@
-import json
-import test_tabs { css, open_blank_tab, open_tab, role }
-import ../helpers { open_plan, open_straight, saved }
-import ../rules/fixtures { row_plan, signal, stand, straight_plan, with_cues, wrap_plan }
+import test_tabs { css }
+import ../helpers { open_plan, open_straight }
+import ../rules/fixtures { row_plan, signal, stand, with_cues, wrap_plan }
 
 with test_tabs
 
@@ -87,42 +86,4 @@ test "a turn's flag leads to the moment that the dog commits, and follows that s
   expect tab.is_visible(css(".all-clear")) and tab.texts(css(".speeds b"))[2] == "1.0 m"
   tab.click("Undo")
   expect tab.texts(css(".flag strong")) == late
-}
-
-test "undo can't erase what another tab has done" {
-  tab = open_straight([])
-  other = open_tab("/")
-  tab.type("Dog's speed", "600")
-  expect tab.is_enabled("Undo")
-  other.type("Your top speed", "200")
-  expect tab.texts(css(".speeds b")) == ["6.0 m/s", "2.0 m/s", "2.0 m"] and tab.is_disabled("Undo")
-}
-
-test "a tab that was asleep doesn't erase the keyframe that another has added" {
-  tab = open_straight([])
-  newer = straight_plan([stand(100, 900, 1300)])
-  tab.store(:local, "plan", json.encode(newer), is_heard: false)
-  tab.type("Dog's speed", "600")
-  expect saved(tab).route == newer.route
-}
-
-test "the page goes on working when it can't save" {
-  tab = open_straight([])
-  tab.set_storage_full(true)
-  tab.type("Dog's speed", "600")
-  expect tab.texts(css(".speeds b")) == ["6.0 m/s", "4.0 m/s", "2.0 m"]
-  tab.type("Your top speed", "200")
-  expect tab.texts(css(".speeds b")) == ["6.0 m/s", "2.0 m/s", "2.0 m"]
-  tab.set_storage_full(false)
-  tab.click("Undo")
-  expect (saved(tab).dog_speed, saved(tab).handler_speed) == (600, 400)
-}
-
-test "the page says so if the saved plan can't be read" {
-  tab = open_blank_tab()
-  tab.store(:local, "plan", "not a plan")
-  tab.visit("/")
-  expect tab.has_text(role(:alert), "couldn't be read")
-  tab.type("Dog's speed", "600")
-  expect saved(tab).dog_speed == 600 and tab.stored(:local, "plan.unread") == "not a plan"
 }

@@ -55,14 +55,6 @@ test "the lanes show the tunnel, each leg's pace and how late she is" {
   expect tab.attribute(css(".trail.dog-left"), "points") == "300,1300 900,1300 1500,1300 1500,1300"
 }
 
-test "a crossing is labeled in the ring where she makes it, clear of her keyframe" {
-  // She crosses y = 1000 while the dog is in the tunnel. From 1050, that's too near B for a label.
-  for (from, label) in [(1100, "1700 996"), (1050, "1700 948")] {
-    tab = open_straight([stand(0, 1700, 1300), stand(200, 1700, from), stand(249, 1700, 800)])
-    expect tab.texts(css(".crossing")) == ["in front"] and drawn_at(tab, ".crossing") == label
-  }
-}
-
 test "a leg at her top speed just reaches the line, and the playhead is at the time shown" {
   tab = open_straight([stand(0, 300, 1300), stand(100, 620, 1300)])
   (leg, limit) = (tab.bounding_box(css(".leg")), tab.bounding_box(css(".limit")))
