@@ -67,15 +67,6 @@ test "a collision after her last keyframe is still on the sheet" {
   expect tab.texts(css(".flag-note")) == ["Collision with the dog 2.7 m before jump 3"]
 }
 
-test "the browser's own Print gives the whole sheet and no controls, from any tab" {
-  tab = open_straight(List.filled_by(80, i => stand(i * 5, 300 + i * 10, 1300)))
-  tab.set_printing(true)
-  expect tab.count(css("tbody tr:has(td div)")) == 80
-  expect not tab.is_visible("Print") and not tab.is_visible("Undo")
-  tab.set_printing(false)
-  expect tab.is_visible("Print") and tab.is_visible("Undo")
-}
-
 test "the help isn't printed over the map" {
   tab = open_straight([])
   tab.click("Help")
@@ -114,26 +105,28 @@ fn long_route(count: Int) -> Plan {
   )
 }
 
-test "a route of 90 keyframes is printed to its last row and its flag, from each tab" {
-  tab = open_plan(long_route(90))
-  tab.click(each("Course", "Handling", "Walk"))
-  tab.set_printing(true)
-  expect tab.texts(css("tbody td:first-child")) == List.filled_by(90, letter)
-  expect tab.texts(css(".flag-note")) == ["Leg CK–CL needs 455.0 m/s"]
-  expect tab.count(css("tbody tr:last-child .flag-note")) == 1
-}
-
-test "however long the route and small the window, every row and flag is printed" {
+test "from any tab, in any window, Print gives every row and flag of a route and no controls" {
   set_time_limit(120s)
-  (count, width, height) = each((2, 1280, 800), (84, 390, 844), (150, 1280, 300), (450, 800, 1400))
+  (count, (width, height), flag) = each(
+    (2, (1280, 800), "Leg A–B needs 11.8 m/s"),
+    (80, (1280, 800), "Leg CA–CB needs 320.0 m/s"),
+    (84, (390, 844), "Leg CE–CF needs 470.0 m/s"),
+    (90, (1280, 800), "Leg CK–CL needs 455.0 m/s"),
+    (150, (1280, 300), "Leg ES–ET needs 755.0 m/s"),
+    (450, (800, 1400), "Leg QG–QH needs 2255.0 m/s"),
+  )
   tab = open_plan(long_route(count))
   tab.resize(width, height)
-  flags = tab.texts(css(".flag strong"))
-  for step in ["Course", "Handling", "Walk"] {
+  expect tab.texts(css(".flag strong")) == [flag]
+  for step in ["Handling", "Course", "Walk"] {
     tab.click(step)
     tab.set_printing(true)
     expect tab.texts(css("tbody td:first-child")) == List.filled_by(count, letter)
-    expect tab.texts(css(".flag-note")) == flags and not flags.is_empty()
+    expect tab.count(css("tbody tr:has(td div)")) == count
+    expect tab.texts(css(".flag-note")) == [flag]
+    expect tab.count(css("tbody tr:last-child .flag-note")) == 1
+    expect not tab.is_visible("Print") and not tab.is_visible("Undo")
     tab.set_printing(false)
+    expect tab.is_visible("Print") and tab.is_visible("Undo")
   }
 }
