@@ -1,5 +1,5 @@
 import test_tabs { BrowserTab, css, open_tab }
-import ./helpers { open_plan, open_straight, pull, ring, saved }
+import ./helpers { click_grass, open_plan, open_straight, pull, ring, saved }
 import ./rules/fixtures { row_plan, stand }
 
 with test_tabs
@@ -16,6 +16,34 @@ test "the sample's flag goes once she leaves for the crossing sooner" {
   tab.click("Timing of D")
   tab.type("When", "530")
   expect tab.is_visible(css(".all-clear")) and tab.is_visible("6 of 6")
+}
+
+test "the example in README.md runs as it's shown" {
+  tab = open_tab("/")
+  for step in ["Plans", "New, empty ring", "Add jump", "Add jump", "Add jump", "Handling"] {
+    tab.click(step)
+  }
+
+  click_grass(tab, 1000.0, 2000.0)
+  for _ in 0..2 { tab.click("Next obstacle") }
+  click_grass(tab, 2000.0, 2000.0)
+  tab.type("Signal", "Go on")
+  expect tab.texts(css(".flag strong, .flag .consequence"))
+    == ["Leg A–B needs 5.5 m/s", "Late as a result: signal B by 1.04 s"]
+
+  pull(tab, (2000.0, 2000.0), (1500.0, 2000.0))
+  tab.pointer_up()
+  expect tab.is_visible(css(".all-clear")) and tab.is_visible("1 of 1")
+
+  tab.click("Walk")
+  expect tab.is_visible("Print")
+    and tab.texts(css("tbody tr:last-child td")) == [
+      "B",
+      "Set off, 7 paces (2.8 m/s)",
+      "3.0 m past and 3.0 m right of jump 2",
+      "over jump 2, on your left",
+      "Go on, left hand",
+    ]
 }
 
 test "the keys add, delete, undo and play" {
