@@ -11,8 +11,8 @@ pub fn Phrase.led_by(self, words: Str) -> Phrase { Phrase { ..self, before: "{wo
 
 // Punctuation that touches the name stays with it.
 pub fn Phrase.followed_by(self, words: Str) -> Phrase {
-  ends_in_name = not @name.is_empty() and @after.is_empty()
-  touching = if ends_in_name { words.cut(' ').0 } else { "" }
+  if @name.is_empty() { return plain(@text() + words) }
+  touching = if @after.is_empty() { words.cut(' ').0 } else { "" }
   Phrase { ..self, name: @name + touching, after: @after + words[touching.size..] }
 }
 
@@ -24,5 +24,4 @@ expect naming("tunnel", 12).followed_by("'s exit").led_by("1.0 m past ")
 expect naming("Jump", 2).followed_by(": wrap").followed_by(", by a 5 m tunnel")
   == Phrase { before: "", name: "Jump 2:", after: " wrap, by a 5 m tunnel" }
 
-expect plain("at the start").followed_by(", by a jump")
-  == Phrase { before: "at the start", after: ", by a jump" }
+expect plain("at the start").followed_by(", by a jump") == plain("at the start, by a jump")
